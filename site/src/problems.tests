@@ -1,0 +1,28 @@
+import ./helpers { trip_of }
+
+fn problems_of(text: Str) -> List<Problem?> {
+  trip = trip_of(text)
+  List.filled_by(trip.entries.size, stop => problem_at(trip, stop))
+}
+
+test "a trip that balances has no problems" {
+  expect problems_of("5/- 3/2=6 -/6") == [none, none, none]
+}
+
+test "nobody can get off where they got on, even if the load stays above zero" {
+  expect problems_of("2/- 9/3 -/8") == [none, :too_many_exits(3, 2), none]
+  expect problems_of("4/1 -/3") == [:too_many_exits(1, 0), none]
+}
+
+test "a load stays lit for as long as it's below zero" {
+  expect problems_of("2/- 0/5 4/0 -/1") == [none, :too_many_exits(5, 2), :below_zero(-3), none]
+}
+
+test "a load has to match a head count" {
+  expect problems_of("5/-=7 -/5") == [:misses_head_count(5, 7), none]
+}
+
+test "only a complete trip has to end empty" {
+  expect problems_of("5/- 0/1 -/2") == [none, none, :left_aboard(2)]
+  expect problems_of("5/- 0/1 -/-") == [none, none, none]
+}
