@@ -45,8 +45,13 @@ pub fn Trip.known_load(self, stop: Size) -> Count? {
 }
 
 // The riders aboard as the tram reaches a stop. It starts its trip empty.
+pub spec fn aboard(calls: [Call], stop: Int) -> Int {
+  calls[..stop].sum(call => Int(call.boardings) - call.exits)
+}
+
 pub fn arriving(calls: [Call], stop: Size) -> Int {
   require stop <= calls.size
+  claim result == aboard(calls, stop)
 
   calls[..stop].sum(call => Int(call.boardings) - call.exits)
 }
@@ -58,19 +63,24 @@ pub fn leaving(calls: [Call], stop: Size) -> Int {
 }
 
 // Riders get off before others get on, so nobody leaves at the stop where they boarded.
-pub fn Trip.is_possible_at(self, calls: [Call], stop: Size) -> Bool {
-  require stop < calls.size and calls.size == @entries.size
-
-  if calls[stop].exits > arriving(calls, stop) { return false }
-  known = @known_load(stop) else return true
-  leaving(calls, stop) == known
+pub spec fn is_possible_at(trip: Trip, calls: [Call], stop: Size) -> Bool {
+  calls[stop].exits <= aboard(calls, stop)
+    and (if trip.known_load(stop) is some(load) { aboard(calls, stop + 1) == load })
 }
 
 // Whether these calls could really have happened on this trip.
+pub spec fn is_balanced(trip: Trip, calls: [Call]) -> Bool {
+  calls.size == trip.entries.size
+    and (every stop in 0..calls.size { is_possible_at(trip, calls, stop) })
+}
+
 pub fn Trip.is_balanced_by(self, calls: [Call]) -> Bool {
+  claim result == is_balanced(self, calls)
+
   if calls.size != @entries.size { return false }
-  for stop in 0..calls.size {
-    if not @is_possible_at(calls, stop) { return false }
+  for stop, call in calls {
+    if call.exits > arriving(calls, stop) { return false }
+    if @known_load(stop) is some(load) and leaving(calls, stop) != load { return false }
   }
 
   true

@@ -1,0 +1,96 @@
+// The plainest way to balance a trip: walk along it, and put each stop right on arriving there.
+// That piles each correction onto the stop where it shows, but no repair is smaller.
+import ./trip { Call, Trip, aboard, is_balanced, is_possible_at }
+
+fn gap(a: Call, b: Call) -> Int {
+  (Int(a.boardings) - b.boardings).abs() + (Int(a.exits) - b.exits).abs()
+}
+
+spec fn changes_before(trip: Trip, calls: [Call], stop: Int) -> Int {
+  range_list(0, stop).sum(earlier => gap(trip.entries[earlier].call(), calls[earlier]))
+}
+
+// The size of a repair: how many boardings and exits it adds to the counts or takes from them.
+pub fn changes(trip: Trip, calls: [Call]) -> Int {
+  require calls.size == trip.entries.size
+  claim result == changes_before(trip, calls, calls.size)
+
+  var total = 0
+  for stop, call in calls { total += gap(trip.entries[stop].call(), call) }
+  total
+}
+
+// The call that's nearest to the counted one, of those that are possible with this load.
+fn nearest_call(counted: Call, load: Size, known_load: Size?) -> Call {
+  exits = min(counted.exits, load)
+  target = known_load else return Call { ..counted, exits }
+  staying = min(load - exits, target)
+  Call { boardings: target - staying, exits: load - staying }
+}
+
+// Says that a call changes the exits only to keep them within the load, and anything more only to
+// reach a load that's known.
+spec fn is_forced_at(trip: Trip, calls: [Call], stop: Size) -> Bool {
+  counted = trip.entries[stop].call()
+  exits = min(counted.exits, aboard(calls, stop))
+  drift = aboard(calls, stop + 1) - (aboard(calls, stop) - exits + counted.boardings)
+  gap(counted, calls[stop]) == counted.exits - exits + drift.abs()
+    and (drift == 0 or trip.known_load(stop) is not none)
+}
+
+// By any stop, a rival repair has changed as much as the walk has, and one more for each rider by
+// which their loads differ.
+proof fn walk_stays_ahead(trip: Trip, walk: [Call], rival: [Call], stop: Size) {
+  require is_balanced(trip, walk) and is_balanced(trip, rival) and stop <= walk.size
+  require every earlier in 0..walk.size { is_forced_at(trip, walk, earlier) }
+  claim changes_before(trip, walk, stop) + (aboard(walk, stop) - aboard(rival, stop)).abs()
+    <= changes_before(trip, rival, stop)
+
+  if stop > 0 {
+    last = stop - 1
+    walk_stays_ahead(trip, walk, rival, last)
+    prove is_forced_at(trip, walk, last)
+    prove is_possible_at(trip, walk, last) and is_possible_at(trip, rival, last)
+    prove aboard(walk, stop) == aboard(walk, last) + walk[last].boardings - walk[last].exits
+    prove aboard(rival, stop) == aboard(rival, last) + rival[last].boardings - rival[last].exits
+    prove changes_before(trip, walk, stop)
+      == changes_before(trip, walk, last) + gap(trip.entries[last].call(), walk[last])
+    prove changes_before(trip, rival, stop)
+      == changes_before(trip, rival, last) + gap(trip.entries[last].call(), rival[last])
+  }
+}
+
+// Whether no calls that balance the trip are nearer to its counts than these.
+pub spec fn is_smallest(trip: Trip, calls: [Call]) -> Bool {
+  every rival: List<Call> {
+    if is_balanced(trip, rival) {
+      changes_before(trip, calls, calls.size) <= changes_before(trip, rival, rival.size)
+    }
+  }
+}
+
+pub fn balance(trip: Trip) -> List<Call> {
+  claim is_balanced(trip, result)
+  claim is_smallest(trip, result)
+
+  var calls = List<Call>(), load: Size = 0
+  for stop, entry in trip.entries {
+    invariant calls.size == stop and load == aboard(calls, stop)
+    invariant every earlier in 0..stop { is_possible_at(trip, calls, earlier) }
+    invariant every earlier in 0..stop { is_forced_at(trip, calls, earlier) }
+
+    call = nearest_call(entry.call(), load, trip.known_load(stop))
+    load = load - call.exits + call.boardings
+    calls.push(call)
+  }
+
+  prove every rival: List<Call> {
+    if is_balanced(trip, rival) {
+      changes_before(trip, calls, calls.size) <= changes_before(trip, rival, rival.size)
+    }
+  } by {
+    if is_balanced(trip, rival) { walk_stays_ahead(trip, calls, rival, calls.size) }
+  }
+
+  calls
+}
