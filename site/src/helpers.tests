@@ -21,3 +21,28 @@ fn count_of(text: Str) -> Count? { Count.of(try text.to_int()) }
 pub fn written(calls: [Call]) -> Text {
   calls.map(call => "{call.boardings}/{call.exits}").join(" ")
 }
+
+pub type Few = Int where 0 <= it <= 12
+
+// One stop of a generated trip. Head counts are rarer than the other two.
+pub data Drawn { boardings: Few?, exits: Few?, head_count: Few?, is_head_counted: Bool }
+
+pub fn trip_from(stops: [Drawn], last_boardings: Few?, last_exits: Few?) -> Trip {
+  var entries = stops.map(stop => Entry {
+    boardings: stop.boardings.map(count => Count(count)),
+    exits: stop.exits.map(count => Count(count)),
+    head_count: if stop.is_head_counted {
+      stop.head_count.map(count => Count(count))
+    } else {
+      none
+    },
+  })
+
+  if entries.is_empty() { entries.push(Entry {}) }
+  entries.push(Entry {
+    boardings: last_boardings.map(count => Count(count)),
+    exits: last_exits.map(count => Count(count)),
+  })
+
+  Trip { name: "Generated", entries }
+}

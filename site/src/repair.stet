@@ -1,0 +1,35 @@
+// The corrections that the page proposes for a trip. They're kept beside its counts, and never
+// written into them.
+import ./balance { balance, changes, is_smallest }
+import ./spread { spread }
+import ./trip { Call, Trip, aboard, is_balanced }
+
+// Only `repair` makes one, so whatever has a Repair can rely on these claims.
+pub type Repair { pub readonly trip: Trip, pub readonly calls: List<Call> }
+  claim is_balanced(@trip, @calls)
+
+pub fn repair(trip: Trip) -> Repair {
+  claim result.trip == trip
+  claim is_smallest(trip, result.calls)
+  claim if is_balanced(trip, trip.calls()) { result.calls == trip.calls() }
+
+  (fair, plain) = (spread(trip), balance(trip))
+  is_as_good = trip.is_balanced_by(fair) and changes(trip, fair) <= changes(trip, plain)
+  Repair { trip, calls: if is_as_good { fair } else { plain } }
+}
+
+// How many boardings and exits are added or taken away.
+pub fn Repair.size(self) -> Int { changes(@trip, @calls) }
+
+// The brief's rules, in its own terms.
+pub proof fn keeps_the_rules(repair: Repair) {
+  (entries, calls) = (repair.trip.entries, repair.calls)
+  claim every stop in 0..=calls.size { aboard(calls, stop) >= 0 }
+  claim if entries[entries.size - 1].exits is not none {
+    calls.sum(call => Int(call.boardings)) == calls.sum(call => Int(call.exits))
+  }
+
+  claim every stop, entry in entries {
+    if entry.head_count is some(heads) { aboard(calls, stop + 1) == heads }
+  }
+}
