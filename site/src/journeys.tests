@@ -1,0 +1,27 @@
+import ./helpers { trip_of }
+import ./repair { repair }
+
+fn arrivals_of(text: Str) -> List<List<Size>> {
+  repaired = repair(trip_of(text))
+  if not repaired.trip.is_complete() { panic("the test's trip is unfinished") }
+  estimate(repaired).arrivals
+}
+
+test "those who get off are drawn in proportion from those aboard" {
+  // At the third stop, 6 of the 9 aboard are from the first stop and 3 from the second.
+  expect arrivals_of("10/- 3/4 5/3 -/11") == [[], [4], [2, 1], [4, 2, 5]]
+}
+
+test "nobody rides through a stop at which the tram empties" {
+  expect arrivals_of("4/- 3/4 -/3") == [[], [4], [0, 3]]
+}
+
+test "journeys are made from the corrected counts" { expect arrivals_of("5/-=7 -/5") == [[], [7]] }
+
+test "a trip that nobody rode has no journeys" {
+  expect arrivals_of("0/- 0/0 -/0") == [[], [0], [0, 0]]
+}
+
+test "a lone exit comes from the larger group, whichever boarded first" {
+  expect draw([9, 1], 1) == [1, 0] and draw([1, 9], 1) == [0, 1]
+}
