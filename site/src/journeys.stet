@@ -91,3 +91,82 @@ fn without(groups: [Size], gone: [Size]) -> List<Size> {
   for at, group in groups { left.push(group - gone[at]) }
   left
 }
+
+// The journeys of several trips together.
+pub fn pool(repairs: [Repair], stops: Size) -> Journeys {
+  require repairs.all(repair => repair.trip.is_complete() and repair.calls.size == stops)
+  claim result.calls.size == stops
+  claim every stop, call in result.calls {
+    call.boardings == repairs.sum(repair => Int(repair.calls[stop].boardings))
+      and call.exits == repairs.sum(repair => Int(repair.calls[stop].exits))
+  }
+
+  var pooled = no_journeys(stops)
+  for done, repair in repairs {
+    invariant pooled.calls.size == stops
+    invariant every stop, call in pooled.calls {
+      call.boardings == repairs[..done].sum(earlier => Int(earlier.calls[stop].boardings))
+        and call.exits == repairs[..done].sum(earlier => Int(earlier.calls[stop].exits))
+    }
+
+    pooled = pooled.plus(estimate(repair))
+  }
+
+  pooled
+}
+
+fn no_journeys(stops: Size) -> Journeys {
+  claim result.calls.size == stops
+  claim every call in result.calls { call.boardings == 0 and call.exits == 0 }
+
+  var arrivals = List<List<Size>>()
+  for to in 0..stops {
+    invariant arrivals.size == to and (every from: Int { departures(arrivals, from) == 0 })
+    invariant every earlier, origins in arrivals { origins.size == earlier and origins.sum() == 0 }
+
+    arrivals.push(List.filled(to, 0))
+  }
+
+  Journeys { calls: List.filled(stops, Call { boardings: 0, exits: 0 }), arrivals }
+}
+
+fn Journeys.plus(self, other: Journeys) -> Journeys {
+  proved require other.calls.size == @calls.size
+  claim result.calls.size == @calls.size
+  claim every stop, call in result.calls {
+    call.boardings == @calls[stop].boardings + other.calls[stop].boardings
+      and call.exits == @calls[stop].exits + other.calls[stop].exits
+  }
+
+  var arrivals = List<List<Size>>()
+  for to, origins in @arrivals {
+    invariant arrivals.size == to
+    invariant every earlier, both in arrivals {
+      both.size == earlier and both.sum() == @calls[earlier].exits + other.calls[earlier].exits
+    }
+
+    invariant every from: Int {
+      departures(arrivals, from)
+        == departures(@arrivals[..to], from) + departures(other.arrivals[..to], from)
+    }
+
+    arrivals.push(together(origins, other.arrivals[to]))
+  }
+
+  calls = List.filled_by(@calls.size, stop => Call {
+    boardings: @calls[stop].boardings + other.calls[stop].boardings,
+    exits: @calls[stop].exits + other.calls[stop].exits,
+  })
+
+  Journeys { calls, arrivals }
+}
+
+fn together(groups: [Size], more: [Size]) -> List<Size> {
+  proved require more.size == groups.size
+  claim result.size == groups.size and result.sum() == groups.sum() + more.sum()
+  claim every at, both in result { both == groups[at] + more[at] }
+
+  var both = List<Size>()
+  for at, group in groups { both.push(group + more[at]) }
+  both
+}

@@ -1,4 +1,4 @@
-import ./helpers { trip_of }
+import ./helpers { trip_of, written }
 import ./repair { repair }
 
 fn arrivals_of(text: Str) -> List<List<Size>> {
@@ -25,3 +25,12 @@ test "a trip that nobody rode has no journeys" {
 test "a lone exit comes from the larger group, whichever boarded first" {
   expect draw([9, 1], 1) == [1, 0] and draw([1, 9], 1) == [0, 1]
 }
+
+test "several trips' journeys are added together" {
+  pooled = pool([repair(trip_of("4/- 3/4 -/3")), repair(trip_of("5/- 1/0 -/6"))], 3)
+  expect pooled.arrivals == [[], [4], [5, 4]]
+  expect written(pooled.calls) == "9/0 4/4 0/9" and pooled.total() == 13
+  expect pooled.riders(0, 2) == 5 and pooled.riders(2, 0) == 0
+}
+
+expect pool([], 3).total() == 0
