@@ -170,3 +170,29 @@ fn together(groups: [Size], more: [Size]) -> List<Size> {
   for at, group in groups { both.push(group + more[at]) }
   both
 }
+
+pub data Journey { from: Size, to: Size, riders: Size }
+
+// Each pair of stops that somebody rode between.
+pub fn Journeys.list(self) -> List<Journey> {
+  claim every journey in result {
+    journey.from < journey.to < @calls.size
+      and journey.riders == @arrivals[journey.to][journey.from]
+  }
+
+  claim result.sum(journey => Int(journey.riders)) == @calls.sum(call => Int(call.exits))
+
+  var found = List<Journey>()
+  for to, origins in @arrivals {
+    invariant found.sum(journey => Int(journey.riders)) == @calls[..to].sum(call => Int(call.exits))
+
+    for from, riders in origins {
+      invariant found.sum(journey => Int(journey.riders))
+        == @calls[..to].sum(call => Int(call.exits)) + origins[..from].sum()
+
+      if riders > 0 { found.push(Journey { from, to, riders }) }
+    }
+  }
+
+  found
+}

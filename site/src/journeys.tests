@@ -34,3 +34,8 @@ test "several trips' journeys are added together" {
 }
 
 expect pool([], 3).total() == 0
+
+test "the list leaves out the pairs that nobody rode between" {
+  expect pool([repair(trip_of("4/- 3/4 -/3"))], 3).list()
+    == [Journey { from: 0, to: 1, riders: 4 }, Journey { from: 1, to: 2, riders: 3 }]
+}
