@@ -1,3 +1,4 @@
+import ./sheet { Sheet }
 import ./trip { Call, Count, Entry, Trip }
 
 // Reads a trip such as "5/0 3/2=6 -/6", which has boardings/exits for each stop, and then any head
@@ -45,4 +46,11 @@ pub fn trip_from(stops: [Drawn], last_boardings: Few?, last_exits: Few?) -> Trip
   })
 
   Trip { name: "Generated", entries }
+}
+
+// A sheet whose stops are named by letters, and whose trips are written as for `trip_of`.
+pub fn sheet_of(trips: [Str]) -> Sheet {
+  named = List.filled_by(trips.size, at => Trip { ..trip_of(trips[at]), name: "T{at + 1}" })
+  stops = List.filled_by(named[0].entries.size, stop => "{Char(u8('A') + u8(stop))}")
+  Sheet("Test Line", stops, named) catch _ { panic("the test's trips don't make a sheet") }
 }

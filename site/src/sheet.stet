@@ -1,0 +1,139 @@
+// The planner's sheet: a line's stops in one direction, and the trips that were counted along it.
+// It holds only what was typed. Corrections are worked out from it, and have no place in it.
+import json { Json }
+import ./trip { Entry, Trip }
+
+// These keep the grid quick to draw.
+pub const max_stops = 60
+pub const max_trips = 60
+
+// How many riders a tram has room for.
+pub type Capacity = Int where 1 <= it <= 999, "A tram's capacity is a whole number from 1 to 999."
+
+const usual_capacity = 150
+
+pub type Sheet {
+  pub name: Text,
+  pub capacity: Capacity,
+  pub readonly stops: List<Text>,
+  pub readonly trips: List<Trip>,
+}
+  claim 2 <= @stops.size <= max_stops and 1 <= @trips.size <= max_trips
+  claim every trip in @trips { trip.entries.size == @stops.size }
+
+pub Sheet is Json
+
+pub type Misfit = stop_count | trip_count | ragged_trip
+
+pub fn Sheet.new(name: Str, stops: [Text], trips: [Trip]) -> Sheet {
+  claim if succeeds { result.stops == stops and result.trips == trips }
+
+  if stops.size < 2 or stops.size > max_stops { fail Misfit.stop_count }
+  if trips.is_empty() or trips.size > max_trips { fail Misfit.trip_count }
+  if trips.any(trip => trip.entries.size != stops.size) { fail Misfit.ragged_trip }
+  Sheet { name, capacity: usual_capacity, stops, trips }
+}
+
+// A sheet with one trip to fill in.
+pub fn Sheet.blank(name: Str, stops: [Text]) -> Sheet {
+  if stops.size < 2 { fail Misfit.stop_count }
+  Sheet(name, stops, [blank_trip("Trip 1", stops.size)])
+}
+
+fn blank_trip(name: Str, stops: Size) -> Trip {
+  require stops >= 2
+
+  Trip { name, entries: List.filled(stops, Entry {}) }
+}
+
+// A name may be left blank, so anything that speaks of a stop or a trip uses these.
+pub fn Sheet.stop_name(self, stop: Size) -> Text {
+  if @stops[stop].is_blank() { "Stop {stop + 1}" } else { @stops[stop] }
+}
+
+pub fn Sheet.trip_name(self, trip: Size) -> Text {
+  if @trips[trip].name.is_blank() { "Trip {trip + 1}" } else { @trips[trip].name }
+}
+
+pub fn Sheet.write(edit self, trip: Size, stop: Size, entry: Entry) {
+  require trip < @trips.size and stop < @stops.size
+  require stop < @stops.size - 1 or entry.head_count is none
+  claim @trips.size == old @trips.size and @stops == old @stops
+  claim @trips[trip].entries == (old @trips)[trip].entries.with_item_at(stop, entry)
+  claim every other, was in old @trips { other == trip or @trips[other] == was }
+
+  @trips[trip].entries[stop] = entry
+}
+
+pub fn Sheet.rename_stop(edit self, stop: Size, name: Str) {
+  claim @trips == old @trips
+
+  @stops[stop] = name
+}
+
+pub fn Sheet.rename_trip(edit self, trip: Size, name: Str) {
+  claim has_same_counts(self, old self)
+
+  @trips[trip].name = name
+}
+
+pub fn Sheet.set_aside(edit self, trip: Size, is_set_aside: Bool) {
+  claim has_same_counts(self, old self)
+
+  @trips[trip].is_set_aside = is_set_aside
+}
+
+spec fn has_same_counts(a: Sheet, b: Sheet) -> Bool {
+  a.trips.size == b.trips.size
+    and (every at, trip in a.trips { trip.entries == b.trips[at].entries })
+}
+
+pub fn Sheet.add_trip(edit self) {
+  require @trips.size < max_trips
+  claim @trips.size == old @trips.size + 1 and (old @trips).is_prefix_of(@trips)
+
+  var number = @trips.size + 1
+  while @trips.any(trip => trip.name == "Trip {number}") { number += 1 }
+  @trips.push(blank_trip("Trip {number}", @stops.size))
+}
+
+pub fn Sheet.remove_trip(edit self, trip: Size) {
+  require trip < @trips.size and @trips.size > 1
+  claim @trips == (old @trips).without(trip)
+
+  _ = @trips.remove(trip)
+}
+
+// Adds a stop with no name and no counts, which then has this place along the line.
+pub fn Sheet.insert_stop(edit self, stop: Size) {
+  require stop <= @stops.size < max_stops
+  claim @trips.size == old @trips.size
+  claim every at, was in old @trips { @trips[at].entries.without(stop) == was.entries }
+
+  @stops.insert(stop, "")
+  @trips = @trips.map(trip => with_stop(trip, stop))
+}
+
+fn with_stop(take trip: Trip, stop: Size) -> Trip {
+  trip.entries.insert(stop, Entry {})
+  trip
+}
+
+// If it's the last stop, the head counts that were taken on the way to it go too.
+pub fn Sheet.remove_stop(edit self, stop: Size) {
+  require stop < @stops.size and @stops.size > 2
+  claim @trips.size == old @trips.size
+  claim if stop < @stops.size {
+    every at, was in old @trips { @trips[at].entries == was.entries.without(stop) }
+  }
+
+  _ = @stops.remove(stop)
+  @trips = @trips.map(trip => without_stop(trip, stop))
+}
+
+fn without_stop(trip: Trip, stop: Size) -> Trip {
+  var entries = trip.entries
+  _ = entries.remove(stop)
+  entries[entries.size - 1].head_count = none
+  Trip { ..trip, entries }
+}
