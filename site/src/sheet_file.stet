@@ -1,0 +1,139 @@
+// A sheet as a CSV file. It's laid out like the grid, with a row for each stop, and with columns
+// such as "07:05 on", "07:05 off" and "07:05 head count" for each trip.
+import csv
+import ./journeys { Journeys }
+import ./measure { Measure }
+import ./repair { repair }
+import ./sheet { Sheet, max_stops, max_trips }
+import ./trip { Count, Entry, Trip, leaving, max_count }
+
+// The columns that end with this are skipped on reading, so corrections never come back as counts.
+const corrected = "(corrected)"
+
+pub data Unreadable { reason: Text }
+
+pub fn write_counts(sheet: Sheet) -> Text {
+  repairs = sheet.trips.map(repair)
+  var file = csv.Writer.for_people(',')
+  file.write_cell("Stop")
+  for trip in 0..sheet.trips.size {
+    name = sheet.trip_name(trip)
+    for measure in Measure.all { file.write_cell("{name} {measure.label}") }
+    for label in ["on", "off", "load"] { file.write_cell("{name} {label} {corrected}") }
+  }
+
+  for stop in 0..sheet.stops.size {
+    file.end_row()
+    file.write_cell(sheet.stop_name(stop))
+    for repaired in repairs {
+      for measure in Measure.all {
+        file.write_cell(
+          measure.in_entry(repaired.trip.entries[stop]).map(count => "{count}") else ""
+        )
+      }
+
+      call = repaired.calls[stop]
+      for riders in [Int(call.boardings), call.exits, leaving(repaired.calls, stop)] {
+        file.write_cell(if stop < repaired.trip.stops_counted() { "{riders}" } else { "" })
+      }
+    }
+  }
+
+  file.take_text()
+}
+
+pub fn write_journeys(sheet: Sheet, journeys: Journeys) -> Text {
+  var file = csv.Writer.for_people(',')
+  file.write_row(["From", "To", "Estimated riders"])
+  for journey in journeys.list().sorted_by(journey => journey.from) {
+    file.write_row([sheet.stop_name(journey.from), sheet.stop_name(journey.to), "{journey.riders}"])
+  }
+
+  file.take_text()
+}
+
+pub fn read_counts(name: Str, text: Str) -> Sheet {
+  cells = table_of(text)
+  header = cells.first() else fail Unreadable { reason: "It's empty." }
+  rows = cells[1..]
+  if rows.size < 2 or rows.size > max_stops {
+    fail Unreadable { reason: "It needs a row for each of 2 to {max_stops} stops." }
+  }
+
+  if rows.first_where(
+    row => row.size > header.size and row[header.size..].any(cell => not cell.is_empty())
+  ) is some(row) {
+    fail Unreadable { reason: "The row for {row[0]} has more cells than there are headings." }
+  }
+
+  trips = trip_columns(header).map(columns => read_trip(columns, header, rows))
+  Sheet(name, rows.map(row => row[0]), trips) catch _ {
+    fail Unreadable { reason: "It needs columns for 1 to {max_trips} trips." }
+  }
+}
+
+// The file's cells, without the rows that have nothing in them.
+fn table_of(text: Str) -> List<List<Text>> {
+  separator = csv.guess_separator(text)
+  rows = csv.rows(csv.repair(text, separator), separator) catch problem {
+    fail Unreadable { reason: "It isn't a CSV file ({problem})." }
+  }
+
+  rows
+    .map(row => row.map(cell => csv.unescape_formula(cell.trim())))
+    .filter(row => row.any(cell => not cell.is_empty()))
+}
+
+// Which of the file's columns has each of a trip's measures.
+data TripColumns { name: Text, places: Map<Measure, Size> = Map() }
+
+// A trip's columns are side by side, so two trips may have the same name.
+fn trip_columns(header: [Text]) -> List<TripColumns> {
+  var trips = List<TripColumns>()
+  for place, heading in header {
+    if place == 0 or heading.ends_with(corrected) { continue }
+    (name, measure) = read_heading(heading) else fail Unreadable {
+      reason: "The heading “{heading}” should be a trip's name and then “on”, “off” or “head count”.",
+    }
+
+    is_same_trip = trips.last() is some(last) and last.name == name and not last.places.has(measure)
+    if not is_same_trip { trips.push(TripColumns { name }) }
+    trips[trips.size - 1].places[measure] = place
+  }
+
+  trips
+}
+
+fn read_heading(heading: Str) -> (Text, Measure)? {
+  measure = try Measure.all.first_where(it => heading.lower_ascii().ends_with(" {it.label}"))
+  (heading.first_bytes(heading.size - measure.label.size).trim(), measure)
+}
+
+fn read_trip(columns: TripColumns, header: [Text], rows: [List<Text>]) -> Trip {
+  if not columns.places.has(:boardings) or not columns.places.has(:exits) {
+    fail Unreadable { reason: "{columns.name} needs an “on” and an “off” column, side by side." }
+  }
+
+  var entries = List.filled(rows.size, Entry {})
+  for measure, place in columns.places {
+    for stop, row in rows {
+      cell = row.get(place) else continue
+      if cell.is_empty() { continue }
+      count = count_of(cell) else fail Unreadable {
+        reason: "“{cell}”, under “{header[place]}” at {row[0]}, isn't a whole number from 0 to {max_count}.",
+      }
+
+      measure.write(edit entries[stop], count)
+    }
+  }
+
+  if entries[entries.size - 1].head_count is not none {
+    fail Unreadable {
+      reason: "{columns.name} has a head count at the last stop, which no tram leaves.",
+    }
+  }
+
+  Trip { name: columns.name, entries }
+}
+
+fn count_of(cell: Str) -> Count? { Count.of(try cell.to_int()) }

@@ -1,0 +1,52 @@
+import ./helpers { Drawn, Few, sheet_of, trip_from, trip_of }
+import ./journeys { pool }
+
+fn refusal(text: Str) -> Text {
+  _ = read_counts("Line", text) catch problem { return problem.reason }
+  "read"
+}
+
+test "a file has the counts as they were typed, and the corrections beside them" {
+  expect write_counts(sheet_of(["5/-=7 0/2 -/-"])).lines() == [
+    "Stop,T1 on,T1 off,T1 head count,T1 on (corrected),T1 off (corrected),T1 load (corrected)",
+    "A,5,,7,7,0,7",
+    "B,0,2,,0,2,5",
+    "C,,,,,,",
+  ]
+}
+
+test "the journeys are listed by where they start" {
+  sheet = sheet_of(["10/- 3/4 5/3 -/11"])
+  expect write_journeys(sheet, pool(sheet.trips.map(repair), 4)).lines()
+    == ["From,To,Estimated riders", "A,B,4", "A,C,2", "A,D,4", "B,C,1", "B,D,2", "C,D,5"]
+}
+
+test "a file reads back as it was written" (stops: List<Drawn>, ons: Few?, offs: Few?) {
+  trip = Trip { ..trip_from(stops[..min(stops.size, 50)], ons, offs), name: "=Sign on" }
+  names = List.filled_by(trip.entries.size, stop => "-Café, \"{stop}\"; east")
+  sheet = Sheet("Line", names, [trip, trip])
+  expect read_counts("Line", write_counts(sheet)) == sheet
+}
+
+test "a file may have semicolons, capitals, short rows and its own order" {
+  sheet = read_counts("Line", "\u{feff}Stop;Early OFF;Early On\r\nA;; 5\r\n;;\r\nB;5\r\n")
+  expect sheet.stops == ["A", "B"]
+  expect sheet.trips == [Trip { ..trip_of("5/- -/5"), name: "Early" }]
+}
+
+test "a file that can't be read is refused with the reason" {
+  expect refusal("") == "It's empty."
+  expect refusal("Stop,X on,X off\nA,1,0") == "It needs a row for each of 2 to 60 stops."
+  expect refusal("Stop\nA\nB") == "It needs columns for 1 to 60 trips."
+  expect refusal("Stop,Riders\nA,1\nB,2").starts_with("The heading “Riders” should be")
+  expect refusal("Stop,X on\nA,1\nB,2") == "X needs an “on” and an “off” column, side by side."
+  expect refusal("Stop,X on,X off\nA,1,0,7\nB,0,1").starts_with("The row for A has more cells")
+  expect refusal("Stop,X on,X off\nA,1,0\nB,0,-1")
+    == "“-1”, under “X off” at B, isn't a whole number from 0 to 999."
+  expect refusal("Stop,X on,X off,X head count\nA,1,0,\nB,0,1,3").starts_with("X has a head count")
+}
+
+test "no text makes the reader panic" (text: Text) {
+  _ = refusal(text)
+  _ = refusal("Stop,X on,X off\n{text}")
+}
