@@ -1,7 +1,8 @@
 // The planner's sheet: a line's stops in one direction, and the trips that were counted along it.
 // It holds only what was typed. Corrections are worked out from it, and have no place in it.
 import json { Json }
-import ./trip { Entry, Trip }
+import ./measure { Measure }
+import ./trip { Count, Entry, Trip }
 
 // These keep the grid quick to draw.
 pub const max_stops = 60
@@ -55,14 +56,30 @@ pub fn Sheet.trip_name(self, trip: Size) -> Text {
   if @trips[trip].name.is_blank() { "Trip {trip + 1}" } else { @trips[trip].name }
 }
 
-pub fn Sheet.write(edit self, trip: Size, stop: Size, entry: Entry) {
-  require trip < @trips.size and stop < @stops.size
-  require stop < @stops.size - 1 or entry.head_count is none
-  claim @trips.size == old @trips.size and @stops == old @stops
-  claim @trips[trip].entries == (old @trips)[trip].entries.with_item_at(stop, entry)
-  claim every other, was in old @trips { other == trip or @trips[other] == was }
+// Where a count is in the sheet.
+pub data Place { trip: Size, stop: Size, measure: Measure }
 
-  @trips[trip].entries[stop] = entry
+// No tram leaves the last stop, so there's no place for a head count there.
+pub fn Sheet.has(self, place: Place) -> Bool {
+  stops = if place.measure == :head_count { @stops.size - 1 } else { @stops.size }
+  place.trip < @trips.size and place.stop < stops
+}
+
+pub fn Sheet.count_at(self, place: Place) -> Count? {
+  place.measure.in_entry(@trips[place.trip].entries[place.stop])
+}
+
+pub fn Sheet.write(edit self, place: Place, count: Count?) {
+  require @has(place)
+  claim @trips.size == old @trips.size and @stops == old @stops
+  claim @count_at(place) == count
+  claim every other: Place {
+    if other != place and @has(other) { @count_at(other) == old @count_at(other) }
+  }
+
+  var entry = copy @trips[place.trip].entries[place.stop]
+  place.measure.write(edit entry, count)
+  @trips[place.trip].entries[place.stop] = entry
 }
 
 pub fn Sheet.rename_stop(edit self, stop: Size, name: Str) {

@@ -5,7 +5,7 @@ import ./journeys { Journeys }
 import ./measure { Measure }
 import ./repair { repair }
 import ./sheet { Sheet, max_stops, max_trips }
-import ./trip { Count, Entry, Trip, leaving, max_count }
+import ./trip { Entry, Trip, leaving, max_count, read_count }
 
 // The columns that end with this are skipped on reading, so corrections never come back as counts.
 const corrected = "(corrected)"
@@ -119,7 +119,7 @@ fn read_trip(columns: TripColumns, header: [Text], rows: [List<Text>]) -> Trip {
     for stop, row in rows {
       cell = row.get(place) else continue
       if cell.is_empty() { continue }
-      count = count_of(cell) else fail Unreadable {
+      count = read_count(cell) else fail Unreadable {
         reason: "“{cell}”, under “{header[place]}” at {row[0]}, isn't a whole number from 0 to {max_count}.",
       }
 
@@ -135,5 +135,3 @@ fn read_trip(columns: TripColumns, header: [Text], rows: [List<Text>]) -> Trip {
 
   Trip { name: columns.name, entries }
 }
-
-fn count_of(cell: Str) -> Count? { Count.of(try cell.to_int()) }

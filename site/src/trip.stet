@@ -5,6 +5,8 @@ pub const max_count = 999
 
 pub type Count = Int where 0 <= it <= max_count, "must be a whole number from 0 to 999"
 
+pub fn read_count(text: Str) -> Count? { Count.of(try text.trim().to_int()) }
+
 // What was written down at one stop. A head count is the exact number of riders aboard as the tram
 // leaves.
 pub data Entry { boardings: Count? = none, exits: Count? = none, head_count: Count? = none }

@@ -1,0 +1,85 @@
+import test_tabs { css, open_tab, role }
+import ./page_helpers { lit_loads, loads, open_sheet, verdicts }
+
+with test_tabs
+
+test "the grid shows the counts, with the corrections beside them" {
+  tab = open_sheet(["30/- 10/0 0/9 -/23"])
+  expect tab.value("T1 on at A") == "30" and tab.value("T1 off at D") == "23"
+  expect tab.texts(css(".count.boardings ins")) == ["−3", "−1"]
+  expect tab.texts(css(".count.exits ins")) == ["+1", "+3"]
+  expect loads(tab) == ["30 →27", "40 →36", "31 →26", "8 →0"]
+  expect tab.texts(css(".counts tfoot .figures")) == ["40 →36", "32 →36"]
+  expect lit_loads(tab) == ["8 →0"] and verdicts(tab) == ["Out by 8"]
+}
+
+test "an impossible load lights up before the field is left, and goes out once it's mended" {
+  tab = open_sheet(["5/- 0/2 -/3"])
+  expect lit_loads(tab).is_empty() and verdicts(tab) == ["Balances"]
+  tab.type("T1 off at B", "6")
+  expect lit_loads(tab) == ["−1 →2", "−4 →0"]
+  expect tab.has_text(css(".counts"), "6 riders got off, with 5 aboard.")
+  tab.type("T1 off at B", "2")
+  expect lit_loads(tab).is_empty()
+}
+
+test "a head count moves the correction to its own side" {
+  tab = open_sheet(["40/- 3/2 -/43"])
+  tab.type("T1 head count at A", "40")
+  expect loads(tab) == ["40", "41", "−2 →0"]
+  tab.type("T1 head count at A", "42")
+  expect loads(tab) == ["40 →42", "41 →43", "−2 →0"] and lit_loads(tab) == ["40 →42", "−2 →0"]
+}
+
+test "a trip that's half typed has no loads further on, and needn't end empty" {
+  tab = open_sheet(["5/- 1/2 -/- -/-", "-/- -/- -/- -/-"])
+  expect loads(tab) == ["5", "4"] and lit_loads(tab).is_empty()
+  expect verdicts(tab) == ["Unfinished", "No counts yet"]
+}
+
+test "text that isn't a count leaves the count as it was" {
+  tab = open_sheet(["5/- -/5"])
+  text = each("1000", "-1", "1.5", "x")
+  tab.type("T1 on at A", "100")
+  tab.type("T1 on at A", text)
+  expect tab.value("T1 on at A") == text and loads(tab) == ["5", "0"]
+  tab.click("T1 off at B")
+  expect tab.value("T1 on at A") == "5" and tab.is_disabled("Undo")
+  expect tab.has_text(css(".toasts"), "“{text}” isn't a whole number from 0 to 999")
+}
+
+test "Escape takes back what was typed" {
+  tab = open_sheet(["5/- -/5"])
+  tab.type("T1 on at A", "77")
+  tab.press("escape")
+  expect tab.value("T1 on at A") == "5" and verdicts(tab) == ["Balances"]
+}
+
+test "the keys typed in one field are one step to undo" {
+  tab = open_sheet(["5/- -/5"])
+  tab.type("T1 on at A", "1")
+  tab.type("T1 on at A", "12")
+  tab.type("T1 off at B", "")
+  tab.click("Undo")
+  expect tab.value("T1 on at A") == "12" and tab.value("T1 off at B") == "5"
+  tab.click("Undo")
+  expect tab.value("T1 on at A") == "5" and tab.is_disabled("Undo")
+  tab.click("Redo")
+  expect tab.value("T1 on at A") == "12"
+}
+
+test "a reload brings back the counts, and not their corrections" {
+  tab = open_sheet(["5/- -/5"])
+  tab.type("T1 on at A", "9")
+  tab.reload()
+  expect tab.value("T1 on at A") == "9" and tab.value("T1 off at B") == "5"
+}
+
+test "two tabs share the sheet, and neither can undo the other's work" {
+  (first, second) = (open_sheet(["5/- -/5"]), open_tab("/"))
+  first.type("T1 on at A", "9")
+  second.type("T1 off at B", "8")
+  first.press("escape")
+  expect first.value("T1 off at B") == "8" and second.value("T1 on at A") == "9"
+  expect first.is_disabled("Undo")
+}

@@ -1,0 +1,14 @@
+// The sheet that a first visit shows. The line is made up, and so are its counters' slips.
+import ./sheet { Sheet }
+import ./sheet_file
+
+const counts: Str = embed "example.csv"
+
+pub fn example() -> Sheet {
+  var sheet = sheet_file.read_counts("Harbor Line, morning inbound", counts) catch problem {
+    panic("{problem.reason}")
+  }
+
+  sheet.capacity = 120
+  sheet
+}

@@ -1,0 +1,31 @@
+// How the page puts its findings into words.
+import ./problems { Problem }
+import ./repair { Repair }
+
+// A number with a true minus sign.
+pub fn number(n: Int) -> Text {
+  if n < 0 { "−{(-n).with_commas()}" } else { n.with_commas() }
+}
+
+pub fn signed(n: Int) -> Text {
+  if n > 0 { "+{number(n)}" } else { number(n) }
+}
+
+pub fn riders(count: Int) -> Text { count.with_noun("rider") }
+
+pub fn explain(problem: Problem) -> Text {
+  match problem {
+    :below_zero(load) => "The tram arrives with {number(load)} aboard."
+    :too_many_exits(exits, aboard) => "{riders(exits)} got off, with {aboard} aboard."
+    :misses_head_count(load, heads) =>
+      "The counts leave {number(load)} aboard, but the head count is {heads}."
+    :left_aboard(load) => "The trip ends with {riders(load)} still aboard."
+  }
+}
+
+// A trip's state, in a word or two.
+pub fn verdict(repair: Repair) -> Text {
+  if repair.trip.stops_counted() == 0 { return "No counts yet" }
+  if not repair.trip.is_complete() { return "Unfinished" }
+  if repair.size() == 0 { "Balances" } else { "Out by {number(repair.size())}" }
+}

@@ -1,0 +1,60 @@
+// The sheet that's open. It's saved in the browser at every change, and any change can be undone.
+import storage
+import extra/undo
+import ./example { example }
+import ./repair { repair }
+import ./sheet { Sheet }
+
+live store = storage.slot("sheet", example(), on.outside_change: forget_history())
+
+var history = undo.History<Sheet>.new(max_steps: 200)
+
+// The sheet as it was before the field that has the focus was typed in.
+var before_typing: Sheet? = none
+
+pub live sheet = @store.value
+pub live repairs = @sheet.trips.map(repair)
+
+live has_typed = @before_typing is some(before) and before != @sheet
+pub live can_undo = @has_typed or @history.can_undo()
+pub live can_redo = not @has_typed and @history.can_redo()
+
+// Makes a change that's one step to undo.
+pub fn change(make_change: fn(edit Sheet)) {
+  finish_typing()
+  type_change(make_change)
+  finish_typing()
+}
+
+// Makes the change for one keystroke. Until `finish_typing`, these are all one step.
+pub fn type_change(make_change: fn(edit Sheet)) {
+  if @before_typing is none { @before_typing = @sheet }
+  var changed = copy @sheet
+  make_change(edit changed)
+  @store.set(changed)
+}
+
+pub fn finish_typing() {
+  before = replace(edit @before_typing, none) else return
+  if before != @sheet { @history.record(before) }
+}
+
+pub fn cancel_typing() { @store.set(replace(edit @before_typing, none) else return) }
+
+pub fn undo_change() {
+  finish_typing()
+  var earlier = copy @sheet
+  if @history.undo(edit earlier) { @store.set(earlier) }
+}
+
+pub fn redo_change() {
+  finish_typing()
+  var later = copy @sheet
+  if @history.redo(edit later) { @store.set(later) }
+}
+
+// Another tab has changed the sheet, and an Undo here would erase its work.
+fn forget_history() {
+  @history.clear()
+  @before_typing = none
+}
