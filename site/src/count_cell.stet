@@ -1,11 +1,16 @@
 // One count's field. It always holds what was typed, and a correction is drawn beside it.
 import browser
 import widgets/toasts
+import ./grid_moves
 import ./selection
 import ./sheet { Place }
 import ./trip { Count, max_count, read_count }
 import ./wording
 import ./workbook
+
+fn id_of(place: Place) -> HtmlName { "count-{place.trip}-{place.stop}-{place.measure.name}" }
+
+pub fn focus_count(place: Place) { Window.focus(id_of(place)) }
 
 pub view CountCell(place: Place, count: Count?, correction: Int) {
   // Text that isn't a count stays in the field to be mended, and isn't put in the sheet.
@@ -46,8 +51,41 @@ pub view CountCell(place: Place, count: Count?, correction: Int) {
     workbook.cancel_typing()
   }
 
+  fn press(event: KeyEvent) {
+    is_command = event.ctrl or event.meta
+    if is_command and event.key.lower_ascii() is "z" | "y" {
+      step_history(is_back: event.key.lower_ascii() == "z" and not event.shift)
+    } else if not event.alt and (not event.shift or event.key == "Enter") {
+      key = if event.shift { "ArrowUp" } else { event.key }
+      focus_count(grid_moves.after_key(workbook.sheet, place, key, is_command) else return)
+    } else {
+      return
+    }
+
+    event.prevent_default()
+  }
+
+  fn step_history(is_back: Bool) {
+    if @mistyped is not none { return cancel() }
+    if is_back { workbook.undo_change() } else { workbook.redo_change() }
+  }
+
+  fn paste(event: TextEvent) {
+    // A single value is left to the field.
+    if not event.text.has('\t') and not event.text.has('\n') { return }
+    event.prevent_default()
+    changed = grid_moves.pasted(workbook.sheet, place, event.text) catch problem {
+      return toasts.show("Nothing was pasted. {problem.reason}", kind: :error)
+    }
+
+    @mistyped = none
+    workbook.change(sheet => sheet = copy changed)
+  }
+
   <td class="count {place.measure.name}" class.corrected={correction != 0}>
     <input
+      id={id_of(place)}
+      tabindex={if selection.trip == place.trip { 0 } else { -1 }}
       inputmode="numeric"
       autocomplete="off"
       aria-label={@label}
@@ -57,7 +95,8 @@ pub view CountCell(place: Place, count: Count?, correction: Int) {
       on.input={take_text(value)}
       on.focus={enter(event.handle)}
       on.blur={leave()}
-      on.keydown.escape={cancel()}
+      on.keydown={if event.key == "Escape" { cancel() } else { press(event) }}
+      on.paste={paste(event)}
     />
     if correction != 0 { <ins>{wording.signed(correction)}</ins> }
   </td>

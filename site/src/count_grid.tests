@@ -83,3 +83,60 @@ test "two tabs share the sheet, and neither can undo the other's work" {
   expect first.value("T1 off at B") == "8" and second.value("T1 on at A") == "9"
   expect first.is_disabled("Undo")
 }
+
+test "the arrows move across trips, and stop at the grid's edges" {
+  tab = open_sheet(["5/- -/5", "7/- -/7"])
+  tab.click("T1 on at A")
+  for key in ["up", "left", "right", "right", "right", "down", "down"] { tab.press(key) }
+  expect tab.is_focused("T2 on at B") and tab.attribute("Trip T2", "aria-pressed") == "true"
+}
+
+test "Enter goes down a column and on to the next, and typing replaces a count" {
+  tab = open_sheet(["5/- -/5"])
+  tab.click("T1 on at A")
+  for key in ["1", "2", "enter", "enter", "enter", "9"] { tab.press(key) }
+  expect tab.value("T1 on at A") == "12" and tab.value("T1 off at B") == "9"
+  tab.press("shift+enter")
+  expect tab.is_focused("T1 off at A")
+}
+
+test "Tab stays with one trip" {
+  tab = open_sheet(["5/- -/5", "7/- -/7"])
+  tab.click("T1 head count at A")
+  tab.press("tab")
+  expect tab.is_focused("T1 on at B")
+}
+
+test "Ctrl+Z undoes the sheet's last change, from inside any count" {
+  tab = open_sheet(["5/- -/5"])
+  tab.type("T1 on at A", "9")
+  tab.type("T1 off at B", "x")
+  tab.press("ctrl+z")
+  expect tab.value("T1 on at A") == "9" and tab.value("T1 off at B") == "5"
+  tab.press("ctrl+z")
+  expect tab.value("T1 on at A") == "5"
+  tab.press("ctrl+shift+z")
+  expect tab.value("T1 on at A") == "9"
+}
+
+test "a block from a spreadsheet is pasted as one step" {
+  tab = open_sheet(["1/- 1/1 -/1", "2/- 2/2 -/2"])
+  tab.paste("T1 on at B", "4\t1\t4\t30\n\t4\t\t\n")
+  expect loads(tab) == ["1", "2", "4", "30 →4", "0", "28 →0"]
+  expect tab.value("T1 head count at B") == "4"
+  tab.click("Undo")
+  expect verdicts(tab) == ["Balances", "Balances"] and tab.is_disabled("Undo")
+}
+
+test "a block that doesn't all fit changes nothing, and the page says why" {
+  tab = open_sheet(["5/- -/5"])
+  (text, reason) = each(
+    ("1\n2\n3", "It runs off the grid"),
+    ("1\t2\t3\t4", "It runs off the grid"),
+    ("1\ntwo", "“two” isn't a whole number"),
+    ("1\t0\t1\n0\t1\t3", "It has a head count at the last stop"),
+  )
+  tab.paste("T1 on at A", text)
+  expect tab.has_text(css(".toasts"), reason)
+  expect tab.value("T1 on at A") == "5" and tab.is_disabled("Undo")
+}
