@@ -52,4 +52,23 @@ main {
   border-radius: 12px;
 }
 
+.panel > header { display: flex; flex-wrap: wrap; align-items: center; gap: 0.5rem 1.25rem }
+.panel h2 { margin: 0; font-size: 1.1rem }
+
 ins { color: var(--pencil); font-weight: 600; text-decoration: none }
+
+/* A bar for each stretch, in a LineFigure. Each is placed by a Scale. */
+.bars { position: relative; display: flex; height: 9rem; margin-top: 1.5rem }
+.bars > div { position: relative; flex: 1 }
+.bars .bar { position: absolute; inset-inline: 1px; bottom: 0; border-radius: 3px 3px 0 0; background: color-mix(in srgb, var(--line) 38%, var(--card)) }
+.bars b { position: absolute; left: 50%; margin-bottom: 3px; padding-inline: 0.2rem; font-size: 0.75rem; line-height: 1.4; translate: -50% }
+
+.legend { display: flex; flex-wrap: wrap; gap: 0.25rem 1.1rem; margin: 0; padding: 0; color: var(--muted-foreground); font-size: 0.78rem; list-style: none }
+.legend li { display: flex; align-items: center; gap: 0.4rem; margin: 0 }
+.legend li::before { content: ""; flex: none; width: 0.9rem; height: 0.7rem; border-radius: 2px }
+.legend .key-load::before { background: color-mix(in srgb, var(--line) 38%, var(--card)) }
+.legend .key-counted::before { height: 0; border-top: 2px dashed var(--foreground); border-radius: 0 }
+.legend .key-impossible::before { border: 0; background: var(--alarm) }
+.legend .key-counted.key-impossible::before { height: 4px }
+.legend .key-correction::before { background: var(--pencil-soft); box-shadow: inset 0 0 0 1px var(--pencil) }
+.legend .key-exact::before { background: var(--amber) }

@@ -2,7 +2,7 @@
 import icons { Icon }
 import widgets/toasts
 import widgets/tooltips
-import ./count_grid { CountGrid }
+import ./counts_section { CountsSection }
 import ./workbook
 
 view Page() {
@@ -31,9 +31,7 @@ view Page() {
       </div>
     </header>
     <main>
-      <section id="counts" class="panel">
-        <CountGrid/>
-      </section>
+      <CountsSection/>
     </main>
     <toasts.ToastList/>
     <tooltips.Tooltips/>

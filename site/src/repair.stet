@@ -1,8 +1,9 @@
 // The corrections that the page proposes for a trip. They're kept beside its counts, and never
 // written into them.
 import ./balance { balance, changes, is_smallest }
+import ./measure { Measure }
 import ./spread { spread }
-import ./trip { Call, Trip, aboard, is_balanced }
+import ./trip { Call, Count, Trip, aboard, is_balanced }
 
 // Only `repair` makes one, so whatever has a Repair can rely on these claims.
 pub type Repair { pub readonly trip: Trip, pub readonly calls: List<Call> }
@@ -20,6 +21,29 @@ pub fn repair(trip: Trip) -> Repair {
 
 // How many boardings and exits are added or taken away.
 pub fn Repair.size(self) -> Int { changes(@trip, @calls) }
+
+// Whether the repair is so large that a slip in typing is likelier than a slip in counting. That's
+// taken to be at least five riders, and over a tenth of those who boarded.
+pub fn Repair.is_doubtful(self) -> Bool {
+  @size() >= 5 and @size() * 10 > @calls.sum(call => Int(call.boardings))
+}
+
+pub data Correction { stop: Size, measure: Measure, counted: Count?, corrected: Size }
+
+// The counts that the repair changes, in order along the line.
+pub fn Repair.corrections(self) -> List<Correction> {
+  var found = List<Correction>()
+  for stop, call in @calls {
+    for (measure, corrected) in [(Measure.boardings, call.boardings), (Measure.exits, call.exits)] {
+      counted = measure.in_entry(@trip.entries[stop])
+      if corrected != (counted else 0) {
+        found.push(Correction { stop, measure, counted, corrected })
+      }
+    }
+  }
+
+  found
+}
 
 // The brief's rules, in its own terms.
 pub proof fn keeps_the_rules(repair: Repair) {

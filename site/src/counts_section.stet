@@ -1,0 +1,35 @@
+// The part of the page in which the counts are typed and repaired.
+import icons { Icon }
+import ./count_cell { focus_count }
+import ./count_grid { CountGrid }
+import ./sheet { Place, max_trips }
+import ./trip_panel { TripPanel }
+import ./workbook
+
+pub view CountsSection() {
+  fn add_trip() {
+    workbook.change(sheet => sheet.add_trip())
+    focus_count(Place { trip: workbook.sheet.trips.size - 1, stop: 0, measure: :boardings })
+  }
+
+  <section id="counts" class="panel">
+    <header>
+      <h2>"Counts"</h2>
+      <ul class="legend">
+        <li class="key-impossible">"A load that can't be true"</li>
+        <li class="key-correction">"A proposed correction. What you typed is never changed"</li>
+      </ul>
+      <div class="row end">
+        <button
+          class="primary"
+          disabled={workbook.sheet.trips.size >= max_trips}
+          on.click={add_trip()}
+        >
+          <Icon name={icons.plus}/>"Add trip"
+        </button>
+      </div>
+    </header>
+    <CountGrid/>
+    <TripPanel/>
+  </section>
+}

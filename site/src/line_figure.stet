@@ -1,0 +1,38 @@
+// A drawing that stands on a map of the line. Its width is shared equally among the stops, and each
+// stop is at the left edge of its share, so the share is also the stretch that leaves it.
+import ./shortening { Route }
+import ./workbook
+
+// The stops outside `route` are drawn as closed.
+pub view LineFigure(children: view(), route: Route? = none, ...figure) {
+  stops = workbook.sheet.stops.size
+  <figure class="line-figure" ...>
+    <div style.min-width="{F64(stops) * 1.6}rem">
+      children()
+      <ol class="line-map" aria-hidden="true">
+        for stop in 0..stops {
+          <li
+            class.closed={route is some(open) and not open.has(stop)}
+            class.cut={route is some(open) and not (open.has(stop) and open.has(stop + 1))}
+          >
+            <span>{workbook.sheet.stop_name(stop)}</span>
+          </li>
+        }
+      </ol>
+    </div>
+  </figure>
+}
+
+// Turns a number of riders into a percentage of a chart's height.
+pub data Scale { low: F64, high: F64 } where low < high
+
+// The smallest scale that has zero and all of these.
+pub fn Scale.around(values: [F64]) -> Scale {
+  var low = 0.0, high = 1.0
+  for value in values { (low, high) = (min(low, value), max(high, value)) }
+  Scale { low, high }
+}
+
+pub fn Scale.at(self, value: F64) -> F64 { @span(value - @low) }
+
+pub fn Scale.span(self, riders: F64) -> F64 { (riders * 1000.0 / (@high - @low)).round() / 10.0 }

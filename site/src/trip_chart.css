@@ -1,0 +1,3 @@
+.as-counted { position: absolute; inset-inline: 1px; margin-bottom: -1px; border-top: 2px dashed var(--foreground) }
+.as-counted.impossible { margin-bottom: -2px; border-top: 4px solid var(--alarm) }
+b.exact { border-radius: 4px; background: var(--amber); color: #1b1500 }

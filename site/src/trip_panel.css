@@ -1,0 +1,16 @@
+.trip-panel { display: grid; grid-template-columns: repeat(auto-fit, minmax(min(100%, 26rem), 1fr)); gap: 1rem 2.5rem; align-items: start }
+.stack { --gap: 0.5rem }
+
+.controls { --gap: 0.5rem 1rem; margin-bottom: 0.25rem }
+.name { display: flex; align-items: center; gap: 0.5rem }
+.name input { width: 8rem; font-weight: 700 }
+
+h3 { margin: 0.4rem 0 0; font-size: 0.875rem }
+p { margin: 0 }
+.advice { color: var(--muted-foreground) }
+
+ul { max-height: 9rem; margin: 0; padding: 0; overflow: auto; list-style: none }
+li { margin: 0 }
+.problems li { padding: 0.1rem 0.6rem; border-left: 3px solid var(--alarm) }
+.corrections { display: flex; flex-wrap: wrap; gap: 0.35rem }
+.corrections li { padding: 0.15rem 0.55rem; border-radius: 6px; background: var(--pencil-soft) }
