@@ -53,7 +53,13 @@ main {
 }
 
 .panel > header { display: flex; flex-wrap: wrap; align-items: center; gap: 0.5rem 1.25rem }
-.panel h2 { margin: 0; font-size: 1.1rem }
+.panel > header :is(h2, h3) { margin: 0; font-size: 1.1rem }
+.panel p { margin: 0 }
+
+.halves { display: grid; grid-template-columns: repeat(auto-fit, minmax(min(100%, 26rem), 1fr)); gap: 1rem 2.5rem; align-items: start }
+.halves > * { min-width: 0 }
+.lead { font-size: 1.05rem }
+.hint { color: var(--muted-foreground); font-size: 0.78rem }
 
 ins { color: var(--pencil); font-weight: 600; text-decoration: none }
 
@@ -72,3 +78,6 @@ ins { color: var(--pencil); font-weight: 600; text-decoration: none }
 .legend .key-counted.key-impossible::before { height: 4px }
 .legend .key-correction::before { background: var(--pencil-soft); box-shadow: inset 0 0 0 1px var(--pencil) }
 .legend .key-exact::before { background: var(--amber) }
+
+/* A cell that's shaded by its number. --heat runs from 0% to 100%. */
+.heat { border-radius: 4px; background: color-mix(in srgb, var(--heat-color, var(--line)) calc(6% + var(--heat) * 0.52), var(--card)) }

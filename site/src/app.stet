@@ -3,6 +3,7 @@ import icons { Icon }
 import widgets/toasts
 import widgets/tooltips
 import ./counts_section { CountsSection }
+import ./estimates_section { EstimatesSection }
 import ./workbook
 
 view Page() {
@@ -32,6 +33,7 @@ view Page() {
     </header>
     <main>
       <CountsSection/>
+      <EstimatesSection/>
     </main>
     <toasts.ToastList/>
     <tooltips.Tooltips/>

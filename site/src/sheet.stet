@@ -56,6 +56,21 @@ pub fn Sheet.trip_name(self, trip: Size) -> Text {
   if @trips[trip].name.is_blank() { "Trip {trip + 1}" } else { @trips[trip].name }
 }
 
+// The places of the trips that estimates may be drawn from. An unfinished trip is left out, since
+// it isn't known where its last riders got off.
+pub fn Sheet.usable_trips(self) -> List<Size> {
+  claim every at, trip in @trips {
+    result.has(at) == (trip.is_complete() and not trip.is_set_aside)
+  }
+
+  var usable = List<Size>()
+  for at, trip in @trips {
+    if trip.is_complete() and not trip.is_set_aside { usable.push(at) }
+  }
+
+  usable
+}
+
 // Where a count is in the sheet.
 pub data Place { trip: Size, stop: Size, measure: Measure }
 

@@ -1,4 +1,3 @@
-.trip-panel { display: grid; grid-template-columns: repeat(auto-fit, minmax(min(100%, 26rem), 1fr)); gap: 1rem 2.5rem; align-items: start }
 .stack { --gap: 0.5rem }
 
 .controls { --gap: 0.5rem 1rem; margin-bottom: 0.25rem }
@@ -6,7 +5,6 @@
 .name input { width: 8rem; font-weight: 700 }
 
 h3 { margin: 0.4rem 0 0; font-size: 0.875rem }
-p { margin: 0 }
 .advice { color: var(--muted-foreground) }
 
 ul { max-height: 9rem; margin: 0; padding: 0; overflow: auto; list-style: none }

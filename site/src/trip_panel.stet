@@ -11,7 +11,7 @@ import ./workbook
 pub view TripPanel() {
   repair = workbook.repairs[selection.trip]
 
-  <section class="trip-panel" aria-label="The chosen trip">
+  <section class="trip-panel halves" aria-label="The chosen trip">
     <div class="stack">
       <TripControls trip={selection.trip} repair={repair} key={selection.trip}/>
       <Diagnosis repair={repair}/>

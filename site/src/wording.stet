@@ -1,6 +1,7 @@
 // How the page puts its findings into words.
 import ./problems { Problem }
 import ./repair { Repair }
+import ./sheet { Sheet }
 
 // A number with a true minus sign.
 pub fn number(n: Int) -> Text {
@@ -28,4 +29,8 @@ pub fn verdict(repair: Repair) -> Text {
   if repair.trip.stops_counted() == 0 { return "No counts yet" }
   if not repair.trip.is_complete() { return "Unfinished" }
   if repair.size() == 0 { "Balances" } else { "Out by {number(repair.size())}" }
+}
+
+pub fn between(sheet: Sheet, from: Size, to: Size) -> Text {
+  "{sheet.stop_name(from)} → {sheet.stop_name(to)}"
 }

@@ -1,0 +1,62 @@
+import test_tabs { BrowserTab, css }
+import ./page_helpers { open_sheet }
+
+with test_tabs
+
+// The first trip's journeys are AB 4, AC 2, AD 4, BC 1, BD 2 and CD 5. The second is corrected to
+// 7 riders, who all go from A to C.
+const trips: List<Str> = ["10/- 3/4 5/3 -/11", "5/-=7 0/0 0/7 -/0"]
+
+fn matrix(tab: BrowserTab) -> Text { tab.texts(css(".matrix .heat")).join(" ") }
+
+fn lead(tab: BrowserTab) -> Text { tab.texts(css(".journey-lead")).join("") }
+
+test "the journeys add up to the corrected boardings and exits" {
+  tab = open_sheet(trips)
+  expect matrix(tab) == "4 9 4 1 2 5"
+  expect tab.texts(css(".matrix tbody .sum")) == ["17", "3", "5"]
+  expect tab.texts(css(".matrix tfoot .sum")) == ["4", "10", "11", "25"]
+  expect lead(tab) == "The most common journey is A → C, with 9 of 25 riders."
+}
+
+test "each arc joins its two stops, and is as thick as it has riders" {
+  tab = open_sheet(["6/- 0/2 0/0 -/4"])
+  expect tab.count(css("#journeys path")) == 2
+  expect tab.attribute(css(`#journeys path[d="M 0 3 A 0.5 1 0 0 1 1 3"]`), "stroke-width") == "7.0"
+  expect tab.attribute(css(`#journeys path[d="M 0 3 A 1.5 3 0 0 1 3 3"]`), "stroke-width") == "14.0"
+}
+
+test "picking a stop follows its riders, until it's picked again" {
+  tab = open_sheet(trips)
+  tab.click("Follow riders from B")
+  expect lead(tab) == "The most common journey from B is B → D, with 2 of 3 riders."
+  expect tab.count(css("#journeys .marked")) == 2
+  tab.click("Follow riders from B")
+  expect tab.count(css("#journeys .marked")) == 0
+}
+
+test "one trip can be looked at by itself, for as long as it's usable" {
+  tab = open_sheet(trips)
+  tab.type("Trips to estimate from", "T2 only")
+  expect matrix(tab) == "0 7 0 0 0 0"
+  tab.click("Follow riders from C")
+  expect lead(tab) == "Nobody rides from C."
+  tab.type("T2 off at D", "")
+  expect matrix(tab) == "4 2 4 1 2 5" and tab.is_visible("Left out: T2 (unfinished)")
+}
+
+test "removing a trip doesn't swap the one that's looked at for another" {
+  tab = open_sheet(["1/- -/1", "2/- -/2", "4/- -/4"])
+  tab.type("Trips to estimate from", "T2 only")
+  tab.click("Remove this trip")
+  expect matrix(tab) == "6"
+}
+
+test "a trip can be left out, and with none there's nothing to estimate" {
+  tab = open_sheet(trips)
+  tab.click("Leave out of the estimates")
+  expect matrix(tab) == "4 2 4 1 2 5" and tab.is_visible("Left out: T2 (by choice)")
+  tab.click("Trip T1")
+  tab.click("Leave out of the estimates")
+  expect tab.has_text(css("main"), "There's nothing to estimate yet.")
+}
