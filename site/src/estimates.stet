@@ -1,4 +1,5 @@
 // The trips that the estimates are drawn from, and their journeys.
+import ./crowding
 import ./journeys { pool }
 import ./workbook
 
@@ -11,6 +12,7 @@ pub live trips: List<Size> = @usable.filter(trip => @only is none or @only == tr
 pub live repairs = @trips.map(trip => workbook.repairs[trip])
 pub live pooled = pool(@repairs, workbook.sheet.stops.size)
 pub live rides = @pooled.list()
+pub live peak = crowding.peak(@pooled.calls)
 
 pub fn choose(trip: Size?) { @chosen = trip }
 

@@ -1,4 +1,5 @@
 // The part of the page that says what the corrected counts show.
+import ./crowding_panel { CrowdingPanel }
 import ./estimates
 import ./journeys_panel { JourneysPanel }
 import ./workbook
@@ -30,6 +31,7 @@ pub view EstimatesSection() {
     </p>
   } else {
     <JourneysPanel/>
+    <CrowdingPanel/>
   }
 }
 

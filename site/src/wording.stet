@@ -34,3 +34,21 @@ pub fn verdict(repair: Repair) -> Text {
 pub fn between(sheet: Sheet, from: Size, to: Size) -> Text {
   "{sheet.stop_name(from)} → {sheet.stop_name(to)}"
 }
+
+pub fn stretch(sheet: Sheet, from: Size) -> Text { between(sheet, from, from + 1) }
+
+// A share to the nearest percent, except that only the whole is 100%, and only nothing is 0%.
+pub fn percent(part: Int, whole: Int) -> Text {
+  if part == 0 { return "0%" }
+  match (part * 200 + whole) / (2 * whole) {
+    0 => "under 1%"
+    100 if part < whole => "over 99%"
+    100 if part > whole => "over 100%"
+    rounded => "{rounded}%"
+  }
+}
+
+expect [percent(0, 0), percent(2, 3), percent(5, 5)] == ["0%", "67%", "100%"]
+
+expect [percent(1, 300), percent(299, 300), percent(301, 300)]
+  == ["under 1%", "over 99%", "over 100%"]

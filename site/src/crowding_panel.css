@@ -1,0 +1,9 @@
+.capacity { display: flex; align-items: center; gap: 0.5rem; margin-inline-start: auto; font-weight: 400 }
+.capacity input { width: 4rem; text-align: right }
+
+.peak .bar, .legend .key-peak::before { background: var(--amber) }
+
+.trip-loads { display: table; width: 100%; margin-top: 0.5rem; overflow: visible; border-collapse: collapse; table-layout: fixed; font-size: 0.75rem }
+.trip-loads td, .trip-loads th { height: auto; padding: 1px; border: 0; line-height: 1.4rem; text-align: center }
+.trip-loads th div { width: calc(100% + 1.4rem); padding-left: 0.3rem; overflow: hidden; text-align: left; text-overflow: ellipsis; white-space: nowrap }
+.heat.over { background: var(--alarm); color: #fff; font-weight: 700 }
