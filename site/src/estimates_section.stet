@@ -2,6 +2,7 @@
 import ./crowding_panel { CrowdingPanel }
 import ./estimates
 import ./journeys_panel { JourneysPanel }
+import ./shortening_panel { ShorteningPanel }
 import ./workbook
 
 pub view EstimatesSection() {
@@ -32,6 +33,7 @@ pub view EstimatesSection() {
   } else {
     <JourneysPanel/>
     <CrowdingPanel/>
+    <ShorteningPanel/>
   }
 }
 
