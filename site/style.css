@@ -53,6 +53,7 @@ main {
 }
 
 .panel > header { display: flex; flex-wrap: wrap; align-items: center; gap: 0.5rem 1.25rem }
+.panel > header > .row { margin-inline-start: auto }
 .panel > header :is(h2, h3) { margin: 0; font-size: 1.1rem }
 .panel p { margin: 0 }
 

@@ -1,5 +1,6 @@
 // A sheet of tram passenger counts, and what can be learned from them once they balance.
 import icons { Icon }
+import widgets/dialog
 import widgets/toasts
 import widgets/tooltips
 import ./counts_section { CountsSection }
@@ -35,6 +36,7 @@ view Page() {
       <CountsSection/>
       <EstimatesSection/>
     </main>
+    <dialog.ConfirmDialog/>
     <toasts.ToastList/>
     <tooltips.Tooltips/>
   </div>

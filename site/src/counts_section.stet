@@ -3,10 +3,13 @@ import icons { Icon }
 import ./count_cell { focus_count }
 import ./count_grid { CountGrid }
 import ./sheet { Place, max_trips }
+import ./stops_dialog { StopsDialog }
 import ./trip_panel { TripPanel }
 import ./workbook
 
 pub view CountsSection() {
+  var is_editing_stops = false
+
   fn add_trip() {
     workbook.change(sheet => sheet.add_trip())
     focus_count(Place { trip: workbook.sheet.trips.size - 1, stop: 0, measure: :boardings })
@@ -20,6 +23,7 @@ pub view CountsSection() {
         <li class="key-correction">"A proposed correction. What you typed is never changed"</li>
       </ul>
       <div class="row end">
+        <button on.click={@is_editing_stops = true}><Icon name={icons.route}/>"Edit stops"</button>
         <button
           class="primary"
           disabled={workbook.sheet.trips.size >= max_trips}
@@ -31,5 +35,6 @@ pub view CountsSection() {
     </header>
     <CountGrid/>
     <TripPanel/>
+    if @is_editing_stops { <StopsDialog on.close={@is_editing_stops = false}/> }
   </section>
 }

@@ -151,6 +151,14 @@ fn with_stop(take trip: Trip, stop: Size) -> Trip {
   trip
 }
 
+// Whether removing this stop would lose anything that was counted.
+pub fn Sheet.has_counts_at(self, stop: Size) -> Bool {
+  is_last = stop == @stops.size - 1
+  @trips.any(trip => {
+    not trip.entries[stop].is_blank() or (is_last and trip.entries[stop - 1].head_count is not none)
+  })
+}
+
 // If it's the last stop, the head counts that were taken on the way to it go too.
 pub fn Sheet.remove_stop(edit self, stop: Size) {
   require stop < @stops.size and @stops.size > 2

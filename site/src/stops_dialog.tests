@@ -1,0 +1,49 @@
+import test_tabs { BrowserTab, css }
+import ./page_helpers { loads, open_sheet, verdicts }
+
+with test_tabs
+
+fn stops(tab: BrowserTab) -> List<Text> { tab.texts(css(".counts tbody .stop")) }
+
+test "a stop is added and named, and the counts stay with their own stops" {
+  tab = open_sheet(["5/- -/5"])
+  tab.click("Edit stops")
+  tab.click("Add a stop before B")
+  expect tab.is_focused("Name of stop 2")
+  tab.type("Name of stop 2", "Mill")
+  tab.press("escape")
+  expect stops(tab) == ["A", "Mill", "B"] and tab.value("T1 off at B") == "5"
+  tab.click("Undo")
+  expect stops(tab) == ["A", "Stop 2", "B"]
+}
+
+test "a stop at the end leaves the trips unfinished, and goes without a question" {
+  tab = open_sheet(["5/- -/5"])
+  tab.click("Edit stops")
+  expect tab.is_disabled("Remove A")
+  tab.click("Add a stop at the end")
+  expect verdicts(tab) == ["Unfinished"]
+  tab.click("Remove Stop 3")
+  expect verdicts(tab) == ["Balances"]
+}
+
+test "a stop that has counts is only removed after a question" {
+  tab = open_sheet(["5/- 1/1 2/2 -/5"])
+  tab.type("Last stop", "3")
+  tab.click("Edit stops")
+  tab.click("Remove B")
+  tab.click("Cancel")
+  expect stops(tab) == ["A", "B", "C", "D"]
+  tab.click("Remove B")
+  tab.click("Remove")
+  tab.click("Done")
+  expect stops(tab) == ["A", "C", "D"] and loads(tab) == ["5", "5", "0"]
+  expect tab.has_text(css(".shortening-lead"), "A → C")
+}
+
+test "the last stop isn't removed unasked if a head count would go with it" {
+  tab = open_sheet(["5/- 0/0=5 -/-"])
+  tab.click("Edit stops")
+  tab.click("Remove C")
+  expect tab.is_visible("Remove C and its counts?")
+}
