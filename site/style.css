@@ -41,6 +41,13 @@ main {
 .masthead .row > button { color: #fff }
 .masthead .row > button:hover, .masthead .row > button[aria-expanded="true"] { background: #ffffff24 }
 
+/* The whole page takes a dropped file, but shouldn't look like a box for one. */
+.page.drop-zone { display: block; padding: 0; border: 0 }
+.page.dropping { outline: 4px dashed var(--amber); outline-offset: -4px }
+
+.sheet-name { width: 100%; height: auto; padding: 0.1rem 0.4rem; margin-inline: -0.4rem; border-color: transparent; background: none; box-shadow: none; font-size: clamp(1.2rem, 3vw, 1.7rem); font-weight: 700; letter-spacing: -0.02em; text-overflow: ellipsis }
+.sheet-name:hover { border-color: var(--input) }
+
 .panel {
   display: grid;
   grid-template-columns: minmax(0, 1fr);

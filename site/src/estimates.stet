@@ -18,7 +18,7 @@ pub fn choose(trip: Size?) { @chosen = trip }
 
 // When a trip comes or goes, the chosen place may be another trip's.
 task forget_choice {
-  restart on workbook.sheet.trips.size
+  restart on workbook.sheet.trips.size, workbook.sheets_opened
 
   @chosen = none
 }

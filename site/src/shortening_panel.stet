@@ -21,7 +21,7 @@ pub live effect = impact(estimates.rides, @route)
 fn first_try() -> Range { Range { low: 0, high: max(@last_stop - 1, 1) } }
 
 task start_over {
-  restart on @last_stop
+  restart on @last_stop, workbook.sheets_opened
 
   @kept = first_try()
 }

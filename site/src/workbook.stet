@@ -5,7 +5,8 @@ import ./example { example }
 import ./repair { repair }
 import ./sheet { Sheet }
 
-live store = storage.slot("sheet", example(), on.outside_change: forget_history())
+live untouched = example()
+live store = storage.slot("sheet", @untouched, on.outside_change: forget_history())
 
 var history = undo.History<Sheet>.new(max_steps: 200)
 
@@ -14,6 +15,15 @@ var before_typing: Sheet? = none
 
 pub live sheet = @store.value
 pub live repairs = @sheet.trips.map(repair)
+
+// This goes up whenever another sheet is opened, so that choices made in the last one are dropped.
+pub var sheets_opened = 0
+
+// Whether anything would be missed if the sheet were replaced.
+pub live has_work = @sheet != @untouched and @sheet.trips.any(trip => trip.stops_counted() > 0)
+
+pub const replacing_warning =
+  "Undo brings it back until the page is reloaded. To keep it, download it first."
 
 live has_typed = @before_typing is some(before) and before != @sheet
 pub live can_undo = @has_typed or @history.can_undo()
@@ -24,6 +34,11 @@ pub fn change(make_change: fn(edit Sheet)) {
   finish_typing()
   type_change(make_change)
   finish_typing()
+}
+
+pub fn open(opened: Sheet) {
+  change(sheet => sheet = copy opened)
+  @sheets_opened += 1
 }
 
 // Makes the change for one keystroke. Until `finish_typing`, these are all one step.

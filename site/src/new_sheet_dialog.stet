@@ -1,0 +1,56 @@
+// The dialog that starts a sheet from a list of stops.
+import widgets/dialog
+import ./sheet { Sheet, max_stops }
+import ./workbook
+
+pub view NewSheetDialog(on.close) {
+  var name = ""
+  var stops = ""
+  var is_refused = false
+
+  live names: List<Text> =
+    @stops.lines().filter(line => not line.is_blank()).map(line => "{line.trim()}")
+
+  fn start() {
+    sheet = Sheet.blank(@name.trim(), @names) catch _ {
+      @is_refused = true
+      return
+    }
+
+    workbook.open(sheet)
+    on.close()
+  }
+
+  // A stray click outside mustn't throw away a long list of stops.
+  <dialog.AlertDialog aria-label="New sheet" on.close={on.close()}>
+    <form on.submit={start()}>
+      <h2>"New sheet"</h2>
+      <label>
+        "Line and direction" <input placeholder="Green Line, northbound" value={edit @name}/>
+      </label>
+      <label>
+        "Stops, one to a line"
+        <textarea rows="8" value={edit @stops} on.input={@is_refused = false}></textarea>
+      </label>
+      <button
+        type="button"
+        class="link"
+        on.click={@stops = workbook.sheet.stops.reversed().join("\n")}
+      >
+        "Use this sheet's stops, in reverse"
+      </button>
+      if @is_refused {
+        <p class="alert danger" role="alert">
+          "A line needs from 2 to {max_stops} stops, and this has {@names.size}."
+        </p>
+      }
+      if workbook.has_work {
+        <p class="muted">"This replaces the sheet that's open. {workbook.replacing_warning}"</p>
+      }
+      <footer>
+        <button type="button" on.click={on.close()}>"Cancel"</button>
+        <button class="primary">"Start counting"</button>
+      </footer>
+    </form>
+  </dialog.AlertDialog>
+}

@@ -1,0 +1,83 @@
+import test_tabs { BrowserTab, css, open_tab, role }
+import ./page_helpers { open_sheet, verdicts }
+
+with test_tabs
+
+fn drop(tab: BrowserTab, name: Str, contents: [u8]) {
+  tab.add_file(name, "text/csv", contents)
+  tab.drop_files(css("main"), [name])
+}
+
+test "a new sheet is started from a list of stops, and can be undone" {
+  tab = open_sheet(["5/- -/5"])
+  tab.click("New")
+  tab.click("Blank sheet…")
+  tab.type("Line and direction", "Hill Line")
+  tab.type("Stops, one to a line", " Foot \n\n")
+  tab.click("Start counting")
+  expect tab.is_visible("A line needs from 2 to 60 stops, and this has 1.")
+  tab.type("Stops, one to a line", " Foot \n\nSummit\n")
+  tab.click("Start counting")
+  expect tab.value("Sheet name") == "Hill Line" and tab.value("Trip 1 on at Foot") == ""
+  expect verdicts(tab) == ["No counts yet"]
+  tab.click("Undo")
+  expect tab.value("T1 on at A") == "5"
+}
+
+test "the way back has the same stops in reverse" {
+  tab = open_sheet(["5/- 0/0 -/5"])
+  tab.click("New")
+  tab.click("Blank sheet…")
+  tab.click("Use this sheet's stops, in reverse")
+  tab.click("Start counting")
+  expect tab.texts(css(".counts tbody .stop")) == ["C", "B", "A"]
+}
+
+test "the example only replaces someone's work if they agree" {
+  tab = open_sheet(["5/- -/5"])
+  answer = each("Cancel", "Replace")
+  tab.click("New")
+  tab.click("The example")
+  tab.click(answer)
+  expect verdicts(tab).size == (if answer == "Cancel" { 1 } else { 6 })
+}
+
+test "a download opens again with its counts, and not their corrections" {
+  tab = open_sheet(["5/-=7 -/6"])
+  tab.click("Download")
+  tab.click("Counts and corrections")
+  file = tab.downloads()[0]
+  expect file.name == "Test Line.csv" and file.text().lines()[1] == "A,5,,7,7,0,7"
+
+  other = open_tab("/", browser: "another")
+  drop(other, file.name, file.body)
+  expect other.value("Sheet name") == "Test Line" and other.value("T1 on at A") == "5"
+  expect verdicts(other) == ["Out by 3"]
+}
+
+test "the journeys that are downloaded are those on the page" {
+  tab = open_sheet(["5/- -/5", "2/-=3 -/2"])
+  tab.type("Trips to estimate from", "T2 only")
+  tab.click("Download")
+  tab.click("Estimated journeys")
+  file = tab.downloads()[0]
+  expect file.name == "Test Line T2 journeys.csv" and file.text().lines()[1..] == ["A,B,3"]
+}
+
+test "a file that can't be read leaves the sheet alone, and the page says why" {
+  tab = open_sheet(["5/- -/5"])
+  drop(tab, "words.csv", "Stop,X on,X off\nA,five,\nB,,5")
+  expect tab.has_text(css(".toasts"), "words.csv wasn't opened. “five”, under “X on” at A")
+  drop(tab, "old.csv", [0xff, 0x41])
+  expect tab.has_text(css(".toasts"), "old.csv wasn't opened. Save it as “CSV UTF-8” first.")
+  expect tab.value("T1 on at A") == "5" and tab.is_disabled("Undo")
+}
+
+test "opening a sheet forgets the trip and the route that were chosen in the last" {
+  tab = open_sheet(["5/- 0/0 -/5", "2/- 0/0 -/2"])
+  tab.type("Trips to estimate from", "T2 only")
+  tab.type("Last stop", "2")
+  drop(tab, "new.csv", "Stop,X on,X off,Y on,Y off\nP,1,,2,\nQ,0,0,0,0\nR,,1,,2")
+  tab.click("Replace")
+  expect tab.texts(css(".shortening-lead")) == ["Running only P → Q strands 3 of 3 riders (100%)."]
+}
