@@ -14,6 +14,7 @@
   --gutter: clamp(0.75rem, 2.5vw, 2rem);
 }
 
+html { scroll-padding-top: 4rem }
 html, body { background: var(--paper); font-variant-numeric: tabular-nums }
 
 main {
@@ -22,10 +23,13 @@ main {
   gap: 1.25rem;
   max-width: 94rem;
   margin-inline: auto;
-  padding: 1.25rem var(--gutter) 3rem;
+  padding: 1rem var(--gutter) 3rem;
 }
 
 .masthead {
+  position: sticky;
+  top: 0;
+  z-index: 5;
   display: flex;
   align-items: center;
   justify-content: space-between;
@@ -37,6 +41,7 @@ main {
 }
 
 .masthead h1 { display: flex; align-items: center; gap: 0.6rem; margin: 0; font-size: 1rem; color: inherit }
+@media (width < 40rem) { .masthead h1 { font-size: 0.75rem; line-height: 1.15 } .masthead .row > button { padding-inline: 0.5rem } }
 .masthead .row { --gap: 0.25rem; flex-wrap: nowrap }
 .masthead .row > button { color: #fff }
 .masthead .row > button:hover, .masthead .row > button[aria-expanded="true"] { background: #ffffff24 }

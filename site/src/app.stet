@@ -2,20 +2,50 @@
 import icons { Icon }
 import uploads
 import widgets/dialog
+import widgets/shortcuts { Command }
 import widgets/toasts
 import widgets/tooltips
 import ./counts_section { CountsSection }
 import ./estimates_section { EstimatesSection }
+import ./findings { Findings }
+import ./help_dialog { HelpDialog }
 import ./sheet_buttons { SheetButtons }
 import ./workbook
 
+type Step = undo | redo
+
+const commands: List<Command<Step>> = [
+  Command { id: :undo, label: "Undo", keys: "mod+z" },
+  Command { id: :redo, label: "Redo", keys: "mod+shift+z" },
+]
+
 view Page() {
-  <uploads.DropZone class="page" on.files={sheet_buttons.open_file(value)}>
+  var listener = shortcuts.Listener()
+
+  fn press(event: KeyEvent) {
+    step = @listener.press(event, commands) else return
+    match step {
+      :undo => workbook.undo_change()
+      :redo => workbook.redo_change()
+    }
+  }
+
+  <uploads.DropZone
+    class="page"
+    on.files={sheet_buttons.open_file(value)}
+    on.keydown={press(event)}
+  >
     // Cells that are copied from a spreadsheet come with a picture, which isn't a file to open.
     <div on.paste={event.stop_propagation()}>
       <Masthead/>
       <main>
+        if workbook.is_unreadable {
+          <p class="alert warning unreadable">
+            "The sheet that was saved in this browser couldn't be read, so this is the example."
+          </p>
+        }
         <SheetName/>
+        <Findings/>
         <CountsSection/>
         <EstimatesSection/>
       </main>
@@ -27,8 +57,10 @@ view Page() {
 }
 
 view Masthead() {
+  var shows_help = false
+
   <header class="masthead">
-    <h1><Icon name={icons.tram_front}/>"Tram Passenger Count Sheet"</h1>
+    <h1><Icon name={icons.tram_front}/><span>"Tram Passenger Count Sheet"</span></h1>
     <div class="row">
       <button
         class="ghost icon"
@@ -49,8 +81,17 @@ view Masthead() {
         <Icon name={icons.redo_2}/>
       </button>
       <SheetButtons/>
+      <button
+        class="ghost icon"
+        aria-label="Help"
+        data-tip="How it works"
+        on.click={@shows_help = true}
+      >
+        <Icon name={icons.circle_question_mark}/>
+      </button>
     </div>
   </header>
+  if @shows_help { <HelpDialog on.close={@shows_help = false}/> }
 }
 
 view SheetName() {

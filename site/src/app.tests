@@ -1,9 +1,56 @@
-import test_tabs { open_tab }
-import ./page_helpers { verdicts }
+import test_tabs { css, open_tab }
+import ./page_helpers { open_sheet, verdicts }
 
 with test_tabs
 
 test "a first visit shows the example, with some trips to repair" {
   expect verdicts(open_tab("/"))
     == ["Balances", "Out by 3", "Out by 5", "Out by 5", "Out by 7", "Balances"]
+}
+
+test "the findings at the top are the results further down" {
+  tab = open_sheet(["10/- 3/4 5/3 -/11", "5/-=7 0/0 0/7 -/0", "1/- 0/4 -/- -/-"])
+  expect tab.texts(css(".findings b")) == ["2 of 3", "25", "A → B", "11 riders"]
+  expect tab.texts(css(".findings span"))
+    == ["5 riders added or taken away", "from 2 trips", "17 riders", "if it's A → C"]
+}
+
+test "with no complete trip, the only finding is about the counts" {
+  expect open_sheet(["-/- -/-"]).texts(css(".findings b")) == ["0 of 1"]
+}
+
+test "Ctrl+Z works outside the grid too" {
+  tab = open_sheet(["5/- -/5", "2/- -/2"])
+  tab.click("Remove this trip")
+  tab.press("ctrl+z")
+  expect verdicts(tab).size == 2
+  tab.press("ctrl+shift+z")
+  expect verdicts(tab).size == 1
+}
+
+test "the help opens and closes" {
+  tab = open_tab("/")
+  tab.click("Help")
+  expect tab.is_visible("Typing counts")
+  tab.click("Close")
+  expect not tab.is_visible("Typing counts")
+}
+
+test "if the saved sheet is damaged, the page says so and shows the example" {
+  tab = open_sheet(["5/- -/5"])
+  expect tab.count(css(".unreadable")) == 0
+  tab.store(:local, "sheet", "\{broken")
+  tab.reload()
+  expect tab.count(css(".unreadable")) == 1 and verdicts(tab).size == 6
+}
+
+test "the page fits a phone" {
+  tab = open_tab("/")
+  tab.resize(360, 740)
+  expect not tab.overflows_horizontally(css("html"))
+}
+
+test "clicking and typing at random never breaks the page" {
+  set_time_limit(120s)
+  open_sheet(["5/- 1/2 -/4", "3/-=4 -/- -/-"]).run_random_steps(150)
 }

@@ -1,10 +1,10 @@
-.count { position: relative; width: 3.05rem; height: 2rem; padding: 0; border: solid var(--border); border-width: 0 1px 1px 0 }
+.count { position: relative; width: 2.9rem; height: 2rem; padding: 0; border: solid var(--border); border-width: 0 1px 1px 0 }
 .count.boardings { border-left: 1px solid var(--input) }
 .count.corrected { background: var(--pencil-soft) }
 
 input {
   display: block;
-  width: 3.05rem;
+  width: 2.9rem;
   height: 2rem;
   min-height: 0;
   padding: 0 1.2rem 0 0;

@@ -1,5 +1,5 @@
 .grid-box {
-  --stop-width: 9rem;
+  --stop-width: 8.5rem;
   position: relative;
   justify-self: start;
   max-width: 100%;
@@ -9,6 +9,7 @@
   border-radius: var(--radius);
 }
 
+@media (width < 40rem) { .grid-box { --stop-width: 7.5rem } }
 @media screen { .grid-box { max-height: 80dvh } }
 
 .counts { display: table; width: max-content; overflow: visible; border-collapse: separate; border-spacing: 0 }

@@ -1,6 +1,7 @@
 .stack { --gap: 0.5rem }
 
 .controls { --gap: 0.5rem 1rem; margin-bottom: 0.25rem }
+label { margin: 0; align-self: center }
 .name { display: flex; align-items: center; gap: 0.5rem }
 .name input { width: 8rem; font-weight: 700 }
 

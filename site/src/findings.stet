@@ -1,0 +1,37 @@
+// The main results, at the top of the page. Each leads to the part that has the details.
+import ./estimates
+import ./shortening_panel
+import ./wording
+import ./workbook
+
+pub view Findings() {
+  to_repair = workbook.repairs.count(repair => repair.size() > 0)
+  <nav class="findings" aria-label="Findings">
+    <a href="#counts">
+      <small>"Trips to repair"</small>
+      <b>"{to_repair} of {workbook.repairs.size}"</b>
+      <span>"{wording.riders(workbook.repairs.sum(repair => repair.size()))} added or taken away"</span>
+    </a>
+    if not estimates.rides.is_empty() { <Estimated/> }
+  </nav>
+}
+
+view Estimated() {
+  source = estimates.only.map(trip => "{workbook.sheet.trip_name(trip)} only") else estimates.trips.size.with_noun("trip")
+  route = shortening_panel.route
+  <a href="#journeys">
+    <small>"Journeys estimated"</small>
+    <b>{wording.number(estimates.pooled.total())}</b>
+    <span>"from {source}"</span>
+  </a>
+  <a href="#crowding">
+    <small>"Most crowded stretch"</small>
+    <b>{wording.stretch(workbook.sheet, estimates.peak.stretch)}</b>
+    <span>{wording.riders(estimates.peak.load)}</span>
+  </a>
+  <a href="#shortening">
+    <small>"Stranded by a shorter route"</small>
+    <b>{wording.riders(shortening_panel.effect.stranded())}</b>
+    <span>"if it's {wording.between(workbook.sheet, route.first, route.last)}"</span>
+  </a>
+}
