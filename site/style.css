@@ -50,7 +50,9 @@ main {
 .page.drop-zone { display: block; padding: 0; border: 0 }
 .page.dropping { outline: 4px dashed var(--amber); outline-offset: -4px }
 
-.sheet-name { width: 100%; height: auto; padding: 0.1rem 0.4rem; margin-inline: -0.4rem; border-color: transparent; background: none; box-shadow: none; font-size: clamp(1.2rem, 3vw, 1.7rem); font-weight: 700; letter-spacing: -0.02em; text-overflow: ellipsis }
+.title { display: flex; flex-wrap: wrap; align-items: baseline; gap: 0 1.5rem }
+.title p { margin: 0 }
+.sheet-name { flex: 1 1 26rem; min-width: 0; height: auto; padding: 0.1rem 0.4rem; margin-inline: -0.4rem; border-color: transparent; background: none; box-shadow: none; font-size: clamp(1.2rem, 3vw, 1.7rem); font-weight: 700; letter-spacing: -0.02em; text-overflow: ellipsis }
 .sheet-name:hover { border-color: var(--input) }
 
 .panel {
@@ -70,6 +72,7 @@ main {
 .panel p { margin: 0 }
 
 .halves { display: grid; grid-template-columns: repeat(auto-fit, minmax(min(100%, 26rem), 1fr)); gap: 1rem 2.5rem; align-items: start }
+.long-line .halves { grid-template-columns: minmax(0, 1fr) }
 .halves > * { min-width: 0 }
 .lead { font-size: 1.05rem }
 .hint { color: var(--muted-foreground); font-size: 0.78rem }

@@ -38,7 +38,7 @@ view Page() {
     // Cells that are copied from a spreadsheet come with a picture, which isn't a file to open.
     <div on.paste={event.stop_propagation()}>
       <Masthead/>
-      <main>
+      <main class.long-line={workbook.sheet.stops.size > 16}>
         if workbook.is_unreadable {
           <p class="alert warning unreadable">
             "The sheet that was saved in this browser couldn't be read, so this is the example."
@@ -95,12 +95,19 @@ view Masthead() {
 }
 
 view SheetName() {
-  <input
-    class="sheet-name"
-    aria-label="Sheet name"
-    placeholder="Name this line"
-    value={workbook.sheet.name}
-    on.input={workbook.type_change(sheet => sheet.name = copy value)}
-    on.blur={workbook.finish_typing()}
-  />
+  <div class="title">
+    <input
+      class="sheet-name"
+      aria-label="Sheet name"
+      placeholder="Name this line"
+      value={workbook.sheet.name}
+      on.input={workbook.type_change(sheet => sheet.name = copy value)}
+      on.blur={workbook.finish_typing()}
+    />
+    if workbook.is_example {
+      <p class="muted">
+        "This is a made-up example. Type over any count, or start your own from New."
+      </p>
+    }
+  </div>
 }

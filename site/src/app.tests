@@ -5,7 +5,7 @@ with test_tabs
 
 test "a first visit shows the example, with some trips to repair" {
   expect verdicts(open_tab("/"))
-    == ["Balances", "Out by 3", "Out by 5", "Out by 5", "Out by 7", "Balances"]
+    == ["Out by 3", "Balances", "Out by 5", "Out by 5", "Out by 7", "Balances"]
 }
 
 test "the findings at the top are the results further down" {

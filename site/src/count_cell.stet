@@ -83,21 +83,23 @@ pub view CountCell(place: Place, count: Count?, correction: Int) {
   }
 
   <td class="count {place.measure.name}" class.corrected={correction != 0}>
-    <input
-      id={id_of(place)}
-      tabindex={if selection.trip == place.trip { 0 } else { -1 }}
-      inputmode="numeric"
-      autocomplete="off"
-      aria-label={@label}
-      aria-invalid={@mistyped is not none}
-      readonly={not workbook.sheet.has(place)}
-      value={@mistyped else count.map(it => "{it}") else ""}
-      on.input={take_text(value)}
-      on.focus={enter(event.handle)}
-      on.blur={leave()}
-      on.keydown={if event.key == "Escape" { cancel() } else { press(event) }}
-      on.paste={paste(event)}
-    />
-    if correction != 0 { <ins>{wording.signed(correction)}</ins> }
+    <label>
+      <input
+        id={id_of(place)}
+        tabindex={if selection.trip == place.trip { 0 } else { -1 }}
+        inputmode="numeric"
+        autocomplete="off"
+        aria-label={@label}
+        aria-invalid={@mistyped is not none}
+        readonly={not workbook.sheet.has(place)}
+        value={@mistyped else count.map(it => "{it}") else ""}
+        on.input={take_text(value)}
+        on.focus={enter(event.handle)}
+        on.blur={leave()}
+        on.keydown={if event.key == "Escape" { cancel() } else { press(event) }}
+        on.paste={paste(event)}
+      />
+      if correction != 0 { <ins>{wording.signed(correction)}</ins> }
+    </label>
   </td>
 }

@@ -1,7 +1,6 @@
 .grid-box {
   --stop-width: 8.5rem;
   position: relative;
-  justify-self: start;
   max-width: 100%;
   overflow: auto;
   scroll-padding: 4.5rem 4rem 2.25rem var(--stop-width);
@@ -26,6 +25,7 @@ thead th, tfoot th, tfoot td { background: var(--muted) }
 .trip.current { background: var(--selected); box-shadow: inset 0 3px var(--line) }
 .trip button { display: flex; align-items: center; justify-content: space-between; gap: 0.5rem; width: 100%; padding: 0.5rem 0.6rem 0.4rem; outline-offset: -2px }
 .trip b { max-width: 7rem; overflow: hidden; text-overflow: ellipsis; color: var(--foreground); font-size: 0.95rem }
+.trip.set-aside b { color: var(--muted-foreground); text-decoration: line-through }
 .counts .measures th { height: 1.6rem; font-size: 0.72rem; text-align: center }
 
 /* The stops are drawn as a route map. */

@@ -49,7 +49,13 @@ pub view CountGrid() {
 }
 
 view TripHeading(trip: Size, name: Str, repair: Repair) {
-  <th class="trip" scope="colgroup" colspan="4" class.current={selection.trip == trip}>
+  <th
+    class="trip"
+    scope="colgroup"
+    colspan="4"
+    class.current={selection.trip == trip}
+    class.set-aside={repair.trip.is_set_aside}
+  >
     <button
       class="plain"
       aria-label="Trip {name}"

@@ -33,8 +33,10 @@ pub view CountsSection() {
         </button>
       </div>
     </header>
-    <CountGrid/>
-    <TripPanel/>
+    <div class="workbench">
+      <CountGrid/>
+      <TripPanel/>
+    </div>
     if @is_editing_stops { <StopsDialog on.close={@is_editing_stops = false}/> }
   </section>
 }

@@ -1,4 +1,4 @@
-/* The findings are drawn as stops on a line. They keep their height, so the grid never jumps. */
+/* The findings are drawn as stops on a line. */
 .findings { display: grid; grid-template-columns: repeat(4, minmax(0, 1fr)); gap: 1rem 0 }
 
 a { position: relative; display: grid; padding: 0.7rem 1rem 0 0; border-top: 4px solid var(--line); border-radius: 0; color: inherit; text-decoration: none }
@@ -6,11 +6,14 @@ a::before { content: ""; position: absolute; top: -10px; left: -2px; box-sizing:
 a:hover::before { background: var(--amber) }
 a > * { overflow: hidden; text-overflow: ellipsis; white-space: nowrap }
 
+.waiting { grid-column: 2 / -1; margin: 0; padding-top: 0.7rem; border-top: 4px dotted var(--input); color: var(--muted-foreground); font-size: 0.8rem }
+
 small, span { color: var(--muted-foreground); font-size: 0.8rem }
 b { font-size: 1.25rem; line-height: 1.35 }
 
 @media (width < 50rem) {
   .findings { grid-template: 1fr 1fr / repeat(2, minmax(0, 1fr)) }
+  .waiting { grid-row: span 2 }
   a { padding-right: 0.4rem }
   b { font-size: 0.95rem }
   small, span { font-size: 0.72rem }

@@ -6,19 +6,30 @@ import ./workbook
 
 pub view Findings() {
   to_repair = workbook.repairs.count(repair => repair.size() > 0)
+
   <nav class="findings" aria-label="Findings">
     <a href="#counts">
       <small>"Trips to repair"</small>
       <b>"{to_repair} of {workbook.repairs.size}"</b>
-      <span>"{wording.riders(workbook.repairs.sum(repair => repair.size()))} added or taken away"</span>
+      <span>
+        "{wording.riders(workbook.repairs.sum(repair => repair.size()))} added or taken away"
+      </span>
     </a>
-    if not estimates.rides.is_empty() { <Estimated/> }
+    if estimates.rides.is_empty() {
+      <p class="waiting">
+        "Journeys, crowding and shorter routes come once a trip is counted to the last stop."
+      </p>
+    } else {
+      <Estimated/>
+    }
   </nav>
 }
 
 view Estimated() {
-  source = estimates.only.map(trip => "{workbook.sheet.trip_name(trip)} only") else estimates.trips.size.with_noun("trip")
+  source = estimates.only.map(trip => "{workbook.sheet.trip_name(trip)} only")
+    else estimates.trips.size.with_noun("trip")
   route = shortening_panel.route
+
   <a href="#journeys">
     <small>"Journeys estimated"</small>
     <b>{wording.number(estimates.pooled.total())}</b>

@@ -5,14 +5,24 @@ pub view HelpDialog(on.close) {
   <dialog.Dialog aria-label="How it works" on.close={on.close()}>
     <h2 tabindex="-1" autofocus>"How it works"</h2>
     <h3>"Typing counts"</h3>
-    <p>"A sheet is one line in one direction. Type 0 if nobody got on or off, and leave a blank if it wasn't counted. Under Heads, put any exact count of those aboard as the tram left."</p>
-    <p>"The arrow keys move, Enter goes down and Escape takes back what you typed. A block from a spreadsheet can be pasted over the On, Off and Heads columns."</p>
+    <p>
+      "A sheet is one line in one direction. Type 0 if nobody got on or off, and leave a blank if it wasn't counted. Under Heads, put any exact count of those aboard as the tram left."
+    </p>
+    <p>
+      "The arrow keys move, Enter goes down and Escape takes back what you typed. A block from a spreadsheet can be pasted over the On, Off and Heads columns."
+    </p>
     <h3>"Corrections"</h3>
-    <p>"The page changes as few riders as it can, so that no load is below zero, every head count is met and a complete trip ends empty. Blanks are filled first, and the rest is shared out, with more for the larger counts."</p>
+    <p>
+      "The page changes as few riders as it can, so that no load is below zero, every head count is met and a complete trip ends empty. Blanks are filled first, and the rest is shared out, with more for the larger counts."
+    </p>
     <h3>"Journeys"</h3>
-    <p>"At each stop, those who get off are drawn from those aboard, in proportion to where they boarded. The totals match the corrected counts exactly, but any one pair of stops is only an estimate."</p>
+    <p>
+      "At each stop, those who get off are drawn from those aboard, in proportion to where they boarded. The totals match the corrected counts exactly, but any one pair of stops is only an estimate."
+    </p>
     <h3>"Files"</h3>
-    <p>"The sheet is kept in this browser. A CSV file to open has a row for each stop, with its name first, and then columns such as “07:10 on”, “07:10 off” and “07:10 head count”. Download the example to see one."</p>
+    <p>
+      "The sheet is kept in this browser. A CSV file to open has a row for each stop, with its name first, and then columns such as “07:10 on”, “07:10 off” and “07:10 head count”. Download the example to see one."
+    </p>
     <footer><button class="primary" on.click={on.close()}>"Close"</button></footer>
   </dialog.Dialog>
 }

@@ -12,7 +12,7 @@ thead span { display: inline-block; max-height: 6rem; overflow: hidden; text-ove
 .matrix .corner { color: var(--muted-foreground); font-size: 0.75rem; text-align: left }
 
 .matrix th[scope="row"] { position: sticky; left: 0; background: var(--card); text-align: left }
-button { display: block; max-width: 9rem; overflow: hidden; text-overflow: ellipsis; color: var(--primary-text); outline-offset: -2px }
+button { display: block; max-width: 9rem; overflow: hidden; text-overflow: ellipsis; white-space: nowrap; color: var(--primary-text); outline-offset: -2px }
 button:hover, .picked button { text-decoration: underline }
 .picked { --heat-color: var(--amber) }
 

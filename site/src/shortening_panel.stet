@@ -98,9 +98,9 @@ view EveryCut() {
   })
 
   live columns = [
-    data_table.column("name", "Stranded if trams…", sortable: false),
-    data_table.column("starting", "started here", sortable: false),
-    data_table.column("ending", "ended here", sortable: false),
+    data_table.column("name", "Stranded if it…", sortable: false, width: 130),
+    data_table.column("starting", "starts here", sortable: false, width: 92),
+    data_table.column("ending", "ends here", sortable: false, width: 92),
   ]
   live table = data_table.table(@cuts, cut => "{cut.stop}", @columns, is_paged: false)
 

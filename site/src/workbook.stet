@@ -15,6 +15,7 @@ var before_typing: Sheet? = none
 
 pub live sheet = @store.value
 pub live is_unreadable = @store.is_unreadable
+pub live is_example = @sheet.name == @untouched.name
 pub live repairs = @sheet.trips.map(repair)
 
 // This goes up whenever another sheet is opened, so that choices made in the last one are dropped.
