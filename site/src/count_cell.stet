@@ -16,7 +16,9 @@ pub view CountCell(place: Place, count: Count?, correction: Int) {
   // Text that isn't a count stays in the field to be mended, and isn't put in the sheet.
   var mistyped: Text? = none
 
-  live label = "{workbook.sheet.trip_name(place.trip)} {place.measure.label} at {workbook.sheet.stop_name(place.stop)}"
+  live label =
+    "{workbook.trip_names[place.trip]} {place.measure.label} at {workbook.stop_names[place.stop]}"
+  live is_closed = place.measure == :head_count and place.stop == workbook.stop_names.size - 1
 
   fn take_text(text: Str) {
     typed = read_count(text)
@@ -91,7 +93,7 @@ pub view CountCell(place: Place, count: Count?, correction: Int) {
         autocomplete="off"
         aria-label={@label}
         aria-invalid={@mistyped is not none}
-        readonly={not workbook.sheet.has(place)}
+        readonly={@is_closed}
         value={@mistyped else count.map(it => "{it}") else ""}
         on.input={take_text(value)}
         on.focus={enter(event.handle)}

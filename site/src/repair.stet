@@ -8,15 +8,30 @@ import ./trip { Call, Count, Trip, aboard, is_balanced }
 // Only `repair` makes one, so whatever has a Repair can rely on these claims.
 pub type Repair { pub readonly trip: Trip, pub readonly calls: List<Call> }
   claim is_balanced(@trip, @calls)
+  claim is_smallest(@trip, @calls)
+  claim if is_balanced(@trip, @trip.calls()) { @calls == @trip.calls() }
 
 pub fn repair(trip: Trip) -> Repair {
   claim result.trip == trip
-  claim is_smallest(trip, result.calls)
-  claim if is_balanced(trip, trip.calls()) { result.calls == trip.calls() }
 
   (fair, plain) = (spread(trip), balance(trip))
   is_as_good = trip.is_balanced_by(fair) and changes(trip, fair) <= changes(trip, plain)
   Repair { trip, calls: if is_as_good { fair } else { plain } }
+}
+
+// Repairs each trip. A keystroke only changes one, so the others' earlier repairs are used again.
+pub fn repair_all(trips: [Trip], earlier: [Repair]) -> List<Repair> {
+  claim result.size == trips.size
+  claim every at, repaired in result { repaired.trip == trips[at] }
+
+  var repairs = List<Repair>()
+  for at, trip in trips {
+    repairs.push(
+      if at < earlier.size and earlier[at].trip == trip { earlier[at] } else { repair(trip) }
+    )
+  }
+
+  repairs
 }
 
 // How many boardings and exits are added or taken away.

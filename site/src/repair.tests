@@ -38,6 +38,12 @@ test "the largest counts are repaired" {
   expect repaired("999/999 999/999=0 999/999=999 999/999") == "999/0 0/999 999/0 0/999"
 }
 
+test "an earlier repair is only used for the trip that it was made for" {
+  (a, b) = (trip_of("5/-=7 -/5"), trip_of("2/- -/2"))
+  repairs = repair_all([b, b, a], [repair(a), repair(b)])
+  expect repairs.map(it => written(it.calls)) == ["2/0 0/2", "2/0 0/2", "7/0 0/7"]
+}
+
 test "the fair answer always passes its check" (stops: List<Drawn>, ons: Few?, offs: Few?) {
   trip = trip_from(stops, ons, offs)
   expect repair(trip).calls == spread(trip)

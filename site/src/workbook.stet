@@ -2,7 +2,7 @@
 import storage
 import extra/undo
 import ./example { example }
-import ./repair { repair }
+import ./repair { Repair, repair_all }
 import ./sheet { Sheet }
 
 live untouched = example()
@@ -13,10 +13,18 @@ var history = undo.History<Sheet>.new(max_steps: 200)
 // The sheet as it was before the field that has the focus was typed in.
 var before_typing: Sheet? = none
 
+// These only save time. Any that are out of date are worked out again.
+var earlier_repairs: List<Repair> = []
+
 pub live sheet = @store.value
 pub live is_unreadable = @store.is_unreadable
+
+// The grid has thousands of fields, whose labels follow these and not the whole sheet.
+pub live stop_names = List.filled_by(@sheet.stops.size, stop => @sheet.stop_name(stop))
+pub live trip_names = List.filled_by(@sheet.trips.size, trip => @sheet.trip_name(trip))
+
 pub live is_example = @sheet.name == @untouched.name
-pub live repairs = @sheet.trips.map(repair)
+pub live repairs = repair_all(@sheet.trips, @earlier_repairs)
 
 // This goes up whenever another sheet is opened, so that choices made in the last one are dropped.
 pub var sheets_opened = 0
@@ -48,7 +56,7 @@ pub fn type_change(make_change: fn(edit Sheet)) {
   if @before_typing is none { @before_typing = @sheet }
   var changed = copy @sheet
   make_change(edit changed)
-  @store.set(changed)
+  save(changed)
 }
 
 pub fn finish_typing() {
@@ -56,18 +64,23 @@ pub fn finish_typing() {
   if before != @sheet { @history.record(before) }
 }
 
-pub fn cancel_typing() { @store.set(replace(edit @before_typing, none) else return) }
+pub fn cancel_typing() { save(replace(edit @before_typing, none) else return) }
 
 pub fn undo_change() {
   finish_typing()
   var earlier = copy @sheet
-  if @history.undo(edit earlier) { @store.set(earlier) }
+  if @history.undo(edit earlier) { save(earlier) }
 }
 
 pub fn redo_change() {
   finish_typing()
   var later = copy @sheet
-  if @history.redo(edit later) { @store.set(later) }
+  if @history.redo(edit later) { save(later) }
+}
+
+fn save(changed: Sheet) {
+  @earlier_repairs = @repairs
+  @store.set(changed)
 }
 
 // Another tab has changed the sheet, and an Undo here would erase its work.
