@@ -94,3 +94,12 @@ pub fn balance(trip: Trip) -> List<Call> {
 
   calls
 }
+
+pub proof fn leaves_balanced_counts_alone(trip: Trip, calls: [Call]) {
+  require is_balanced(trip, calls) and is_smallest(trip, calls) and is_balanced(trip, trip.calls())
+  claim calls == trip.calls()
+
+  prove changes_before(trip, trip.calls(), calls.size) == 0
+  prove changes_before(trip, calls, calls.size) <= 0
+  prove every stop in 0..calls.size { gap(trip.entries[stop].call(), calls[stop]) == 0 }
+}

@@ -1,7 +1,8 @@
 // Estimates where riders traveled from and to. The counts can't say who got off at a stop, so
 // everyone aboard is taken to be equally likely to.
+import ./draw { draw, thinned }
 import ./repair { Repair }
-import ./trip { Call, aboard, is_possible_at }
+import ./trip { Call, aboard, arriving, is_possible_at }
 
 // `calls` has the corrected boardings and exits that the journeys account for. `arrivals[to][from]`
 // is how many rode from one stop to another.
@@ -25,43 +26,15 @@ pub fn Journeys.riders(self, from: Size, to: Size) -> Size {
 
 pub fn Journeys.total(self) -> Int { @calls.sum(call => Int(call.exits)) }
 
-// Picks who gets off from groups of riders, in proportion to their sizes.
-fn draw(groups: [Size], exits: Size) -> List<Size> {
-  proved require exits <= groups.sum()
-  claim result.size == groups.size and result.sum() == exits
-  claim every at, share in result { share <= groups[at] }
-
-  // Each share is its exact fraction, rounded either up or down.
-  claim every at, share in result {
-    exits == 0 or (share * groups.sum() - exits * groups[at]).abs() < groups.sum()
-  }
-
-  if exits == 0 { return List.filled(groups.size, 0) }
-  load = groups.sum(group => Int(group))
-
-  // What's rounded off one share is carried to the next. Starting from a half favors neither the
-  // riders who boarded first nor those who boarded last.
-  var shares = List<Size>(), carry = load / 2
-  for at, group in groups {
-    invariant 0 <= carry < load and shares.size == at
-    invariant shares.sum() * load + carry == exits * groups[..at].sum() + load / 2
-
-    due = Int(exits) * group + carry
-    shares.push(due / load)
-    carry = due % load
-  }
-
-  shares
-}
-
 pub fn estimate(repair: Repair) -> Journeys {
   proved require repair.trip.is_complete()
   claim result.calls == repair.calls
 
-  // `riding` has how many of those who boarded at each stop are still aboard.
-  var arrivals = List<List<Size>>(), riding = List<Size>()
+  // `riding` has how many of those who boarded at each stop are still aboard, and `ideal` is
+  // the same without any rounding.
+  var arrivals = List<List<Size>>(), riding = List<Size>(), ideal = List<F64>()
   for stop, call in repair.calls {
-    invariant arrivals.size == stop and riding.size == stop
+    invariant arrivals.size == stop and riding.size == stop and ideal.size == stop
     invariant riding.sum() == aboard(repair.calls, stop)
     invariant every to, origins in arrivals {
       origins.size == to and origins.sum() == repair.calls[to].exits
@@ -72,9 +45,11 @@ pub fn estimate(repair: Repair) -> Journeys {
     }
 
     prove is_possible_at(repair.trip, repair.calls, stop)
-    origins = draw(riding, call.exits)
+    ideal = thinned(ideal, call.exits, arriving(repair.calls, stop))
+    origins = draw(riding, call.exits, ideal)
     riding = without(riding, origins)
     riding.push(call.boardings)
+    ideal.push(F64(call.boardings))
     arrivals.push(origins)
   }
 

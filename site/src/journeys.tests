@@ -1,4 +1,4 @@
-import ./helpers { trip_of, written }
+import ./helpers { Drawn, Few, trip_from, trip_of, written }
 import ./repair { repair }
 
 fn arrivals_of(text: Str) -> List<List<Size>> {
@@ -22,8 +22,33 @@ test "a trip that nobody rode has no journeys" {
   expect arrivals_of("0/- 0/0 -/0") == [[], [0], [0, 0]]
 }
 
-test "a lone exit comes from the larger group, whichever boarded first" {
-  expect draw([9, 1], 1) == [1, 0] and draw([1, 9], 1) == [0, 1]
+test "a lone rider isn't rounded down all the way to the end of the line" {
+  // A fifth of those aboard get off at each stop, so half would have gone by the fourth.
+  arrivals = arrivals_of("1/- 19/0 {"4/4 ".repeat(20)}-/20")
+  expect arrivals.find_where(origins => origins.first() == 1) is some(3..=6)
+}
+
+// The share of those who board at `from` who get off at `to`, if riders could be split.
+fn exact_share(calls: [Call], from: Size, to: Size) -> F64 {
+  var share = 1.0
+  for stop in from + 1..=to {
+    load = calls[..stop].sum(call => Int(call.boardings) - call.exits)
+    leaving = if load == 0 { 0.0 } else { F64(calls[stop].exits) / F64(load) }
+    share *= if stop == to { leaving } else { 1.0 - leaving }
+  }
+
+  share
+}
+
+test "each estimate is near its exact fraction" (stops: List<Drawn>, ons: Few?, offs: Few) {
+  repaired = repair(trip_from(stops, ons, offs))
+  journeys = pool([repaired], repaired.calls.size)
+  for to in 0..repaired.calls.size {
+    for from in 0..to {
+      exact = F64(repaired.calls[from].boardings) * exact_share(repaired.calls, from, to)
+      expect (F64(journeys.riders(from, to)) - exact).abs() < 2.0
+    }
+  }
 }
 
 test "several trips' journeys are added together" {

@@ -1,6 +1,6 @@
 // The corrections that the page proposes for a trip. They're kept beside its counts, and never
 // written into them.
-import ./balance { balance, changes, is_smallest }
+import ./balance { balance, changes, is_smallest, leaves_balanced_counts_alone }
 import ./measure { Measure }
 import ./spread { spread }
 import ./trip { Call, Count, Trip, aboard, is_balanced }
@@ -16,7 +16,12 @@ pub fn repair(trip: Trip) -> Repair {
 
   (fair, plain) = (spread(trip), balance(trip))
   is_as_good = trip.is_balanced_by(fair) and changes(trip, fair) <= changes(trip, plain)
-  Repair { trip, calls: if is_as_good { fair } else { plain } }
+  calls = if is_as_good { fair } else { plain }
+  prove if is_balanced(trip, trip.calls()) { calls == trip.calls() } by {
+    leaves_balanced_counts_alone(trip, calls)
+  }
+
+  Repair { trip, calls }
 }
 
 // Repairs each trip. A keystroke only changes one, so the others' earlier repairs are used again.
