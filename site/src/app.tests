@@ -54,3 +54,15 @@ test "clicking and typing at random never breaks the page" {
   set_time_limit(120s)
   open_sheet(["5/- 1/2 -/4", "3/-=4 -/- -/-"]).run_random_steps(150)
 }
+
+test "the largest sheet adds up, and can't be made larger" {
+  set_time_limit(180s)
+
+  // On each trip 30 board at the first stop, and 5 change at each of the next 58. One exit is
+  // missed.
+  trip = "30/- {"5/5 ".repeat(58)}-/29"
+  tab = open_sheet(List.filled(60, trip[..]))
+  expect tab.texts(css(".findings b"))[0] == "60 of 60"
+  expect tab.texts(css(".findings b"))[1] == "19,140"
+  expect tab.is_disabled(css("#counts > header .primary"))
+}

@@ -13,7 +13,7 @@ pub view HelpDialog(on.close) {
     </p>
     <h3>"Corrections"</h3>
     <p>
-      "The page changes as few riders as it can, so that no load is below zero, every head count is met and a complete trip ends empty. Blanks are filled first, and the rest is shared out, with more for the larger counts."
+      "The page changes as few riders as it can, so that no load is below zero, every head count is met and a complete trip ends empty. A blank is filled first, if that helps. Otherwise the change is shared out, with more for the larger counts."
     </p>
     <h3>"Journeys"</h3>
     <p>

@@ -155,6 +155,9 @@ pub fn Journeys.list(self) -> List<Journey> {
       and journey.riders == @arrivals[journey.to][journey.from]
   }
 
+  claim every to, origins in @arrivals {
+    every from, riders in origins { riders == 0 or result.has(Journey { from, to, riders }) }
+  }
   claim result.sum(journey => Int(journey.riders)) == @calls.sum(call => Int(call.exits))
 
   var found = List<Journey>()

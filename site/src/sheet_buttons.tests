@@ -81,3 +81,10 @@ test "opening a sheet forgets the trip and the route that were chosen in the las
   tab.click("Replace")
   expect tab.texts(css(".shortening-lead")) == ["Running only P → Q strands 3 of 3 riders (100%)."]
 }
+
+test "the Open button takes a file" {
+  tab = open_tab("/")
+  tab.add_file("Hill.csv", "text/csv", "Stop,X on,X off\nP,4,\nQ,,4".bytes)
+  tab.type(css("input[type=file]"), "Hill.csv")
+  expect tab.value("Sheet name") == "Hill" and tab.value("X on at P") == "4"
+}

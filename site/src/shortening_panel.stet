@@ -98,9 +98,9 @@ view EveryCut() {
   })
 
   live columns = [
-    data_table.column("name", "Stranded if it…", sortable: false, width: 130),
-    data_table.column("starting", "starts here", sortable: false, width: 92),
-    data_table.column("ending", "ends here", sortable: false, width: 92),
+    data_table.column("name", "Stranded if trams…", sortable: false),
+    data_table.column("starting", "start here", sortable: false),
+    data_table.column("ending", "end here", sortable: false),
   ]
   live table = data_table.table(@cuts, cut => "{cut.stop}", @columns, is_paged: false)
 
@@ -110,5 +110,13 @@ view EveryCut() {
     cards={false}
     class="cuts"
     style.max-height="27rem"
-  />
+  >
+    view cell(cut, field) {
+      match field {
+        "name" => "{cut.name}"
+        "starting" => "{wording.number(cut.starting)}"
+        else => "{wording.number(cut.ending)}"
+      }
+    }
+  </data_table.Table>
 }
