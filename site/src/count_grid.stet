@@ -1,7 +1,7 @@
 // The grid of trips against stops, in which the counts are typed.
 import ./count_cell { CountCell }
 import ./measure { Measure }
-import ./problems { problem_at }
+import ./problems { counted_load, problem_at }
 import ./repair { Repair }
 import ./selection
 import ./sheet { Place }
@@ -94,10 +94,7 @@ view CallCells(trip: Size, stop: Size, repair: Repair) {
   if stop < repair.trip.stops_counted() {
     problem = problem_at(repair.trip, stop)
     <td class="load" class.impossible={problem is not none} data-tip={problem.map(wording.explain)}>
-      <Corrected
-        counted={leaving(repair.trip.calls(), stop)}
-        corrected={leaving(repair.calls, stop)}
-      />
+      <Corrected counted={counted_load(repair.trip, stop)} corrected={leaving(repair.calls, stop)}/>
       if problem is some(found) { <span class="sr-only">" {wording.explain(found)}"</span> }
     </td>
   } else {

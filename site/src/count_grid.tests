@@ -28,7 +28,7 @@ test "a head count moves the correction to its own side" {
   tab.type("T1 head count at A", "40")
   expect loads(tab) == ["40", "41", "−2 →0"]
   tab.type("T1 head count at A", "42")
-  expect loads(tab) == ["40 →42", "41 →43", "−2 →0"] and lit_loads(tab) == ["40 →42", "−2 →0"]
+  expect loads(tab) == ["40 →42", "43", "0"] and lit_loads(tab) == ["40 →42"]
 }
 
 test "a trip that's half typed has no loads further on, and needn't end empty" {

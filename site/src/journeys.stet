@@ -158,6 +158,7 @@ pub fn Journeys.list(self) -> List<Journey> {
   claim every to, origins in @arrivals {
     every from, riders in origins { riders == 0 or result.has(Journey { from, to, riders }) }
   }
+
   claim result.sum(journey => Int(journey.riders)) == @calls.sum(call => Int(call.exits))
 
   var found = List<Journey>()

@@ -1,5 +1,5 @@
 // Finds the loads that can't be true, which the grid lights up.
-import ./trip { Trip, aboard, arriving, is_possible_at, leaving }
+import ./trip { Trip, aboard, is_possible_at }
 
 pub type Problem =
   | below_zero(load: Int)
@@ -7,20 +7,59 @@ pub type Problem =
   | misses_head_count(load: Int, head_count: Int)
   | left_aboard(load: Int)
 
+spec fn is_possible_before(trip: Trip, stop: Int) -> Bool {
+  every earlier in 0..stop { is_possible_at(trip, trip.calls(), earlier) }
+}
+
+// The load as the tram reaches a stop, going by what was written down. A head count is exact, so
+// the sum starts afresh from it. A slip before it then neither hides a later one nor shows twice.
+fn counted_arriving(trip: Trip, stop: Size) -> Int {
+  require stop < trip.entries.size
+  claim if is_possible_before(trip, stop) { result == aboard(trip.calls(), stop) }
+
+  var load = 0
+  for earlier in 0..stop {
+    invariant if is_possible_before(trip, earlier) { load == aboard(trip.calls(), earlier) }
+
+    entry = trip.entries[earlier]
+    load += Int(entry.call().boardings) - entry.call().exits
+    if entry.head_count is some(heads) { load = heads }
+  }
+
+  load
+}
+
+// The load that the counts give as the tram leaves a stop.
+pub fn counted_load(trip: Trip, stop: Size) -> Int {
+  require stop < trip.entries.size
+
+  call = trip.entries[stop].call()
+  counted_arriving(trip, stop) + call.boardings - call.exits
+}
+
 // Says what's wrong at a stop, going by the counts as they were written down.
 pub fn problem_at(trip: Trip, stop: Size) -> Problem? {
   require stop < trip.entries.size
-  claim (result is none) == is_possible_at(trip, trip.calls(), stop)
-  claim if aboard(trip.calls(), stop + 1) < 0 { result is not none }
-
-  calls = trip.calls()
-  (arrived, load) = (arriving(calls, stop), leaving(calls, stop))
-  if arrived >= 0 and calls[stop].exits > arrived {
-    return :too_many_exits(calls[stop].exits, arrived)
+  claim if is_possible_before(trip, stop) {
+    (result is none) == is_possible_at(trip, trip.calls(), stop)
   }
 
+  claim if counted_load(trip, stop) < 0 { result is not none }
+
+  (arrived, load) = (counted_arriving(trip, stop), counted_load(trip, stop))
+  exits = trip.entries[stop].call().exits
   if arrived < 0 { return :below_zero(arrived) }
+  if exits > arrived { return :too_many_exits(exits, arrived) }
   known = try trip.known_load(stop)
   if load == known { return none }
-  if stop == calls.size - 1 { :left_aboard(load) } else { :misses_head_count(load, known) }
+  if stop == trip.entries.size - 1 { :left_aboard(load) } else { :misses_head_count(load, known) }
+}
+
+// Something is lit before a stop if, and only if, the counts up to there can't be true.
+pub proof fn lights_what_is_impossible(trip: Trip, stop: Size) {
+  require stop <= trip.entries.size
+  claim is_possible_before(trip, stop)
+    == (every earlier in 0..stop { problem_at(trip, earlier) is none })
+
+  if stop > 0 { lights_what_is_impossible(trip, stop - 1) }
 }

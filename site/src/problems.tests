@@ -19,7 +19,12 @@ test "a load stays lit for as long as it's below zero" {
 }
 
 test "a load has to match a head count" {
-  expect problems_of("5/-=7 -/5") == [:misses_head_count(5, 7), none]
+  expect problems_of("5/-=7 -/5") == [:misses_head_count(5, 7), :left_aboard(2)]
+}
+
+test "after a head count, the load goes on from it" {
+  expect problems_of("5/-=7 -/7") == [:misses_head_count(5, 7), none]
+  expect problems_of("120/-=12 0/30 -/-")[1] == :too_many_exits(30, 12)
 }
 
 test "only a complete trip has to end empty" {

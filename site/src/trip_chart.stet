@@ -1,12 +1,12 @@
 // One trip's load along the line, as corrected and as counted.
 import ./line_figure { LineFigure, Scale }
-import ./problems { problem_at }
+import ./problems { counted_load, problem_at }
 import ./repair { Repair }
 import ./trip { leaving }
 
 pub view TripChart(repair: Repair) {
   stops = repair.trip.stops_counted()
-  counted = List.filled_by(stops, stop => F64(leaving(repair.trip.calls(), stop)))
+  counted = List.filled_by(stops, stop => F64(counted_load(repair.trip, stop)))
   corrected = List.filled_by(stops, stop => F64(leaving(repair.calls, stop)))
   scale = Scale.around(counted + corrected)
 
@@ -28,7 +28,7 @@ pub view TripChart(repair: Repair) {
               ></div>
               <b
                 class.exact={entry.head_count is not none}
-                style.bottom="{scale.at(max(counted[stop], corrected[stop]))}%"
+                style.bottom="{scale.at(corrected[stop])}%"
               >
                 {corrected[stop].to_fixed(0)}
               </b>

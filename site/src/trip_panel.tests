@@ -11,8 +11,8 @@ test "the panel says what's wrong with the chosen trip, and what it proposes" {
   tab = open_sheet(["5/- 0/0 0/0 -/5", "30/-=31 -/10 0/26 -/0"])
   expect tab.texts(css(".problems li")) == [
     "A: The counts leave 30 aboard, but the head count is 31.",
-    "C: 26 riders got off, with 20 aboard.",
-    "D: The tram arrives with −6 aboard.",
+    "C: 26 riders got off, with 21 aboard.",
+    "D: The tram arrives with −5 aboard.",
   ]
   expect tab.is_visible("The smallest repair changes the counts by 6 riders")
   expect tab.texts(css(".corrections li")) == ["A on: 30 → 31", "B on: blank → 5"]
