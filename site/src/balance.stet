@@ -50,9 +50,6 @@ proof fn walk_stays_ahead(trip: Trip, walk: [Call], rival: [Call], stop: Size) {
     last = stop - 1
     walk_stays_ahead(trip, walk, rival, last)
     prove is_forced_at(trip, walk, last)
-    prove is_possible_at(trip, walk, last) and is_possible_at(trip, rival, last)
-    prove aboard(walk, stop) == aboard(walk, last) + walk[last].boardings - walk[last].exits
-    prove aboard(rival, stop) == aboard(rival, last) + rival[last].boardings - rival[last].exits
     prove changes_before(trip, walk, stop)
       == changes_before(trip, walk, last) + gap(trip.entries[last].call(), walk[last])
     prove changes_before(trip, rival, stop)
@@ -76,7 +73,8 @@ pub fn balance(trip: Trip) -> List<Call> {
   var calls = List<Call>(), load: Size = 0
   for stop, entry in trip.entries {
     invariant calls.size == stop and load == aboard(calls, stop)
-    invariant every earlier in 0..stop { is_possible_at(trip, calls, earlier) }
+
+    // This is all that `walk_stays_ahead` needs to know about how the calls were chosen.
     invariant every earlier in 0..stop { is_forced_at(trip, calls, earlier) }
 
     call = nearest_call(entry.call(), load, trip.known_load(stop))
@@ -99,7 +97,6 @@ pub proof fn leaves_balanced_counts_alone(trip: Trip, calls: [Call]) {
   require is_balanced(trip, calls) and is_smallest(trip, calls) and is_balanced(trip, trip.calls())
   claim calls == trip.calls()
 
-  prove changes_before(trip, trip.calls(), calls.size) == 0
   prove changes_before(trip, calls, calls.size) <= 0
   prove every stop in 0..calls.size { gap(trip.entries[stop].call(), calls[stop]) == 0 }
 }

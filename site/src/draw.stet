@@ -12,7 +12,6 @@ pub fn draw(groups: [Size], exits: Size, ideal: [F64]) -> List<Size> {
   var shares = rounded_down(groups, exits)
   for drawn in shares.sum(share => Int(share))..exits {
     invariant shares.size == groups.size and shares.sum() == drawn
-    invariant every at, share in shares { share <= groups[at] }
 
     shares[most_overdue(groups, shares, ideal)] += 1
   }

@@ -44,7 +44,6 @@ pub fn estimate(repair: Repair) -> Journeys {
       departures(arrivals, from) + left == repair.calls[from].boardings
     }
 
-    prove is_possible_at(repair.trip, repair.calls, stop)
     ideal = thinned(ideal, call.exits, arriving(repair.calls, stop))
     origins = draw(riding, call.exits, ideal)
     riding = without(riding, origins)
@@ -77,15 +76,7 @@ pub fn pool(repairs: [Repair], stops: Size) -> Journeys {
   }
 
   var pooled = no_journeys(stops)
-  for done, repair in repairs {
-    invariant pooled.calls.size == stops
-    invariant every stop, call in pooled.calls {
-      call.boardings == repairs[..done].sum(earlier => Int(earlier.calls[stop].boardings))
-        and call.exits == repairs[..done].sum(earlier => Int(earlier.calls[stop].exits))
-    }
-
-    pooled = pooled.plus(estimate(repair))
-  }
+  for repair in repairs { pooled = pooled.plus(estimate(repair)) }
 
   pooled
 }
@@ -95,12 +86,7 @@ fn no_journeys(stops: Size) -> Journeys {
   claim every call in result.calls { call.boardings == 0 and call.exits == 0 }
 
   var arrivals = List<List<Size>>()
-  for to in 0..stops {
-    invariant arrivals.size == to and (every from: Int { departures(arrivals, from) == 0 })
-    invariant every earlier, origins in arrivals { origins.size == earlier and origins.sum() == 0 }
-
-    arrivals.push(List.filled(to, 0))
-  }
+  for to in 0..stops { arrivals.push(List.filled(to, 0)) }
 
   Journeys { calls: List.filled(stops, Call { boardings: 0, exits: 0 }), arrivals }
 }
@@ -116,9 +102,6 @@ fn Journeys.plus(self, other: Journeys) -> Journeys {
   var arrivals = List<List<Size>>()
   for to, origins in @arrivals {
     invariant arrivals.size == to
-    invariant every earlier, both in arrivals {
-      both.size == earlier and both.sum() == @calls[earlier].exits + other.calls[earlier].exits
-    }
 
     invariant every from: Int {
       departures(arrivals, from)

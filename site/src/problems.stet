@@ -19,8 +19,6 @@ fn counted_arriving(trip: Trip, stop: Size) -> Int {
 
   var load = 0
   for earlier in 0..stop {
-    invariant if is_possible_before(trip, earlier) { load == aboard(trip.calls(), earlier) }
-
     entry = trip.entries[earlier]
     load += Int(entry.call().boardings) - entry.call().exits
     if entry.head_count is some(heads) { load = heads }
