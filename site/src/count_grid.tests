@@ -140,3 +140,9 @@ test "a block that doesn't all fit changes nothing, and the page says why" {
   expect tab.has_text(css(".toasts"), reason)
   expect tab.value("T1 on at A") == "5" and tab.is_disabled("Undo")
 }
+
+test "a head count can't be typed at the last stop" {
+  tab = open_sheet(["5/- -/5"])
+  expect tab.attribute("T1 head count at A", "readonly") is none
+  expect tab.attribute("T1 head count at B", "readonly") is not none
+}

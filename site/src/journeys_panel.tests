@@ -60,3 +60,12 @@ test "a trip can be left out, and with none there's nothing to estimate" {
   tab.click("Leave out of the estimates")
   expect tab.has_text(css("main"), "There's nothing to estimate yet.")
 }
+
+test "each number is under the stop that its riders went to" {
+  tab = open_sheet(trips)
+  expect tab.texts(css(".matrix thead th")) == ["B", "C", "D", "All on"]
+  expect tab.texts(css(".matrix tbody th")) == ["A", "B", "C"]
+  columns = tab.bounding_boxes(css(".matrix thead th")).map(box => box.x)
+  expect tab.bounding_boxes(css(".matrix .heat")).map(box => box.x)
+    == [0, 1, 2, 1, 2, 2].map(at => columns[at])
+}

@@ -35,7 +35,7 @@ pub view NewSheetDialog(on.close) {
       <button
         type="button"
         class="link"
-        on.click={@stops = workbook.sheet.stops.reversed().join("\n")}
+        on.click={@stops = workbook.stop_names.reversed().join("\n")}
       >
         "Use this sheet's stops, in reverse"
       </button>

@@ -24,13 +24,16 @@ test "a new sheet is started from a list of stops, and can be undone" {
   expect tab.value("T1 on at A") == "5"
 }
 
-test "the way back has the same stops in reverse" {
+test "the way back has the same stops in reverse, even one with no name" {
   tab = open_sheet(["5/- 0/0 -/5"])
+  tab.click("Edit stops")
+  tab.type("Name of stop 2", "")
+  tab.click("Done")
   tab.click("New")
   tab.click("Blank sheet…")
   tab.click("Use this sheet's stops, in reverse")
   tab.click("Start counting")
-  expect tab.texts(css(".counts tbody .stop")) == ["C", "B", "A"]
+  expect tab.texts(css(".counts tbody .stop")) == ["C", "Stop 2", "A"]
 }
 
 test "the example only replaces someone's work if they agree" {

@@ -21,6 +21,7 @@ test "cutting both ends counts each stranded rider once" {
   expect lead(tab) == "Running only B → C strands 17 of 18 riders (94%)."
   expect tab.texts(css(".breakdown dd")) == ["1", "6", "7", "4"]
   expect tab.texts(css("#shortening .closed")) == ["A", "D"]
+  expect tab.texts(css("#shortening .line-map li:not(.cut)")) == ["B"]
   expect tab.attribute(css("#shortening path:not(.marked)"), "d") == "M 1 3 A 0.5 1 0 0 1 2 3"
 }
 

@@ -1,4 +1,4 @@
-import test_tabs { BrowserTab, css }
+import test_tabs { BrowserTab, css, open_tab }
 import ./page_helpers { loads, open_sheet, verdicts }
 
 with test_tabs
@@ -46,4 +46,15 @@ test "the last stop isn't removed unasked if a head count would go with it" {
   tab.click("Edit stops")
   tab.click("Remove C")
   expect tab.is_visible("Remove C and its counts?")
+}
+
+test "a stop isn't removed if another tab changed the sheet while the question was open" {
+  tab = open_sheet(["5/- 1/1 2/2 -/5"])
+  tab.click("Edit stops")
+  tab.click("Remove B")
+  other = open_tab("/")
+  other.click("Edit stops")
+  other.click("Add a stop before A")
+  tab.click("Remove")
+  expect stops(tab) == ["Stop 1", "A", "B", "C", "D"]
 }
