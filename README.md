@@ -47,6 +47,7 @@ These hold for every sheet, whenever the calculation returns. The files are in s
   counts take more. That choice is checked on every call, with a proved repair to fall back on.
 - That the riders who get off are drawn in proportion from those aboard. On generated trips, each
   estimate is within two riders of its exact fraction. It's still a model, and not an observation.
+- The sum that gives a repair's size, which the proof that it's the smallest takes as given.
 - How the stranded are split among those who can't get on, get off or do either.
 - All that the page shows and does: that **the original counts stay visible**, that each figure and
   drawing comes from the right data, and the keys, pasting, Undo, saving and files.
@@ -55,8 +56,8 @@ These hold for every sheet, whenever the calculation returns. The files are in s
 
 - A sheet is one line in one direction, and every trip starts empty at its first stop.
 - A trip is complete once it has a count under Off at the last stop. An unfinished trip is repaired,
-  but it's left out of the estimates, and the page says so. For a tram that turns back early, type 0
-  at the stops that it doesn't reach.
+  but it's left out of the estimates, and the page says so. For a tram that turns back early, put a
+  head count of 0 where it ends, and 0 under Off at the last stop.
 - A blank means "not counted". It's read as 0, and is the first place to get a missing rider.
 - The counted load goes on from a head count, so each slip lights up on its own side of it.
 - The most crowded stretch has the most riders over the chosen trips. In a tie, it's the first.
