@@ -69,3 +69,43 @@ test "each number is under the stop that its riders went to" {
   expect tab.bounding_boxes(css(".matrix .heat")).map(box => box.x)
     == [0, 1, 2, 1, 2, 2].map(at => columns[at])
 }
+
+test "forty trips of two riders are shared among all four journeys" {
+  tab = open_sheet(List.filled(40, "1/0 1/0 0/1 0/1"[..]))
+  expect matrix(tab) == "0 20 20 20 20 0"
+  expect tab.texts(css(".matrix tbody .sum")) == ["40", "40", "0"]
+  expect tab.texts(css(".matrix tfoot .sum")) == ["0", "40", "40", "80"]
+  expect lead(tab) == "The most common journey is A → C, with 20 of 80 riders."
+  expect tab.count(css(`#journeys path[stroke-width="14.0"]`)) == 4
+  tab.type("First stop", "1")
+  expect tab.texts(css(".shortening-lead")) == ["Running only B → C strands 60 of 80 riders (75%)."]
+  tab.type("Trips to estimate from", "T1 only")
+  expect matrix(tab) is "0 1 0 0 1 0" | "0 0 1 1 0 0"
+}
+
+test "only the trips that remain are shared out" {
+  tab = open_sheet(List.filled(12, "2/0 1/0 0/1 0/2"[..]))
+  expect matrix(tab) == "0 8 16 4 8 0"
+  for trip in ["Trip T1", "Trip T2"] {
+    tab.click(trip)
+    tab.click("Leave out of the estimates")
+  }
+
+  tab.type("T3 off at D", "")
+  expect matrix(tab) == "0 6 12 3 6 0"
+}
+
+test "many trips' journeys are the same in the download, and after a reload" {
+  tab = open_sheet(List.filled(16, "1/0 1/0 1/1 1/1 1/1 0/2"[..]))
+  expect matrix(tab) == "0 8 4 2 2 8 4 2 2 8 4 4 8 8 16"
+  tab.click("Download")
+  tab.click("Estimated journeys")
+  expect tab.downloads()[0].text().lines()[1..].join(" ")
+    == "A,C,8 A,D,4 A,E,2 A,F,2 B,C,8 B,D,4 B,E,2 B,F,2 C,D,8 C,E,4 C,F,4 D,E,8 D,F,8 E,F,16"
+  tab.reload()
+  expect matrix(tab) == "0 8 4 2 2 8 4 2 2 8 4 4 8 8 16"
+}
+
+test "riders on different trips aren't mixed" {
+  expect matrix(open_sheet(["10/0 0/0 0/10 0/0", "0/0 10/0 0/0 0/10"])) == "0 10 0 0 10 0"
+}
