@@ -1,6 +1,7 @@
 // Estimates where riders traveled from and to. The counts can't say who got off at a stop, so
 // everyone aboard is taken to be equally likely to.
 import ./draw { draw, thinned }
+import ./exact { could_ride, exact_figure }
 import ./repair { Repair }
 import ./trip { Call, aboard, arriving, is_possible_at }
 
@@ -73,6 +74,17 @@ pub fn pool(repairs: [Repair], stops: Size) -> Journeys {
   claim every stop, call in result.calls {
     call.boardings == repairs.sum(repair => Int(repair.calls[stop].boardings))
       and call.exits == repairs.sum(repair => Int(repair.calls[stop].exits))
+  }
+
+  claim every to, origins in result.arrivals {
+    every from, riders in origins { exact_figure(repairs, from, to).is_within_a_rider_of(riders) }
+  }
+
+  // Nobody is given a journey that was impossible on every trip.
+  claim every to, origins in result.arrivals {
+    every from, riders in origins {
+      riders == 0 or (any repair in repairs { could_ride(repair.calls, from, to) })
+    }
   }
 
   var pooled = no_journeys(stops)

@@ -1,5 +1,7 @@
+import random
 import ./helpers { Drawn, Few, trip_from, trip_of, written }
 import ./repair { repair }
+import ./trip { Trip }
 
 fn arrivals_of(text: Str) -> List<List<Size>> {
   repaired = repair(trip_of(text))
@@ -40,15 +42,63 @@ fn exact_share(calls: [Call], from: Size, to: Size) -> F64 {
   share
 }
 
-test "each estimate is near its exact fraction" (stops: List<Drawn>, ons: Few?, offs: Few) {
-  repaired = repair(trip_from(stops, ons, offs))
-  journeys = pool([repaired], repaired.calls.size)
-  for to in 0..repaired.calls.size {
+// The furthest that any estimate is from its exact figure. That's infinite if a journey that
+// nobody could have made has a rider.
+fn worst_error(trips: [Trip]) -> F64 {
+  repairs = trips.map(repair)
+  stops = trips[0].entries.size
+  journeys = pool(repairs, stops)
+  var worst = 0.0
+  for to in 0..stops {
     for from in 0..to {
-      exact = F64(repaired.calls[from].boardings) * exact_share(repaired.calls, from, to)
-      expect (F64(journeys.riders(from, to)) - exact).abs() < 2.0
+      exact = repairs.sum(it => F64(it.calls[from].boardings) * exact_share(it.calls, from, to))
+      riders = F64(journeys.riders(from, to))
+      if exact == 0.0 and riders > 0.0 { return F64.infinity() }
+      worst = max(worst, (riders - exact).abs())
     }
   }
+
+  worst
+}
+
+test "each estimate is near its exact fraction" (stops: List<Drawn>, ons: Few?, offs: Few) {
+  expect worst_error([trip_from(stops, ons, offs)]) < 2.0
+}
+
+// A trip that's counted several times over, since like trips are the ones that round alike.
+data Repeated { stops: List<Drawn>, offs: Few, repeats: Few }
+
+test "each estimate is near its exact figure, over any number of trips" (
+  first: Repeated,
+  others: List<Repeated>,
+) {
+  var trips = List<Trip>()
+  for drawn in [first] + others {
+    stops = List.filled_by(first.stops.size, at => drawn.stops.get(at) else first.stops[at])
+    trips.grow_by(drawn.repeats + 1, trip_from(stops, none, drawn.offs))
+  }
+
+  expect worst_error(trips) < 2.0
+}
+
+// A trip on which each rider boards anywhere, and gets off at any later stop.
+fn ridden_trip(edit rng: random.Rng, stops: Size, riders: Size) -> Trip {
+  var calls = List.filled(stops, Call { boardings: 0, exits: 0 })
+  for _ in 0..riders {
+    from = rng.below(stops - 1)
+    calls[from].boardings += 1
+    calls[from + 1 + rng.below(stops - 1 - from)].exits += 1
+  }
+
+  trip_of(written(calls))
+}
+
+test "each estimate is near its exact figure on a varied day" (seed: u64) {
+  var rng = random.new(seed)
+  stops = 2 + rng.below(24)
+  riders = 1 + rng.below(80)
+  expect worst_error(List.filled_by(1 + rng.below(40), _ => ridden_trip(edit rng, stops, riders)))
+    < 2.0
 }
 
 test "several trips' journeys are added together" {
