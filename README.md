@@ -22,6 +22,16 @@ out like [the example](site/src/example.csv).
 3. Further down are the journeys, the crowding, and a slider that shortens the route, for all the
    trips or for one. **Download** saves the counts with their corrections, or the journeys.
 
+## How journeys are estimated
+
+Everyone aboard is taken to be equally likely to get off. That's a model, and not an observation. A
+pair's *exact figure* is its unrounded estimate on each chosen trip, from that trip's own corrected
+counts, added over those trips. Only that total is rounded, up or down, so that every stop still adds
+up. So **the table for all trips needn't be the sum of the single trips' tables.**
+
+The same counts always give the same journeys. The table, the arcs, the most common journey, the
+stranded riders and the download all use those numbers.
+
 ## What's proved
 
 These hold for every sheet, whenever the calculation returns. The files are in site/src.
@@ -33,6 +43,9 @@ These hold for every sheet, whenever the calculation returns. The files are in s
 - A problem is found in a trip if, and only if, its counts can't be true. (problems.stet)
 - **Journeys only run forward, and add up exactly** to the corrected boardings and exits at every
   stop, for one trip or for several. (journeys.stet)
+- **Each estimate is less than one rider from its exact figure,** however many trips are chosen, so
+  an exact figure of 0 shows 0. **Nobody is given a journey that was impossible on every chosen
+  trip.** (journeys.stet, exact.stet)
 - No stretch has more riders than the one that's called the most crowded, and no tram more than the
   fullest. (crowding.stet)
 - The stranded riders are just those whose estimated journey has an end outside the route, and each
@@ -45,8 +58,9 @@ These hold for every sheet, whenever the calculation returns. The files are in s
 
 - Which of the smallest repairs is chosen. A blank takes a correction first, and otherwise larger
   counts take more. That choice is checked on every call, with a proved repair to fall back on.
-- That the riders who get off are drawn in proportion from those aboard. On generated trips, each
-  estimate is within two riders of its exact fraction. It's still a model, and not an observation.
+- That the search for a rounding of the journeys always finds one. If it didn't, the page would show
+  no estimates, and not wrong ones. Which pairs it rounds up is only tested too, and so is that the
+  order of the trips makes no difference.
 - The sum that gives a repair's size, which the proof that it's the smallest takes as given.
 - How the stranded are split among those who can't get on, get off or do either.
 - All that the page shows and does: that **the original counts stay visible**, that each figure and

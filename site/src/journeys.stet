@@ -1,9 +1,10 @@
 // Estimates where riders traveled from and to. The counts can't say who got off at a stop, so
 // everyone aboard is taken to be equally likely to.
-import ./draw { draw, thinned }
-import ./exact { could_ride, exact_figure }
+import ./exact { could_ride, exact_figure, impossible_is_zero }
+import ./figures { figures_from }
 import ./repair { Repair }
-import ./trip { Call, aboard, arriving, is_possible_at }
+import ./rounding { departures, round }
+import ./trip { Call, aboard, is_possible_at }
 
 // `calls` has the corrected boardings and exits that the journeys account for. `arrivals[to][from]`
 // is how many rode from one stop to another.
@@ -14,10 +15,6 @@ pub type Journeys { pub readonly calls: List<Call>, pub readonly arrivals: List<
   claim every to, origins in @arrivals { origins.sum() == @calls[to].exits }
   claim every from, call in @calls { departures(@arrivals, from) == call.boardings }
 
-pub spec fn departures(arrivals: [List<Size>], from: Int) -> Int {
-  arrivals.sum(origins => if 0 <= from < origins.size { origins[from] } else { 0 })
-}
-
 pub fn Journeys.riders(self, from: Size, to: Size) -> Size {
   require to < @calls.size
   claim if from >= to { result == 0 }
@@ -27,47 +24,8 @@ pub fn Journeys.riders(self, from: Size, to: Size) -> Size {
 
 pub fn Journeys.total(self) -> Int { @calls.sum(call => Int(call.exits)) }
 
-pub fn estimate(repair: Repair) -> Journeys {
-  proved require repair.trip.is_complete()
-  claim result.calls == repair.calls
-
-  // `riding` has how many of those who boarded at each stop are still aboard, and `ideal` is
-  // the same without any rounding.
-  var arrivals = List<List<Size>>(), riding = List<Size>(), ideal = List<F64>()
-  for stop, call in repair.calls {
-    invariant arrivals.size == stop and riding.size == stop and ideal.size == stop
-    invariant riding.sum() == aboard(repair.calls, stop)
-    invariant every to, origins in arrivals {
-      origins.size == to and origins.sum() == repair.calls[to].exits
-    }
-
-    invariant every from, left in riding {
-      departures(arrivals, from) + left == repair.calls[from].boardings
-    }
-
-    ideal = thinned(ideal, call.exits, arriving(repair.calls, stop))
-    origins = draw(riding, call.exits, ideal)
-    riding = without(riding, origins)
-    riding.push(call.boardings)
-    ideal.push(F64(call.boardings))
-    arrivals.push(origins)
-  }
-
-  prove is_possible_at(repair.trip, repair.calls, repair.calls.size - 1)
-  Journeys { calls: repair.calls, arrivals }
-}
-
-fn without(groups: [Size], gone: [Size]) -> List<Size> {
-  proved require gone.size == groups.size and (every at, count in gone { count <= groups[at] })
-  claim result.size == groups.size and result.sum() == groups.sum() - gone.sum()
-  claim every at, left in result { left == groups[at] - gone[at] }
-
-  var left = List<Size>()
-  for at, group in groups { left.push(group - gone[at]) }
-  left
-}
-
-// The journeys of several trips together.
+// The journeys of any number of trips. Their figures are added up before they're rounded, since
+// like trips would all be rounded the same way.
 pub fn pool(repairs: [Repair], stops: Size) -> Journeys {
   require repairs.all(repair => repair.trip.is_complete() and repair.calls.size == stops)
   claim result.calls.size == stops
@@ -87,58 +45,53 @@ pub fn pool(repairs: [Repair], stops: Size) -> Journeys {
     }
   }
 
-  var pooled = no_journeys(stops)
-  for repair in repairs { pooled = pooled.plus(estimate(repair)) }
-
-  pooled
-}
-
-fn no_journeys(stops: Size) -> Journeys {
-  claim result.calls.size == stops
-  claim every call in result.calls { call.boardings == 0 and call.exits == 0 }
-
-  var arrivals = List<List<Size>>()
-  for to in 0..stops { arrivals.push(List.filled(to, 0)) }
-
-  Journeys { calls: List.filled(stops, Call { boardings: 0, exits: 0 }), arrivals }
-}
-
-fn Journeys.plus(self, other: Journeys) -> Journeys {
-  proved require other.calls.size == @calls.size
-  claim result.calls.size == @calls.size
-  claim every stop, call in result.calls {
-    call.boardings == @calls[stop].boardings + other.calls[stop].boardings
-      and call.exits == @calls[stop].exits + other.calls[stop].exits
-  }
-
-  var arrivals = List<List<Size>>()
-  for to, origins in @arrivals {
-    invariant arrivals.size == to
-
-    invariant every from: Int {
-      departures(arrivals, from)
-        == departures(@arrivals[..to], from) + departures(other.arrivals[..to], from)
-    }
-
-    arrivals.push(together(origins, other.arrivals[to]))
-  }
-
-  calls = List.filled_by(@calls.size, stop => Call {
-    boardings: @calls[stop].boardings + other.calls[stop].boardings,
-    exits: @calls[stop].exits + other.calls[stop].exits,
+  calls = List.filled_by(stops, stop => Call {
+    boardings: repairs.sum(repair => Int(repair.calls[stop].boardings)),
+    exits: repairs.sum(repair => Int(repair.calls[stop].exits)),
   })
+
+  figures = List.filled_by(stops, from => figures_from(repairs, from, stops))
+  proof all_get_off(repairs, calls)
+  arrivals = round(figures, calls)
+  prove every to, origins in arrivals {
+    every from, riders in origins { exact_figure(repairs, from, to).is_within_a_rider_of(riders) }
+  }
+
+  prove every to in 0..stops {
+    every from in 0..to {
+      if not (any repair in repairs { could_ride(repair.calls, from, to) }) {
+        exact_figure(repairs, from, to).top == 0
+      }
+    }
+  } by {
+    impossible_is_zero(repairs, from, to)
+  }
 
   Journeys { calls, arrivals }
 }
 
-fn together(groups: [Size], more: [Size]) -> List<Size> {
-  proved require more.size == groups.size
-  claim result.size == groups.size and result.sum() == groups.sum() + more.sum()
-  claim every at, both in result { both == groups[at] + more[at] }
+// Each complete trip ends empty, so as many get off as get on over all of them.
+proof fn all_get_off(repairs: [Repair], calls: [Call]) {
+  require every repair in repairs {
+    repair.trip.is_complete() and repair.calls.size == calls.size
+  }
 
-  var both = List<Size>()
-  for at, group in groups { both.push(group + more[at]) }
-  both
+  require every stop, call in calls {
+    call.boardings == repairs.sum(repair => Int(repair.calls[stop].boardings))
+      and call.exits == repairs.sum(repair => Int(repair.calls[stop].exits))
+  }
+
+  claim calls.sum(call => Int(call.boardings)) == calls.sum(call => Int(call.exits))
+
+  prove every stop in 0..=calls.size {
+    aboard(calls, stop) == repairs.sum(repair => aboard(repair.calls, stop))
+  }
+
+  prove every repair in repairs { aboard(repair.calls, calls.size) == 0 } by {
+    prove is_possible_at(repair.trip, repair.calls, calls.size - 1)
+  }
+
+  prove aboard(calls, calls.size) == 0
 }
 
 pub data Journey { from: Size, to: Size, riders: Size }

@@ -1,12 +1,12 @@
 import random
 import ./helpers { Drawn, Few, trip_from, trip_of, written }
 import ./repair { repair }
-import ./trip { Trip }
+import ./sheet { max_stops }
+import ./trip { Trip, max_count }
 
 fn arrivals_of(text: Str) -> List<List<Size>> {
   repaired = repair(trip_of(text))
-  if not repaired.trip.is_complete() { panic("the test's trip is unfinished") }
-  estimate(repaired).arrivals
+  pool([repaired], repaired.calls.size).arrivals
 }
 
 test "those who get off are drawn in proportion from those aboard" {
@@ -65,12 +65,15 @@ test "each estimate is near its exact fraction" (stops: List<Drawn>, ons: Few?, 
   expect worst_error([trip_from(stops, ons, offs)]) < 2.0
 }
 
+type Line = List<Drawn> where it.size < max_stops
+
 // A trip that's counted several times over, since like trips are the ones that round alike.
-data Repeated { stops: List<Drawn>, offs: Few, repeats: Few }
+data Repeated { stops: Line, offs: Few, repeats: Few }
+type Others = List<Repeated> where it.size <= 8
 
 test "each estimate is near its exact figure, over any number of trips" (
   first: Repeated,
-  others: List<Repeated>,
+  others: Others,
 ) {
   var trips = List<Trip>()
   for drawn in [first] + others {
@@ -80,6 +83,8 @@ test "each estimate is near its exact figure, over any number of trips" (
 
   expect worst_error(trips) < 2.0
 }
+
+expect worst_error(List.filled(3, trip_of("-/- -/- -/- -/1=3 -/0"))) < 2.0
 
 // A trip on which each rider boards anywhere, and gets off at any later stop.
 fn ridden_trip(edit rng: random.Rng, stops: Size, riders: Size) -> Trip {
@@ -99,6 +104,38 @@ test "each estimate is near its exact figure on a varied day" (seed: u64) {
   riders = 1 + rng.below(80)
   expect worst_error(List.filled_by(1 + rng.below(40), _ => ridden_trip(edit rng, stops, riders)))
     < 2.0
+}
+
+// Zeros empty the tram along the way, which leaves the rounding few ways to add up.
+test "each estimate is near its exact figure on a long line, however quiet or busy" (seed: u64) {
+  var rng = random.new(seed), trips = List<Trip>()
+  stops = 2 + rng.below(max_stops - 1)
+  counts = [[0, 0, 1, 1], [0, 0, 0, 2], [1, 1, 2, 3], [0, 1, 1, max_count]][rng.below(4)]
+  for _ in 0..1 + rng.below(4) {
+    calls = List.filled_by(stops, _ => Call {
+      boardings: counts[rng.below(counts.size)],
+      exits: counts[rng.below(counts.size)],
+    })
+
+    trips.grow_by(1 + rng.below(2) * rng.below(15), trip_of(written(calls)))
+  }
+
+  expect worst_error(trips) < 2.0
+}
+
+test "each estimate is near its exact figure on the fullest sheet" {
+  set_time_limit(120s)
+
+  // The second trip's blank is corrected to over 58,000 riders.
+  filling = trip_of("{"999/0 ".repeat(30)}{"0/999 ".repeat(30)}")
+  emptying = trip_of("-/- {"7/999 ".repeat(58)}-/999")
+  expect worst_error(List.filled_by(60, at => if at < 59 { filling } else { emptying })) < 2.0
+}
+
+test "the order of the trips makes no difference" (seed: u64) {
+  var rng = random.new(seed)
+  repairs = List.filled_by(5, _ => repair(ridden_trip(edit rng, 8, 10)))
+  expect pool(repairs, 8).arrivals == pool(repairs.reversed(), 8).arrivals
 }
 
 test "several trips' journeys are added together" {
