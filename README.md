@@ -58,9 +58,9 @@ These hold for every sheet, whenever the calculation returns. The files are in s
 
 - Which of the smallest repairs is chosen. A blank takes a correction first, and otherwise larger
   counts take more. That choice is checked on every call, with a proved repair to fall back on.
-- That the search for a rounding of the journeys always finds one. If it didn't, the page would show
-  no estimates, and not wrong ones. Which pairs it rounds up is only tested too, and so is that the
-  order of the trips makes no difference.
+- That the search for a rounding of the journeys always finds one. If it didn't, it would stop with an
+  error, and not give wrong numbers.
+- Which pairs are rounded up, and that the order of the trips makes no difference to that.
 - The sum that gives a repair's size, which the proof that it's the smallest takes as given.
 - How the stranded are split among those who can't get on, get off or do either.
 - All that the page shows and does: that **the original counts stay visible**, that each figure and

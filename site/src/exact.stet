@@ -1,7 +1,7 @@
 // What the journeys would be if riders could be split. These fractions are too long to work out at
 // every keystroke, so they're only here for claims to hold the estimates to.
 import ./repair { Repair }
-import ./trip { Call, aboard, is_possible_at }
+import ./trip { Call, aboard }
 
 pub spec data Fraction { top: Int, bottom: Int } where bottom > 0
 
@@ -69,8 +69,5 @@ proof fn nobody_is_left(repair: Repair, from: Int, to: Int) {
     or (repair.calls[from].boardings > 0
       and (every stop in from + 1..to { repair.calls[stop].exits < aboard(repair.calls, stop) }))
 
-  if to > from + 1 {
-    nobody_is_left(repair, from, to - 1)
-    prove is_possible_at(repair.trip, repair.calls, to - 1)
-  }
+  if to > from + 1 { nobody_is_left(repair, from, to - 1) }
 }

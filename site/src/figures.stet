@@ -2,7 +2,7 @@
 // parts, and every share is rounded down, so that it's known how far short a total can fall.
 import ./exact { Fraction, exact_figure, exact_on_trip, still_aboard }
 import ./repair { Repair }
-import ./trip { aboard, arriving, is_possible_at }
+import ./trip { aboard, arriving }
 
 // The whole numbers that a pair may be given, which are the same one if its figure is whole.
 // `near` is the figure itself, nearly, and only serves to choose between them.
@@ -30,7 +30,7 @@ pub fn figures_from(repairs: [Repair], from: Size, stops: Size) -> List<Figure> 
 
   var totals = List.filled(stops, 0)
   for done, repair in repairs {
-    invariant totals.size == stops
+    // Each trip adds to how far short the totals can be.
     invariant every to in from + 1..stops {
       is_counted(exact_figure(repairs[..done], from, to), totals[to], parts_per_rider, done * stops)
     }
@@ -62,7 +62,7 @@ pub fn figures_from(repairs: [Repair], from: Size, stops: Size) -> List<Figure> 
     exact_figure(repairs, from, to).is_within_a_rider_of((totals[to] + shortfall) / parts_per_rider)
       and exact_figure(repairs, from, to).is_within_a_rider_of(totals[to].ceil_div(parts_per_rider))
   } by {
-    brackets(exact_figure(repairs, from, to), totals[to], parts_per_rider, shortfall)
+    bounds_are_near(exact_figure(repairs, from, to), totals[to], parts_per_rider, shortfall)
   }
 
   totals.map(parts => Figure {
@@ -85,6 +85,8 @@ fn rides_from(repair: Repair, from: Size, parts_per_rider: Int) -> List<Int> {
   var load = arriving(repair.calls, from + 1)
   for to in from + 1..repair.calls.size {
     invariant load == aboard(repair.calls, to) and rides.size == repair.calls.size
+
+    // Those who are still riding have lost at most a part at each stop so far.
     invariant is_counted(still_aboard(repair.calls, from, to), riding, parts_per_rider, to - 1)
     invariant every earlier in from + 1..to {
       is_counted(
@@ -97,7 +99,6 @@ fn rides_from(repair: Repair, from: Size, parts_per_rider: Int) -> List<Int> {
 
     call = repair.calls[to]
     spec exact = still_aboard(repair.calls, from, to)
-    prove is_possible_at(repair.trip, repair.calls, to)
     proof share_loses_a_part(exact, riding, parts_per_rider, to - 1, call.exits, load)
     proof share_loses_a_part(exact, riding, parts_per_rider, to - 1, load - call.exits, load)
     rides[to] = share(riding, call.exits, load)
@@ -145,13 +146,11 @@ proof fn shortfalls_add(
   claim is_counted(a.plus(b), a_parts + b_parts, parts_per_rider, a_short + b_short)
 }
 
-proof fn brackets(exact: Fraction, parts: Int, parts_per_rider: Int, shortfall: Int) {
+proof fn bounds_are_near(exact: Fraction, parts: Int, parts_per_rider: Int, shortfall: Int) {
   require is_counted(exact, parts, parts_per_rider, shortfall) and 0 <= shortfall < parts_per_rider
   claim exact.is_within_a_rider_of((parts + shortfall) / parts_per_rider)
   claim exact.is_within_a_rider_of(parts.ceil_div(parts_per_rider))
 
   most = parts.ceil_div(parts_per_rider)
-  prove (most - 1) * parts_per_rider < parts
   prove (most - 1) * parts_per_rider * exact.bottom < parts * exact.bottom
-  prove (most - 1) * exact.bottom * parts_per_rider < exact.top * parts_per_rider
 }

@@ -4,7 +4,7 @@ import ./exact { could_ride, exact_figure, impossible_is_zero }
 import ./figures { figures_from }
 import ./repair { Repair }
 import ./rounding { departures, round }
-import ./trip { Call, aboard, is_possible_at }
+import ./trip { Call, aboard }
 
 // `calls` has the corrected boardings and exits that the journeys account for. `arrivals[to][from]`
 // is how many rode from one stop to another.
@@ -85,10 +85,6 @@ proof fn all_get_off(repairs: [Repair], calls: [Call]) {
 
   prove every stop in 0..=calls.size {
     aboard(calls, stop) == repairs.sum(repair => aboard(repair.calls, stop))
-  }
-
-  prove every repair in repairs { aboard(repair.calls, calls.size) == 0 } by {
-    prove is_possible_at(repair.trip, repair.calls, calls.size - 1)
   }
 
   prove aboard(calls, calls.size) == 0

@@ -14,7 +14,7 @@ type Draft { figures: List<List<Figure>>, arrivals: List<List<Size>>, unplaced: 
   claim every to, origins in @arrivals { origins.size == to }
   claim is_within(@figures, @arrivals)
 
-pub spec fn is_within(figures: [List<Figure>], arrivals: [List<Size>]) -> Bool {
+spec fn is_within(figures: [List<Figure>], arrivals: [List<Size>]) -> Bool {
   every to, origins in arrivals {
     every from, riders in origins { figures[from][to].least <= riders <= figures[from][to].most }
   }
@@ -29,14 +29,6 @@ fn Draft.new(take figures: List<List<Figure>>, calls: [Call]) -> Draft {
 
   var arrivals = List<List<Size>>(), unplaced = calls.map(call => call.boardings)
   for to in 0..calls.size {
-    invariant arrivals.size == to and unplaced.size == calls.size
-    invariant every from, left in unplaced {
-      departures(arrivals, from) + left == calls[from].boardings
-    }
-
-    invariant unplaced.sum() + arrivals.sum(origins => origins.sum())
-      == calls.sum(call => Int(call.boardings))
-
     origins = List.filled_by(to, from => figures[from][to].least)
     for from, riders in origins { unplaced[from] -= riders }
     arrivals.push(origins)
@@ -56,6 +48,7 @@ spec fn Draft.keeps_all_of(self, earlier: Draft) -> Bool {
     and @unplaced.sum() + @placed() == earlier.unplaced.sum() + earlier.placed()
 }
 
+// Whether two drafts have the same journeys from this stop.
 spec fn Draft.agrees_on(self, from: Int, other: Draft) -> Bool {
   every to in from + 1..@arrivals.size { @arrivals[to][from] == other.arrivals[to][from] }
 }
@@ -76,8 +69,6 @@ pub fn round(take figures: List<List<Figure>>, calls: [Call]) -> List<List<Size>
 
     missing: Size = call.exits - draft.arrivals[to].sum()
     for added in 0..missing {
-      invariant draft.keeps_all_of(start)
-      invariant every earlier in 0..to { draft.arrivals[earlier].sum() == calls[earlier].exits }
       invariant draft.arrivals[to].sum() == call.exits - missing + added
 
       var is_tried = List.filled(calls.size, false)
@@ -163,6 +154,7 @@ fn Draft.most_overdue_first(self, to: Size) -> List<Size> {
   List.filled_by(to, from => Size(from)).sorted_by(from => ranks[from])
 }
 
+// How many more riders a stop's journeys have than their figures, as far as the stop `last`.
 fn Draft.surplus(self, from: Size, last: Size) -> F64 {
   var surplus = 0.0
   for to in from + 1..=last {
