@@ -26,8 +26,8 @@ out like [the example](site/src/example.csv).
 
 Everyone aboard is taken to be equally likely to get off. That's a model, and not an observation. A
 pair's *exact figure* is its unrounded estimate on each chosen trip, from that trip's own corrected
-counts, added over those trips. Only that total is rounded, up or down, so that every stop still adds
-up. So **the table for all trips needn't be the sum of the single trips' tables.**
+counts, added over those trips. Only that total is rounded, up or down, so that every stop still
+adds up. So **the table for all trips needn't be the sum of the single trips' tables.**
 
 The same counts always give the same journeys. The table, the arcs, the most common journey, the
 stranded riders and the download all use those numbers.
@@ -58,8 +58,8 @@ These hold for every sheet, whenever the calculation returns. The files are in s
 
 - Which of the smallest repairs is chosen. A blank takes a correction first, and otherwise larger
   counts take more. That choice is checked on every call, with a proved repair to fall back on.
-- That the search for a rounding of the journeys always finds one. If it didn't, it would stop with an
-  error, and not give wrong numbers.
+- That the search for a rounding of the journeys always finds one. If it didn't, it would stop with
+  an error, and not give wrong numbers.
 - Which pairs are rounded up, and that the order of the trips makes no difference to that.
 - The sum that gives a repair's size, which the proof that it's the smallest takes as given.
 - How the stranded are split among those who can't get on, get off or do either.

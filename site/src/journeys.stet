@@ -17,7 +17,7 @@ pub type Journeys { pub readonly calls: List<Call>, pub readonly arrivals: List<
 
 pub fn Journeys.riders(self, from: Size, to: Size) -> Size {
   require to < @calls.size
-  claim if from >= to { result == 0 }
+  claim result == (if from < to { @arrivals[to][from] } else { 0 })
 
   @arrivals[to].get(from) else 0
 }
