@@ -1,13 +1,27 @@
 // The plainest way to balance a trip: walk along it, and put each stop right on arriving there.
 // That piles each correction onto the stop where it shows, but no repair is smaller.
-import ./trip { Call, Trip, aboard, is_balanced, is_possible_at }
+import ./trip { Call, Count, Entry, Trip, aboard, is_balanced, is_possible_at }
 
-fn gap(a: Call, b: Call) -> Int {
-  (Int(a.boardings) - b.boardings).abs() + (Int(a.exits) - b.exits).abs()
+// The riders that are added to a count, or else taken from it. A blank had none. The claims measure
+// repairs by this, and the code by `gap`, so that one slip can't change both.
+pub spec fn riders_changed(counted: Count?, corrected: Int) -> Int {
+  was = Int(counted else 0)
+  if corrected >= was { corrected - was } else { was - corrected }
 }
 
-spec fn changes_before(trip: Trip, calls: [Call], stop: Int) -> Int {
-  range_list(0, stop).sum(earlier => gap(trip.entries[earlier].call(), calls[earlier]))
+spec fn changes_at(entry: Entry, call: Call) -> Int {
+  riders_changed(entry.boardings, call.boardings) + riders_changed(entry.exits, call.exits)
+}
+
+fn gap(entry: Entry, call: Call) -> Int {
+  claim result == changes_at(entry, call)
+
+  counted = entry.call()
+  (Int(counted.boardings) - call.boardings).abs() + (Int(counted.exits) - call.exits).abs()
+}
+
+pub spec fn changes_before(trip: Trip, calls: [Call], stop: Int) -> Int {
+  range_list(0, stop).sum(earlier => changes_at(trip.entries[earlier], calls[earlier]))
 }
 
 // The size of a repair: how many boardings and exits it adds to the counts or takes from them.
@@ -16,7 +30,7 @@ pub fn changes(trip: Trip, calls: [Call]) -> Int {
   claim result == changes_before(trip, calls, calls.size)
 
   var total = 0
-  for stop, call in calls { total += gap(trip.entries[stop].call(), call) }
+  for stop, call in calls { total += gap(trip.entries[stop], call) }
   total
 }
 
@@ -34,7 +48,7 @@ spec fn is_forced_at(trip: Trip, calls: [Call], stop: Size) -> Bool {
   counted = trip.entries[stop].call()
   exits = min(counted.exits, aboard(calls, stop))
   drift = aboard(calls, stop + 1) - (aboard(calls, stop) - exits + counted.boardings)
-  gap(counted, calls[stop]) == counted.exits - exits + drift.abs()
+  changes_at(trip.entries[stop], calls[stop]) == counted.exits - exits + drift.abs()
     and (drift == 0 or trip.known_load(stop) is not none)
 }
 
@@ -51,9 +65,9 @@ proof fn walk_stays_ahead(trip: Trip, walk: [Call], rival: [Call], stop: Size) {
     walk_stays_ahead(trip, walk, rival, last)
     prove is_forced_at(trip, walk, last)
     prove changes_before(trip, walk, stop)
-      == changes_before(trip, walk, last) + gap(trip.entries[last].call(), walk[last])
+      == changes_before(trip, walk, last) + changes_at(trip.entries[last], walk[last])
     prove changes_before(trip, rival, stop)
-      == changes_before(trip, rival, last) + gap(trip.entries[last].call(), rival[last])
+      == changes_before(trip, rival, last) + changes_at(trip.entries[last], rival[last])
   }
 }
 
@@ -98,5 +112,5 @@ pub proof fn leaves_balanced_counts_alone(trip: Trip, calls: [Call]) {
   claim calls == trip.calls()
 
   prove changes_before(trip, calls, calls.size) <= 0
-  prove every stop in 0..calls.size { gap(trip.entries[stop].call(), calls[stop]) == 0 }
+  prove every stop in 0..calls.size { changes_at(trip.entries[stop], calls[stop]) == 0 }
 }

@@ -8,6 +8,8 @@ pub table Measure | label: Str {
 }
 
 pub fn Measure.in_entry(self, entry: Entry) -> Count? {
+  claim result == [entry.boardings, entry.exits, entry.head_count][Int(self)]
+
   match self {
     :boardings => entry.boardings
     :exits => entry.exits

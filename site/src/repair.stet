@@ -1,6 +1,8 @@
 // The corrections that the page proposes for a trip. They're kept beside its counts, and never
 // written into them.
-import ./balance { balance, changes, is_smallest, leaves_balanced_counts_alone }
+import ./balance {
+  balance, changes, changes_before, is_smallest, leaves_balanced_counts_alone, riders_changed,
+}
 import ./measure { Measure }
 import ./spread { spread }
 import ./trip { Call, Count, Trip, aboard, is_balanced }
@@ -40,7 +42,14 @@ pub fn repair_all(trips: [Trip], earlier: [Repair]) -> List<Repair> {
 }
 
 // How many boardings and exits are added or taken away.
-pub fn Repair.size(self) -> Int { changes(@trip, @calls) }
+pub fn Repair.size(self) -> Int {
+  claim result == changes_before(@trip, @calls, @calls.size)
+
+  // The page says "Balances" of just those trips that do.
+  claim result >= 0 and (result == 0) == is_balanced(@trip, @trip.calls())
+
+  changes(@trip, @calls)
+}
 
 // Whether the repair is so large that a slip in typing is likelier than a slip in counting. That's
 // taken to be at least five riders, and over a tenth of those who boarded.
@@ -50,8 +59,27 @@ pub fn Repair.is_doubtful(self) -> Bool {
 
 pub data Correction { stop: Size, measure: Measure, counted: Count?, corrected: Size }
 
+spec fn Repair.makes(self, correction: Correction) -> Bool {
+  if correction.stop >= @calls.size { return false }
+  (entry, call) = (@trip.entries[correction.stop], @calls[correction.stop])
+  riders_changed(correction.counted, correction.corrected) > 0 and match correction.measure {
+    :boardings => correction.counted == entry.boardings and correction.corrected == call.boardings
+    :exits => correction.counted == entry.exits and correction.corrected == call.exits
+    :head_count => false
+  }
+}
+
 // The counts that the repair changes, in order along the line.
 pub fn Repair.corrections(self) -> List<Correction> {
+  claim every listed in result { @makes(listed) }
+  claim every made: Correction {
+    if @makes(made) { result.has(made) }
+  }
+
+  // So the size that the page gives is the sum of the corrections that it lists.
+  claim result.sum(listed => riders_changed(listed.counted, listed.corrected))
+    == changes_before(@trip, @calls, @calls.size)
+
   var found = List<Correction>()
   for stop, call in @calls {
     for (measure, corrected) in [(Measure.boardings, call.boardings), (Measure.exits, call.exits)] {

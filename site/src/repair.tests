@@ -1,4 +1,5 @@
 import ./helpers { Drawn, Few, trip_from, trip_of, written }
+import ./trip { Entry }
 
 fn repaired(text: Str) -> Text { written(repair(trip_of(text)).calls) }
 
@@ -47,4 +48,40 @@ test "an earlier repair is only used for the trip that it was made for" {
 test "the fair answer always passes its check" (stops: List<Drawn>, ons: Few?, offs: Few?) {
   trip = trip_from(stops, ons, offs)
   expect repair(trip).calls == spread(trip)
+}
+
+// The fewest riders that any repair changes, by trying every load at every stop. It's written from
+// the brief alone, and shares nothing with the code or its claims.
+fn fewest_changes(entries: [Entry]) -> Int {
+  most = entries.sum(it => Int(it.boardings else 0) + (it.exits else 0) + (it.head_count else 0))
+  out_of_reach = 1_000_000
+
+  // The least that it takes to have each load.
+  var costs = List.filled_by(most + 1, load => if load == 0 { 0 } else { out_of_reach })
+  for entry in entries {
+    (ons, offs) = (Int(entry.boardings else 0), Int(entry.exits else 0))
+    var staying = List.filled(most + 1, out_of_reach)
+    for load, cost in costs {
+      for off in 0..=load {
+        staying[load - off] = min(staying[load - off], cost + (off - offs).abs())
+      }
+    }
+
+    costs.fill(out_of_reach)
+    for load, cost in staying {
+      for on in 0..=most - load {
+        if entry.head_count is some(heads) and heads != load + on { continue }
+        costs[load + on] = min(costs[load + on], cost + (on - ons).abs())
+      }
+    }
+  }
+
+  if entries[entries.size - 1].exits is none { costs.min() else out_of_reach } else { costs[0] }
+}
+
+type Short = List<Drawn> where it.size <= 5
+
+test "a search of every repair finds none that's smaller" (stops: Short, ons: Few?, offs: Few?) {
+  trip = trip_from(stops, ons, offs)
+  expect repair(trip).size() == fewest_changes(trip.entries)
 }

@@ -81,6 +81,9 @@ pub fn Sheet.has(self, place: Place) -> Bool {
 }
 
 pub fn Sheet.count_at(self, place: Place) -> Count? {
+  require place.trip < @trips.size and place.stop < @stops.size
+  claim never panics
+
   place.measure.in_entry(@trips[place.trip].entries[place.stop])
 }
 

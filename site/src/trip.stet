@@ -32,7 +32,11 @@ pub fn Entry.call(self) -> Call {
 pub fn Trip.calls(self) -> List<Call> { @entries.map(entry => entry.call()) }
 
 // A trip is complete once its exits at the last stop are in.
-pub fn Trip.is_complete(self) -> Bool { @entries[@entries.size - 1].exits is not none }
+pub fn Trip.is_complete(self) -> Bool {
+  claim result == (@entries.last() is some(last) and last.exits is not none)
+
+  @entries[@entries.size - 1].exits is not none
+}
 
 // How many stops there are up to the last one that has anything written down.
 pub fn Trip.stops_counted(self) -> Size {
@@ -42,6 +46,10 @@ pub fn Trip.stops_counted(self) -> Size {
 // The load that the tram has to leave this stop with, if that's known for certain.
 pub fn Trip.known_load(self, stop: Size) -> Count? {
   require stop < @entries.size
+
+  // A load that was wrongly taken as known would rule out smaller repairs.
+  claim if stop < @entries.size - 1 { result == @entries[stop].head_count }
+  claim if stop == @entries.size - 1 { result == @entries[stop].exits.map(_ => Count(0)) }
 
   if stop == @entries.size - 1 and @is_complete() { 0 } else { @entries[stop].head_count }
 }
