@@ -9,7 +9,7 @@ pub spec fn riders_changed(counted: Count?, corrected: Int) -> Int {
   if corrected >= was { corrected - was } else { was - corrected }
 }
 
-spec fn changes_at(entry: Entry, call: Call) -> Int {
+pub spec fn changes_at(entry: Entry, call: Call) -> Int {
   riders_changed(entry.boardings, call.boardings) + riders_changed(entry.exits, call.exits)
 }
 
@@ -22,6 +22,11 @@ fn gap(entry: Entry, call: Call) -> Int {
 
 pub spec fn changes_before(trip: Trip, calls: [Call], stop: Int) -> Int {
   range_list(0, stop).sum(earlier => changes_at(trip.entries[earlier], calls[earlier]))
+}
+
+pub proof fn changes_only_grow(trip: Trip, calls: [Call], earlier: Int, later: Int) {
+  require 0 <= earlier <= later <= calls.size == trip.entries.size
+  claim changes_before(trip, calls, earlier) <= changes_before(trip, calls, later)
 }
 
 // The size of a repair: how many boardings and exits it adds to the counts or takes from them.

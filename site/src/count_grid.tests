@@ -37,6 +37,25 @@ test "a trip that's half typed has no loads further on, and needn't end empty" {
   expect verdicts(tab) == ["Unfinished", "No counts yet"]
 }
 
+test "an unfinished trip is shown as far as its last count, of whichever kind" {
+  (last, load, corrected, row) = each(
+    ("0/-", "5", "5", "C,0,,,0,0,5"),
+    ("-/0", "5", "5", "C,,0,,0,0,5"),
+    ("-/-=0", "5 →0", "0", "C,,,0,0,5,0"),
+    ("-/-=9", "5 →9", "9", "C,,,9,4,0,9"),
+    ("-/8", "−3 →0", "0", "C,,8,,0,5,0"),
+  )
+  tab = open_sheet(["5/-=5 -/-=5 {last} -/- -/-"])
+  expect loads(tab).size == 3 and loads(tab)[2] == load
+  expect lit_loads(tab) == (if load == "5" { [] } else { [load] })
+  expect tab.texts(css(".trip-bars b"))[2..] == [corrected]
+  expect tab.count(css(".as-counted.impossible")) == lit_loads(tab).size
+  expect tab.count(css(".problems li")) == lit_loads(tab).size
+  tab.click("Download")
+  tab.click("Counts and corrections")
+  expect tab.downloads()[0].text().lines()[3..] == [row, "D,,,,,,", "E,,,,,,"]
+}
+
 test "text that isn't a count leaves the count as it was" {
   tab = open_sheet(["5/- -/5"])
   text = each("1000", "-1", "1.5", "x")

@@ -1,7 +1,8 @@
 // The corrections that the page proposes for a trip. They're kept beside its counts, and never
 // written into them.
 import ./balance {
-  balance, changes, changes_before, is_smallest, leaves_balanced_counts_alone, riders_changed,
+  balance, changes, changes_at, changes_before, changes_only_grow, is_smallest,
+  leaves_balanced_counts_alone, riders_changed,
 }
 import ./measure { Measure }
 import ./spread { spread }
@@ -103,5 +104,28 @@ pub proof fn keeps_the_rules(repair: Repair) {
 
   claim every stop, entry in entries {
     if entry.head_count is some(heads) { aboard(calls, stop + 1) == heads }
+  }
+}
+
+// The page and the download stop at `stops_counted`. That hides no correction, and no load that
+// differs from the last one shown.
+pub proof fn corrects_nothing_further_on(repair: Repair) {
+  (trip, calls, shown) = (repair.trip, repair.calls, repair.trip.stops_counted())
+  claim every stop in shown..calls.size { calls[stop].boardings == 0 and calls[stop].exits == 0 }
+
+  claim every stop in shown..=calls.size { aboard(calls, stop) == aboard(calls, shown) }
+
+  // Otherwise this would be a smaller repair.
+  rival = calls[..shown] + trip.calls()[shown..]
+  prove every stop in 0..=calls.size { aboard(rival, stop) == aboard(calls, min(stop, shown)) }
+  prove is_balanced(trip, rival)
+  prove every stop in 0..=calls.size {
+    changes_before(trip, rival, stop) == changes_before(trip, calls, min(stop, shown))
+  }
+
+  prove changes_before(trip, calls, calls.size) <= changes_before(trip, calls, shown)
+  prove every stop in shown..calls.size { changes_at(trip.entries[stop], calls[stop]) == 0 } by {
+    changes_only_grow(trip, calls, shown, stop)
+    changes_only_grow(trip, calls, stop + 1, calls.size)
   }
 }

@@ -20,7 +20,15 @@ pub Trip is Json
 // The riders who get on and off when a tram calls at a stop, whether as counted or as corrected.
 pub data Call { boardings: Size, exits: Size }
 
-pub fn Entry.is_blank(self) -> Bool { self == Entry {} }
+pub spec fn Entry.has_a_count(self) -> Bool {
+  @boardings is not none or @exits is not none or @head_count is not none
+}
+
+pub fn Entry.is_blank(self) -> Bool {
+  claim result == not @has_a_count()
+
+  self == Entry {}
+}
 
 pub fn Entry.call(self) -> Call {
   claim result.boardings == (@boardings else 0) and result.exits == (@exits else 0)
@@ -40,6 +48,9 @@ pub fn Trip.is_complete(self) -> Bool {
 
 // How many stops there are up to the last one that has anything written down.
 pub fn Trip.stops_counted(self) -> Size {
+  claim result <= @entries.size and (result == 0 or @entries[result - 1].has_a_count())
+  claim every stop in result..@entries.size { not @entries[stop].has_a_count() }
+
   (@entries.find_last_where(entry => not entry.is_blank()) else return 0) + 1
 }
 
