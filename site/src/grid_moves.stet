@@ -9,10 +9,14 @@ const columns_per_trip = Measure.all.size
 const stops_per_page = 10
 
 fn cell_of(place: Place) -> Cell {
+  claim result.line == place.stop and result.column == column_of(place)
+
   Cell { line: place.stop, column: place.trip * columns_per_trip + Int(place.measure) }
 }
 
 fn place_of(cell: Cell) -> Place {
+  claim result.stop == cell.line and column_of(result) == cell.column
+
   measure = Measure.all[cell.column % columns_per_trip]
   Place { trip: cell.column / columns_per_trip, stop: cell.line, measure }
 }
@@ -36,16 +40,72 @@ pub fn after_key(sheet: Sheet, from: Place, key: Str, is_jump: Bool) -> Place? {
 
 pub data BadPaste { reason: Text }
 
-// The sheet with a block from a spreadsheet laid over it, from this corner on.
+// A place's column, as the planner sees it. Each trip has On, Off and Heads, in that order.
+spec fn column_of(place: Place) -> Int {
+  3 * place.trip + match place.measure {
+    :boardings => 0
+    :exits => 1
+    :head_count => 2
+  }
+}
+
+// The text that lands on a place, if the block covers it.
+spec fn text_over(block: [List<Text>], corner: Place, place: Place) -> Text? {
+  (down, across) = (Int(place.stop) - corner.stop, column_of(place) - column_of(corner))
+  if 0 <= down < block.size and 0 <= across < block[down].size { block[down][across] } else { none }
+}
+
+// Whether a text can be typed this far from the corner. Only a blank fits the last stop's Heads.
+spec fn can_land(sheet: Sheet, corner: Place, down: Int, across: Int, text: Str) -> Bool {
+  is_closed = corner.stop + down == sheet.stops.size - 1 and (column_of(corner) + across) % 3 == 2
+  if read_count(text) is none { text.is_blank() } else { not is_closed }
+}
+
+spec fn fits(sheet: Sheet, corner: Place, block: [List<Text>]) -> Bool {
+  corner.stop + block.size <= sheet.stops.size
+    and (every down, texts in block {
+      column_of(corner) + texts.size <= 3 * sheet.trips.size
+        and (every across, text in texts { can_land(sheet, corner, down, across, text) })
+    })
+}
+
+// Pastes the cells that a spreadsheet put on the clipboard.
 pub fn pasted(sheet: Sheet, corner: Place, text: Str) -> Sheet {
+  with_block(sheet, corner, clipboard_text.read(text))
+}
+
+// The sheet with a block from a spreadsheet laid over it, from this corner on.
+fn with_block(sheet: Sheet, corner: Place, block: [List<Text>]) -> Sheet {
+  require corner.trip < sheet.trips.size and corner.stop < sheet.stops.size
+  claim succeeds == fits(sheet, corner, block)
+  claim if succeeds { result.differs_only_in_counts_from(sheet) }
+
+  // Each count under the block becomes what's written there, and every other is left alone.
+  claim if succeeds {
+    every place: Place {
+      if sheet.has(place) {
+        result.count_at(place) == match text_over(block, corner, place) {
+          some(text) => read_count(text)
+          none => sheet.count_at(place)
+        }
+      }
+    }
+  }
+
   (start, last) = (cell_of(corner), last_cell(sheet))
   stops: List<Size> = List.filled_by(last.line + 1 - start.line, below => start.line + below)
-  rows = cells.paste(clipboard_text.read(text), stops, last.column + 1 - start.column, 1, 1)
+  rows = cells.paste(block, stops, last.column + 1 - start.column, 1, 1)
     else fail BadPaste { reason: "It runs off the grid, so add stops or trips first." }
 
   var changed = sheet
-  for row in rows {
+  for down, row in rows {
+    invariant changed.differs_only_in_counts_from(sheet)
+    invariant is_laid_up_to(changed, sheet, corner, block, down, 0)
+
     for across, typed in row.texts {
+      invariant changed.differs_only_in_counts_from(sheet)
+      invariant is_laid_up_to(changed, sheet, corner, block, down, across)
+
       write_text(
         edit changed,
         place_of(Cell { line: row.row, column: start.column + across }),
@@ -55,6 +115,26 @@ pub fn pasted(sheet: Sheet, corner: Place, text: Str) -> Sheet {
   }
 
   changed
+}
+
+spec fn is_laid_up_to(
+  changed: Sheet,
+  sheet: Sheet,
+  corner: Place,
+  block: [List<Text>],
+  down: Int,
+  across: Int,
+) -> Bool {
+  every place: Place {
+    if sheet.has(place) {
+      is_done = place.stop < corner.stop + down
+        or (place.stop == corner.stop + down and column_of(place) < column_of(corner) + across)
+      changed.count_at(place) == match text_over(block, corner, place) {
+        some(text) if is_done => read_count(text)
+        else => sheet.count_at(place)
+      }
+    }
+  }
 }
 
 fn write_text(edit sheet: Sheet, place: Place, text: Str) {

@@ -76,6 +76,11 @@ pub data Place { trip: Size, stop: Size, measure: Measure }
 
 // No tram leaves the last stop, so there's no place for a head count there.
 pub fn Sheet.has(self, place: Place) -> Bool {
+  claim result
+    == (place.trip < @trips.size
+      and place.stop < @stops.size
+      and (place.measure, place.stop) != (:head_count, @stops.size - 1))
+
   stops = if place.measure == :head_count { @stops.size - 1 } else { @stops.size }
   place.trip < @trips.size and place.stop < stops
 }
@@ -87,9 +92,19 @@ pub fn Sheet.count_at(self, place: Place) -> Count? {
   place.measure.in_entry(@trips[place.trip].entries[place.stop])
 }
 
+pub spec fn Sheet.differs_only_in_counts_from(self, other: Sheet) -> Bool {
+  @name == other.name
+    and @capacity == other.capacity
+    and @stops == other.stops
+    and @trips.size == other.trips.size
+    and (every at, trip in @trips {
+      trip.name == other.trips[at].name and trip.is_set_aside == other.trips[at].is_set_aside
+    })
+}
+
 pub fn Sheet.write(edit self, place: Place, count: Count?) {
   require @has(place)
-  claim @trips.size == old @trips.size and @stops == old @stops
+  claim @differs_only_in_counts_from(old self)
   claim @count_at(place) == count
   claim every other: Place {
     if other != place and @has(other) { @count_at(other) == old @count_at(other) }
@@ -126,6 +141,7 @@ spec fn has_same_counts(a: Sheet, b: Sheet) -> Bool {
 pub fn Sheet.add_trip(edit self) {
   require @trips.size < max_trips
   claim @trips.size == old @trips.size + 1 and (old @trips).is_prefix_of(@trips)
+  claim every entry in @trips[@trips.size - 1].entries { not entry.has_a_count() }
 
   var number = @trips.size + 1
   while @trips.any(trip => trip.name == "Trip {number}") { number += 1 }
@@ -144,6 +160,8 @@ pub fn Sheet.insert_stop(edit self, stop: Size) {
   require stop <= @stops.size < max_stops
   claim @trips.size == old @trips.size
   claim every at, was in old @trips { @trips[at].entries.without(stop) == was.entries }
+  claim every trip in @trips { not trip.entries[stop].has_a_count() }
+  claim @stops.without(stop) == old @stops
 
   @stops.insert(stop, "")
   @trips = @trips.map(trip => with_stop(trip, stop))
@@ -156,6 +174,8 @@ fn with_stop(take trip: Trip, stop: Size) -> Trip {
 
 // Whether removing this stop would lose anything that was counted.
 pub fn Sheet.has_counts_at(self, stop: Size) -> Bool {
+  require stop < @stops.size
+
   is_last = stop == @stops.size - 1
   @trips.any(trip => {
     not trip.entries[stop].is_blank() or (is_last and trip.entries[stop - 1].head_count is not none)
@@ -165,10 +185,22 @@ pub fn Sheet.has_counts_at(self, stop: Size) -> Bool {
 // If it's the last stop, the head counts that were taken on the way to it go too.
 pub fn Sheet.remove_stop(edit self, stop: Size) {
   require stop < @stops.size and @stops.size > 2
-  claim @trips.size == old @trips.size
+  claim @trips.size == old @trips.size and @stops == (old @stops).without(stop)
   claim if stop < @stops.size {
     every at, was in old @trips { @trips[at].entries == was.entries.without(stop) }
   }
+
+  claim if stop == @stops.size {
+    every at, was in old @trips {
+      @trips[at].entries
+        == was.entries[..stop - 1] + [Entry { ..was.entries[stop - 1], head_count: none }]
+    }
+  }
+
+  // The page asks first if, and only if, a count would be lost.
+  claim (old self).has_counts_at(stop) == (any at, was in old @trips {
+    was.entries[stop].has_a_count() or @trips[at].entries != was.entries.without(stop)
+  })
 
   _ = @stops.remove(stop)
   @trips = @trips.map(trip => without_stop(trip, stop))

@@ -14,3 +14,13 @@ test "a trip is complete once it has exits at the last stop, even if nobody got 
 
 expect trip_of("-/- -/- -/-").stops_counted() == 0
 expect trip_of("-/- -/-=4 -/-").stops_counted() == 2
+
+test "every count reads as itself, and nothing else is a count" {
+  for count in 0..=max_count {
+    expect read_count("{count}") == count and read_count(" {count} ") == count
+  }
+
+  for text in ["", " ", "-1", "1000", "1.5", "1 2", "1,000", "x"] {
+    expect read_count(text) is none
+  }
+}
