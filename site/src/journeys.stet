@@ -22,7 +22,11 @@ pub fn Journeys.riders(self, from: Size, to: Size) -> Size {
   @arrivals[to].get(from) else 0
 }
 
-pub fn Journeys.total(self) -> Int { @calls.sum(call => Int(call.exits)) }
+pub fn Journeys.total(self) -> Int {
+  claim result == @arrivals.sum(origins => origins.sum())
+
+  @calls.sum(call => Int(call.exits))
+}
 
 // The journeys of any number of trips. Their figures are added up before they're rounded, since
 // like trips would all be rounded the same way.
@@ -104,6 +108,13 @@ pub fn Journeys.list(self) -> List<Journey> {
   }
 
   claim result.sum(journey => Int(journey.riders)) == @calls.sum(call => Int(call.exits))
+
+  // No pair is listed twice, so nobody is stranded twice.
+  claim every later, journey in result {
+    every earlier in 0..later {
+      (result[earlier].to, result[earlier].from) < (journey.to, journey.from)
+    }
+  }
 
   var found = List<Journey>()
   for to, origins in @arrivals {

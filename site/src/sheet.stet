@@ -63,6 +63,11 @@ pub fn Sheet.usable_trips(self) -> List<Size> {
     result.has(at) == (trip.is_complete() and not trip.is_set_aside)
   }
 
+  // No trip is counted twice.
+  claim every later, at in result {
+    at < @trips.size and (every earlier in 0..later { result[earlier] < at })
+  }
+
   var usable = List<Size>()
   for at, trip in @trips {
     if trip.is_complete() and not trip.is_set_aside { usable.push(at) }
