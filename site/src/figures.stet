@@ -1,6 +1,7 @@
 // Pins each pair's exact figure between two whole numbers. Riders are split into millions of
 // parts, and every share is rounded down, so that it's known how far short a total can fall.
 import ./exact { Fraction, exact_figure, exact_on_trip, still_aboard }
+import ./parts { parts_aboard, parts_between, parts_on_trip }
 import ./repair { Repair }
 import ./trip { aboard, arriving }
 
@@ -14,10 +15,29 @@ spec fn is_counted(exact: Fraction, parts: Int, parts_per_rider: Int, shortfall:
     and parts * exact.bottom <= exact.top * parts_per_rider <= (parts + shortfall) * exact.bottom
 }
 
+// How many parts `figures_from` splits a rider into.
+pub spec fn fineness(trips: Int, stops: Int) -> Int { 1_000_000 + trips * stops * stops * stops }
+
+// Whether a pair's figure is as tight around its parts as their shortfall allows.
+pub spec fn Figure.is_around(self, parts: Int, parts_per_rider: Int, shortfall: Int) -> Bool {
+  @least * parts_per_rider <= parts + shortfall and parts <= @most * parts_per_rider
+}
+
+pub spec fn are_figures_from(repairs: [Repair], from: Int, figures: [Figure]) -> Bool {
+  per_rider = fineness(repairs.size, figures.size)
+  every to in from + 1..figures.size {
+    figures[to].is_around(
+      parts_between(repairs, from, to, per_rider),
+      per_rider,
+      repairs.size * figures.size,
+    )
+  }
+}
+
 // The figures of the journeys from one stop, by where they end.
 pub fn figures_from(repairs: [Repair], from: Size, stops: Size) -> List<Figure> {
   proved require from < stops and (every repair in repairs { repair.calls.size == stops })
-  claim result.size == stops
+  claim result.size == stops and are_figures_from(repairs, from, result)
   claim every to in from + 1..stops {
     exact_figure(repairs, from, to).is_within_a_rider_of(result[to].least)
       and exact_figure(repairs, from, to).is_within_a_rider_of(result[to].most)
@@ -30,6 +50,10 @@ pub fn figures_from(repairs: [Repair], from: Size, stops: Size) -> List<Figure> 
 
   var totals = List.filled(stops, 0)
   for done, repair in repairs {
+    invariant every to in from + 1..stops {
+      totals[to] == parts_between(repairs[..done], from, to, parts_per_rider)
+    }
+
     // Each trip adds to how far short the totals can be.
     invariant every to in from + 1..stops {
       is_counted(exact_figure(repairs[..done], from, to), totals[to], parts_per_rider, done * stops)
@@ -78,6 +102,7 @@ fn rides_from(repair: Repair, from: Size, parts_per_rider: Int) -> List<Int> {
   claim result.size == repair.calls.size
   claim every to in from + 1..result.size {
     is_counted(exact_on_trip(repair.calls, from, to), result[to], parts_per_rider, result.size)
+      and result[to] == parts_on_trip(repair.calls, from, to, parts_per_rider)
   }
 
   var rides = List.filled(repair.calls.size, 0)
@@ -85,6 +110,10 @@ fn rides_from(repair: Repair, from: Size, parts_per_rider: Int) -> List<Int> {
   var load = arriving(repair.calls, from + 1)
   for to in from + 1..repair.calls.size {
     invariant load == aboard(repair.calls, to) and rides.size == repair.calls.size
+    invariant riding == parts_aboard(repair.calls, from, to, parts_per_rider)
+    invariant every earlier in from + 1..to {
+      rides[earlier] == parts_on_trip(repair.calls, from, earlier, parts_per_rider)
+    }
 
     // Those who are still riding have lost at most a part at each stop so far.
     invariant is_counted(still_aboard(repair.calls, from, to), riding, parts_per_rider, to - 1)

@@ -1,5 +1,6 @@
 // Estimates where riders traveled from and to. The counts can't say who got off at a stop, so
 // everyone aboard is taken to be equally likely to.
+import ./demand { Pooled, can_always_be_rounded }
 import ./exact { could_ride, exact_figure, impossible_is_zero }
 import ./figures { figures_from }
 import ./repair { Repair }
@@ -56,6 +57,7 @@ pub fn pool(repairs: [Repair], stops: Size) -> Journeys {
 
   figures = List.filled_by(stops, from => figures_from(repairs, from, stops))
   proof all_get_off(repairs, calls)
+  proof can_always_be_rounded(Pooled { repairs, figures, calls })
   arrivals = round(figures, calls)
   prove every to, origins in arrivals {
     every from, riders in origins { exact_figure(repairs, from, to).is_within_a_rider_of(riders) }

@@ -1,4 +1,5 @@
 // Rounds every pair's figure up or down, so that the journeys still add up at each stop.
+import ./demand { can_be_rounded }
 import ./figures { Figure }
 import ./trip { Call }
 
@@ -55,7 +56,7 @@ spec fn Draft.agrees_on(self, from: Int, other: Draft) -> Bool {
 
 // Each stop in turn takes the riders that it's short of.
 pub fn round(take figures: List<List<Figure>>, calls: [Call]) -> List<List<Size>> {
-  proved require figures.size == calls.size and (every row in figures { row.size == calls.size })
+  proved require can_be_rounded(figures, calls)
   proved require calls.sum(call => Int(call.boardings)) == calls.sum(call => Int(call.exits))
   claim result.size == calls.size and is_within(old figures, result)
   claim every to, origins in result { origins.size == to and origins.sum() == calls[to].exits }
