@@ -35,7 +35,10 @@ pub proof fn add_up_inside(
   slack: Int,
 ) {
   require slack >= 0
-    and (every stop in 0..group.size { a(stop) * a_scale <= b(stop) * b_scale + slack })
+  require every stop in 0..group.size {
+    if group[stop] { a(stop) * a_scale <= b(stop) * b_scale + slack }
+  }
+
   claim inside(group, a) * a_scale <= inside(group, b) * b_scale + slack * group.size
 
   add_up(
@@ -56,6 +59,30 @@ pub proof fn add_up_outside(group: [Bool], a: fn(Int) -> Int, b: fn(Int) -> Int,
     range_list(0, done).sum(a)
       <= range_list(0, done).sum(stop => if is_in(group, stop) { a(stop) } else { 0 })
         + range_list(0, done).sum(stop => if is_in(group, stop) { 0 } else { b(stop) }) * b_scale
+  }
+}
+
+pub proof fn add_up_short(stops: Int, short: Int, a: fn(Int) -> Int, b: fn(Int) -> Int) {
+  require 0 <= short < stops
+    and a(short) < b(short)
+    and (every stop in 0..stops { a(stop) <= b(stop) })
+  claim range_list(0, stops).sum(a) < range_list(0, stops).sum(b)
+
+  if short < stops - 1 {
+    add_up_short(stops - 1, short, a, b)
+  } else {
+    add_up(short, a, 1, b, 1, 0)
+  }
+}
+
+pub proof fn split_up(group: [Bool], a: fn(Int) -> Int, b: fn(Int) -> Int) {
+  require every stop in 0..group.size { group[stop] or a(stop) == b(stop) }
+  claim range_list(0, group.size).sum(a) == inside(group, a) + outside(group, b)
+
+  prove every done in 0..=group.size {
+    range_list(0, done).sum(a)
+      == range_list(0, done).sum(stop => if is_in(group, stop) { a(stop) } else { 0 })
+        + range_list(0, done).sum(stop => if is_in(group, stop) { 0 } else { b(stop) })
   }
 }
 
