@@ -1,6 +1,7 @@
 // The plainest way to balance a trip: walk along it, and put each stop right on arriving there.
 // That piles each correction onto the stop where it shows, but no repair is smaller.
-import ./trip { Call, Count, Entry, Trip, aboard, is_balanced, is_possible_at }
+import ./sheet { max_stops }
+import ./trip { Call, Count, Entry, Trip, aboard, is_balanced, is_possible_at, max_count }
 
 // The riders that are added to a count, or else taken from it. A blank had none. The claims measure
 // repairs by this, and the code by `gap`, so that one slip can't change both.
@@ -31,11 +32,17 @@ pub proof fn changes_only_grow(trip: Trip, calls: [Call], earlier: Int, later: I
 
 // The size of a repair: how many boardings and exits it adds to the counts or takes from them.
 pub fn changes(trip: Trip, calls: [Call]) -> Int {
-  require calls.size == trip.entries.size
+  proved require calls.size == trip.entries.size <= max_stops
+  claim never panics
   claim result == changes_before(trip, calls, calls.size)
 
   var total = 0
-  for stop, call in calls { total += gap(trip.entries[stop], call) }
+  for stop, call in calls {
+    invariant 0 <= total <= 2 * stop * Size.largest()
+
+    total += gap(trip.entries[stop], call)
+  }
+
   total
 }
 
@@ -86,12 +93,16 @@ pub spec fn is_smallest(trip: Trip, calls: [Call]) -> Bool {
 }
 
 pub fn balance(trip: Trip) -> List<Call> {
-  claim is_balanced(trip, result)
+  proved require trip.entries.size <= max_stops
+  claim never panics
+  claim result.size == trip.entries.size and is_balanced(trip, result)
   claim is_smallest(trip, result)
+  claim changes_before(trip, result, result.size) <= 3 * max_count * result.size
 
   var calls = List<Call>(), load: Size = 0
   for stop, entry in trip.entries {
     invariant calls.size == stop and load == aboard(calls, stop)
+    invariant changes_before(trip, calls, stop) + load <= 3 * max_count * stop
 
     // This is all that `walk_stays_ahead` needs to know about how the calls were chosen.
     invariant every earlier in 0..stop { is_forced_at(trip, calls, earlier) }

@@ -1,10 +1,13 @@
 // Finds where the line is most crowded. Stretch n runs from stop n to the next.
 import ./repair { Repair }
+import ./sheet { max_stops }
 import ./trip { Call, aboard, leaving }
 
 // The riders on each stretch.
 pub fn loads(calls: [Call]) -> List<Int> {
   require calls.size >= 2
+  proved require calls.size <= max_stops
+  claim never panics
   claim result.size == calls.size - 1
   claim every stretch, load in result { load == aboard(calls, stretch + 1) }
 
@@ -16,6 +19,8 @@ pub data Peak { stretch: Size, load: Int }
 // The stretch with the most riders. If several tie, it's the first of them.
 pub fn peak(calls: [Call]) -> Peak {
   require calls.size >= 2
+  proved require calls.size <= max_stops
+  claim never panics
   claim result.stretch < calls.size - 1 and result.load == aboard(calls, result.stretch + 1)
   claim every stop in 1..calls.size { aboard(calls, stop) <= result.load }
   claim every stop in 1..=result.stretch { aboard(calls, stop) < result.load }
@@ -33,6 +38,7 @@ pub fn peak(calls: [Call]) -> Peak {
 pub data Fullest { trip: Size, peak: Peak }
 
 pub fn fullest(repairs: [Repair]) -> Fullest? {
+  claim never panics
   claim (result is none) == repairs.is_empty()
   claim if result is some(found) {
     found.trip < repairs.size

@@ -5,12 +5,13 @@ import ./exact { could_ride, exact_figure, impossible_is_zero }
 import ./figures { figures_from }
 import ./repair { Repair }
 import ./rounding { departures, round }
+import ./sheet { max_stops, max_trips }
 import ./trip { Call, aboard }
 
 // `calls` has the corrected boardings and exits that the journeys account for. `arrivals[to][from]`
 // is how many rode from one stop to another.
 pub type Journeys { pub readonly calls: List<Call>, pub readonly arrivals: List<List<Size>> }
-  claim @arrivals.size == @calls.size
+  claim @arrivals.size == @calls.size <= max_stops
   // A stop's list only has places for the stops before it, so every journey runs forward.
   claim every to, origins in @arrivals { origins.size == to }
   claim every to, origins in @arrivals { origins.sum() == @calls[to].exits }
@@ -33,6 +34,7 @@ pub fn Journeys.total(self) -> Int {
 // like trips would all be rounded the same way.
 pub fn pool(repairs: [Repair], stops: Size) -> Journeys {
   require repairs.all(repair => repair.trip.is_complete() and repair.calls.size == stops)
+  proved require stops <= max_stops
   claim result.calls.size == stops
   claim every stop, call in result.calls {
     call.boardings == repairs.sum(repair => Int(repair.calls[stop].boardings))

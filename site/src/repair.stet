@@ -5,16 +5,25 @@ import ./balance {
   leaves_balanced_counts_alone, riders_changed,
 }
 import ./measure { Measure }
+import ./sheet { max_stops }
 import ./spread { spread }
-import ./trip { Call, Count, Trip, aboard, is_balanced }
+import ./trip { Call, Count, Trip, aboard, is_balanced, max_count }
+
+// No repair has a load beyond this, which is what keeps the later sums from overflowing.
+pub const max_load = 4 * max_count * max_stops
 
 // Only `repair` makes one, so whatever has a Repair can rely on these claims.
 pub type Repair { pub readonly trip: Trip, pub readonly calls: List<Call> }
   claim is_balanced(@trip, @calls)
   claim is_smallest(@trip, @calls)
   claim if is_balanced(@trip, @trip.calls()) { @calls == @trip.calls() }
+  claim @calls.size <= max_stops and changes_before(@trip, @calls, @calls.size) <= max_load
+  claim every stop in 0..=@calls.size { 0 <= aboard(@calls, stop) <= max_load }
 
 pub fn repair(trip: Trip) -> Repair {
+  proved require trip.entries.size <= max_stops
+  claim never panics
+  claim terminates
   claim result.trip == trip
 
   (fair, plain) = (spread(trip), balance(trip))
@@ -24,11 +33,26 @@ pub fn repair(trip: Trip) -> Repair {
     leaves_balanced_counts_alone(trip, calls)
   }
 
+  prove every stop in 0..=calls.size { aboard(calls, stop) <= max_load } by {
+    load_is_counted_or_added(trip, calls, stop)
+    changes_only_grow(trip, calls, stop, calls.size)
+  }
+
   Repair { trip, calls }
+}
+
+proof fn load_is_counted_or_added(trip: Trip, calls: [Call], stop: Int) {
+  require 0 <= stop <= calls.size == trip.entries.size
+  claim aboard(calls, stop) <= max_count * stop + changes_before(trip, calls, stop)
+
+  if stop > 0 { load_is_counted_or_added(trip, calls, stop - 1) }
 }
 
 // Repairs each trip. A keystroke only changes one, so the others' earlier repairs are used again.
 pub fn repair_all(trips: [Trip], earlier: [Repair]) -> List<Repair> {
+  proved require every trip in trips { trip.entries.size <= max_stops }
+  claim never panics
+  claim terminates
   claim result.size == trips.size
   claim every at, repaired in result { repaired.trip == trips[at] }
 

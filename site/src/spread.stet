@@ -1,7 +1,8 @@
 // Shares a trip's corrections out fairly. A counter is likelier to miss one rider in thirty than
 // one in three, so each rider goes to the count that can best hide them, much as seats are shared
-// among parties. Nothing here is trusted: repair.stet checks the answer.
-import ./trip { Call, Count, Trip }
+// among parties. It's only proved to give some answer, which repair.stet checks.
+import ./sheet { max_stops }
+import ./trip { Call, Count, Trip, max_count }
 
 // One count, of either boardings or exits. Along a trip they alternate, starting with exits.
 data Tally { counted: Count?, riders: Int, is_boarding: Bool }
@@ -28,10 +29,37 @@ fn Tally.strain(self) -> F64 {
   F64(2 * (@riders - (@counted else 0)).abs() + 1) / F64(weight)
 }
 
+// Loose limits on a load and on a count, which show that nothing here overflows.
+const far = max_count * (max_stops + 1)
+const most_riders = 4 * far * (max_stops + 1)
+
+spec fn are_within(tallies: [Tally], most: Int) -> Bool {
+  tallies.size <= 2 * max_stops and (every tally in tallies { 0 <= tally.riders <= most })
+}
+
+// Whether one of the counts at the latest stop can change the load at the end by `riders`. Exits
+// can always be raised, and so can boardings.
+spec fn can_give_way(tallies: [Tally], riders: Int) -> Bool {
+  last = tallies.last() else return false
+  if last.is_boarding {
+    tallies.size >= 2 and not tallies[tallies.size - 2].is_boarding
+  } else {
+    0 <= riders <= last.riders
+  }
+}
+
 // Changes the load at the end of these counts from `load` to `target`, a rider at a time.
 fn steer(edit tallies: [Tally], load: Int, target: Int) {
+  proved require -far <= load <= far and 0 <= target <= far and can_give_way(tallies, target - load)
+  proved require are_within(tallies, most_riders - 2 * far)
+  claim never panics
+  claim every at, tally in tallies { 0 <= tally.riders <= (old tallies)[at].riders + 2 * far }
+
   step = if target > load { 1 } else { -1 }
   for moved in 0..(target - load).abs() {
+    invariant every at, tally in tallies { 0 <= tally.riders <= (old tallies)[at].riders + moved }
+    invariant can_give_way(tallies, target - load - moved * step)
+
     edit tally = tallies[easiest(tallies, load + moved * step, step)]
     tally.riders = tally.shifted(step)
   }
@@ -39,8 +67,20 @@ fn steer(edit tallies: [Tally], load: Int, target: Int) {
 
 // Finds the count that can best change the load at the end by `step`. Of equals, it's the latest.
 fn easiest(tallies: [Tally], end_load: Int, step: Int) -> Size {
+  proved require are_within(tallies, most_riders) and -far <= end_load <= far
+  proved require (step == 1 or (step == -1 and end_load > 0)) and can_give_way(tallies, step)
+  claim never panics
+  claim result < tallies.size and tallies[result].shifted(step) >= 0
+
   var best: Size? = none, least_strain = 0.0, load = end_load
   for at, tally in reverse tallies {
+    invariant load.abs() <= far + (tallies.size - at) * most_riders
+    invariant if best is none {
+      at >= tallies.size - 1
+        and load == end_load
+        and (at == tallies.size or tallies[at].shifted(step) < 0)
+    }
+
     // A rider can't be taken off before a point at which the tram is empty.
     if step < 0 and load == 0 { break }
     if tally.shifted(step) >= 0 and (best is none or tally.strain() < least_strain) {
@@ -54,9 +94,16 @@ fn easiest(tallies: [Tally], end_load: Int, step: Int) -> Size {
 }
 
 pub fn spread(trip: Trip) -> List<Call> {
+  proved require trip.entries.size <= max_stops
+  claim never panics
+  claim result.size == trip.entries.size
+
   // A known load settles all the counts before it, so only those from `open` on may change.
   var tallies = List<Tally>(), open: Size = 0, load = 0
   for stop, entry in trip.entries {
+    invariant tallies.size == 2 * stop and open <= tallies.size and 0 <= load <= max_count * stop
+    invariant are_within(tallies, max_count + stop * 4 * far)
+
     tallies.push(Tally(entry.exits, false))
     load -= entry.call().exits
     if load < 0 {

@@ -1,5 +1,6 @@
 // A trip as the counters wrote it down, and what it means for its counts to balance.
 import json { Json }
+import ./sheet { max_stops }
 
 pub const max_count = 999
 
@@ -72,13 +73,17 @@ pub spec fn aboard(calls: [Call], stop: Int) -> Int {
 
 pub fn arriving(calls: [Call], stop: Size) -> Int {
   require stop <= calls.size
+  proved require stop <= max_stops
+  claim never panics
   claim result == aboard(calls, stop)
 
+  prove every done in 0..=stop { aboard(calls, done).abs() <= done * Size.largest() }
   calls[..stop].sum(call => Int(call.boardings) - call.exits)
 }
 
 pub fn leaving(calls: [Call], stop: Size) -> Int {
   require stop < calls.size
+  proved require stop < max_stops
 
   arriving(calls, stop + 1)
 }
@@ -96,6 +101,7 @@ pub spec fn is_balanced(trip: Trip, calls: [Call]) -> Bool {
 }
 
 pub fn Trip.is_balanced_by(self, calls: [Call]) -> Bool {
+  proved require @entries.size <= max_stops
   claim result == is_balanced(self, calls)
 
   if calls.size != @entries.size { return false }
