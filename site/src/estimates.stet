@@ -1,6 +1,6 @@
 // The trips that the estimates are drawn from, and their journeys.
+import ./choice { Choice }
 import ./crowding
-import ./journeys { pool }
 import ./workbook
 
 // One trip to look at by itself, by its place in the sheet.
@@ -8,9 +8,10 @@ var chosen: Size? = none
 
 pub live usable = workbook.sheet.usable_trips()
 pub live only: Size? = if @chosen is some(trip) and @usable.has(trip) { trip } else { none }
-pub live trips: List<Size> = @usable.filter(trip => @only is none or @only == trip)
-pub live repairs = @trips.map(trip => workbook.repairs[trip])
-pub live pooled = pool(@repairs, workbook.sheet.stops.size)
+live choice = Choice(workbook.sheet, @only, workbook.repairs)
+pub live trips = @choice.trips
+pub live repairs = @choice.repairs
+pub live pooled = @choice.journeys()
 pub live rides = @pooled.list()
 pub live peak = crowding.peak(@pooled.calls)
 

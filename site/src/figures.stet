@@ -2,7 +2,8 @@
 // parts, and every share is rounded down, so that it's known how far short a total can fall.
 import ./exact { Fraction, exact_figure, exact_on_trip, still_aboard }
 import ./parts { parts_aboard, parts_between, parts_on_trip }
-import ./repair { Repair }
+import ./repair { Repair, max_load }
+import ./sheet { max_stops, max_trips }
 import ./trip { aboard, arriving }
 
 // The whole numbers that a pair may be given, which are the same one if its figure is whole.
@@ -17,6 +18,9 @@ spec fn is_counted(exact: Fraction, parts: Int, parts_per_rider: Int, shortfall:
 
 // How many parts `figures_from` splits a rider into.
 pub spec fn fineness(trips: Int, stops: Int) -> Int { 1_000_000 + trips * stops * stops * stops }
+
+// That's at most this, on the largest sheet.
+const finest = 1_000_000 + max_trips * max_stops * max_stops * max_stops
 
 // Whether a pair's figure is as tight around its parts as their shortfall allows.
 pub spec fn Figure.is_around(self, parts: Int, parts_per_rider: Int, shortfall: Int) -> Bool {
@@ -37,6 +41,8 @@ pub spec fn are_figures_from(repairs: [Repair], from: Int, figures: [Figure]) ->
 // The figures of the journeys from one stop, by where they end.
 pub fn figures_from(repairs: [Repair], from: Size, stops: Size) -> List<Figure> {
   proved require from < stops and (every repair in repairs { repair.calls.size == stops })
+  proved require stops <= max_stops and repairs.size <= max_trips
+  claim never panics
   claim result.size == stops and are_figures_from(repairs, from, result)
   claim every to in from + 1..stops {
     exact_figure(repairs, from, to).is_within_a_rider_of(result[to].least)
@@ -48,8 +54,15 @@ pub fn figures_from(repairs: [Repair], from: Size, stops: Size) -> List<Figure> 
   shortfall = Int(repairs.size) * stops
   parts_per_rider = 1_000_000 + shortfall * stops * stops
 
+  prove 0 <= shortfall <= max_trips * max_stops and 1_000_000 <= parts_per_rider <= finest
+
   var totals = List.filled(stops, 0)
   for done, repair in repairs {
+    invariant totals.size == stops
+    invariant every to, parts in totals {
+      0 <= parts <= done * max_load * finest and (to > from or parts == 0)
+    }
+
     invariant every to in from + 1..stops {
       totals[to] == parts_between(repairs[..done], from, to, parts_per_rider)
     }
@@ -89,6 +102,12 @@ pub fn figures_from(repairs: [Repair], from: Size, stops: Size) -> List<Figure> 
     bounds_are_near(exact_figure(repairs, from, to), totals[to], parts_per_rider, shortfall)
   }
 
+  prove every parts in totals {
+    (parts + shortfall) / parts_per_rider <= parts.ceil_div(parts_per_rider)
+  } by {
+    least_is_no_more(parts, parts_per_rider, shortfall)
+  }
+
   totals.map(parts => Figure {
     least: (parts + shortfall) / parts_per_rider,
     most: parts.ceil_div(parts_per_rider),
@@ -98,8 +117,13 @@ pub fn figures_from(repairs: [Repair], from: Size, stops: Size) -> List<Figure> 
 
 // How many parts of a rider go from one stop to each of the others, on one trip.
 fn rides_from(repair: Repair, from: Size, parts_per_rider: Int) -> List<Int> {
-  proved require from < repair.calls.size and parts_per_rider > 0
+  proved require from < repair.calls.size and 0 < parts_per_rider <= finest
+  claim never panics
   claim result.size == repair.calls.size
+  claim every to, parts in result {
+    0 <= parts <= max_load * finest and (to > from or parts == 0)
+  }
+
   claim every to in from + 1..result.size {
     is_counted(exact_on_trip(repair.calls, from, to), result[to], parts_per_rider, result.size)
       and result[to] == parts_on_trip(repair.calls, from, to, parts_per_rider)
@@ -110,6 +134,11 @@ fn rides_from(repair: Repair, from: Size, parts_per_rider: Int) -> List<Int> {
   var load = arriving(repair.calls, from + 1)
   for to in from + 1..repair.calls.size {
     invariant load == aboard(repair.calls, to) and rides.size == repair.calls.size
+    invariant 0 <= riding <= max_load * finest
+    invariant every stop, parts in rides {
+      0 <= parts <= max_load * finest and (stop > from or parts == 0)
+    }
+
     invariant riding == parts_aboard(repair.calls, from, to, parts_per_rider)
     invariant every earlier in from + 1..to {
       rides[earlier] == parts_on_trip(repair.calls, from, earlier, parts_per_rider)
@@ -139,6 +168,10 @@ fn rides_from(repair: Repair, from: Size, parts_per_rider: Int) -> List<Int> {
 }
 
 fn share(parts: Int, riders: Int, load: Int) -> Int {
+  proved require 0 <= parts <= max_load * finest and 0 <= riders <= load <= max_load
+  claim never panics
+  claim 0 <= result <= parts
+
   if load == 0 { 0 } else { parts * riders / load }
 }
 
@@ -182,4 +215,9 @@ proof fn bounds_are_near(exact: Fraction, parts: Int, parts_per_rider: Int, shor
 
   most = parts.ceil_div(parts_per_rider)
   prove (most - 1) * parts_per_rider * exact.bottom < parts * exact.bottom
+}
+
+proof fn least_is_no_more(parts: Int, parts_per_rider: Int, shortfall: Int) {
+  require parts >= 0 and 0 <= shortfall < parts_per_rider
+  claim (parts + shortfall) / parts_per_rider <= parts.ceil_div(parts_per_rider) <= parts
 }

@@ -3,7 +3,7 @@
 import ./demand { Pooled, can_always_be_rounded }
 import ./exact { could_ride, exact_figure, impossible_is_zero }
 import ./figures { figures_from }
-import ./repair { Repair }
+import ./repair { Repair, max_load }
 import ./rounding { departures, round }
 import ./sheet { max_stops, max_trips }
 import ./trip { Call, aboard }
@@ -25,6 +25,7 @@ pub fn Journeys.riders(self, from: Size, to: Size) -> Size {
 }
 
 pub fn Journeys.total(self) -> Int {
+  claim never panics
   claim result == @arrivals.sum(origins => origins.sum())
 
   @calls.sum(call => Int(call.exits))
@@ -34,7 +35,9 @@ pub fn Journeys.total(self) -> Int {
 // like trips would all be rounded the same way.
 pub fn pool(repairs: [Repair], stops: Size) -> Journeys {
   require repairs.all(repair => repair.trip.is_complete() and repair.calls.size == stops)
-  proved require stops <= max_stops
+  proved require stops <= max_stops and repairs.size <= max_trips
+  claim never panics except ["deep recursion"]
+  claim terminates
   claim result.calls.size == stops
   claim every stop, call in result.calls {
     call.boardings == repairs.sum(repair => Int(repair.calls[stop].boardings))
@@ -49,6 +52,13 @@ pub fn pool(repairs: [Repair], stops: Size) -> Journeys {
   claim every to, origins in result.arrivals {
     every from, riders in origins {
       riders == 0 or (any repair in repairs { could_ride(repair.calls, from, to) })
+    }
+  }
+
+  prove every stop in 0..stops {
+    every done in 0..=repairs.size {
+      0 <= repairs[..done].sum(repair => Int(repair.calls[stop].boardings)) <= done * max_load
+        and 0 <= repairs[..done].sum(repair => Int(repair.calls[stop].exits)) <= done * max_load
     }
   }
 
@@ -102,6 +112,7 @@ pub data Journey { from: Size, to: Size, riders: Size }
 
 // Each pair of stops that somebody rode between.
 pub fn Journeys.list(self) -> List<Journey> {
+  claim never panics
   claim every journey in result {
     journey.from < journey.to < @calls.size
       and journey.riders == @arrivals[journey.to][journey.from]

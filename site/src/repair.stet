@@ -19,6 +19,7 @@ pub type Repair { pub readonly trip: Trip, pub readonly calls: List<Call> }
   claim if is_balanced(@trip, @trip.calls()) { @calls == @trip.calls() }
   claim @calls.size <= max_stops and changes_before(@trip, @calls, @calls.size) <= max_load
   claim every stop in 0..=@calls.size { 0 <= aboard(@calls, stop) <= max_load }
+  claim every call in @calls { call.boardings <= max_load and call.exits <= max_load }
 
 pub fn repair(trip: Trip) -> Repair {
   proved require trip.entries.size <= max_stops
@@ -57,13 +58,18 @@ pub fn repair_all(trips: [Trip], earlier: [Repair]) -> List<Repair> {
   claim every at, repaired in result { repaired.trip == trips[at] }
 
   var repairs = List<Repair>()
-  for at, trip in trips {
-    repairs.push(
-      if at < earlier.size and earlier[at].trip == trip { earlier[at] } else { repair(trip) }
-    )
-  }
-
+  for at, trip in trips { repairs.push(repair_again(trip, at, earlier)) }
   repairs
+}
+
+// Repairs the trip at this place in a sheet, unless that's been done already.
+pub fn repair_again(trip: Trip, at: Size, earlier: [Repair]) -> Repair {
+  proved require trip.entries.size <= max_stops
+  claim never panics
+  claim terminates
+  claim result.trip == trip
+
+  if at < earlier.size and earlier[at].trip == trip { earlier[at] } else { repair(trip) }
 }
 
 // How many boardings and exits are added or taken away.

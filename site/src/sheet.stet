@@ -64,6 +64,7 @@ pub fn Sheet.usable_trips(self) -> List<Size> {
   }
 
   // No trip is counted twice.
+  claim result.size <= @trips.size
   claim every later, at in result {
     at < @trips.size and (every earlier in 0..later { result[earlier] < at })
   }

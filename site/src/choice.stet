@@ -1,0 +1,48 @@
+// The trips that the estimates are drawn from.
+import ./journeys { Journeys, pool }
+import ./repair { Repair, repair_again }
+import ./sheet { Sheet, max_stops, max_trips }
+
+// `trips` has their places in the sheet. These claims are all that `pool` needs of its callers.
+pub type Choice {
+  pub readonly trips: List<Size>,
+  pub readonly repairs: List<Repair>,
+  pub readonly stops: Size,
+}
+  claim 2 <= @stops <= max_stops and @trips.size == @repairs.size <= max_trips
+  claim every repair in @repairs { repair.trip.is_complete() and repair.calls.size == @stops }
+
+// Chooses every usable trip, or `only` one of them. `known` has repairs that needn't be made again.
+pub fn Choice.new(sheet: Sheet, only: Size?, known: [Repair]) -> Choice {
+  claim never panics
+  claim terminates
+  claim result.stops == sheet.stops.size
+  claim every at, trip in sheet.trips {
+    result.trips.has(at)
+      == (trip.is_complete() and not trip.is_set_aside and (only is none or only == at))
+  }
+
+  // Each has its own repair, and none is counted twice.
+  claim every later, at in result.trips {
+    at < sheet.trips.size
+      and result.repairs[later].trip == sheet.trips[at]
+      and (every earlier in 0..later { result.trips[earlier] < at })
+  }
+
+  trips = sheet.usable_trips().filter(at => only is none or only == at)
+  repairs = trips.map(at => repair_again(sheet.trips[at], at, known))
+  Choice { trips, repairs, stops: sheet.stops.size }
+}
+
+// Any choice from any sheet has journeys.
+pub fn Choice.journeys(self) -> Journeys {
+  claim never panics except ["deep recursion"]
+  claim terminates
+  claim result.calls.size == @stops
+  claim every stop, call in result.calls {
+    call.boardings == @repairs.sum(repair => Int(repair.calls[stop].boardings))
+      and call.exits == @repairs.sum(repair => Int(repair.calls[stop].exits))
+  }
+
+  pool(@repairs, @stops)
+}
