@@ -27,6 +27,10 @@ pub Sheet is Json
 pub type Misfit = stop_count | trip_count | ragged_trip
 
 pub fn Sheet.new(name: Str, stops: [Text], trips: [Trip]) -> Sheet {
+  claim succeeds
+    == (2 <= stops.size <= 60
+      and 1 <= trips.size <= 60
+      and (every trip in trips { trip.entries.size == stops.size }))
   claim if succeeds { result.stops == stops and result.trips == trips }
 
   if stops.size < 2 or stops.size > max_stops { fail Misfit.stop_count }
@@ -122,19 +126,21 @@ pub fn Sheet.write(edit self, place: Place, count: Count?) {
 }
 
 pub fn Sheet.rename_stop(edit self, stop: Size, name: Str) {
-  claim @trips == old @trips
+  claim @trips == old @trips and @stops == (old @stops).with_item_at(stop, name)
 
   @stops[stop] = name
 }
 
 pub fn Sheet.rename_trip(edit self, trip: Size, name: Str) {
   claim has_same_counts(self, old self)
+  claim @trips == (old @trips).with_item_at(trip, Trip { ..(old @trips)[trip], name })
 
   @trips[trip].name = name
 }
 
 pub fn Sheet.set_aside(edit self, trip: Size, is_set_aside: Bool) {
   claim has_same_counts(self, old self)
+  claim @trips == (old @trips).with_item_at(trip, Trip { ..(old @trips)[trip], is_set_aside })
 
   @trips[trip].is_set_aside = is_set_aside
 }

@@ -21,11 +21,7 @@ pub fn Route.serves(self, journey: Journey) -> Bool {
 // Riders, by which of their two stops they'd lose. Each is counted once.
 pub data Impact { served: Int = 0, lose_start: Int = 0, lose_end: Int = 0, lose_both: Int = 0 }
 
-pub fn Impact.stranded(self) -> Int {
-  claim result == @lose_start + @lose_end + @lose_both
-
-  @lose_start + @lose_end + @lose_both
-}
+pub fn Impact.stranded(self) -> Int { @lose_start + @lose_end + @lose_both }
 
 // The riders who can, or can't, get on and off where they did.
 spec fn riders_who(journeys: [Journey], route: Route, can_get_on: Bool, can_get_off: Bool) -> Int {
@@ -50,6 +46,11 @@ pub fn impact(journeys: [Journey], route: Route) -> Impact {
       0
     }
   })
+
+  // The figure that the page gives is everyone who isn't served.
+  claim if result.stranded() returns stranded {
+    stranded == journeys.sum(journey => Int(journey.riders)) - result.served
+  }
 
   // Nobody is overlooked, or counted twice.
   claim result.served + result.lose_start + result.lose_end + result.lose_both
