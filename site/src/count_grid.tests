@@ -13,6 +13,18 @@ test "the grid shows the counts, with the corrections beside them" {
   expect lit_loads(tab) == ["8 →0"] and verdicts(tab) == ["Out by 8"]
 }
 
+test "a wide correction leaves the whole of its count in sight" {
+  tab = open_sheet(["999/999=0 -/0"])
+  tab.resize(each(360, 1280), 800)
+  for cell in [".count.boardings.corrected", ".count.exits.corrected"] {
+    (count, correction) = (css("{cell} input"), css("{cell} ins"))
+    expect tab.value(count) == "999" and tab.texts(correction) == ["−999"]
+    expect not tab.overflows_horizontally(count)
+    box = tab.bounding_box(count)
+    expect box.x + box.width <= tab.bounding_box(correction).x
+  }
+}
+
 test "an impossible load lights up before the field is left, and goes out once it's mended" {
   tab = open_sheet(["5/- 0/2 -/3"])
   expect lit_loads(tab).is_empty() and verdicts(tab) == ["Balances"]

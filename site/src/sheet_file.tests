@@ -28,6 +28,25 @@ test "a file reads back as it was written" (stops: List<Drawn>, ons: Few?, offs:
   expect read_counts("Line", write_counts(sheet)) == sheet
 }
 
+test "a file has every correction, with a blank only where nobody got on or off" (
+  stops: List<Drawn>,
+  ons: Few?,
+  offs: Few?,
+) {
+  trip = trip_from(stops[..min(stops.size, 50)], ons, offs)
+  rows = write_counts(Sheet("Line", List.filled(trip.entries.size, "A"), [trip])).lines()[1..]
+  var load = 0
+  for stop, call in repair(trip).calls {
+    load += Int(call.boardings) - call.exits
+    is_empty_from_here = trip.entries[stop..].all(entry => entry == Entry {})
+    expect if is_empty_from_here {
+      rows[stop] == "A,,,,,," and call.boardings == 0 and call.exits == 0
+    } else {
+      rows[stop].ends_with(",{call.boardings},{call.exits},{load}")
+    }
+  }
+}
+
 test "a file may have semicolons, capitals, short rows and its own order" {
   sheet = read_counts("Line", "\u{feff}Stop;Early OFF;Early On\r\nA;; 5\r\n;;\r\nB;5\r\n")
   expect sheet.stops == ["A", "B"]
