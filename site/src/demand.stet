@@ -119,16 +119,36 @@ pub proof fn can_always_be_rounded(pooled: Pooled) {
   }
 }
 
-proof fn pairs_are_near(pooled: Pooled) {
-  (figures, stops, per_rider) = (pooled.figures, pooled.calls.size, pooled.per_rider())
+spec fn Pooled.is_near(self, from: Int, to: Int) -> Bool {
+  least_between(@figures, from, to) * @per_rider() <= @parts(from, to) + @shortfall()
+    and @parts(from, to) <= most_between(@figures, from, to) * @per_rider()
+}
 
-  require pooled.is_sound()
+proof fn pair_is_near(pooled: Pooled, from: Int, to: Int) {
+  require pooled.is_sound() and 0 <= from < pooled.calls.size and 0 <= to < pooled.calls.size
+  claim pooled.is_near(from, to)
 
-  claim every from in 0..stops {
-    every to in 0..stops {
-      least_between(figures, from, to) * per_rider <= pooled.parts(from, to) + pooled.shortfall()
-        and pooled.parts(from, to) <= most_between(figures, from, to) * per_rider
-    }
+  // A pair has a figure if it runs forward, and otherwise has no parts.
+  if from < to {
+    prove are_figures_from(pooled.repairs, from, pooled.figures[from])
+      and pooled.figures[from].size == pooled.calls.size
+    prove pooled.figures[from][to].is_around(
+      pooled.parts(from, to),
+      pooled.per_rider(),
+      pooled.shortfall(),
+    )
+  } else {
+    prove pooled.parts(from, to) == 0
+  }
+}
+
+proof fn pairs_are_near(pooled: Pooled, stop: Int) {
+  require pooled.is_sound() and 0 <= stop < pooled.calls.size
+  claim every other in 0..pooled.calls.size {
+    pooled.is_near(stop, other) and pooled.is_near(other, stop)
+  } by {
+    pair_is_near(pooled, stop, other)
+    pair_is_near(pooled, other, stop)
   }
 }
 
@@ -160,7 +180,7 @@ proof fn the_least_fits(pooled: Pooled, stop: Int) {
   claim has_the_least(figures, calls, stop)
 
   (stops, shortfall, per_rider) = (calls.size, pooled.shortfall(), pooled.per_rider())
-  pairs_are_near(pooled)
+  pairs_are_near(pooled, stop)
   parts_add_up(pooled, stop)
 
   add_up(
@@ -196,7 +216,7 @@ proof fn demand_is_near(pooled: Pooled, group: [Bool], to: Int) {
   claim demand(figures, calls, group, to) * per_rider
     <= inside(group, from => pooled.parts(from, to)) + shortfall * stops
 
-  pairs_are_near(pooled)
+  pairs_are_near(pooled, to)
   add_up_inside(
     group,
     from => least_between(figures, from, to),
