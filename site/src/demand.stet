@@ -147,6 +147,7 @@ proof fn pairs_are_near(pooled: Pooled, stop: Int) {
   claim every other in 0..pooled.calls.size {
     pooled.is_near(stop, other) and pooled.is_near(other, stop)
   } by {
+    // The stop may be at either end of the journey.
     pair_is_near(pooled, stop, other)
     pair_is_near(pooled, other, stop)
   }
@@ -191,6 +192,8 @@ proof fn the_least_fits(pooled: Pooled, stop: Int) {
     1,
     shortfall,
   )
+
+  // The parts that leave this stop fit its boardings, so the least that may leave does too.
   leaving = range_list(0, stops).sum(to => least_between(figures, stop, to))
   is_no_more(leaving, calls[stop].boardings, per_rider, shortfall * stops)
 
@@ -202,6 +205,8 @@ proof fn the_least_fits(pooled: Pooled, stop: Int) {
     1,
     shortfall,
   )
+
+  // The same goes for those that arrive, and its exits.
   arriving = range_list(0, stops).sum(from => least_between(figures, from, stop))
   is_no_more(arriving, calls[stop].exits, per_rider, shortfall * stops)
 }

@@ -58,7 +58,6 @@ pub fn figures_from(repairs: [Repair], from: Size, stops: Size) -> List<Figure> 
 
   var totals = List.filled(stops, 0)
   for done, repair in repairs {
-    invariant totals.size == stops
     invariant every to, parts in totals {
       0 <= parts <= done * max_load * finest and (to > from or parts == 0)
     }
@@ -134,10 +133,6 @@ fn rides_from(repair: Repair, from: Size, parts_per_rider: Int) -> List<Int> {
   var load = arriving(repair.calls, from + 1)
   for to in from + 1..repair.calls.size {
     invariant load == aboard(repair.calls, to) and rides.size == repair.calls.size
-    invariant 0 <= riding <= max_load * finest
-    invariant every stop, parts in rides {
-      0 <= parts <= max_load * finest and (stop > from or parts == 0)
-    }
 
     invariant riding == parts_aboard(repair.calls, from, to, parts_per_rider)
     invariant every earlier in from + 1..to {

@@ -68,22 +68,12 @@ pub proof fn add_up_short(stops: Int, short: Int, a: fn(Int) -> Int, b: fn(Int) 
     and (every stop in 0..stops { a(stop) <= b(stop) })
   claim range_list(0, stops).sum(a) < range_list(0, stops).sum(b)
 
-  if short < stops - 1 {
-    add_up_short(stops - 1, short, a, b)
-  } else {
-    add_up(short, a, 1, b, 1, 0)
-  }
+  if short < stops - 1 { add_up_short(stops - 1, short, a, b) }
 }
 
 pub proof fn split_up(group: [Bool], a: fn(Int) -> Int, b: fn(Int) -> Int) {
   require every stop in 0..group.size { group[stop] or a(stop) == b(stop) }
   claim range_list(0, group.size).sum(a) == inside(group, a) + outside(group, b)
-
-  prove every done in 0..=group.size {
-    range_list(0, done).sum(a)
-      == range_list(0, done).sum(stop => if is_in(group, stop) { a(stop) } else { 0 })
-        + range_list(0, done).sum(stop => if is_in(group, stop) { 0 } else { b(stop) })
-  }
 }
 
 // The journeys from a group can be added up by where they end, or by where they start.

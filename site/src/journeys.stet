@@ -31,8 +31,8 @@ pub fn Journeys.total(self) -> Int {
   @calls.sum(call => Int(call.exits))
 }
 
-// The journeys of any number of trips. Their figures are added up before they're rounded, since
-// like trips would all be rounded the same way.
+// The journeys of as many trips as a sheet can hold. Their figures are added up before they're
+// rounded, since like trips would all be rounded the same way.
 pub fn pool(repairs: [Repair], stops: Size) -> Journeys {
   require repairs.all(repair => repair.trip.is_complete() and repair.calls.size == stops)
   proved require stops <= max_stops and repairs.size <= max_trips
@@ -55,6 +55,7 @@ pub fn pool(repairs: [Repair], stops: Size) -> Journeys {
     }
   }
 
+  // The totals can't overflow on the way.
   prove every stop in 0..stops {
     every done in 0..=repairs.size {
       0 <= repairs[..done].sum(repair => Int(repair.calls[stop].boardings)) <= done * max_load

@@ -98,5 +98,6 @@ pub proof fn hides_no_problem(trip: Trip) {
     written_load(trip, stop) == written_load(trip, shown)
   }
 
+  // So a problem anywhere along the line comes down to one that's shown.
   lights_what_is_impossible(trip, trip.entries.size)
 }

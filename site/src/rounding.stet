@@ -2,8 +2,8 @@
 import ./demand {
   boardings_at, can_be_rounded, can_supply, demand, has_the_least, least_between, most_between,
 }
-import ./groups { add_up_inside, add_up_short, by_ends_or_starts, inside, split_up }
 import ./figures { Figure }
+import ./groups { add_up_inside, add_up_short, by_ends_or_starts, inside, split_up }
 import ./trip { Call }
 
 part proofs/rounding
@@ -38,7 +38,6 @@ fn Draft.new(take figures: List<List<Figure>>, calls: [Call]) -> Draft {
 
   var arrivals = List<List<Size>>(), unplaced = calls.map(call => call.boardings)
   for to in 0..calls.size {
-    invariant arrivals.size == to and unplaced.size == calls.size
     invariant every from, call in calls {
       unplaced[from]
         == call.boardings - range_list(0, to).sum(earlier => least_between(figures, from, earlier))
@@ -126,7 +125,6 @@ pub fn round(take figures: List<List<Figure>>, calls: [Call]) -> List<List<Size>
       invariant draft.arrivals[to].sum() == call.exits - missing + added
 
       var is_tried = List.filled(calls.size, false)
-
       if not draft.add_arrival(to, edit is_tried) {
         // The stops that were tried would be a group that can't supply its demand.
         proof dead_end_is_a_shortage(draft, calls, to, is_tried)
@@ -142,10 +140,10 @@ pub fn round(take figures: List<List<Figure>>, calls: [Call]) -> List<List<Size>
 // Returns false if that can't be done without going back to an origin that's been tried.
 fn Draft.add_arrival(edit self, to: Size, edit is_tried: List<Bool>) -> Bool {
   proved require to < @arrivals.size and is_tried.size == @arrivals.size
-  claim @keeps_all_of(old self) and is_tried.size == old is_tried.size
   decreases 2 * untried(is_tried)
   claim never panics except ["deep recursion"]
   claim terminates
+  claim @keeps_all_of(old self) and is_tried.size == old is_tried.size
   claim untried(is_tried) <= untried(old is_tried)
   claim if not result { identical(self, old self) }
   claim if not result {
@@ -182,10 +180,10 @@ fn Draft.add_arrival(edit self, to: Size, edit is_tried: List<Bool>) -> Bool {
 // Takes back a journey from this stop that was rounded up, if another rider can get off instead.
 fn Draft.free_rider(edit self, from: Size, edit is_tried: List<Bool>) -> Bool {
   proved require from < @arrivals.size and is_tried.size == @arrivals.size and is_tried[from]
-  claim @keeps_all_of(old self) and is_tried.size == old is_tried.size
   decreases 2 * untried(is_tried) + 1
   claim never panics except ["deep recursion"]
   claim terminates
+  claim @keeps_all_of(old self) and is_tried.size == old is_tried.size
   claim untried(is_tried) <= untried(old is_tried)
   claim if result { @unplaced[from] > 0 }
   claim if not result { identical(self, old self) }
@@ -204,9 +202,6 @@ fn Draft.free_rider(edit self, from: Size, edit is_tried: List<Bool>) -> Bool {
 
   for to in reverse from + 1..@arrivals.size {
     invariant @tried_in_vain(is_tried, old is_tried) and untried(is_tried) <= untried(old is_tried)
-    invariant every later in to..@arrivals.size {
-      @arrivals[later][from] == @figures[from][later].least or @is_exhausted(later, is_tried)
-    }
 
     if @arrivals[to][from] > @figures[from][to].least and @add_arrival(to, edit is_tried) {
       @shift(from, to, -1)

@@ -77,7 +77,6 @@ pub fn arriving(calls: [Call], stop: Size) -> Int {
   claim never panics
   claim result == aboard(calls, stop)
 
-  prove every done in 0..=stop { aboard(calls, done).abs() <= done * Size.largest() }
   calls[..stop].sum(call => Int(call.boardings) - call.exits)
 }
 

@@ -5,8 +5,6 @@ proof fn the_least_is_left(figures: [List<Figure>], calls: [Call], from: Int, st
   require can_be_rounded(figures, calls) and 0 <= from < calls.size and 0 <= stop <= calls.size
   claim range_list(0, stop).sum(to => least_between(figures, from, to)) <= calls[from].boardings
 
-  prove has_the_least(figures, calls, from)
-
   if stop < calls.size { the_least_is_left(figures, calls, from, stop + 1) }
 }
 
@@ -17,10 +15,6 @@ proof fn adds_up_over_stops(origins: [Size], stops: Int, riders: fn(Int) -> Int)
   }
 
   claim range_list(0, stops).sum(riders) == origins.sum()
-
-  prove every done in 0..=stops {
-    range_list(0, done).sum(riders) == origins[..min(done, origins.size)].sum()
-  }
 }
 
 spec fn Draft.riders(self, from: Int, to: Int) -> Int {
@@ -47,18 +41,10 @@ proof fn gives_no_more_than_demand(draft: Draft, calls: [Call], to: Int, is_trie
   claim inside(is_tried, from => draft.riders(from, to)) + short
     <= demand(figures, calls, is_tried, to)
 
+  // Either the other stops all give their most, or the tried ones all give their least.
   if draft.is_exhausted(to, is_tried) {
     adds_up_over_stops(draft.arrivals[to], stops, from => draft.riders(from, to))
     split_up(is_tried, from => draft.riders(from, to), from => most_between(figures, from, to))
-  } else {
-    add_up_inside(
-      is_tried,
-      from => draft.riders(from, to),
-      1,
-      from => least_between(figures, from, to),
-      1,
-      0,
-    )
   }
 }
 
