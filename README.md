@@ -34,13 +34,24 @@ stranded riders and the download all use those numbers.
 
 ## What's proved
 
-These hold for every sheet, whenever the calculation returns. The files are in site/src.
+These hold for every sheet, of up to 60 stops and 60 trips. The files are in site/src.
 
+- **Every trip gets a repair, and every choice of trips gets its journeys.** Those calculations
+  always end, and never overflow or stop with an error, as long as memory and the stack hold out.
+  (repair.stet, choice.stet. Why a rounding always exists is in demand.stet, and why the search
+  finds it is in proofs/rounding.stet.)
 - **Corrected loads never go negative,** even between the exits and the boardings at one stop.
   **Every head count is met, and each complete trip ends empty.** (repair.stet)
 - **No whole-number repair changes fewer riders** than the one that's proposed, and counts that
-  balance are left alone. (balance.stet)
+  balance are left alone. The proof measures repairs by a rule of its own, and not by the code's.
+  The list of corrections has just the counts that change, and adds up to the repair's size.
+  (balance.stet, repair.stet)
 - A problem is found in a trip if, and only if, its counts can't be true. (problems.stet)
+- **Stopping at a trip's last count hides nothing.** No count is corrected further on, and if the
+  counts can't be true, there's a problem at or before that stop. (trip.stet, repair.stet,
+  problems.stet)
+- The estimates are drawn from just the complete trips that aren't left out, or from the one of them
+  that's chosen. Each is used once, with its own repair. (choice.stet)
 - **Journeys only run forward, and add up exactly** to the corrected boardings and exits at every
   stop, for one trip or for several. (journeys.stet)
 - **Each estimate is less than one rider from its exact figure,** however many trips are chosen, so
@@ -48,23 +59,34 @@ These hold for every sheet, whenever the calculation returns. The files are in s
   trip.** (journeys.stet, exact.stet)
 - No stretch has more riders than the one that's called the most crowded, and no tram more than the
   fullest. (crowding.stet)
-- The stranded riders are just those whose estimated journey has an end outside the route, and each
-  is counted once. (shortening.stet)
+- The stranded riders are just those whose estimated journey has an end outside the route. Each is
+  counted once, as unable to get on, get off or do either, by which of their stops close.
+  (shortening.stet)
 - **The original counts are unchanged.** A repair holds its trip just as it was counted. Writing one
   count changes no other, and nor does adding a stop or a trip, renaming one, or leaving a trip out.
-  (repair.stet, sheet.stet)
+  Removing a trip or a stop only takes its own counts, and for the last stop, the head counts on the
+  way to it. (repair.stet, sheet.stet)
+- A pasted block is accepted if, and only if, it fits the grid and has only counts and blanks, with
+  no head count at the last stop. It then sets the counts under it, and changes nothing else.
+  (grid_moves.stet)
+
+The proofs stop at these functions' answers, and none covers what's drawn or written to a file. They
+rely on what Stet says of its own libraries, such as its sort and its paste, and of how a page's
+values are kept up to date. Apart from the repairs, the journeys and the crowding, a rule holds
+whenever its calculation returns.
 
 ## What's only tested
 
 - Which of the smallest repairs is chosen. A blank takes a correction first, and otherwise larger
-  counts take more. That choice is checked on every call, with a proved repair to fall back on.
-- That the search for a rounding of the journeys always finds one. If it didn't, it would stop with
-  an error, and not give wrong numbers.
+  counts take more. That this choice balances and is no larger is checked on every call, with a
+  proved repair to fall back on.
 - Which pairs are rounded up, and that the order of the trips makes no difference to that.
-- The sum that gives a repair's size, which the proof that it's the smallest takes as given.
-- How the stranded are split among those who can't get on, get off or do either.
+- That the search for a rounding fits on the stack. It makes at most two nested calls for each stop.
+- Splitting the clipboard's text into cells, and reading a count from text, which the proof about
+  pasting takes as given.
 - All that the page shows and does: that **the original counts stay visible**, that each figure and
-  drawing comes from the right data, and the keys, pasting, Undo, saving and files.
+  drawing comes from the right data, and the keys, Undo, saving and files. session.tests makes
+  random edits, and checks the brief's rules on the numbers that the page then shows.
 
 ## Where the brief was silent
 
