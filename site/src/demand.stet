@@ -239,6 +239,32 @@ proof fn demand_is_near(pooled: Pooled, group: [Bool], to: Int) {
   parts_add_up(pooled, to)
 }
 
+// The parts that come from a group, to all the stops, are no more than boarded there.
+proof fn parts_fit_a_group(pooled: Pooled, group: [Bool]) {
+  (calls, stops, per_rider) = (pooled.calls, pooled.calls.size, pooled.per_rider())
+
+  require pooled.is_sound() and group.size == stops
+
+  claim range_list(0, stops).sum(to => inside(group, from => pooled.parts(from, to)))
+    <= inside(group, from => boardings_at(calls, from)) * per_rider
+
+  by_ends_or_starts(group, (from, to) => pooled.parts(from, to))
+  prove every from in 0..stops {
+    range_list(0, stops).sum(to => pooled.parts(from, to)) <= boardings_at(calls, from) * per_rider
+  } by {
+    parts_add_up(pooled, from)
+  }
+
+  add_up_inside(
+    group,
+    from => range_list(0, stops).sum(to => pooled.parts(from, to)),
+    1,
+    from => boardings_at(calls, from),
+    per_rider,
+    0,
+  )
+}
+
 proof fn a_group_can_supply(pooled: Pooled, group: [Bool]) {
   (figures, calls) = (pooled.figures, pooled.calls)
 
@@ -262,21 +288,7 @@ proof fn a_group_can_supply(pooled: Pooled, group: [Bool]) {
     1,
     slack,
   )
-  by_ends_or_starts(group, (from, to) => pooled.parts(from, to))
-  prove every from in 0..stops {
-    range_list(0, stops).sum(to => pooled.parts(from, to)) <= boardings_at(calls, from) * per_rider
-  } by {
-    parts_add_up(pooled, from)
-  }
-
-  add_up_inside(
-    group,
-    from => range_list(0, stops).sum(to => pooled.parts(from, to)),
-    1,
-    from => boardings_at(calls, from),
-    per_rider,
-    0,
-  )
+  parts_fit_a_group(pooled, group)
   demanded = range_list(0, stops).sum(to => demand(figures, calls, group, to))
   is_no_more(demanded, inside(group, from => boardings_at(calls, from)), per_rider, slack * stops)
 }
