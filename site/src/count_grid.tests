@@ -177,3 +177,9 @@ test "a head count can't be typed at the last stop" {
   expect tab.attribute("T1 head count at A", "readonly") is none
   expect tab.attribute("T1 head count at B", "readonly") is not none
 }
+
+test "dragging from one count to another changes neither" {
+  tab = open_sheet(["15/- 3/4 -/5"])
+  tab.drag("T1 on at A", "T1 off at B")
+  expect tab.value("T1 on at A") == "15" and tab.value("T1 off at B") == "4"
+}
