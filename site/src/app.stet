@@ -36,7 +36,8 @@ view Page() {
     on.keydown={press(event)}
   >
     // Cells that are copied from a spreadsheet come with a picture, which isn't a file to open.
-    <div on.paste={event.stop_propagation()}>
+    // And a drag across the grid would have the browser move one count onto another.
+    <div on.paste={event.stop_propagation()} on.dragstart={event.prevent_default()}>
       <Masthead/>
       <main class.long-line={workbook.sheet.stops.size > 16}>
         if workbook.is_unreadable {
