@@ -183,3 +183,11 @@ test "dragging from one count to another changes neither" {
   tab.drag("T1 on at A", "T1 off at B")
   expect tab.value("T1 on at A") == "15" and tab.value("T1 off at B") == "4"
 }
+
+test "Ctrl+Z takes back just one count from the last stop's Heads, where Enter can lead" {
+  tab = open_sheet(["5/- -/5"])
+  tab.type("T1 on at A", "7")
+  tab.type("T1 off at B", "8")
+  tab.press_in("T1 head count at B", "ctrl+z")
+  expect tab.value("T1 on at A") == "7" and tab.value("T1 off at B") == "5"
+}
