@@ -32,3 +32,29 @@ test "nothing that's done with the mouse alone among the fields changes the shee
     expect tab.stored(:local, "sheet") == saved
   }
 }
+
+test "Undo's and Redo's keys take one step, from every count and every kind of control" {
+  set_time_limit(120s)
+  tab = open_sheet(["5/- 0/0 -/5"])
+  for count in ["1", "2", "3"] {
+    tab.type("T1 on at A", count)
+    tab.press("enter")
+  }
+
+  controls: List<Text> = [
+    "Help",
+    "Trip T1",
+    "Leave out of the estimates",
+    "Trips to estimate from",
+    "Last stop",
+  ]
+  for target in fields(1) + controls {
+    tab.focus(target)
+    for (key, count) in [
+      ("ctrl+z", "2"), ("ctrl+z", "1"), ("ctrl+shift+z", "2"), ("ctrl+shift+z", "3"),
+    ] {
+      tab.press(key)
+      expect (target, tab.value("T1 on at A")) == (target, count)
+    }
+  }
+}
