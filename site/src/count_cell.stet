@@ -57,6 +57,9 @@ pub view CountCell(place: Place, count: Count?, correction: Int) {
     is_command = event.ctrl or event.meta
     if is_command and event.key.lower_ascii() is "z" | "y" {
       step_history(is_back: event.key.lower_ascii() == "z" and not event.shift)
+
+      // The page's own shortcut would take a second step, from a field that's read-only.
+      event.stop_propagation()
     } else if not event.alt and (not event.shift or event.key == "Enter") {
       key = if event.shift { "ArrowUp" } else { event.key }
       focus_count(grid_moves.after_key(workbook.sheet, place, key, is_command) else return)
