@@ -191,3 +191,10 @@ test "Ctrl+Z takes back just one count from the last stop's Heads, where Enter c
   tab.press_in("T1 head count at B", "ctrl+z")
   expect tab.value("T1 on at A") == "7" and tab.value("T1 off at B") == "5"
 }
+
+test "a count that's typed again after Escape replaces the old one" {
+  tab = open_sheet(["5/- -/5"])
+  tab.click("T1 on at A")
+  for key in ["7", "escape", "8"] { tab.press(key) }
+  expect tab.value("T1 on at A") == "8"
+}
