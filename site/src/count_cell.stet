@@ -12,6 +12,16 @@ fn id_of(place: Place) -> HtmlName { "count-{place.trip}-{place.stop}-{place.mea
 
 pub fn focus_count(place: Place) { Window.focus(id_of(place)) }
 
+// As in a spreadsheet, typing replaces what's there. So a count is selected whenever an entry could
+// begin, and that has to wait until the field shows it.
+action select_count(handle: EventHandle) {
+  restart if running
+
+  field = browser.event_of(handle)?.target?.as<HTMLInputElement>() else return
+  await next_draw()
+  field.select()
+}
+
 pub view CountCell(place: Place, count: Count?, correction: Int) {
   // Text that isn't a count stays in the field to be mended, and isn't put in the sheet.
   var mistyped: Text? = none
@@ -34,12 +44,10 @@ pub view CountCell(place: Place, count: Count?, correction: Int) {
 
   fn enter(handle: EventHandle) {
     selection.choose_trip(place.trip)
-
-    // As in a spreadsheet, typing replaces what's there.
-    if browser.event_of(handle)?.target?.as<HTMLInputElement>() is some(field) { field.select() }
+    select_count(handle)
   }
 
-  fn leave() {
+  fn finish() {
     workbook.finish_typing()
     text = replace(edit @mistyped, none) else return
     toasts.show(
@@ -55,19 +63,29 @@ pub view CountCell(place: Place, count: Count?, correction: Int) {
 
   fn press(event: KeyEvent) {
     is_command = event.ctrl or event.meta
-    if is_command and event.key.lower_ascii() is "z" | "y" {
+    if event.key == "Escape" {
+      cancel()
+    } else if is_command and event.key.lower_ascii() is "z" | "y" {
       step_history(is_back: event.key.lower_ascii() == "z" and not event.shift)
 
       // The page's own shortcut would take a second step, from a field that's read-only.
       event.stop_propagation()
     } else if not event.alt and (not event.shift or event.key == "Enter") {
       key = if event.shift { "ArrowUp" } else { event.key }
-      focus_count(grid_moves.after_key(workbook.sheet, place, key, is_command) else return)
+      next = grid_moves.after_key(workbook.sheet, place, key, is_command) else return
+      if next != place {
+        focus_count(next)
+        return event.prevent_default()
+      }
+
+      // At the grid's edge there's nowhere to go, but the entry is still over.
+      finish()
     } else {
       return
     }
 
     event.prevent_default()
+    select_count(event.handle)
   }
 
   fn step_history(is_back: Bool) {
@@ -85,6 +103,7 @@ pub view CountCell(place: Place, count: Count?, correction: Int) {
 
     @mistyped = none
     workbook.change(sheet => sheet = copy changed)
+    select_count(event.handle)
   }
 
   <td class="count {place.measure.name}" class.corrected={correction != 0}>
@@ -100,8 +119,8 @@ pub view CountCell(place: Place, count: Count?, correction: Int) {
         value={@mistyped else count.map(it => "{it}") else ""}
         on.input={take_text(value)}
         on.focus={enter(event.handle)}
-        on.blur={leave()}
-        on.keydown={if event.key == "Escape" { cancel() } else { press(event) }}
+        on.blur={finish()}
+        on.keydown={press(event)}
         on.paste={paste(event)}
       />
       if correction != 0 { <ins>{wording.signed(correction)}</ins> }
