@@ -17,3 +17,51 @@ test "typing in a tab that was asleep doesn't erase a trip from another" {
   tab.reload()
   expect verdicts(tab).size == 2 and tab.value("T2 on at A") == "9"
 }
+
+fn fill_in(tab: BrowserTab, field: Str) {
+  tab.type(field, "7")
+  tab.press("enter")
+}
+
+test "no change is saved over a sheet that this tab hasn't seen, and the page says so" {
+  set_time_limit(120s)
+  tab = open_sheet(["5/- -/5", "2/- -/2"])
+  tab.click("Add trip")
+  tab.type("T1 on at A", "6")
+  save_elsewhere(tab, ["1/- -/1", "8/- -/8", "9/- -/9", "3/- -/3"])
+  newest = tab.stored(:local, "sheet")
+  way = each(
+    "T1 off at B",
+    "Sheet name",
+    "Trip name",
+    "Room on a tram",
+    "escape",
+    "paste",
+    "Undo",
+    "Add trip",
+    "Remove this trip",
+    "Leave out of the estimates",
+  )
+  match way {
+    "T1 off at B" | "Sheet name" | "Trip name" | "Room on a tram" => fill_in(tab, way)
+    "escape" => tab.press("escape")
+    "paste" => tab.paste("T1 on at A", "4\t0")
+    else => tab.click(way)
+  }
+
+  expect tab.stored(:local, "sheet") == newest
+  expect verdicts(tab).size == 4 and tab.value("T1 on at A") == "1" and tab.is_disabled("Undo")
+  expect tab.has_text(css(".toasts"), "Another tab had changed the sheet")
+}
+
+test "while the browser can't save, the counts stay on the page, and they're saved once it can" {
+  tab = open_sheet(["5/- 0/0 -/5"])
+  tab.set_storage_full(true)
+  tab.type("T1 on at A", "77")
+  tab.type("T1 off at C", "66")
+  expect tab.value("T1 on at A") == "77" and tab.value("T1 off at C") == "66"
+  tab.set_storage_full(false)
+  tab.type("T1 off at B", "11")
+  tab.reload()
+  expect tab.value("T1 on at A") == "77" and verdicts(tab) == ["Balances"]
+}
