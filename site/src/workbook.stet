@@ -1,6 +1,7 @@
 // The sheet that's open. It's saved in the browser at every change, and any change can be undone.
 import storage
 import extra/undo
+import widgets/toasts
 import ./example { example }
 import ./repair { Repair, repair_all }
 import ./sheet { Sheet }
@@ -78,9 +79,23 @@ pub fn redo_change() {
   if @history.redo(edit later) { save(later) }
 }
 
+// A tab that was frozen may not have heard of another's saves. Its change was meant for the sheet
+// that it showed, so that's dropped, and the tab catches up.
 fn save(changed: Sheet) {
   @earlier_repairs = @repairs
-  @store.set(changed)
+  shown = copy @sheet
+  is_current = @store.change(newest => {
+    if newest != shown { return false }
+    newest = copy changed
+    true
+  })
+
+  if is_current { return }
+  forget_history()
+  toasts.show(
+    "Another tab had changed the sheet, so your last change wasn't made. This is the newest sheet.",
+    kind: :error,
+  )
 }
 
 // Another tab has changed the sheet, and an Undo here would erase its work.
