@@ -65,3 +65,10 @@ test "while the browser can't save, the counts stay on the page, and they're sav
   tab.reload()
   expect tab.value("T1 on at A") == "77" and verdicts(tab) == ["Balances"]
 }
+
+// A test can't kill the browser, so this stops at where the sheet is kept.
+test "a count is saved where it outlasts a crash of the browser" {
+  tab = open_sheet(["5/- -/5"])
+  tab.type("T1 on at A", "7")
+  expect tab.stored(:unsent, "sheet") == json.encode(sheet_of(["7/- -/5"]))
+}
