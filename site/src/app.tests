@@ -39,7 +39,7 @@ test "the help opens and closes" {
 test "if the saved sheet is damaged, the page says so and shows the example" {
   tab = open_sheet(["5/- -/5"])
   expect tab.count(css(".unreadable")) == 0
-  tab.store(:local, "sheet", "\{broken")
+  tab.store(:unsent, "sheet", "\{broken")
   tab.reload()
   expect tab.count(css(".unreadable")) == 1 and verdicts(tab).size == 6
 }

@@ -19,7 +19,8 @@ fn fields(trips: Int) -> List<Text> {
 test "nothing that's done with the mouse alone among the fields changes the sheet" {
   set_time_limit(120s)
   tab = open_sheet(["15/1=14 3/4=13 2/15", "7/2=6 8/9=5 1/6"])
-  saved = tab.stored(:local, "sheet")
+  tab.type("Sheet name", "Hill Line")
+  saved = tab.stored(:unsent, "sheet") else panic("a change is saved")
   targets = fields(2) + ["Sheet name", "Trip name"]
   var rng = random.new(1)
   for count in fields(2) {
@@ -29,7 +30,7 @@ test "nothing that's done with the mouse alone among the fields changes the shee
     tab.double_click(count)
     tab.drag(other, count)
     tab.scroll_by(count, 0.0, 1.0)
-    expect tab.stored(:local, "sheet") == saved
+    expect tab.stored(:unsent, "sheet") == saved
   }
 }
 

@@ -7,7 +7,12 @@ import ./repair { Repair, repair_all }
 import ./sheet { Sheet }
 
 live untouched = example()
-live store = storage.slot("sheet", @untouched, on.outside_change: forget_history())
+
+// Only `:unsent` outlasts a crash. Until a sheet is saved there, it's the one that an older version
+// of the page left in `:local`, if any.
+live store = storage.slot("sheet", @untouched, area: :unsent, on.outside_change: forget_history())
+live older = storage.slot("sheet", @untouched)
+live has_saved = @store.found is not none or @store.is_unreadable
 
 var history = undo.History<Sheet>.new(max_steps: 200)
 
@@ -17,8 +22,8 @@ var before_typing: Sheet? = none
 // These only save time. Any that are out of date are worked out again.
 var earlier_repairs: List<Repair> = []
 
-pub live sheet = @store.value
-pub live is_unreadable = @store.is_unreadable
+pub live sheet = if @has_saved { @store.value } else { @older.value }
+pub live is_unreadable = if @has_saved { @store.is_unreadable } else { @older.is_unreadable }
 
 // The grid has thousands of fields, whose labels follow these and not the whole sheet.
 pub live stop_names = List.filled_by(@sheet.stops.size, stop => @sheet.stop_name(stop))
@@ -83,9 +88,9 @@ pub fn redo_change() {
 // that it showed, so that's dropped, and the tab catches up.
 fn save(changed: Sheet) {
   @earlier_repairs = @repairs
-  shown = copy @sheet
+  known = copy @store.value
   is_current = @store.change(newest => {
-    if newest != shown { return false }
+    if newest != known { return false }
     newest = copy changed
     true
   })

@@ -1,5 +1,5 @@
 import json
-import test_tabs { BrowserTab, css }
+import test_tabs { BrowserTab, css, open_blank_tab }
 import ./helpers { sheet_of }
 import ./page_helpers { open_sheet, verdicts }
 
@@ -7,7 +7,7 @@ with test_tabs
 
 // Another tab saves while this one is frozen, so this one isn't told.
 fn save_elsewhere(tab: BrowserTab, trips: [Str]) {
-  tab.store(:local, "sheet", json.encode(sheet_of(trips)), is_heard: false)
+  tab.store(:unsent, "sheet", json.encode(sheet_of(trips)), is_heard: false)
 }
 
 test "typing in a tab that was asleep doesn't erase a trip from another" {
@@ -29,7 +29,7 @@ test "no change is saved over a sheet that this tab hasn't seen, and the page sa
   tab.click("Add trip")
   tab.type("T1 on at A", "6")
   save_elsewhere(tab, ["1/- -/1", "8/- -/8", "9/- -/9", "3/- -/3"])
-  newest = tab.stored(:local, "sheet")
+  newest = tab.stored(:unsent, "sheet")
   way = each(
     "T1 off at B",
     "Sheet name",
@@ -49,7 +49,7 @@ test "no change is saved over a sheet that this tab hasn't seen, and the page sa
     else => tab.click(way)
   }
 
-  expect tab.stored(:local, "sheet") == newest
+  expect tab.stored(:unsent, "sheet") == newest
   expect verdicts(tab).size == 4 and tab.value("T1 on at A") == "1" and tab.is_disabled("Undo")
   expect tab.has_text(css(".toasts"), "Another tab had changed the sheet")
 }
@@ -71,4 +71,22 @@ test "a count is saved where it outlasts a crash of the browser" {
   tab = open_sheet(["5/- -/5"])
   tab.type("T1 on at A", "7")
   expect tab.stored(:unsent, "sheet") == json.encode(sheet_of(["7/- -/5"]))
+}
+
+test "a sheet that an older version of the page saved is opened, and goes on from there" {
+  tab = open_blank_tab()
+  tab.store(:local, "sheet", json.encode(sheet_of(["5/- -/6"])))
+  tab.visit("/")
+  tab.type("T1 on at A", "7")
+  tab.reload()
+  expect tab.value("T1 on at A") == "7" and tab.value("T1 off at B") == "6"
+}
+
+test "if the sheet that an older version saved is damaged, the page says so until there's a new one" {
+  tab = open_blank_tab()
+  tab.store(:local, "sheet", "\{broken")
+  tab.visit("/")
+  expect tab.count(css(".unreadable")) == 1
+  tab.click("Add trip")
+  expect tab.count(css(".unreadable")) == 0 and verdicts(tab).size == 7
 }
