@@ -91,3 +91,10 @@ test "the Open button takes a file" {
   tab.type(css("input[type=file]"), "Hill.csv")
   expect tab.value("Sheet name") == "Hill" and tab.value("X on at P") == "4"
 }
+
+test "a line whose stops are typed in isn't replaced unasked, even before it has counts" {
+  tab = open_sheet(["-/- -/- -/-"])
+  tab.click("New")
+  tab.click("The example")
+  expect tab.is_visible("Replace")
+}
