@@ -98,3 +98,29 @@ test "a line whose stops are typed in isn't replaced unasked, even before it has
   tab.click("The example")
   expect tab.is_visible("Replace")
 }
+
+test "whatever someone has put in a sheet, each way of replacing it warns them first" {
+  set_time_limit(120s)
+  tab = open_tab("/")
+  work =
+    each("nothing", "Sheet name", "Trip name", "Room on a tram", "06:50 on at Central", "stops")
+  if work == "stops" {
+    tab.click("New")
+    tab.click("Blank sheet…")
+    tab.type("Stops, one to a line", "Foot\nSummit")
+    tab.click("Start counting")
+  } else if work != "nothing" {
+    tab.type(work, "7")
+    tab.press("enter")
+  }
+
+  way = each("The example", "Blank sheet…", "a file")
+  if way == "a file" {
+    drop(tab, "new.csv", "Stop,X on,X off\nP,1,\nQ,,1")
+  } else {
+    tab.click("New")
+    tab.click(way)
+  }
+
+  expect tab.has_text(css("body"), "To keep it, download it first.") == (work != "nothing")
+}
