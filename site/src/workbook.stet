@@ -36,7 +36,7 @@ pub live repairs = repair_all(@sheet.trips, @earlier_repairs)
 pub var sheets_opened = 0
 
 // Whether anything would be missed if the sheet were replaced.
-pub live has_work = @sheet != @untouched and @sheet.trips.any(trip => trip.stops_counted() > 0)
+pub live has_work = @sheet != @untouched
 
 pub const replacing_warning =
   "Undo brings it back until the page is reloaded. To keep it, download it first."
