@@ -124,3 +124,19 @@ test "whatever someone has put in a sheet, each way of replacing it warns them f
 
   expect tab.has_text(css("body"), "To keep it, download it first.") == (work != "nothing")
 }
+
+fn start_a_list(tab: BrowserTab) {
+  tab.click("New")
+  tab.click("Blank sheet…")
+  tab.type("Line and direction", "Hill Line")
+  tab.type("Stops, one to a line", "Foot\nMill\nSummit")
+}
+
+test "a list of stops that's being typed is still there after Escape" {
+  tab = open_sheet(["5/- -/5"])
+  start_a_list(tab)
+  tab.press("escape")
+  tab.click("New")
+  tab.click("Blank sheet…")
+  expect tab.value("Stops, one to a line") == "Foot\nMill\nSummit"
+}
