@@ -140,3 +140,23 @@ test "a list of stops that's being typed is still there after Escape" {
   tab.click("Blank sheet…")
   expect tab.value("Stops, one to a line") == "Foot\nMill\nSummit"
 }
+
+test "a list of stops is kept until it starts a sheet, or its owner agrees to lose it" {
+  set_time_limit(120s)
+  tab = open_sheet(["5/- -/5"])
+  start_a_list(tab)
+  way_back = "Use this sheet's stops, in reverse"
+  (presses, name, stops) = each(
+    ("Cancel", "Hill Line", "Foot\nMill\nSummit"),
+    ("{way_back}|Keep mine", "Hill Line", "Foot\nMill\nSummit"),
+    ("{way_back}|Replace", "Hill Line", "B\nA"),
+    ("Start counting", "", ""),
+  )
+  for button in presses.split('|') { tab.click(button) }
+  if not tab.is_visible("Start counting") {
+    tab.click("New")
+    tab.click("Blank sheet…")
+  }
+
+  expect tab.value("Line and direction") == name and tab.value("Stops, one to a line") == stops
+}
