@@ -3,9 +3,11 @@ import widgets/dialog
 import ./sheet { Sheet, max_stops }
 import ./workbook
 
+// These outlast the dialog, so that closing it doesn't throw away a long list of stops.
+var name = ""
+var stops = ""
+
 pub view NewSheetDialog(on.close) {
-  var name = ""
-  var stops = ""
   var is_refused = false
 
   live names: List<Text> =
@@ -18,10 +20,26 @@ pub view NewSheetDialog(on.close) {
     }
 
     workbook.open(sheet)
+    @name = ""
+    @stops = ""
     on.close()
   }
 
-  // A stray click outside mustn't throw away a long list of stops.
+  action use_way_back() {
+    skip if running
+
+    if not @names.is_empty() {
+      is_sure = await dialog.confirm(
+        "Replace the stops that you've listed?",
+        accept: "Replace",
+        decline: "Keep mine",
+      )
+      if not is_sure { return }
+    }
+
+    @stops = workbook.stop_names.reversed().join("\n")
+  }
+
   <dialog.AlertDialog aria-label="New sheet" on.close={on.close()}>
     <form on.submit={start()}>
       <h2>"New sheet"</h2>
@@ -35,7 +53,7 @@ pub view NewSheetDialog(on.close) {
       <button
         type="button"
         class="link"
-        on.click={@stops = workbook.stop_names.reversed().join("\n")}
+        on.click={use_way_back()}
       >
         "Use this sheet's stops, in reverse"
       </button>
