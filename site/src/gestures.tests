@@ -125,3 +125,22 @@ test "whatever was pressed last, the next count that's typed replaces the one th
     expect fields(1).map(field => tab.value(field)) == model.shown()
   }
 }
+
+test "one press removes one trip or one stop, even if it's doubled or held" {
+  set_time_limit(120s)
+
+  // With this many stops, the button doesn't move and nothing covers it after the first press.
+  (button, blank_stops, trips, rows) = each(("Remove this trip", 4, 8, 6), ("Remove C", 20, 9, 21))
+  tab = open_sheet(List.filled(9, "5/- {"-/- ".repeat(blank_stops)}-/5"[..]))
+  if button == "Remove C" { tab.click("Edit stops") }
+  if each("doubled", "held") == "doubled" {
+    tab.double_click(button)
+  } else {
+    tab.focus(button)
+    tab.key_down("enter")
+    tab.key_repeat("enter")
+    tab.key_up("enter")
+  }
+
+  expect tab.count(css(".counts .trip")) == trips and tab.count(css(".counts tbody tr")) == rows
+}
