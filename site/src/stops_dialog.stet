@@ -1,6 +1,7 @@
 // The dialog in which stops are named, added and removed.
 import icons { Icon }
 import widgets/dialog
+import ./remove_button { RemoveButton }
 import ./sheet { max_stops }
 import ./workbook
 
@@ -74,14 +75,12 @@ view StopRow(stop: Size, name: Str) {
     >
       <Icon name={icons.between_horizontal_start}/>
     </button>
-    <button
+    <RemoveButton
       class="ghost icon"
       aria-label="Remove {@label}"
       data-tip="Remove this stop"
       disabled={workbook.sheet.stops.size == 2}
-      on.click={remove()}
-    >
-      <Icon name={icons.trash}/>
-    </button>
+      on.remove={remove()}
+    />
   </li>
 }

@@ -1,7 +1,7 @@
 // The trip that's being worked on: what's wrong with its counts, and what the page proposes.
-import icons { Icon }
 import widgets/toasts
 import ./problems { problem_at }
+import ./remove_button { RemoveButton }
 import ./repair { Repair }
 import ./selection
 import ./trip_chart { TripChart }
@@ -44,15 +44,13 @@ view TripControls(trip: Size, repair: Repair) {
       />
       "Leave out of the estimates"
     </label>
-    <button
+    <RemoveButton
       class="ghost icon end"
       aria-label="Remove this trip"
       data-tip="Remove this trip"
       disabled={workbook.repairs.size == 1}
-      on.click={remove()}
-    >
-      <Icon name={icons.trash}/>
-    </button>
+      on.remove={remove()}
+    />
   </div>
 }
 
