@@ -160,3 +160,17 @@ test "a list of stops is kept until it starts a sheet, or its owner agrees to lo
 
   expect tab.value("Line and direction") == name and tab.value("Stops, one to a line") == stops
 }
+
+test "a download opens again with the same findings" {
+  tab = open_sheet(["100/- -/100", "900/- -/9"])
+  tab.click("Leave out of the estimates")
+  tab.type("Room on a tram", "80")
+  tab.press("enter")
+  tab.click("Download")
+  tab.click("Counts and corrections")
+
+  other = open_tab("/", browser: "another")
+  drop(other, "Test Line.csv", tab.downloads()[0].body)
+  expect other.texts(css(".crowding-lead"))
+    == ["A → B is the most crowded stretch, with 100 riders, which is 125% of the tram's room."]
+}
