@@ -1,5 +1,6 @@
 import ./helpers { Drawn, Few, sheet_of, trip_from, trip_of }
 import ./journeys { pool }
+import ./sheet { Capacity }
 
 fn refusal(text: Str) -> Text {
   _ = read_counts("Line", text) catch problem { return problem.reason }
@@ -25,6 +26,19 @@ test "a file reads back as it was written" (stops: List<Drawn>, ons: Few?, offs:
   trip = Trip { ..trip_from(stops[..min(stops.size, 50)], ons, offs), name: "=Sign on" }
   names = List.filled_by(trip.entries.size, stop => "-Café, \"{stop}\"; east")
   sheet = Sheet("Line", names, [trip, trip])
+  expect read_counts("Line", write_counts(sheet)) == sheet
+}
+
+test "a file keeps all of a sheet but its name" (
+  stops: List<Drawn>,
+  offs: Few?,
+  left_out: (Bool, Bool, Bool),
+  capacity: Capacity,
+) {
+  trip = trip_from(stops[..min(stops.size, 50)], none, offs)
+  trips = [left_out.0, left_out.1, left_out.2].map(is_set_aside => Trip { ..trip, is_set_aside })
+  var sheet = Sheet("Line", List.filled(trip.entries.size, "A"), trips)
+  sheet.capacity = capacity
   expect read_counts("Line", write_counts(sheet)) == sheet
 }
 
