@@ -100,8 +100,8 @@ whenever its calculation returns.
 - A stranded rider isn't assumed to walk to another stop.
 - A count is at most 999, and a sheet has at most 60 stops and 60 trips. At that size a keystroke
   takes up to half a second, against about a tenth for 25 stops and 30 trips.
-- One sheet is kept at a time, and Undo lasts until a reload. A CSV file doesn't keep a tram's room,
-  or which trips were left out.
+- One sheet is kept at a time, and Undo lasts until a reload. A CSV file has a column such as
+  "07:10 left out" for each trip that's left out, and "Room on a tram" unless that's 150.
 
 ## Stet's parts
 

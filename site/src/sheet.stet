@@ -11,7 +11,7 @@ pub const max_trips = 60
 // How many riders a tram has room for.
 pub type Capacity = Int where 1 <= it <= 999, "A tram's capacity is a whole number from 1 to 999."
 
-const usual_capacity = 150
+pub const usual_capacity = 150
 
 pub type Sheet {
   pub name: Text,

@@ -4,11 +4,15 @@ import csv
 import ./journeys { Journeys }
 import ./measure { Measure }
 import ./repair { repair }
-import ./sheet { Sheet, max_stops, max_trips }
+import ./sheet { Capacity, Sheet, max_stops, max_trips, usual_capacity }
 import ./trip { Entry, Trip, leaving, max_count, read_count }
 
 // The columns that end with this are skipped on reading, so corrections never come back as counts.
 const corrected = "(corrected)"
+
+// These columns are only there if they're needed, and have their one value in the first row.
+const left_out = "left out"
+const room = "Room on a tram"
 
 pub data Unreadable { reason: Text }
 
@@ -20,7 +24,11 @@ pub fn write_counts(sheet: Sheet) -> Text {
     name = sheet.trip_name(trip)
     for measure in Measure.all { file.write_cell("{name} {measure.label}") }
     for label in ["on", "off", "load"] { file.write_cell("{name} {label} {corrected}") }
+    if sheet.trips[trip].is_set_aside { file.write_cell("{name} {left_out}") }
   }
+
+  has_own_room = sheet.capacity != usual_capacity
+  if has_own_room { file.write_cell(room) }
 
   for stop in 0..sheet.stops.size {
     file.end_row()
@@ -36,6 +44,14 @@ pub fn write_counts(sheet: Sheet) -> Text {
       for riders in [Int(call.boardings), call.exits, leaving(repaired.calls, stop)] {
         file.write_cell(if stop < repaired.trip.stops_counted() { "{riders}" } else { "" })
       }
+
+      if repaired.trip.is_set_aside {
+        file.write_cell(if stop == 0 { "yes" } else { "" })
+      }
+    }
+
+    if has_own_room {
+      file.write_cell(if stop == 0 { "{sheet.capacity}" } else { "" })
     }
   }
 
@@ -67,9 +83,25 @@ pub fn read_counts(name: Str, text: Str) -> Sheet {
   }
 
   trips = trip_columns(header).map(columns => read_trip(columns, header, rows))
-  Sheet(name, rows.map(row => row[0]), trips) catch _ {
+  var sheet = Sheet(name, rows.map(row => row[0]), trips) catch _ {
     fail Unreadable { reason: "It needs columns for 1 to {max_trips} trips." }
   }
+
+  if value_under(header.find_where(is_room), rows) is some(cell) {
+    sheet.capacity = Capacity.of(cell.to_int() else 0) else fail Unreadable {
+      reason: "“{cell}”, under “{room}”, isn't a whole number from 1 to 999.",
+    }
+  }
+
+  sheet
+}
+
+fn is_room(heading: Text) -> Bool { heading.equals_no_case_ascii(room) }
+
+// The first thing that's written in a column, if the file has it.
+fn value_under(column: Size?, rows: [List<Text>]) -> Text? {
+  place = try column
+  (try rows.first_where(row => place < row.size and not row[place].is_empty()))[place]
 }
 
 // The file's cells, without the rows that have nothing in them.
@@ -85,13 +117,18 @@ fn table_of(text: Str) -> List<List<Text>> {
 }
 
 // Which of the file's columns has each of a trip's measures.
-data TripColumns { name: Text, places: Map<Measure, Size> = Map() }
+data TripColumns { name: Text, places: Map<Measure, Size> = Map(), left_out: Size? = none }
 
 // A trip's columns are side by side, so two trips may have the same name.
 fn trip_columns(header: [Text]) -> List<TripColumns> {
   var trips = List<TripColumns>()
   for place, heading in header {
-    if place == 0 or heading.ends_with(corrected) { continue }
+    if place == 0 or heading.ends_with(corrected) or is_room(heading) { continue }
+    if trips.last() is some(last) and heading.equals_no_case_ascii("{last.name} {left_out}") {
+      trips[trips.size - 1].left_out = place
+      continue
+    }
+
     (name, measure) = read_heading(heading) else fail Unreadable {
       reason: "The heading “{heading}” should be a trip's name and then “on”, “off” or “head count”.",
     }
@@ -133,5 +170,12 @@ fn read_trip(columns: TripColumns, header: [Text], rows: [List<Text>]) -> Trip {
     }
   }
 
-  Trip { name: columns.name, entries }
+  answer = value_under(columns.left_out, rows) else "no"
+  if answer.lower_ascii() is not "yes" | "no" {
+    fail Unreadable {
+      reason: "“{answer}”, under “{columns.name} {left_out}”, isn't “yes” or “no”.",
+    }
+  }
+
+  Trip { name: columns.name, entries, is_set_aside: answer.lower_ascii() == "yes" }
 }

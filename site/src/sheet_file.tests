@@ -16,6 +16,15 @@ test "a file has the counts as they were typed, and the corrections beside them"
   ]
 }
 
+test "a trip that's left out and a tram's own room each get a column" {
+  var sheet = sheet_of(["5/- -/5"])
+  sheet.set_aside(0, true)
+  sheet.capacity = 80
+  lines = write_counts(sheet).lines()
+  expect lines[0].ends_with(",T1 load (corrected),T1 left out,Room on a tram")
+  expect lines[1..] == ["A,5,,,5,0,5,yes,80", "B,,5,,0,5,0,,"]
+}
+
 test "the journeys are listed by where they start" {
   sheet = sheet_of(["10/- 3/4 5/3 -/11"])
   expect write_journeys(sheet, pool(sheet.trips.map(repair), 4)).lines()
@@ -77,6 +86,9 @@ test "a file that can't be read is refused with the reason" {
   expect refusal("Stop,X on,X off\nA,1,0\nB,0,-1")
     == "“-1”, under “X off” at B, isn't a whole number from 0 to 999."
   expect refusal("Stop,X on,X off,X head count\nA,1,0,\nB,0,1,3").starts_with("X has a head count")
+  expect refusal("Stop,X on,X off,X left out\nA,1,0,maybe\nB,0,1").starts_with("“maybe”, under")
+  expect refusal("Stop,X on,X off,Y left out\nA,1,0,yes\nB,0,1").starts_with("The heading “Y left")
+  expect refusal("Stop,X on,X off,Room on a tram\nA,1,0,0\nB,0,1").starts_with("“0”, under “Room")
 }
 
 test "no text makes the reader panic" (text: Text) {
