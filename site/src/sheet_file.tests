@@ -95,3 +95,8 @@ test "no text makes the reader panic" (text: Text) {
   _ = refusal(text)
   _ = refusal("Stop,X on,X off\n{text}")
 }
+
+test "a name that was wrapped in its spreadsheet cell is read as one line" {
+  sheet = read_counts("Line", "Stop,\"X;\nearly on\",\"X;\nearly off\"\n\"Old\nQuay\",5,\nB,,5")
+  expect sheet.stops == ["Old Quay", "B"] and sheet.trips[0].name == "X; early"
+}
