@@ -1,3 +1,4 @@
+import csv
 import ./helpers { Drawn, Few, sheet_of, trip_from, trip_of }
 import ./journeys { pool }
 import ./sheet { Capacity }
@@ -99,4 +100,27 @@ test "no text makes the reader panic" (text: Text) {
 test "a name that was wrapped in its spreadsheet cell is read as one line" {
   sheet = read_counts("Line", "Stop,\"X;\nearly on\",\"X;\nearly off\"\n\"Old\nQuay\",5,\nB,,5")
   expect sheet.stops == ["Old Quay", "B"] and sheet.trips[0].name == "X; early"
+}
+
+// The pieces that mean something to a spreadsheet, to CSV or to the headings.
+const pieces: List<Str> = [
+  ";", "|", "\t", ",", "\"", "'", "=", "-", "1", " ", "\n", "\r", "é", " on", " left out",
+  "(corrected)",
+]
+
+fn name_from(picks: [u8]) -> Text { "{picks.map(pick => pieces[pick % pieces.size]).join("")}x" }
+
+test "whatever a file's names are, each is one line, and its download opens again" (
+  stop: List<u8>,
+  trip: List<u8>,
+) {
+  var file = csv.Writer.for_people(',')
+  file.write_row(["Stop", "{name_from(trip)} on", "{name_from(trip)} off", "Y on", "Y off"])
+  for _ in 0..2 { file.write_row([name_from(stop), "1", "1", "1", "1"]) }
+  sheet = read_counts("Line", file.take_text())
+  for name in [sheet.stops[0], sheet.trips[0].name] {
+    expect not name.has('\n') and not name.has('\r')
+  }
+
+  expect read_counts("Line", write_counts(sheet)) == sheet
 }
