@@ -69,7 +69,18 @@ pub fn write_journeys(sheet: Sheet, journeys: Journeys) -> Text {
 }
 
 pub fn read_counts(name: Str, text: Str) -> Sheet {
-  cells = table_of(text)
+  // Names can have enough bars or semicolons to mislead a guess, so the usual separators are tried
+  // first. If none makes a sheet, the guess gives the likeliest reason.
+  usual: List<csv.Separator> = [',', ';', '\t']
+  for separator in usual {
+    sheet = read_table(name, table_of(text, separator)) catch _ { continue }
+    return sheet
+  }
+
+  read_table(name, table_of(text, csv.guess_separator(text)))
+}
+
+fn read_table(name: Str, cells: [List<Text>]) -> Sheet {
   header = cells.first() else fail Unreadable { reason: "It's empty." }
   rows = cells[1..]
   if rows.size < 2 or rows.size > max_stops {
@@ -105,15 +116,19 @@ fn value_under(column: Size?, rows: [List<Text>]) -> Text? {
 }
 
 // The file's cells, without the rows that have nothing in them.
-fn table_of(text: Str) -> List<List<Text>> {
-  separator = csv.guess_separator(text)
+fn table_of(text: Str, separator: csv.Separator) -> List<List<Text>> {
   rows = csv.rows(csv.repair(text, separator), separator) catch problem {
     fail Unreadable { reason: "It isn't a CSV file ({problem})." }
   }
 
   rows
-    .map(row => row.map(cell => csv.unescape_formula(cell.trim())))
+    .map(row => row.map(cell => on_one_line(csv.unescape_formula(cell.trim()))))
     .filter(row => row.any(cell => not cell.is_empty()))
+}
+
+// A name may be wrapped in its spreadsheet cell, but the page's fields have one line.
+fn on_one_line(cell: Str) -> Text {
+  cell.replace("\r\n", " ").replace("\r", " ").replace("\n", " ").trim()
 }
 
 // Which of the file's columns has each of a trip's measures.

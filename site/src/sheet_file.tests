@@ -102,6 +102,13 @@ test "a name that was wrapped in its spreadsheet cell is read as one line" {
   expect sheet.stops == ["Old Quay", "B"] and sheet.trips[0].name == "X; early"
 }
 
+test "the marks in a file's names aren't taken for its separator" {
+  sheet = Sheet("Line", ["1|x", "1|x"], [Trip { ..trip_of("5/- -/5"), name: "1||| x" }])
+  expect read_counts("Line", write_counts(sheet)) == sheet
+  expect read_counts("Line", "Stop,\";\n;\nx on\",\";\n;\nx off\"\nA,5,\nB,,5").trips[0].name
+    == "; ; x"
+}
+
 // The pieces that mean something to a spreadsheet, to CSV or to the headings.
 const pieces: List<Str> = [
   ";", "|", "\t", ",", "\"", "'", "=", "-", "1", " ", "\n", "\r", "é", " on", " left out",
