@@ -36,3 +36,9 @@ test "a load is marked if it's over the tram's room, which can't be zero" {
   tab.reload()
   expect tab.value("Room on a tram") == "80"
 }
+
+test "on a long, busy line, the stretches' totals don't run into each other" {
+  tab = open_sheet(List.filled(10, "200/- {"0/0 ".repeat(38)}-/200"[..]))
+  boxes = tab.bounding_boxes(css(".total-bars b"))
+  expect not boxes[0].overlaps(boxes[1])
+}
