@@ -66,3 +66,19 @@ test "the largest sheet adds up, and can't be made larger" {
   expect tab.texts(css(".findings b"))[1] == "19,140"
   expect tab.is_disabled(css("#counts > header .primary"))
 }
+
+test "each figure in a drawing has room, on any length of line and width of screen" {
+  set_time_limit(120s)
+  (stops, trips, riders) = each((10, 6, 200), (40, 1, 888), (60, 12, 999))
+  tab = open_sheet(List.filled(trips, "{riders}/- {"0/0 ".repeat(stops - 2)}-/{riders}"[..]))
+  for width in [360, 1280] {
+    tab.resize(width, 800)
+    for figures in [".trip-bars b", ".total-bars b"] {
+      boxes = tab.bounding_boxes(css(figures))
+      for at in 1..boxes.size { expect not boxes[at - 1].overlaps(boxes[at]) }
+    }
+
+    expect not tab.overflows_horizontally(css(".trip-loads .heat"))
+    expect not tab.overflows_horizontally(css("html"))
+  }
+}
