@@ -13,7 +13,7 @@ pub view CrowdingPanel() {
       <CapacityField/>
     </header>
     <Summary/>
-    <LineFigure>
+    <LineFigure largest={estimates.peak.load}>
       <TotalLoads/>
       <TripLoads/>
     </LineFigure>

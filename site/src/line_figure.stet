@@ -3,11 +3,13 @@
 import ./shortening { Route }
 import ./workbook
 
-// The stops outside `route` are drawn as closed.
-pub view LineFigure(children: view(), route: Route? = none, ...figure) {
+// The stops outside `route` are drawn as closed. Each share has room for a number as long as
+// `largest`, even if the drawing then has to be scrolled.
+pub view LineFigure(children: view(), route: Route? = none, largest: Int = 0, ...figure) {
   stops = workbook.sheet.stops.size
+  share = max(1.6, 0.5 + 0.5 * F64(largest.with_commas().size))
   <figure class="line-figure" ...>
-    <div style.min-width="{F64(stops) * 1.6}rem">
+    <div style.min-width="{F64(stops) * share}rem">
       children()
       <ol class="line-map" aria-hidden="true">
         for stop in 0..stops {

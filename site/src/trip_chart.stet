@@ -1,4 +1,5 @@
 // One trip's load along the line, as corrected and as counted.
+import ./crowding
 import ./line_figure { LineFigure, Scale }
 import ./problems { counted_load, problem_at }
 import ./repair { Repair }
@@ -11,7 +12,7 @@ pub view TripChart(repair: Repair) {
   scale = Scale.around(counted + corrected)
 
   <div class="stack">
-    <LineFigure role="img" aria-label="The trip's load after each stop, which the grid also gives">
+    <LineFigure largest={crowding.peak(repair.calls).load} role="img" aria-label="The trip's load after each stop, which the grid also gives">
       <div class="bars trip-bars">
         for stop, entry in repair.trip.entries key stop {
           <div>
