@@ -42,3 +42,11 @@ test "on a long, busy line, the stretches' totals don't run into each other" {
   boxes = tab.bounding_boxes(css(".total-bars b"))
   expect not boxes[0].overlaps(boxes[1])
 }
+
+test "how full each tram is can be found without a mouse" {
+  tab = open_sheet(trips)
+  tab.press_in("Show loads as a share of the room", "space")
+  expect tab.texts(css(".trip-loads td")) == ["60%", "20%", "7%", "7%", "53%", "10%"]
+  tab.press("space")
+  expect tab.texts(css(".trip-loads td")) == ["90", "30", "10", "10", "80", "15"]
+}
