@@ -82,3 +82,17 @@ test "each figure in a drawing has room, on any length of line and width of scre
     expect not tab.overflows_horizontally(css("html"))
   }
 }
+
+// A tooltip on something that can't take the focus is for the mouse alone.
+test "whatever a tooltip says, the keyboard has a way to find out" {
+  tab = open_tab("/")
+  mouse_only = "[data-tip]:not(button)"
+
+  // The trip's panel explains each lit load, a checkbox gives the loads' shares, and the help
+  // explains the headings.
+  expect tab.count(css("{mouse_only}:not(.counts .impossible, .trip-loads td, .measures th)")) == 0
+  tab.click("Help")
+  for heading in tab.texts(css(".measures {mouse_only}")) {
+    expect tab.has_text(css("dialog"), "Under {heading}")
+  }
+}
