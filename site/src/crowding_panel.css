@@ -1,4 +1,5 @@
 .capacity { display: flex; align-items: center; gap: 0.5rem; margin-inline-start: auto; font-weight: 400 }
+.shares { margin: 0; font-weight: 400 }
 .capacity input { width: 4rem; text-align: right }
 
 .peak .bar, .legend .key-peak::before { background: var(--amber) }

@@ -7,15 +7,21 @@ import ./wording
 import ./workbook
 
 pub view CrowdingPanel() {
+  var shows_shares = false
+
   <section id="crowding" class="panel">
     <header>
       <h3>"Crowding"</h3>
       <CapacityField/>
+      <label class="shares">
+        <input type="checkbox" checked={edit @shows_shares}/>"Show loads as a share of the room"
+      </label>
     </header>
     <Summary/>
-    <LineFigure largest={estimates.peak.load}>
+    // A share such as 105% is about as wide as 1,000.
+    <LineFigure largest={max(estimates.peak.load, if @shows_shares { 1000 } else { 0 })}>
       <TotalLoads/>
-      <TripLoads/>
+      <TripLoads shows_shares={@shows_shares}/>
     </LineFigure>
     <ul class="legend">
       <li class="key-load">"Riders on the stretch"</li>
@@ -68,7 +74,7 @@ view TotalLoads() {
 }
 
 // No stretch leaves the last stop, so the trips' names go in its share of the width.
-view TripLoads() {
+view TripLoads(shows_shares: Bool) {
   capacity = workbook.sheet.capacity
 
   <table class="trip-loads" aria-label="Each trip's load on each stretch">
@@ -83,7 +89,7 @@ view TripLoads() {
                 class.over={load > capacity}
                 style.--heat="{min(load * 100 / capacity, 100)}%"
               >
-                {load}
+                if shows_shares { {wording.percent(load, capacity)} } else { {load} }
               </div>
             </td>
           }

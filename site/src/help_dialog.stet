@@ -6,7 +6,7 @@ pub view HelpDialog(on.close) {
     <h2 tabindex="-1" autofocus>"How it works"</h2>
     <h3>"Typing counts"</h3>
     <p>
-      "A sheet is one line in one direction. Type 0 if nobody got on or off, and leave a blank if it wasn't counted. Under Heads, put any exact count of those aboard as the tram left. The loads after it go on from that number."
+      "A sheet is one line in one direction. Type 0 if nobody got on or off, and leave a blank if it wasn't counted. Under Heads, put any exact count of those aboard as the tram left. The loads after it go on from that number. Under Load, the page shows the riders aboard as the tram leaves each stop."
     </p>
     <p>
       "The arrow keys move, Enter goes down and Escape takes back what you typed. A block from a spreadsheet can be pasted over the On, Off and Heads columns."
