@@ -50,11 +50,7 @@ pub view NewSheetDialog(on.close) {
         "Stops, one to a line"
         <textarea rows="8" value={edit @stops} on.input={@is_refused = false}></textarea>
       </label>
-      <button
-        type="button"
-        class="link"
-        on.click={use_way_back()}
-      >
+      <button type="button" class="link" on.click={use_way_back()}>
         "Use this sheet's stops, in reverse"
       </button>
       if @is_refused {

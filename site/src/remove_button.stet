@@ -3,10 +3,7 @@
 import icons { Icon }
 
 pub view RemoveButton(on.remove, ...button) {
-  <button
-    on.click={if event.click_count <= 1 { on.remove() }}
-    ...
-  >
+  <button on.click={if event.click_count <= 1 { on.remove() }} ...>
     <Icon name={icons.trash}/>
   </button>
 }

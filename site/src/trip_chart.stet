@@ -12,7 +12,11 @@ pub view TripChart(repair: Repair) {
   scale = Scale.around(counted + corrected)
 
   <div class="stack">
-    <LineFigure largest={crowding.peak(repair.calls).load} role="img" aria-label="The trip's load after each stop, which the grid also gives">
+    <LineFigure
+      largest={crowding.peak(repair.calls).load}
+      role="img"
+      aria-label="The trip's load after each stop, which the grid also gives"
+    >
       <div class="bars trip-bars">
         for stop, entry in repair.trip.entries key stop {
           <div>
