@@ -1,4 +1,5 @@
 // The trips that the estimates are drawn from.
+import ./exact { could_ride, exact_figure }
 import ./journeys { Journeys, pool }
 import ./repair { Repair, repair_again }
 import ./sheet { Sheet, max_stops, max_trips }
@@ -42,6 +43,14 @@ pub fn Choice.journeys(self) -> Journeys {
   claim every stop, call in result.calls {
     call.boardings == @repairs.sum(repair => Int(repair.calls[stop].boardings))
       and call.exits == @repairs.sum(repair => Int(repair.calls[stop].exits))
+  }
+
+  // The page calls this and not `pool`, and the totals alone would allow any table that adds up.
+  claim every to, origins in result.arrivals {
+    every from, riders in origins {
+      exact_figure(@repairs, from, to).is_within_a_rider_of(riders)
+        and (riders == 0 or (any repair in @repairs { could_ride(repair.calls, from, to) }))
+    }
   }
 
   pool(@repairs, @stops)
