@@ -102,14 +102,18 @@ pub fn Sheet.count_at(self, place: Place) -> Count? {
   place.measure.in_entry(@trips[place.trip].entries[place.stop])
 }
 
-pub spec fn Sheet.differs_only_in_counts_from(self, other: Sheet) -> Bool {
+// Whether all that isn't a stop or a count is the same, such as which trips are left out.
+pub spec fn Sheet.has_the_settings_of(self, other: Sheet) -> Bool {
   @name == other.name
     and @capacity == other.capacity
-    and @stops == other.stops
     and @trips.size == other.trips.size
     and (every at, trip in @trips {
       trip.name == other.trips[at].name and trip.is_set_aside == other.trips[at].is_set_aside
     })
+}
+
+pub spec fn Sheet.differs_only_in_counts_from(self, other: Sheet) -> Bool {
+  @stops == other.stops and @has_the_settings_of(other)
 }
 
 pub fn Sheet.write(edit self, place: Place, count: Count?) {
@@ -174,6 +178,7 @@ pub fn Sheet.insert_stop(edit self, stop: Size) {
   claim every at, was in old @trips { @trips[at].entries.without(stop) == was.entries }
   claim every trip in @trips { not trip.entries[stop].has_a_count() }
   claim @stops.without(stop) == old @stops
+  claim @has_the_settings_of(old self)
 
   @stops.insert(stop, "")
   @trips = @trips.map(trip => with_stop(trip, stop))
@@ -198,6 +203,7 @@ pub fn Sheet.has_counts_at(self, stop: Size) -> Bool {
 pub fn Sheet.remove_stop(edit self, stop: Size) {
   require stop < @stops.size and @stops.size > 2
   claim @trips.size == old @trips.size and @stops == (old @stops).without(stop)
+  claim @has_the_settings_of(old self)
   claim if stop < @stops.size {
     every at, was in old @trips { @trips[at].entries == was.entries.without(stop) }
   }
