@@ -56,7 +56,7 @@ These hold for every sheet, of up to 60 stops and 60 trips. The files are in sit
   stop, for one trip or for several. (journeys.stet)
 - **Each estimate is less than one rider from its exact figure,** however many trips are chosen, so
   an exact figure of 0 shows 0. **Nobody is given a journey that was impossible on every chosen
-  trip.** (journeys.stet, exact.stet)
+  trip.** (journeys.stet, choice.stet, exact.stet)
 - No stretch has more riders than the one that's called the most crowded, and no tram more than the
   fullest. (crowding.stet)
 - The stranded riders are just those whose estimated journey has an end outside the route. Each is
@@ -65,7 +65,8 @@ These hold for every sheet, of up to 60 stops and 60 trips. The files are in sit
 - **The original counts are unchanged.** A repair holds its trip just as it was counted. Writing one
   count changes no other, and nor does adding a stop or a trip, renaming one, or leaving a trip out.
   Removing a trip or a stop only takes its own counts, and for the last stop, the head counts on the
-  way to it. (repair.stet, sheet.stet)
+  way to it. Adding or removing a stop doesn't change which trips are left out. (repair.stet,
+  sheet.stet)
 - A pasted block is accepted if, and only if, it fits the grid and has only counts and blanks, with
   no head count at the last stop. It then sets the counts under it, and changes nothing else.
   (grid_moves.stet)
@@ -86,21 +87,31 @@ whenever its calculation returns.
   pasting takes as given.
 - All that the page shows and does: that **the original counts stay visible**, that each figure and
   drawing comes from the right data, and the keys, Undo, saving and files. session.tests makes
-  random edits, and checks the brief's rules on the numbers that the page then shows.
+  random edits, and checks the brief's rules on the numbers that the page then shows. gestures.tests
+  checks that keys and the mouse change only what they're meant to, and workbook.tests that no tab
+  saves over another's work. That the sheet outlasts a crash of the browser was only tried by hand.
+
+Nothing holds a *sum* of estimates to within a rider of its exact figure. So the number who are
+stranded by cutting both ends can be a few riders from it. Cutting one end strands an exact number.
 
 ## Where the brief was silent
 
 - A sheet is one line in one direction, and every trip starts empty at its first stop.
 - A trip is complete once it has a count under Off at the last stop. An unfinished trip is repaired,
   but it's left out of the estimates, and the page says so. For a tram that turns back early, put a
-  head count of 0 where it ends, and 0 under Off at the last stop.
+  head count of 0 where it ends, and 0 under Off at the last stop. For one that starts partway
+  along, put a head count of 0 at the stop before, or the blanks there may be given riders.
 - A blank means "not counted". It's read as 0, and is the first place to get a missing rider.
 - The counted load goes on from a head count, so each slip lights up on its own side of it.
 - The most crowded stretch has the most riders over the chosen trips. In a tie, it's the first.
 - A stranded rider isn't assumed to walk to another stop.
 - A count is at most 999, and a sheet has at most 60 stops and 60 trips. At that size a keystroke
-  takes up to half a second, against about a tenth for 25 stops and 30 trips.
-- One sheet is kept at a time, and Undo lasts until a reload. A CSV file has a column such as
+  takes about half a second, against about a tenth for 25 stops and 30 trips. If every trip is also
+  out by tens of thousands, the page takes over ten seconds to load.
+- One sheet is kept at a time, and every tab shows it. If a tab has missed another's save, its next
+  change is refused, and it catches up.
+- Undo goes back 200 steps, and lasts until a reload, or until another tab changes the sheet.
+- Every row of a CSV file is a stop, so leave off any row of totals. A download has a column such as
   "07:10 left out" for each trip that's left out, and "Room on a tram" unless that's 150.
 
 ## Stet's parts
