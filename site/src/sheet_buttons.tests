@@ -3,6 +3,8 @@ import ./page_helpers { open_sheet, verdicts }
 
 with test_tabs
 
+const example_file: Str = embed "example.csv"
+
 fn drop(tab: BrowserTab, name: Str, contents: [u8]) {
   tab.add_file(name, "text/csv", contents)
   tab.drop_files(css("main"), [name])
@@ -173,4 +175,35 @@ test "a download opens again with the same findings" {
   drop(other, "Test Line.csv", tab.downloads()[0].body)
   expect other.texts(css(".crowding-lead"))
     == ["A → B is the most crowded stretch, with 100 riders, which is 125% of the tram's room."]
+}
+
+test "the example's file opens the same with a row of totals, and the page says that it's skipped" {
+  totals = each("", "Total,72,75,,112,112,,165,164,,219,214,,166,173,,121,121,\n")
+  tab = open_tab("/")
+  drop(tab, "Harbor.csv", "{example_file}{totals}")
+  expect tab.value("Sheet name") == "Harbor" and tab.count(css(".counts tbody .stop")) == 10
+  expect tab.texts(css(".findings b"))[1..3] == ["864", "Market Hall → Central"]
+  expect tab.texts(css(".findings span"))[2] == "517 riders"
+  expect tab.is_visible("The row of totals at the end of Harbor.csv was skipped.") == (totals != "")
+}
+
+test "a row of totals is skipped whatever it holds, but only once the file is opened" {
+  tab = open_sheet(["5/- -/5"])
+  drop(tab, "new.csv", "Stop,T1 on,T1 off\nA,10,0\nB,5,2\nC,0,4\nD,0,9\nTOTALS,1500,n/a\n,,")
+  expect not tab.has_text(css("body"), "was skipped")
+  answer = each("Cancel", "Replace")
+  tab.click(answer)
+  expect tab.has_text(css("body"), "was skipped") == (answer == "Replace")
+  if answer == "Cancel" { return }
+  expect tab.texts(css(".counts tbody .stop")) == ["A", "B", "C", "D"]
+  expect verdicts(tab) == ["Balances"]
+  expect tab.texts(css(".findings b"))[1..3] == ["15", "B → C"]
+  expect tab.texts(css(".findings span"))[2] == "13 riders"
+}
+
+test "a stop called Total partway along is a stop, and so is a last one that only starts so" {
+  tab = open_tab("/")
+  drop(tab, "new.csv", "Stop,T1 on,T1 off\nA,10,0\nTotal,5,2\nC,0,4\nTotal Garage,0,9")
+  expect tab.texts(css(".counts tbody .stop")) == ["A", "Total", "C", "Total Garage"]
+  expect tab.texts(css(".findings b"))[1] == "15" and not tab.has_text(css("body"), "was skipped")
 }

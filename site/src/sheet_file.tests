@@ -131,3 +131,9 @@ test "whatever a file's names are, each is one line, and its download opens agai
 
   expect read_counts("Line", write_counts(sheet)) == sheet
 }
+
+test "a row of totals doesn't count toward the 2 to 60 stops" {
+  (stops, is_read) = each((0, false), (1, false), (2, true), (60, true), (61, false))
+  expect refusal("Stop,X on,X off\n{"A,1,1\n".repeat(stops)}Total,{stops},{stops}")
+    == (if is_read { "read" } else { "It needs a row for each of 2 to 60 stops." })
+}
