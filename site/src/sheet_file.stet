@@ -81,6 +81,13 @@ pub fn read_counts(name: Str, text: Str) -> Sheet {
 }
 
 fn read_table(name: Str, cells: [List<Text>]) -> Sheet {
+  // Every row under the headings is a stop, except for a last one of totals.
+  claim if succeeds {
+    last_name = cells[cells.size - 1][0].lower_ascii()
+    end = if last_name == "total" or last_name == "totals" { cells.size - 1 } else { cells.size }
+    result.stops == cells[1..end].map(row => row[0])
+  }
+
   header = cells.first() else fail Unreadable { reason: "It's empty." }
   rows = cells[1..]
   if rows.size < 2 or rows.size > max_stops {

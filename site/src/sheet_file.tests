@@ -137,3 +137,54 @@ test "a row of totals doesn't count toward the 2 to 60 stops" {
   expect refusal("Stop,X on,X off\n{"A,1,1\n".repeat(stops)}Total,{stops},{stops}")
     == (if is_read { "read" } else { "It needs a row for each of 2 to 60 stops." })
 }
+
+// Names that a row of totals has, and names that only come close.
+const totals_names: List<Str> = ["Total", "Totals", "TOTAL", "totals", " tOtAlS "]
+const other_names: List<Str> = ["A", "Total Garage", "Subtotal", "Totalss", "Tota"]
+
+// A sheet with every kind of column, and with stops along the way that are named like a total.
+fn sheet_from(stops: [(Drawn, u8)], offs: Few?, last_name: Str) -> Sheet {
+  along = stops[..min(stops.size, 59)]
+  trip = trip_from(along.map(stop => stop.0), none, offs)
+  choices = totals_names + other_names
+  var names = along.map(stop => "{choices[stop.1 % choices.size].trim()}")
+  if names.is_empty() { names.push("A") }
+  names.push(last_name.trim())
+  var sheet = Sheet("Line", names, [trip, Trip { ..trip, is_set_aside: true }])
+  sheet.capacity = 80
+  sheet
+}
+
+fn cells_of(sheet: Sheet) -> List<List<Text>> { csv.rows(write_counts(sheet), ',') }
+
+// The cells as a spreadsheet might save them.
+fn file_of(cells: [List<Text>], separator_pick: u8) -> Text {
+  separators: List<csv.Separator> = [',', ';', '\t', '|']
+  var file = csv.Writer.for_programs(separators[separator_pick % separators.size])
+  for row in cells { file.write_row(row) }
+  file.take_text()
+}
+
+test "a row of totals makes no difference to a sheet, whatever it holds" (
+  stops: List<(Drawn, u8)>,
+  offs: Few?,
+  picks: (u8, u8, u8),
+  totals: List<List<u8>>,
+  empty_rows: Few,
+) {
+  last_names = totals_names + other_names
+  sheet = sheet_from(stops, offs, last_names[picks.0 % last_names.size])
+  var cells = cells_of(sheet)
+  cells.push(["{totals_names[picks.1 % totals_names.size]}"] + totals.map(name_from))
+  for _ in 0..empty_rows { cells.push(["", " "]) }
+  expect read_counts("Line", file_of(cells, picks.2)) == sheet
+}
+
+test "with no row of totals, every row is a stop" (
+  stops: List<(Drawn, u8)>,
+  offs: Few?,
+  picks: (u8, u8),
+) {
+  sheet = sheet_from(stops, offs, other_names[picks.0 % other_names.size])
+  expect read_counts("Line", file_of(cells_of(sheet), picks.1)) == sheet
+}
