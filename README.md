@@ -111,8 +111,12 @@ stranded by cutting both ends can be a few riders from it. Cutting one end stran
 - One sheet is kept at a time, and every tab shows it. If a tab has missed another's save, its next
   change is refused, and it catches up.
 - Undo goes back 200 steps, and lasts until a reload, or until another tab changes the sheet.
-- Every row of a CSV file is a stop, so leave off any row of totals. A download has a column such as
-  "07:10 left out" for each trip that's left out, and "Room on a tram" unless that's 150.
+- Every row of a CSV file is a stop, except that its last row that isn't empty is skipped if it's
+  named "Total" or "Totals", in capitals or not, whatever else it holds. A message says so, and the
+  row isn't one of the 2 to 60 stops. **A last stop that's really called Total is skipped too,** even
+  in the page's own download, so give it a longer name, or put a row of totals under it.
+- A download has a column such as "07:10 left out" for each trip that's left out, and "Room on a
+  tram" unless that's 150.
 
 ## Stet's parts
 

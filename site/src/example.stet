@@ -5,10 +5,11 @@ import ./sheet_file
 const counts: Str = embed "example.csv"
 
 pub fn example() -> Sheet {
-  var sheet = sheet_file.read_counts("Harbor Line, morning inbound", counts) catch problem {
+  reading = sheet_file.read_counts("Harbor Line, morning inbound", counts) catch problem {
     panic("{problem.reason}")
   }
 
+  var sheet = reading.sheet
   sheet.capacity = 120
   sheet
 }

@@ -51,14 +51,14 @@ pub view SheetButtons() {
 action open_example() {
   skip if running
 
-  await offer(example())
+  _ = await offer(example())
 }
 
 pub action open_file(files: List<File>) {
   skip if running
 
   file = files.first() else return
-  sheet = await read(file) catch problem {
+  reading = await read(file) catch problem {
     return toasts.show(
       "{Files.name(file)} wasn't opened. {problem.reason}",
       kind: :error,
@@ -66,28 +66,33 @@ pub action open_file(files: List<File>) {
     )
   }
 
-  await offer(sheet)
+  is_opened = await offer(reading.sheet)
+  if is_opened and reading.skipped_totals {
+    toasts.show("The row of totals at the end of {Files.name(file)} was skipped.")
+  }
 }
 
-fn read(file: File) -> Sheet {
+fn read(file: File) -> sheet_file.Reading {
   if Files.size(file) > max_file_bytes { fail sheet_file.Unreadable { reason: "It's too large." } }
   text = await Files.read_text(file)
     else fail sheet_file.Unreadable { reason: "Save it as “CSV UTF-8” first." }
   sheet_file.read_counts(Files.name(file).cut_last('.').0, text)
 }
 
-// Opens a sheet, but asks first if that would put someone's work away.
-fn offer(sheet: Sheet) {
+// Opens a sheet, but asks first if that would put someone's work away. Returns false if they
+// decline.
+fn offer(sheet: Sheet) -> Bool {
   if workbook.has_work {
     is_sure = await dialog.confirm(
       "Replace this sheet with “{sheet.name}”?",
       detail: workbook.replacing_warning,
       accept: "Replace",
     )
-    if not is_sure { return }
+    if not is_sure { return false }
   }
 
   workbook.open(sheet)
+  true
 }
 
 fn download_journeys() {

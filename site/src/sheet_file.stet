@@ -16,6 +16,9 @@ const room = "Room on a tram"
 
 pub data Unreadable { reason: Text }
 
+// A file's sheet, and whether the file ended in a row of totals, which is no part of it.
+pub data Reading { sheet: Sheet, skipped_totals: Bool }
+
 pub fn write_counts(sheet: Sheet) -> Text {
   repairs = sheet.trips.map(repair)
   var file = csv.Writer.for_people(',')
@@ -68,28 +71,30 @@ pub fn write_journeys(sheet: Sheet, journeys: Journeys) -> Text {
   file.take_text()
 }
 
-pub fn read_counts(name: Str, text: Str) -> Sheet {
-  // Names can have enough bars or semicolons to mislead a guess, so the usual separators are tried
-  // first. If none makes a sheet, the guess gives the likeliest reason.
-  usual: List<csv.Separator> = [',', ';', '\t']
+pub fn read_counts(name: Str, text: Str) -> Reading {
+  // Names and totals can have enough marks in them to mislead a guess, so the usual separators are
+  // tried first. If none makes a sheet, the guess gives the likeliest reason.
+  usual: List<csv.Separator> = [',', ';', '\t', '|']
   for separator in usual {
-    sheet = read_table(name, table_of(text, separator)) catch _ { continue }
-    return sheet
+    reading = read_table(name, table_of(text, separator)) catch _ { continue }
+    return reading
   }
 
   read_table(name, table_of(text, csv.guess_separator(text)))
 }
 
-fn read_table(name: Str, cells: [List<Text>]) -> Sheet {
+fn read_table(name: Str, cells: [List<Text>]) -> Reading {
   // Every row under the headings is a stop, except for a last one of totals.
   claim if succeeds {
     last_name = cells[cells.size - 1][0].lower_ascii()
     end = if last_name == "total" or last_name == "totals" { cells.size - 1 } else { cells.size }
-    result.stops == cells[1..end].map(row => row[0])
+    result.sheet.stops == cells[1..end].map(row => row[0])
+      and result.skipped_totals == (end < cells.size)
   }
 
   header = cells.first() else fail Unreadable { reason: "It's empty." }
-  rows = cells[1..]
+  has_totals = cells[1..].last() is some(last) and last[0].lower_ascii() is "total" | "totals"
+  rows = if has_totals { cells[1..cells.size - 1] } else { cells[1..] }
   if rows.size < 2 or rows.size > max_stops {
     fail Unreadable { reason: "It needs a row for each of 2 to {max_stops} stops." }
   }
@@ -111,7 +116,7 @@ fn read_table(name: Str, cells: [List<Text>]) -> Sheet {
     }
   }
 
-  sheet
+  Reading { sheet, skipped_totals: has_totals }
 }
 
 fn is_room(heading: Text) -> Bool { heading.equals_no_case_ascii(room) }

@@ -3,8 +3,10 @@ import ./helpers { Drawn, Few, sheet_of, trip_from, trip_of }
 import ./journeys { pool }
 import ./sheet { Capacity }
 
+fn sheet_in(text: Str) -> Sheet { read_counts("Line", text).sheet }
+
 fn refusal(text: Str) -> Text {
-  _ = read_counts("Line", text) catch problem { return problem.reason }
+  _ = sheet_in(text) catch problem { return problem.reason }
   "read"
 }
 
@@ -36,7 +38,7 @@ test "a file reads back as it was written" (stops: List<Drawn>, ons: Few?, offs:
   trip = Trip { ..trip_from(stops[..min(stops.size, 50)], ons, offs), name: "=Sign on" }
   names = List.filled_by(trip.entries.size, stop => "-Café, \"{stop}\"; east")
   sheet = Sheet("Line", names, [trip, trip])
-  expect read_counts("Line", write_counts(sheet)) == sheet
+  expect sheet_in(write_counts(sheet)) == sheet
 }
 
 test "a file keeps all of a sheet but its name" (
@@ -49,7 +51,7 @@ test "a file keeps all of a sheet but its name" (
   trips = [left_out.0, left_out.1, left_out.2].map(is_set_aside => Trip { ..trip, is_set_aside })
   var sheet = Sheet("Line", List.filled(trip.entries.size, "A"), trips)
   sheet.capacity = capacity
-  expect read_counts("Line", write_counts(sheet)) == sheet
+  expect sheet_in(write_counts(sheet)) == sheet
 }
 
 test "a file has every correction, with a blank only where nobody got on or off" (
@@ -72,7 +74,7 @@ test "a file has every correction, with a blank only where nobody got on or off"
 }
 
 test "a file may have semicolons, capitals, short rows and its own order" {
-  sheet = read_counts("Line", "\u{feff}Stop;Early OFF;Early On\r\nA;; 5\r\n;;\r\nB;5\r\n")
+  sheet = sheet_in("\u{feff}Stop;Early OFF;Early On\r\nA;; 5\r\n;;\r\nB;5\r\n")
   expect sheet.stops == ["A", "B"]
   expect sheet.trips == [Trip { ..trip_of("5/- -/5"), name: "Early" }]
 }
@@ -98,15 +100,14 @@ test "no text makes the reader panic" (text: Text) {
 }
 
 test "a name that was wrapped in its spreadsheet cell is read as one line" {
-  sheet = read_counts("Line", "Stop,\"X;\nearly on\",\"X;\nearly off\"\n\"Old\nQuay\",5,\nB,,5")
+  sheet = sheet_in("Stop,\"X;\nearly on\",\"X;\nearly off\"\n\"Old\nQuay\",5,\nB,,5")
   expect sheet.stops == ["Old Quay", "B"] and sheet.trips[0].name == "X; early"
 }
 
 test "the marks in a file's names aren't taken for its separator" {
   sheet = Sheet("Line", ["1|x", "1|x"], [Trip { ..trip_of("5/- -/5"), name: "1||| x" }])
-  expect read_counts("Line", write_counts(sheet)) == sheet
-  expect read_counts("Line", "Stop,\";\n;\nx on\",\";\n;\nx off\"\nA,5,\nB,,5").trips[0].name
-    == "; ; x"
+  expect sheet_in(write_counts(sheet)) == sheet
+  expect sheet_in("Stop,\";\n;\nx on\",\";\n;\nx off\"\nA,5,\nB,,5").trips[0].name == "; ; x"
 }
 
 // The pieces that mean something to a spreadsheet, to CSV or to the headings.
@@ -124,18 +125,23 @@ test "whatever a file's names are, each is one line, and its download opens agai
   var file = csv.Writer.for_people(',')
   file.write_row(["Stop", "{name_from(trip)} on", "{name_from(trip)} off", "Y on", "Y off"])
   for _ in 0..2 { file.write_row([name_from(stop), "1", "1", "1", "1"]) }
-  sheet = read_counts("Line", file.take_text())
+  sheet = sheet_in(file.take_text())
   for name in [sheet.stops[0], sheet.trips[0].name] {
     expect not name.has('\n') and not name.has('\r')
   }
 
-  expect read_counts("Line", write_counts(sheet)) == sheet
+  expect sheet_in(write_counts(sheet)) == sheet
 }
 
 test "a row of totals doesn't count toward the 2 to 60 stops" {
   (stops, is_read) = each((0, false), (1, false), (2, true), (60, true), (61, false))
   expect refusal("Stop,X on,X off\n{"A,1,1\n".repeat(stops)}Total,{stops},{stops}")
     == (if is_read { "read" } else { "It needs a row for each of 2 to 60 stops." })
+}
+
+test "the marks in a row of totals aren't taken for the file's separator" {
+  text = "Stop|X on|X off\nA|5|\nB||5\nTotal|||;x|\";\nx\"|\";\nx\"|\";\nx\"|;x"
+  expect csv.guess_separator(text) == ';' and sheet_in(text).stops == ["A", "B"]
 }
 
 // Names that a row of totals has, and names that only come close.
@@ -177,7 +183,7 @@ test "a row of totals makes no difference to a sheet, whatever it holds" (
   var cells = cells_of(sheet)
   cells.push(["{totals_names[picks.1 % totals_names.size]}"] + totals.map(name_from))
   for _ in 0..empty_rows { cells.push(["", " "]) }
-  expect read_counts("Line", file_of(cells, picks.2)) == sheet
+  expect read_counts("Line", file_of(cells, picks.2)) == Reading { sheet, skipped_totals: true }
 }
 
 test "with no row of totals, every row is a stop" (
@@ -186,5 +192,6 @@ test "with no row of totals, every row is a stop" (
   picks: (u8, u8),
 ) {
   sheet = sheet_from(stops, offs, other_names[picks.0 % other_names.size])
-  expect read_counts("Line", file_of(cells_of(sheet), picks.1)) == sheet
+  expect read_counts("Line", file_of(cells_of(sheet), picks.1))
+    == Reading { sheet, skipped_totals: false }
 }
