@@ -207,3 +207,20 @@ test "a stop called Total partway along is a stop, and so is a last one that onl
   expect tab.texts(css(".counts tbody .stop")) == ["A", "Total", "C", "Total Garage"]
   expect tab.texts(css(".findings b"))[1] == "15" and not tab.has_text(css("body"), "was skipped")
 }
+
+test "a file's empty columns are skipped, but a count with no heading is refused by its column" {
+  tab = open_tab("/")
+  file = "Stop,T1 on,,T1 off,,\nA,10,,0,,\nB,5,,2,,\nC,0,,4,,\nD,0,,9,,"
+  drop(tab, "gaps.csv", file)
+  expect tab.value("Sheet name") == "gaps"
+  drop(tab, "stray.csv", file.replace("B,5,,2,,", "B,5,,2,7,"))
+  expect tab.is_visible(
+    "stray.csv wasn't opened. The row for B has “7” in column 5, which has no heading."
+  )
+
+  expect tab.value("Sheet name") == "gaps"
+  expect tab.texts(css(".counts tbody .stop")) == ["A", "B", "C", "D"]
+  expect ["A", "B", "C", "D"].map(
+    stop => "{tab.value("T1 on at {stop}")}/{tab.value("T1 off at {stop}")}"
+  ) == ["10/0", "5/2", "0/4", "0/9"]
+}

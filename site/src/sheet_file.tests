@@ -195,3 +195,17 @@ test "with no row of totals, every row is a stop" (
   expect read_counts("Line", file_of(cells_of(sheet), picks.1))
     == Reading { sheet, skipped_totals: false }
 }
+
+test "a column with no heading is empty if only the row of totals has anything in it" {
+  expect sheet_in("Stop,X on, ,X off\nA,5, ,\nB,,,5\nTotal,5,0,5,10").trips
+    == [Trip { ..trip_of("5/- -/5"), name: "X" }]
+}
+
+test "the first column has the stops, even with no heading and no names" {
+  expect sheet_in(",X on,X off\n,5,\n,,5").stops == ["", ""]
+}
+
+test "a cell that's past the last heading is refused by its column too" {
+  expect refusal("Stop,X on,X off\nA,1,0\nB,0,1,,7")
+    == "The row for B has more cells than there are headings, with “7” in column 5."
+}
