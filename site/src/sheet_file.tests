@@ -209,3 +209,46 @@ test "a cell that's past the last heading is refused by its column too" {
   expect refusal("Stop,X on,X off\nA,1,0\nB,0,1,,7")
     == "The row for B has more cells than there are headings, with “7” in column 5."
 }
+
+// Each gap is a place after the first column, and they may be side by side.
+fn with_empty_columns(cells: [List<Text>], gaps: [u8]) -> List<List<Text>> {
+  var widened = cells.list()
+  for gap in gaps {
+    for edit row in widened { row.insert(1 + gap % row.size, "") }
+  }
+
+  widened
+}
+
+test "empty columns make no difference to a sheet, wherever they are" (
+  stops: List<(Drawn, u8)>,
+  offs: Few?,
+  gaps: List<u8>,
+  has_totals: Bool,
+  separator_pick: u8,
+) {
+  sheet = sheet_from(stops, offs, "Z")
+  var cells = with_empty_columns(cells_of(sheet), gaps)
+  if has_totals { cells.push(["Total"] + cells[0].map(_ => "7")) }
+  expect sheet_in(file_of(cells, separator_pick)) == sheet
+}
+
+test "anything in a stop's row that has no heading is refused by its column, and never dropped" (
+  stops: List<(Drawn, u8)>,
+  gaps: List<u8>,
+  picks: (u8, u8, u8),
+  count: Few,
+) {
+  var cells = with_empty_columns(cells_of(sheet_from(stops, none, "Z")), gaps + [picks.0])
+  (line, place) = (1 + picks.1 % (cells.size - 1), 1 + picks.0 % (cells[0].size - 1))
+  cells[line][place] = "{count}"
+
+  // A row of headings may stop short of its last empty cells.
+  if count % 2 == 0 {
+    while cells[0].last() == "" { _ = cells[0].pop() }
+  }
+
+  reason = refusal(file_of(cells, picks.2))
+  expect reason.starts_with("The row for {cells[line][0]} has")
+  expect [",", "."].any(mark => reason.contains("“{count}” in column {place + 1}{mark}"))
+}
