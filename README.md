@@ -115,6 +115,9 @@ stranded by cutting both ends can be a few riders from it. Cutting one end stran
   named "Total" or "Totals", in capitals or not, whatever else it holds. A message says so, and the
   row isn't one of the 2 to 60 stops. **A last stop that's really called Total is skipped too,** even
   in the page's own download, so give it a longer name, or put a row of totals under it.
+- After a file's first column, one with no heading and nothing in any stop's row is skipped. If a
+  stop's row has something under no heading, the file is refused, and the message gives the column's
+  number, counting from 1.
 - A download has a column such as "07:10 left out" for each trip that's left out, and "Room on a
   tram" unless that's 150.
 

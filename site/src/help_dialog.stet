@@ -21,7 +21,7 @@ pub view HelpDialog(on.close) {
     </p>
     <h3>"Files"</h3>
     <p>
-      "The sheet is kept in this browser. A CSV file to open has a row for each stop, with its name first, and then columns such as “07:10 on”, “07:10 off” and “07:10 head count”. Download the example to see one. A last row that's named “Total” or “Totals” is skipped."
+      "The sheet is kept in this browser. A CSV file to open has a row for each stop, with its name first, and then columns such as “07:10 on”, “07:10 off” and “07:10 head count”. Download the example to see one. Empty columns are skipped, and so is a last row that's named “Total” or “Totals”."
     </p>
     <footer><button class="primary" on.click={on.close()}>"Close"</button></footer>
   </dialog.Dialog>

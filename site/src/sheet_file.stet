@@ -99,12 +99,7 @@ fn read_table(name: Str, cells: [List<Text>]) -> Reading {
     fail Unreadable { reason: "It needs a row for each of 2 to {max_stops} stops." }
   }
 
-  if rows.first_where(
-    row => row.size > header.size and row[header.size..].any(cell => not cell.is_empty())
-  ) is some(row) {
-    fail Unreadable { reason: "The row for {row[0]} has more cells than there are headings." }
-  }
-
+  for row in rows { refuse_stray_cells(header, row) }
   trips = trip_columns(header).map(columns => read_trip(columns, header, rows))
   var sheet = Sheet(name, rows.map(row => row[0]), trips) catch _ {
     fail Unreadable { reason: "It needs columns for 1 to {max_trips} trips." }
@@ -117,6 +112,21 @@ fn read_table(name: Str, cells: [List<Text>]) -> Reading {
   }
 
   Reading { sheet, skipped_totals: has_totals }
+}
+
+// A column with no heading is skipped, so a stop's row mustn't have anything in one.
+fn refuse_stray_cells(header: [Text], row: [Text]) {
+  for place, cell in row {
+    if place == 0 or cell.is_empty() { continue }
+    stray = "“{cell}” in column {place + 1}"
+    heading = header.get(place) else fail Unreadable {
+      reason: "The row for {row[0]} has more cells than there are headings, with {stray}.",
+    }
+
+    if heading.is_empty() {
+      fail Unreadable { reason: "The row for {row[0]} has {stray}, which has no heading." }
+    }
+  }
 }
 
 fn is_room(heading: Text) -> Bool { heading.equals_no_case_ascii(room) }
@@ -150,7 +160,8 @@ data TripColumns { name: Text, places: Map<Measure, Size> = Map(), left_out: Siz
 fn trip_columns(header: [Text]) -> List<TripColumns> {
   var trips = List<TripColumns>()
   for place, heading in header {
-    if place == 0 or heading.ends_with(corrected) or is_room(heading) { continue }
+    if place == 0 or heading.is_empty() { continue }
+    if heading.ends_with(corrected) or is_room(heading) { continue }
     if trips.last() is some(last) and heading.equals_no_case_ascii("{last.name} {left_out}") {
       trips[trips.size - 1].left_out = place
       continue
