@@ -92,6 +92,19 @@ fn read_table(name: Str, cells: [List<Text>]) -> Reading {
       and result.skipped_totals == (end < cells.size)
   }
 
+  // No count in a stop's row is dropped or changed.
+  claim if succeeds {
+    every stop in 0..result.sheet.stops.size {
+      every place, cell in cells[stop + 1] {
+        if place > 0 and not cell.is_empty() {
+          place < cells[0].size
+            and (is_for_no_trip(cells[0][place])
+              or (any trip in result.sheet.trips { is_kept_in(trip, cells[0][place], stop, cell) }))
+        }
+      }
+    }
+  }
+
   header = cells.first() else fail Unreadable { reason: "It's empty." }
   has_totals = cells[1..].last() is some(last) and last[0].lower_ascii() is "total" | "totals"
   rows = if has_totals { cells[1..cells.size - 1] } else { cells[1..] }
@@ -114,8 +127,23 @@ fn read_table(name: Str, cells: [List<Text>]) -> Reading {
   Reading { sheet, skipped_totals: has_totals }
 }
 
+spec fn is_for_no_trip(heading: Text) -> Bool { heading.ends_with(corrected) or is_room(heading) }
+
+// Whether the cell is one of this trip's counts, unless it's the one that says if it's left out.
+spec fn is_kept_in(trip: Trip, heading: Text, stop: Int, cell: Text) -> Bool {
+  heading.equals_no_case_ascii("{trip.name} {left_out}")
+    or (read_heading(heading) is some((name, measure))
+      and trip.name == name
+      and read_count(cell) is some(count)
+      and measure.in_entry(trip.entries[stop]) == count)
+}
+
 // A column with no heading is skipped, so a stop's row mustn't have anything in one.
 fn refuse_stray_cells(header: [Text], row: [Text]) {
+  claim succeeds == (every place, cell in row {
+    place == 0 or cell.is_empty() or (place < header.size and not header[place].is_empty())
+  })
+
   for place, cell in row {
     if place == 0 or cell.is_empty() { continue }
     stray = "“{cell}” in column {place + 1}"
@@ -156,14 +184,37 @@ fn on_one_line(cell: Str) -> Text {
 // Which of the file's columns has each of a trip's measures.
 data TripColumns { name: Text, places: Map<Measure, Size> = Map(), left_out: Size? = none }
 
+spec fn TripColumns.has(self, heading: Text, place: Int) -> Bool {
+  heading.equals_no_case_ascii("{@name} {left_out}")
+    or (read_heading(heading) is some((name, measure))
+      and @name == name
+      and @places.get(measure) is some(found)
+      and found == place)
+}
+
+spec fn is_accounted_for(heading: Text, place: Int, trips: [TripColumns]) -> Bool {
+  heading.is_empty()
+    or is_for_no_trip(heading)
+    or (any columns in trips { columns.has(heading, place) })
+}
+
 // A trip's columns are side by side, so two trips may have the same name.
 fn trip_columns(header: [Text]) -> List<TripColumns> {
+  claim if succeeds {
+    every place in 1..header.size { is_accounted_for(header[place], place, result) }
+  }
+
   var trips = List<TripColumns>()
   for place, heading in header {
+    invariant every earlier in 1..place { is_accounted_for(header[earlier], earlier, trips) }
+
+    spec before = trips
     if place == 0 or heading.is_empty() { continue }
     if heading.ends_with(corrected) or is_room(heading) { continue }
     if trips.last() is some(last) and heading.equals_no_case_ascii("{last.name} {left_out}") {
       trips[trips.size - 1].left_out = place
+      prove trips[trips.size - 1].has(heading, place)
+      proof still_accounted_for(header, place, before, trips)
       continue
     }
 
@@ -174,9 +225,27 @@ fn trip_columns(header: [Text]) -> List<TripColumns> {
     is_same_trip = trips.last() is some(last) and last.name == name and not last.places.has(measure)
     if not is_same_trip { trips.push(TripColumns { name }) }
     trips[trips.size - 1].places[measure] = place
+    prove trips[trips.size - 1].has(heading, place)
+    proof still_accounted_for(header, place, before, trips)
   }
 
   trips
+}
+
+proof fn still_accounted_for(
+  header: [Text],
+  end: Int,
+  before: [TripColumns],
+  after: [TripColumns],
+) {
+  require end <= header.size and before.size <= after.size
+  require every place in 1..end { is_accounted_for(header[place], place, before) }
+  require every at, was in before {
+    after[at].name == was.name
+      and (every measure, place in was.places { after[at].places.get(measure) == place })
+  }
+
+  claim every place in 1..end { is_accounted_for(header[place], place, after) }
 }
 
 fn read_heading(heading: Str) -> (Text, Measure)? {
@@ -185,6 +254,20 @@ fn read_heading(heading: Str) -> (Text, Measure)? {
 }
 
 fn read_trip(columns: TripColumns, header: [Text], rows: [List<Text>]) -> Trip {
+  claim if succeeds {
+    result.name == columns.name and result.entries.size == rows.size
+  }
+
+  claim if succeeds {
+    every measure, place in columns.places {
+      every stop, row in rows {
+        if place < row.size and not row[place].is_empty() {
+          read_count(row[place]) is some(count) and measure.in_entry(result.entries[stop]) == count
+        }
+      }
+    }
+  }
+
   if not columns.places.has(:boardings) or not columns.places.has(:exits) {
     fail Unreadable { reason: "{columns.name} needs an “on” and an “off” column, side by side." }
   }
