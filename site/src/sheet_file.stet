@@ -208,13 +208,10 @@ fn trip_columns(header: [Text]) -> List<TripColumns> {
   for place, heading in header {
     invariant every earlier in 1..place { is_accounted_for(header[earlier], earlier, trips) }
 
-    spec before = trips
     if place == 0 or heading.is_empty() { continue }
     if heading.ends_with(corrected) or is_room(heading) { continue }
     if trips.last() is some(last) and heading.equals_no_case_ascii("{last.name} {left_out}") {
       trips[trips.size - 1].left_out = place
-      prove trips[trips.size - 1].has(heading, place)
-      proof still_accounted_for(header, place, before, trips)
       continue
     }
 
@@ -222,16 +219,17 @@ fn trip_columns(header: [Text]) -> List<TripColumns> {
       reason: "The heading “{heading}” should be a trip's name and then “on”, “off” or “head count”.",
     }
 
+    spec before = trips
     is_same_trip = trips.last() is some(last) and last.name == name and not last.places.has(measure)
     if not is_same_trip { trips.push(TripColumns { name }) }
     trips[trips.size - 1].places[measure] = place
-    prove trips[trips.size - 1].has(heading, place)
     proof still_accounted_for(header, place, before, trips)
   }
 
   trips
 }
 
+// Adding a trip, or a column to a trip, loses none of the columns that were placed before.
 proof fn still_accounted_for(
   header: [Text],
   end: Int,
