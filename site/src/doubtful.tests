@@ -1,0 +1,71 @@
+// What the page says of doubtful trips, in the grid, the findings and beside "Estimates from".
+import test_tabs { BrowserTab, css, open_tab }
+import ./page_helpers { open_sheet }
+
+with test_tabs
+
+fn headings(tab: BrowserTab) -> List<Text> { tab.texts(css(".counts .trip")) }
+
+// The notice in the findings, and then each trip that's named by "Estimates from".
+fn notices(tab: BrowserTab) -> List<Text> {
+  named = tab.texts(css(".estimates .doubtful li"))
+  expect tab.count(css(".estimates .doubtful")) == min(named.size, 1)
+  tab.texts(css(".findings .doubtful")) + named
+}
+
+const one_doubtful = "1 trip in the estimates is doubtful"
+
+fn open_with_a_lone_count() -> BrowserTab { open_sheet(["10/0 5/2 0/4 0/9", "-/- -/- -/- -/30"]) }
+
+test "a doubtful trip counts in the results, and the page says so from any other trip" {
+  tab = open_with_a_lone_count()
+  tab.click("T1 on at A")
+  expect tab.texts(css(".findings b"))[1..3] == ["45", "C → D"]
+  expect tab.texts(css(".findings span"))[2] == "39 riders"
+  expect headings(tab) == ["T1 Balances", "T2 Out by 30 Doubtful"]
+  expect notices(tab) == [one_doubtful, "T2 (30 riders changed)"]
+}
+
+test "the notices follow the trips that the estimates are drawn from, and the heading doesn't" {
+  tab = open_with_a_lone_count()
+  tab.type("Trips to estimate from", "T1 only")
+  expect notices(tab).is_empty()
+  tab.type("Trips to estimate from", "T2 only")
+  expect notices(tab) == [one_doubtful, "T2 (30 riders changed)"]
+  tab.type("Trips to estimate from", "All trips")
+  tab.click("Trip T2")
+  tab.click("Leave out of the estimates")
+  expect tab.texts(css(".findings b"))[1] == "15" and notices(tab).is_empty()
+  expect headings(tab)[1] == "T2 Out by 30 Doubtful"
+  tab.click("Undo")
+  expect notices(tab) == [one_doubtful, "T2 (30 riders changed)"]
+}
+
+test "a trip is marked for at least 5 riders and over a tenth, once it's complete" {
+  tab = open_sheet([
+    "45/0=50 0/20 0/20 0/10",
+    "44/0=49 0/20 0/20 0/9",
+    "6/0=10 0/4 0/4 0/2",
+    "1/0 0/20 -/- -/-",
+  ])
+  expect headings(tab) == ["T1 Out by 5", "T2 Out by 5 Doubtful", "T3 Out by 4", "T4 Unfinished"]
+  expect notices(tab) == [one_doubtful, "T2 (5 riders changed)"]
+}
+
+test "a slip in the example is marked as it's typed, and cleared as it's mended" {
+  tab = open_tab("/")
+  before = headings(tab)
+  expect notices(tab).is_empty() and not before.any(heading => heading.contains("Doubtful"))
+  tab.type("06:50 off at Lighthouse", "111")
+  expect headings(tab) == ["06:50 Out by 103 Doubtful"] + before[1..]
+  expect notices(tab) == [one_doubtful, "06:50 (103 riders changed)"]
+  expect tab.texts(css(".findings b"))[3] == "178 riders"
+  tab.type("06:50 off at Lighthouse", "11")
+  expect headings(tab) == before and notices(tab).is_empty()
+}
+
+test "a doubtful trip is named even if its repair leaves no journeys to show" {
+  tab = open_sheet(["30/0=0 0/0"])
+  expect tab.count(css(".findings .waiting")) == 1
+  expect notices(tab) == [one_doubtful, "T1 (30 riders changed)"]
+}
