@@ -1,4 +1,5 @@
 // What the page says of doubtful trips, in the grid, the findings and beside "Estimates from".
+import random
 import test_tabs { BrowserTab, css, open_tab }
 import ./page_helpers { open_sheet }
 
@@ -68,4 +69,74 @@ test "a doubtful trip is named even if its repair leaves no journeys to show" {
   tab = open_sheet(["30/0=0 0/0"])
   expect tab.count(css(".findings .waiting")) == 1
   expect notices(tab) == [one_doubtful, "T1 (30 riders changed)"]
+}
+
+const stops: List<Str> = ["A", "B", "C"]
+
+fn take_a_step(tab: BrowserTab, edit rng: random.Rng, trips: Int) {
+  trip = "T{rng.below(trips) + 1}"
+  match rng.below(6) {
+    0 => {
+      tab.click("Trip {trip}")
+      tab.click("Leave out of the estimates")
+    }
+    1 => {
+      sources = tab.texts(css(".estimates option"))
+      tab.type("Trips to estimate from", sources[rng.below(sources.size)])
+    }
+    2 => tab.press("ctrl+z")
+    else => tab.type(
+      "{trip} {["on", "off"][rng.below(2)]} at {stops[rng.below(stops.size)]}",
+      ["", "0", "4", "5", "40"][rng.below(5)],
+    )
+  }
+}
+
+fn number_in(text: Str) -> Int {
+  if text.is_blank() { return 0 }
+  text.trim().replace("−", "-").to_int() else panic("“{text}” isn't a number")
+}
+
+// This goes by the counts and corrections that the grid shows, and uses none of the page's code.
+fn check_notices(tab: BrowserTab, trips: Int) {
+  drawn = tab.texts(css(".counts tbody .count")).map(text => number_in(text))
+  source = tab.value("Trips to estimate from")
+  var named = List<Text>()
+  for trip, heading in headings(tab) {
+    name = "T{trip + 1}"
+    var changed = 0, boarded = 0
+    for line, stop in stops {
+      at = 3 * (line * trips + trip)
+      changed += drawn[at].abs() + drawn[at + 1].abs()
+      boarded += number_in(tab.value("{name} on at {stop}")) + drawn[at]
+    }
+
+    is_marked = tab.value("{name} off at C") != "" and changed >= 5 and changed * 10 > boarded
+    expect heading.contains("Doubtful") == is_marked
+    is_left_out = tab.count(css(".counts .set-aside [aria-label='Trip {name}']")) == 1
+    if is_marked and not is_left_out and (source == "" or source == "{trip}") {
+      named.push("{name} ({changed} riders changed)")
+    }
+  }
+
+  finding = match named.size {
+    0 => List<Text>()
+    1 => [one_doubtful]
+    else => ["{named.size} trips in the estimates are doubtful"]
+  }
+
+  expect notices(tab) == finding + named
+}
+
+test "after any steps, the notices cover exactly the doubtful trips in the estimates" {
+  set_time_limit(180s)
+
+  // A session takes seconds in Chromium, so there are only a few.
+  var rng = random.new(each(1, 2, 3))
+  trips = ["40/- 5/4 -/40", "40/- -/- -/4", "5/- 0/40 -/-", "4/- 0/0 -/9"]
+  tab = open_sheet(trips)
+  for _ in 0..25 {
+    check_notices(tab, trips.size)
+    take_a_step(tab, edit rng, trips.size)
+  }
 }
