@@ -22,6 +22,17 @@ out like [the example](site/src/example.csv).
 3. Further down are the journeys, the crowding, and a slider that shortens the route, for all the
    trips or for one. **Download** saves the counts with their corrections, or the journeys.
 
+## Doubtful trips
+
+A trip is *doubtful* if its repair changes at least 5 riders, and more than a tenth of its corrected
+boardings. That's likelier to be a slip in typing than in counting, but **it stays in the estimates
+until you leave it out.**
+
+In the grid, a complete doubtful trip's heading says "Doubtful", even if it's left out. The findings
+at the top say how many of the trips that the estimates are drawn from are doubtful. Beside
+"Estimates from", those are named in the sheet's order, each with the riders that its repair changes.
+If there are none, neither notice shows.
+
 ## How journeys are estimated
 
 Everyone aboard is taken to be equally likely to get off. That's a model, and not an observation. A
@@ -52,6 +63,9 @@ These hold for every sheet, of up to 60 stops and 60 trips. The files are in sit
   problems.stet)
 - The estimates are drawn from just the complete trips that aren't left out, or from the one of them
   that's chosen. Each is used once, with its own repair. (choice.stet)
+- **The list behind both notices has exactly the doubtful trips among those,** once each and in the
+  sheet's order, with the size of each one's repair. A trip is doubtful just as defined above, so one
+  that balances never is. (choice.stet, repair.stet)
 - **Journeys only run forward, and add up exactly** to the corrected boardings and exits at every
   stop, for one trip or for several. (journeys.stet)
 - **Each estimate is less than one rider from its exact figure,** however many trips are chosen, so
@@ -93,9 +107,10 @@ whenever its calculation returns.
   columns. sheet_file.tests adds those to generated files.
 - All that the page shows and does: that **the original counts stay visible**, that each figure and
   drawing comes from the right data, and the keys, Undo, saving and files. session.tests makes
-  random edits, and checks the brief's rules on the numbers that the page then shows. gestures.tests
-  checks that keys and the mouse change only what they're meant to, and workbook.tests that no tab
-  saves over another's work. That the sheet outlasts a crash of the browser was only tried by hand.
+  random edits, and checks the brief's rules on the numbers that the page then shows, and
+  doubtful.tests does the same for the "Doubtful" marks and notices. gestures.tests checks that keys
+  and the mouse change only what they're meant to, and workbook.tests that no tab saves over
+  another's work. That the sheet outlasts a crash of the browser was only tried by hand.
 
 Nothing holds a *sum* of estimates to within a rider of its exact figure. So the number who are
 stranded by cutting both ends can be a few riders from it. Cutting one end strands an exact number.

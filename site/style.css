@@ -74,7 +74,7 @@ main {
 .halves { display: grid; grid-template-columns: repeat(auto-fit, minmax(min(100%, 26rem), 1fr)); gap: 1rem 2.5rem; align-items: start }
 .long-line .halves { grid-template-columns: minmax(0, 1fr) }
 .halves > * { min-width: 0 }
-.lead { font-size: 1.05rem }
+.lead { font-size: 1.05rem; overflow-wrap: anywhere }
 .hint { color: var(--muted-foreground); font-size: 0.78rem }
 
 ins { color: var(--pencil); font-weight: 600; text-decoration: none }

@@ -12,6 +12,9 @@ pub type Choice {
 }
   claim 2 <= @stops <= max_stops and @trips.size == @repairs.size <= max_trips
   claim every repair in @repairs { repair.trip.is_complete() and repair.calls.size == @stops }
+  claim every later, at in @trips {
+    every earlier in 0..later { @trips[earlier] < at }
+  }
 
 // Chooses every usable trip, or `only` one of them. `known` has repairs that needn't be made again.
 pub fn Choice.new(sheet: Sheet, only: Size?, known: [Repair]) -> Choice {
@@ -33,6 +36,31 @@ pub fn Choice.new(sheet: Sheet, only: Size?, known: [Repair]) -> Choice {
   trips = sheet.usable_trips().filter(at => only is none or only == at)
   repairs = trips.map(at => repair_again(sheet.trips[at], at, known))
   Choice { trips, repairs, stops: sheet.stops.size }
+}
+
+// A doubtful trip's place in the sheet, and how many riders its repair changes.
+pub data Doubt { trip: Size, riders: Int }
+
+pub fn Choice.doubts(self) -> List<Doubt> {
+  claim every doubt: Doubt {
+    result.has(doubt) == (any at, repair in @repairs {
+      repair.is_doubtful() and doubt.trip == @trips[at] and doubt.riders == repair.size()
+    })
+  }
+
+  // They're in the sheet's order, and none is counted twice.
+  claim every later, doubt in result {
+    every earlier in 0..later { result[earlier].trip < doubt.trip }
+  }
+
+  var doubts = List<Doubt>()
+  for at, repair in @repairs {
+    if repair.is_doubtful() {
+      doubts.push(Doubt { trip: @trips[at], riders: repair.size() })
+    }
+  }
+
+  doubts
 }
 
 // Any choice from any sheet has journeys.

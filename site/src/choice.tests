@@ -13,3 +13,13 @@ test "a repair that's out of date isn't used" {
   choice = Choice(sheet_of(["5/-=7 -/5"]), none, [repair(trip_of("5/- -/5"))])
   expect choice.repairs.map(it => written(it.calls)) == ["7/0 0/7"]
 }
+
+test "the doubts are those of the chosen trips, by their places in the sheet" {
+  var sheet =
+    sheet_of(["9/- -/-=0 -/-", "-/- -/- -/30", "5/- -/- -/5", "-/- -/- -/7", "-/- -/- -/8"])
+  sheet.set_aside(3, true)
+  expect Choice(sheet, none, []).doubts()
+    == [Doubt { trip: 1, riders: 30 }, Doubt { trip: 4, riders: 8 }]
+  expect Choice(sheet, 4, []).doubts() == [Doubt { trip: 4, riders: 8 }]
+  expect Choice(sheet, each(0, 2, 3), []).doubts().is_empty()
+}

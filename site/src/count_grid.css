@@ -26,6 +26,12 @@ thead th, tfoot th, tfoot td { background: var(--muted) }
 .trip button { display: flex; align-items: center; justify-content: space-between; gap: 0.5rem; width: 100%; padding: 0.5rem 0.6rem 0.4rem; outline-offset: -2px }
 .trip b { max-width: 7rem; overflow: hidden; text-overflow: ellipsis; color: var(--foreground); font-size: 0.95rem }
 .trip.set-aside b { color: var(--muted-foreground); text-decoration: line-through }
+
+/* Two badges take the room of one, so that no cell moves as a trip turns doubtful. */
+.state { display: grid; gap: 1px }
+.state.stacked { margin-block: -0.3rem -0.5rem }
+.stacked .badge { justify-content: center; height: 0.95rem; min-height: 0; padding-block: 0; font-size: 0.72rem; line-height: 1 }
+
 .counts .measures th { height: 1.6rem; font-size: 0.72rem; text-align: center }
 
 /* The stops are drawn as a route map. */

@@ -49,6 +49,8 @@ pub view CountGrid() {
 }
 
 view TripHeading(trip: Size, name: Str, repair: Repair) {
+  is_marked = repair.trip.is_complete() and repair.is_doubtful()
+
   <th
     class="trip"
     scope="colgroup"
@@ -59,16 +61,20 @@ view TripHeading(trip: Size, name: Str, repair: Repair) {
     <button
       class="plain"
       aria-label="Trip {name}"
+      aria-describedby="trip-state-{trip}"
       aria-pressed={selection.trip == trip}
       on.click={selection.choose_trip(trip)}
     >
       <b>{name}</b>
-      <span
-        class="badge"
-        class.danger={repair.size() > 0}
-        class.success={repair.size() == 0 and repair.trip.is_complete()}
-      >
-        {wording.verdict(repair)}
+      <span id="trip-state-{trip}" class="state" class.stacked={is_marked}>
+        <span
+          class="verdict badge"
+          class.danger={repair.size() > 0}
+          class.success={repair.size() == 0 and repair.trip.is_complete()}
+        >
+          {wording.verdict(repair)}
+        </span>
+        if is_marked { <span class="badge warning">"Doubtful"</span> }
       </span>
     </button>
   </th>

@@ -140,3 +140,37 @@ test "after any steps, the notices cover exactly the doubtful trips in the estim
     take_a_step(tab, edit rng, trips.size)
   }
 }
+
+test "the keyboard leads from the findings to the doubtful trips, and the help explains them" {
+  tab = open_with_a_lone_count()
+  tab.press_in(one_doubtful, "enter")
+  tab.press("tab")
+  expect tab.is_focused("Trips to estimate from")
+  tab.click("Help")
+  expect tab.has_text(css("dialog"), "at least 5 riders, and more than a tenth of its corrected")
+}
+
+test "the grid stays where it is as a trip turns doubtful" {
+  tab = open_tab("/")
+  tab.resize(each(360, 1280), 1400)
+  before = tab.bounding_box("06:50 on at Heron Park")
+  tab.type("06:50 off at Lighthouse", "111")
+  expect notices(tab).size == 2 and tab.bounding_box("06:50 on at Heron Park") == before
+}
+
+test "the notices fit a phone, even with 60 doubtful trips and a long name" {
+  set_time_limit(120s)
+  tab = open_sheet(List.filled(60, "-/- -/999"[..]))
+  long_name = "Unbroken".repeat(12)
+  tab.type("Trip name", long_name)
+  tab.resize(320, 640)
+  expect notices(tab)
+    == ["60 trips in the estimates are doubtful", "{long_name} (999 riders changed)"]
+      + List.filled_by(59, trip => "T{trip + 2} (999 riders changed)")
+  for part in ["html", ".findings .doubtful", ".estimates .doubtful", ".doubtful li:first-child"] {
+    expect not tab.overflows_horizontally(css(part))
+  }
+
+  tab.click("Leave out of the estimates")
+  expect tab.has_text(css(".left-out"), long_name) and not tab.overflows_horizontally(css("html"))
+}

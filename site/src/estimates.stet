@@ -11,6 +11,7 @@ pub live only: Size? = if @chosen is some(trip) and @usable.has(trip) { trip } e
 live choice = Choice(workbook.sheet, @only, workbook.repairs)
 pub live trips = @choice.trips
 pub live repairs = @choice.repairs
+pub live doubts = @choice.doubts()
 pub live pooled = @choice.journeys()
 pub live rides = @pooled.list()
 pub live peak = crowding.peak(@pooled.calls)

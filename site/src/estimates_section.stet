@@ -3,10 +3,11 @@ import ./crowding_panel { CrowdingPanel }
 import ./estimates
 import ./journeys_panel { JourneysPanel }
 import ./shortening_panel { ShorteningPanel }
+import ./wording
 import ./workbook
 
 pub view EstimatesSection() {
-  <header class="estimates">
+  <header id="estimates" class="estimates">
     <h2>"Estimates from"</h2>
     <select
       aria-label="Trips to estimate from"
@@ -25,6 +26,7 @@ pub view EstimatesSection() {
       }
     </select>
     <LeftOut/>
+    if not estimates.doubts.is_empty() { <DoubtfulTrips/> }
   </header>
   if estimates.rides.is_empty() {
     <p class="panel empty">
@@ -35,6 +37,19 @@ pub view EstimatesSection() {
     <CrowdingPanel/>
     <ShorteningPanel/>
   }
+}
+
+view DoubtfulTrips() {
+  <div class="doubtful">
+    <p id="doubtful-trips">"Doubtful, but in the estimates:"</p>
+    <ul aria-labelledby="doubtful-trips">
+      for doubt in estimates.doubts key doubt.trip {
+        <li class="badge warning">
+          "{workbook.sheet.trip_name(doubt.trip)} ({wording.riders(doubt.riders)} changed)"
+        </li>
+      }
+    </ul>
+  </div>
 }
 
 view LeftOut() {

@@ -22,6 +22,13 @@ pub view Findings() {
     } else {
       <Estimated/>
     }
+    <p class="notice" aria-live="polite">
+      if not estimates.doubts.is_empty() {
+        <a class="doubtful badge warning" href="#estimates">
+          {wording.doubtful_trips(estimates.doubts.size)}
+        </a>
+      }
+    </p>
   </nav>
 }
 

@@ -15,6 +15,9 @@ pub view HelpDialog(on.close) {
     <p>
       "The page changes as few riders as it can, so that no load is below zero, every head count is met and a complete trip ends empty. A blank is filled first, if that helps. Otherwise the change is shared out, with more for the larger counts."
     </p>
+    <p>
+      "A trip is doubtful if its repair changes at least 5 riders, and more than a tenth of its corrected boardings. Look for a typing slip. It stays in the estimates until you leave it out."
+    </p>
     <h3>"Journeys"</h3>
     <p>
       "At each stop, those who get off are drawn from those aboard, in proportion to where they boarded. The totals match the corrected counts exactly, but any one pair of stops is only an estimate."

@@ -16,4 +16,4 @@ pub fn loads(tab: BrowserTab) -> List<Text> { tab.texts(css(".counts .load .figu
 
 pub fn lit_loads(tab: BrowserTab) -> List<Text> { tab.texts(css(".counts .impossible .figures")) }
 
-pub fn verdicts(tab: BrowserTab) -> List<Text> { tab.texts(css(".counts .trip .badge")) }
+pub fn verdicts(tab: BrowserTab) -> List<Text> { tab.texts(css(".counts .trip .verdict")) }

@@ -85,6 +85,19 @@ pub fn Repair.size(self) -> Int {
 // Whether the repair is so large that a slip in typing is likelier than a slip in counting. That's
 // taken to be at least five riders, and over a tenth of those who boarded.
 pub fn Repair.is_doubtful(self) -> Bool {
+  claim never panics
+  claim terminates
+  spec boarded = @calls.sum(call => Int(call.boardings))
+  claim result == (changes_before(@trip, @calls, @calls.size) > max(4, boarded / 10))
+
+  // A count can't be moved far without a warning, and counts that balance never get one.
+  claim result
+    or (every stop, call in @calls {
+      changes_at(@trip.entries[stop], call) <= max(4, boarded / 10)
+    })
+
+  claim not (result and is_balanced(@trip, @trip.calls()))
+
   @size() >= 5 and @size() * 10 > @calls.sum(call => Int(call.boardings))
 }
 

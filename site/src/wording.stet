@@ -31,6 +31,10 @@ pub fn verdict(repair: Repair) -> Text {
   if repair.size() == 0 { "Balances" } else { "Out by {number(repair.size())}" }
 }
 
+pub fn doubtful_trips(count: Int) -> Text {
+  "{count.with_noun("trip")} in the estimates {if count == 1 { "is" } else { "are" }} doubtful"
+}
+
 pub fn between(sheet: Sheet, from: Size, to: Size) -> Text {
   "{sheet.stop_name(from)} → {sheet.stop_name(to)}"
 }
