@@ -84,10 +84,10 @@ These hold for every sheet, of up to 60 stops and 60 trips. The files are in sit
 - A pasted block is accepted if, and only if, it fits the grid and has only counts and blanks, with
   no head count at the last stop. It then sets the counts under it, and changes nothing else.
   (grid_moves.stet)
-- If a file opens, its stops are just its rows under the headings, less a last row of totals. **No
-  count in a stop's row is dropped or changed:** each is at that stop, in a trip with its heading's
-  name. Only the "(corrected)", "left out" and "Room on a tram" columns aren't read as counts.
-  (sheet_file.stet)
+- If a file opens, its stops are just the rows that were found under its headings, less a last row
+  of totals. **No count in a stop's row is dropped or changed:** each is at that stop, in a trip with
+  its heading's name. Only the "(corrected)", "left out" and "Room on a tram" columns aren't read as
+  counts. (sheet_file.stet)
 
 The proofs stop at these functions' answers, and none covers what's drawn or written to a file. They
 rely on what Stet says of its own libraries, such as its sort and its paste, and of how a page's
@@ -101,8 +101,9 @@ whenever its calculation returns.
   proved repair to fall back on.
 - Which pairs are rounded up, and that the order of the trips makes no difference to that.
 - That the search for a rounding fits on the stack. It makes at most two nested calls for each stop.
-- Splitting a file or the clipboard's text into cells, and reading a heading or a count from text,
-  which the proofs about files and pasting take as given.
+- Splitting a file or the clipboard's text into cells, dropping a file's empty rows, and reading a
+  heading or a count from text, which the proofs about files and pasting take as given.
+- That a file's blanks stay blank, and that two trips with the same name each keep their own counts.
 - That a file which should open does, and as the same sheet with or without a row of totals and empty
   columns. sheet_file.tests adds those to generated files.
 - All that the page shows and does: that **the original counts stay visible**, that each figure and
