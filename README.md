@@ -22,6 +22,37 @@ out like [the example](site/src/example.csv).
 3. Further down are the journeys, the crowding, and a slider that shortens the route, for all the
    trips or for one. **Download** saves the counts with their corrections, or the journeys.
 
+## Trips that serve part of the line
+
+In a trip's panel, pick the stops that it **Starts at** and **Ends at**, and any between that it
+**Skips**. It serves at least two. New trips, and sheets that were saved before there was a choice,
+serve every stop. The grid hatches the stops where a trip doesn't call. Choosing never changes or
+hides a count, and each choice is saved and is one step to undo.
+
+- A trip starts empty at its own first stop. It's complete once it has a count under Off at its own
+  last stop, and then ends empty there. Riders stay aboard through a skipped stop. No load is shown
+  before the first stop or after the last.
+- An On or Off count at a stop that isn't served stays visible and can be edited. Unless it's 0, it
+  lights up and is corrected to 0. It's kept out of the counted load, but counts toward the repair's
+  size, and so toward "Doubtful".
+- A trip has no head count at its own last stop, or at one that it doesn't serve. None can be typed,
+  pasted or opened there. A choice of stops that would leave one there is refused, and the message
+  names the stop.
+- A trip serves a new stop if it serves each stop next to it.
+- Removing a stop is refused if that would leave a trip with fewer than two, and the message names
+  the trip. Removing a trip's last stop takes any head count at its new last stop, after asking.
+- The counts download has a column such as "07:10 not served", with "yes" at each such stop, only
+  for the trips that need it. Open reads it back, in capitals or not. A file with anything but "yes"
+  or a blank there is refused, as is one that breaks a rule above, and the message names the trip.
+
+## Crowding
+
+A tram runs over every stretch from its first stop to its last, even past a stop that it skips. Each
+stretch shows its riders, and how many of the chosen trams run over it. **The most crowded has the
+most riders per tram,** compared exactly, and in a tie it's the first. That figure is given to one
+decimal place, with a half rounded up. A stretch that a tram doesn't run over has a dash, and one
+that it runs empty has a 0.
+
 ## Doubtful trips
 
 A trip is *doubtful* if its repair changes at least 5 riders, and more than a tenth of its corrected
@@ -118,14 +149,13 @@ stranded by cutting both ends can be a few riders from it. Cutting one end stran
 
 ## Where the brief was silent
 
-- A sheet is one line in one direction, and every trip starts empty at its first stop.
-- A trip is complete once it has a count under Off at the last stop. An unfinished trip is repaired,
-  but it's left out of the estimates, and the page says so. For a tram that turns back early, put a
-  head count of 0 where it ends, and 0 under Off at the last stop. For one that starts partway
-  along, put a head count of 0 at the stop before, or the blanks there may be given riders.
+- A sheet is one line in one direction.
+- An unfinished trip is repaired, but it's left out of the estimates, and the page says so.
+- Moving a trip's first or last stop outward serves every stop that this adds. A skipped stop that's
+  picked as the first or the last is served again.
+- The grid's totals add up what was typed, even at stops that aren't served.
 - A blank means "not counted". It's read as 0, and is the first place to get a missing rider.
 - The counted load goes on from a head count, so each slip lights up on its own side of it.
-- The most crowded stretch has the most riders over the chosen trips. In a tie, it's the first.
 - A stranded rider isn't assumed to walk to another stop.
 - A count is at most 999, and a sheet has at most 60 stops and 60 trips. At that size a keystroke
   takes about half a second, against about a tenth for 25 stops and 30 trips. If every trip is also
