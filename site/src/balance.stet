@@ -55,8 +55,9 @@ fn nearest_call(counted: Call, load: Size, known_load: Size?) -> Call {
 }
 
 // Says that a call changes the exits only to keep them within the load, and anything more only to
-// reach a load that's known.
+// reach a load that's known. At a stop that isn't served, every repair has the same call.
 spec fn is_forced_at(trip: Trip, calls: [Call], stop: Size) -> Bool {
+  if not trip.entries[stop].is_served { return true }
   counted = trip.entries[stop].call()
   exits = min(counted.exits, aboard(calls, stop))
   drift = aboard(calls, stop + 1) - (aboard(calls, stop) - exits + counted.boardings)
@@ -107,7 +108,7 @@ pub fn balance(trip: Trip) -> List<Call> {
     // This is all that `walk_stays_ahead` needs to know about how the calls were chosen.
     invariant every earlier in 0..stop { is_forced_at(trip, calls, earlier) }
 
-    call = nearest_call(entry.call(), load, trip.known_load(stop))
+    call = nearest_call(entry.served_call(), load, trip.known_load(stop))
     load = load - call.exits + call.boardings
     calls.push(call)
   }

@@ -2,18 +2,19 @@ import ./sheet { Sheet }
 import ./trip { Call, Count, Entry, Trip }
 
 // Reads a trip such as "5/0 3/2=6 -/6", which has boardings/exits for each stop, and then any head
-// count. A dash is a blank.
+// count. A dash is a blank. A stop that isn't served is "x", or "x6/-" if it has counts.
 pub fn trip_of(text: Str) -> Trip {
   Trip { name: "Test", entries: text.words().list().map(entry_of) }
 }
 
 fn entry_of(word: Str) -> Entry {
-  (call, head_count) = word.cut('=')
+  (call, head_count) = (word.strip_prefix("x") else word).cut('=')
   (boardings, exits) = call.cut('/')
   Entry {
     boardings: count_of(boardings),
     exits: count_of(exits else "-"),
     head_count: count_of(head_count else "-"),
+    is_served: not word.starts_with("x"),
   }
 }
 
@@ -46,6 +47,24 @@ pub fn trip_from(stops: [Drawn], last_boardings: Few?, last_exits: Few?) -> Trip
   })
 
   Trip { name: "Generated", entries }
+}
+
+// The trip with stops that it doesn't serve put in, each at any place and with any counts.
+pub data Passed { place: u8, boardings: Few?, exits: Few? }
+
+pub type SomePassed = List<Passed> where it.size <= 4
+
+pub fn with_passed(trip: Trip, passed: [Passed]) -> Trip {
+  var entries = trip.entries
+  for stop in passed {
+    entries.insert(stop.place % (entries.size + 1), Entry {
+      boardings: stop.boardings.map(count => Count(count)),
+      exits: stop.exits.map(count => Count(count)),
+      is_served: false,
+    })
+  }
+
+  Trip { ..trip, entries }
 }
 
 // A sheet whose stops are named by letters, and whose trips are written as for `trip_of`.

@@ -141,8 +141,12 @@ pub fn Repair.corrections(self) -> List<Correction> {
 pub proof fn keeps_the_rules(repair: Repair) {
   (entries, calls) = (repair.trip.entries, repair.calls)
   claim every stop in 0..=calls.size { aboard(calls, stop) >= 0 }
-  claim if entries[entries.size - 1].exits is not none {
+  claim if entries[repair.trip.last_stop()].exits is not none {
     calls.sum(call => Int(call.boardings)) == calls.sum(call => Int(call.exits))
+  }
+
+  claim every stop, entry in entries {
+    entry.is_served or (calls[stop].boardings == 0 and calls[stop].exits == 0)
   }
 
   claim every stop, entry in entries {

@@ -1,4 +1,4 @@
-import ./helpers { Drawn, Few, trip_from, trip_of, written }
+import ./helpers { Drawn, Few, SomePassed, trip_from, trip_of, with_passed, written }
 import ./trip { Entry }
 
 fn repaired(text: Str) -> Text { written(repair(trip_of(text)).calls) }
@@ -39,14 +39,46 @@ test "the largest counts are repaired" {
   expect repaired("999/999 999/999=0 999/999=999 999/999") == "999/0 0/999 999/0 0/999"
 }
 
+test "a blank at a stop that isn't served is given no riders" {
+  expect repaired("x x 20/0=23 10/5 0/28") == "0/0 0/0 23/0 10/5 0/28"
+  expect repaired("x x 20/0 10/5 0/28") == "0/0 0/0 21/0 11/5 0/27"
+  expect repaired("20/0 x 0/0=15 0/15") == "15/0 0/0 0/0 0/15"
+}
+
+test "a trip ends empty at its own last stop" {
+  expect repaired("12/0 6/4 2/14 x x") == "12/0 6/4 0/14 0/0 0/0"
+}
+
+test "a count at a stop that isn't served is corrected to 0, even if the trip would balance with it" {
+  expect repaired("20/0 10/5 x6/- 5/10 0/20") == "20/0 10/5 0/0 5/10 0/20"
+  expect repaired("x3/- 5/0=5 x-/1 0/5 x-/2") == "0/0 5/0 0/0 0/5 0/0"
+}
+
+test "stops that aren't served make no difference to the others' corrections" (
+  stops: Short,
+  offs: Few?,
+  passed: SomePassed,
+) {
+  whole = trip_from(stops, none, offs)
+  trip = with_passed(whole, passed)
+  calls = repair(trip).calls
+  served = List.filled_by(calls.size, stop => stop).filter(stop => trip.entries[stop].is_served)
+  expect served.map(stop => calls[stop]) == repair(whole).calls
+}
+
 test "an earlier repair is only used for the trip that it was made for" {
   (a, b) = (trip_of("5/-=7 -/5"), trip_of("2/- -/2"))
   repairs = repair_all([b, b, a], [repair(a), repair(b)])
   expect repairs.map(it => written(it.calls)) == ["2/0 0/2", "2/0 0/2", "7/0 0/7"]
 }
 
-test "the fair answer always passes its check" (stops: List<Drawn>, ons: Few?, offs: Few?) {
-  trip = trip_from(stops, ons, offs)
+test "the fair answer always passes its check" (
+  stops: List<Drawn>,
+  ons: Few?,
+  offs: Few?,
+  passed: SomePassed,
+) {
+  trip = with_passed(trip_from(stops, ons, offs), passed)
   expect repair(trip).calls == spread(trip)
 }
 
@@ -60,6 +92,11 @@ fn fewest_changes(entries: [Entry]) -> Int {
   var costs = List.filled_by(most + 1, load => if load == 0 { 0 } else { out_of_reach })
   for entry in entries {
     (ons, offs) = (Int(entry.boardings else 0), Int(entry.exits else 0))
+    if not entry.is_served {
+      for edit cost in costs { cost += ons + offs }
+      continue
+    }
+
     var staying = List.filled(most + 1, out_of_reach)
     for load, cost in costs {
       for off in 0..=load {
@@ -76,12 +113,18 @@ fn fewest_changes(entries: [Entry]) -> Int {
     }
   }
 
-  if entries[entries.size - 1].exits is none { costs.min() else out_of_reach } else { costs[0] }
+  is_unfinished = entries.last_where(entry => entry.is_served)?.exits is none
+  if is_unfinished { costs.min() else out_of_reach } else { costs[0] }
 }
 
 type Short = List<Drawn> where it.size <= 5
 
-test "a search of every repair finds none that's smaller" (stops: Short, ons: Few?, offs: Few?) {
-  trip = trip_from(stops, ons, offs)
+test "a search of every repair finds none that's smaller" (
+  stops: Short,
+  ons: Few?,
+  offs: Few?,
+  passed: SomePassed,
+) {
+  trip = with_passed(trip_from(stops, ons, offs), passed)
   expect repair(trip).size() == fewest_changes(trip.entries)
 }

@@ -4,14 +4,15 @@
 import ./sheet { max_stops }
 import ./trip { Call, Count, Trip, max_count }
 
-// One count, of either boardings or exits. Along a trip they alternate, starting with exits.
-data Tally { counted: Count?, riders: Int, is_boarding: Bool }
+// One count, of either boardings or exits. Along a trip they alternate, starting with exits. At a
+// stop that isn't served, both have no riders and take no correction.
+data Tally { counted: Count?, riders: Int, is_boarding: Bool, is_served: Bool }
 
 // A blank was never counted, so it takes a correction before any count does.
 const blank_weight = 1_000_000_000
 
-fn Tally.new(counted: Count?, is_boarding: Bool) -> Tally {
-  Tally { counted, riders: counted else 0, is_boarding }
+fn Tally.new(counted: Count?, is_boarding: Bool, is_served: Bool) -> Tally {
+  Tally { counted, riders: if is_served { counted else 0 } else { 0 }, is_boarding, is_served }
 }
 
 fn Tally.effect(self) -> Int {
@@ -41,8 +42,11 @@ spec fn are_within(tallies: [Tally], most: Int) -> Bool {
 // can always be raised, and so can boardings.
 spec fn can_give_way(tallies: [Tally], riders: Int) -> Bool {
   last = tallies.last() else return false
+  if not last.is_served { return false }
   if last.is_boarding {
-    tallies.size >= 2 and not tallies[tallies.size - 2].is_boarding
+    tallies.size >= 2
+      and not tallies[tallies.size - 2].is_boarding
+      and tallies[tallies.size - 2].is_served
   } else {
     0 <= riders <= last.riders
   }
@@ -83,7 +87,8 @@ fn easiest(tallies: [Tally], end_load: Int, step: Int) -> Size {
 
     // A rider can't be taken off before a point at which the tram is empty.
     if step < 0 and load == 0 { break }
-    if tally.shifted(step) >= 0 and (best is none or tally.strain() < least_strain) {
+    can_shift = tally.is_served and tally.shifted(step) >= 0
+    if can_shift and (best is none or tally.strain() < least_strain) {
       (best, least_strain) = (at, tally.strain())
     }
 
@@ -104,15 +109,15 @@ pub fn spread(trip: Trip) -> List<Call> {
     invariant tallies.size == 2 * stop and open <= tallies.size and 0 <= load <= max_count * stop
     invariant are_within(tallies, max_count + stop * 4 * far)
 
-    tallies.push(Tally(entry.exits, false))
-    load -= entry.call().exits
+    tallies.push(Tally(entry.exits, false, entry.is_served))
+    load -= entry.served_call().exits
     if load < 0 {
       steer(edit tallies[open..], load, 0)
       load = 0
     }
 
-    tallies.push(Tally(entry.boardings, true))
-    load += entry.call().boardings
+    tallies.push(Tally(entry.boardings, true, entry.is_served))
+    load += entry.served_call().boardings
     if trip.known_load(stop) is some(known) {
       steer(edit tallies[open..], load, known)
       (open, load) = (tallies.size, known)

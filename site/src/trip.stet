@@ -9,17 +9,53 @@ pub type Count = Int where 0 <= it <= max_count, "must be a whole number from 0 
 pub fn read_count(text: Str) -> Count? { Count.of(try text.trim().to_int()) }
 
 // What was written down at one stop. A head count is the exact number of riders aboard as the tram
-// leaves.
-pub data Entry { boardings: Count? = none, exits: Count? = none, head_count: Count? = none }
+// leaves. A stop that the trip doesn't serve keeps any boardings and exits that were typed there.
+pub data Entry {
+  boardings: Count? = none,
+  exits: Count? = none,
+  head_count: Count? = none,
+  is_served: Bool = true,
+}
 
-// There's an entry for each stop. No tram leaves the last one, so it has no head count.
+pub Entry is Json { omits_defaults = true }
+
+// There's an entry for each of the line's stops.
 pub data Trip { name: Text, entries: List<Entry>, is_set_aside: Bool = false }
-  where entries.size >= 2 and entries[entries.size - 1].head_count is none
+  where entries.size >= 2 and flaw_in(entries) is none
 
 pub Trip is Json
 
+// Why some entries can't be a trip's. No tram leaves its last stop, or one where it doesn't call,
+// so there's no head count to take there.
+pub type Flaw = too_few_stops | head_count_at_end(stop: Size) | head_count_unserved(stop: Size)
+
+pub fn flaw_in(entries: [Entry]) -> Flaw? {
+  first = entries.find_where(entry => entry.is_served) else return :too_few_stops
+  last = entries.find_last_where(entry => entry.is_served) else first
+  if first == last { return :too_few_stops }
+  unserved = entries.find_where(entry => not entry.is_served and entry.head_count is not none)
+  if unserved is some(stop) { return :head_count_unserved(stop) }
+  if entries[last].head_count is not none { :head_count_at_end(last) } else { none }
+}
+
+pub fn Trip.first_stop(self) -> Size {
+  claim result < @entries.size and @entries[result].is_served
+  claim every stop in 0..result { not @entries[stop].is_served }
+
+  @entries.find_where(entry => entry.is_served) else panic("a trip serves at least two stops")
+}
+
+pub fn Trip.last_stop(self) -> Size {
+  claim @first_stop() < result < @entries.size and @entries[result].is_served
+  claim every stop in result + 1..@entries.size { not @entries[stop].is_served }
+
+  @entries.find_last_where(entry => entry.is_served) else panic("a trip serves at least two stops")
+}
+
 // The riders who get on and off when a tram calls at a stop, whether as counted or as corrected.
 pub data Call { boardings: Size, exits: Size }
+
+const nobody = Call { boardings: 0, exits: 0 }
 
 pub spec fn Entry.has_a_count(self) -> Bool {
   @boardings is not none or @exits is not none or @head_count is not none
@@ -28,7 +64,7 @@ pub spec fn Entry.has_a_count(self) -> Bool {
 pub fn Entry.is_blank(self) -> Bool {
   claim result == not @has_a_count()
 
-  self == Entry {}
+  self == Entry { is_served: @is_served }
 }
 
 pub fn Entry.call(self) -> Call {
@@ -37,14 +73,26 @@ pub fn Entry.call(self) -> Call {
   Call { boardings: @boardings else 0, exits: @exits else 0 }
 }
 
+// The part of what was counted that goes into the load, which is none of it if the stop isn't
+// served.
+pub fn Entry.served_call(self) -> Call {
+  claim result == (if @is_served { @call() } else { Call { boardings: 0, exits: 0 } })
+
+  if @is_served { @call() } else { nobody }
+}
+
 // The calls as they were counted, with a blank read as nobody.
 pub fn Trip.calls(self) -> List<Call> { @entries.map(entry => entry.call()) }
 
-// A trip is complete once its exits at the last stop are in.
+// A trip is complete once its exits at its own last stop are in.
 pub fn Trip.is_complete(self) -> Bool {
-  claim result == (@entries.last() is some(last) and last.exits is not none)
+  claim result == (any stop, entry in @entries {
+    entry.is_served
+      and entry.exits is not none
+      and (every later in stop + 1..@entries.size { not @entries[later].is_served })
+  })
 
-  @entries[@entries.size - 1].exits is not none
+  @entries[@last_stop()].exits is not none
 }
 
 // How many stops there are up to the last one that has anything written down.
@@ -60,10 +108,10 @@ pub fn Trip.known_load(self, stop: Size) -> Count? {
   require stop < @entries.size
 
   // A load that was wrongly taken as known would rule out smaller repairs.
-  claim if stop < @entries.size - 1 { result == @entries[stop].head_count }
-  claim if stop == @entries.size - 1 { result == @entries[stop].exits.map(_ => Count(0)) }
+  claim if stop != @last_stop() { result == @entries[stop].head_count }
+  claim if stop == @last_stop() { result == @entries[stop].exits.map(_ => Count(0)) }
 
-  if stop == @entries.size - 1 and @is_complete() { 0 } else { @entries[stop].head_count }
+  if stop == @last_stop() and @is_complete() { 0 } else { @entries[stop].head_count }
 }
 
 // The riders aboard as the tram reaches a stop. It starts its trip empty.
@@ -87,9 +135,11 @@ pub fn leaving(calls: [Call], stop: Size) -> Int {
   arriving(calls, stop + 1)
 }
 
-// Riders get off before others get on, so nobody leaves at the stop where they boarded.
+// Riders get off before others get on, so nobody leaves at the stop where they boarded. Nobody does
+// either at a stop that isn't served.
 pub spec fn is_possible_at(trip: Trip, calls: [Call], stop: Size) -> Bool {
   calls[stop].exits <= aboard(calls, stop)
+    and (trip.entries[stop].is_served or (calls[stop].boardings == 0 and calls[stop].exits == 0))
     and (if trip.known_load(stop) is some(load) { aboard(calls, stop + 1) == load })
 }
 
@@ -106,6 +156,7 @@ pub fn Trip.is_balanced_by(self, calls: [Call]) -> Bool {
   if calls.size != @entries.size { return false }
   for stop, call in calls {
     if call.exits > arriving(calls, stop) { return false }
+    if not @entries[stop].is_served and call != nobody { return false }
     if @known_load(stop) is some(load) and leaving(calls, stop) != load { return false }
   }
 

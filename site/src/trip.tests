@@ -12,6 +12,24 @@ test "a trip is complete once it has exits at the last stop, even if nobody got 
   expect not trip_of("5/- -/5 0/-").is_complete()
 }
 
+test "a trip that turns back early is complete by its own last stop" {
+  expect trip_of("12/0 6/4 0/14 x x").is_complete()
+  expect not trip_of("12/0 6/4 0/- x x-/14").is_complete()
+}
+
+test "a saved trip serves every stop unless it says otherwise, and isn't read if it breaks a rule" {
+  saved =
+    `{"name":"Test","entries":[{"boardings":5,"head_count":5},{},{"exits":5}],"is_set_aside":false}`
+  expect json.try_decode<Trip>(saved) == trip_of("5/-=5 -/- -/5")
+  expect json.encode(trip_of("5/-=5 -/- -/5")) == saved
+  unserved = `{"is_served":false}`
+  expect json.try_decode<Trip>(saved.replace(`{}`, unserved)) == trip_of("5/-=5 x -/5")
+  for entries in [`{},?,?`, `{},{"head_count":0},?`, `{},{"head_count":0,"is_served":false},{}`] {
+    expect json.try_decode<Trip>("\{\"name\":\"\",\"entries\":[{entries.replace("?", unserved)}]}")
+      is none
+  }
+}
+
 expect trip_of("-/- -/- -/-").stops_counted() == 0
 expect trip_of("-/- -/-=4 -/-").stops_counted() == 2
 
