@@ -11,6 +11,7 @@
   --pencil-soft: light-dark(#e7eeff, #1b2a4a);
   --alarm: light-dark(#c9302c, #d8433d);
   --amber: light-dark(#e39a0c, #f2b53c);
+  --unserved: repeating-linear-gradient(135deg, var(--input) 0 1px, transparent 1px 6px), light-dark(#e6e6e1, #2b302f);
   --gutter: clamp(0.75rem, 2.5vw, 2rem);
 }
 
@@ -93,6 +94,7 @@ ins { color: var(--pencil); font-weight: 600; text-decoration: none }
 .legend .key-impossible::before { border: 0; background: var(--alarm) }
 .legend .key-counted.key-impossible::before { height: 4px }
 .legend .key-correction::before { background: var(--pencil-soft); box-shadow: inset 0 0 0 1px var(--pencil) }
+.legend .key-unserved::before { background: var(--unserved) }
 .legend .key-exact::before { background: var(--amber) }
 
 /* A cell that's shaded by its number. --heat runs from 0% to 100%. */

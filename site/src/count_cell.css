@@ -5,6 +5,9 @@
 .count:focus-within { outline: 2px solid var(--line); outline-offset: -2px }
 .count:has([aria-invalid="true"]) { outline-color: var(--alarm); background: var(--destructive-soft) }
 .count:has([readonly]) { background: repeating-linear-gradient(135deg, var(--border) 0 1px, transparent 1px 6px) }
+.count.unserved:not(:has([aria-invalid="true"])) { background: var(--unserved) }
+.count.unserved.impossible:not(:has([aria-invalid="true"])) { background: var(--alarm) }
+.impossible :is(input:not([aria-invalid="true"]), ins) { color: #fff; font-weight: 700 }
 
 /* A large correction widens its column, so that it never covers the count. */
 label { display: flex; gap: 0; margin: 0; font-weight: 400; cursor: cell }

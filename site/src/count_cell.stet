@@ -2,9 +2,10 @@
 import browser
 import widgets/toasts
 import ./grid_moves
+import ./problems { stray_count }
 import ./selection
 import ./sheet { Place }
-import ./trip { Count, max_count, read_count }
+import ./trip { Entry, max_count, read_count }
 import ./wording
 import ./workbook
 
@@ -22,13 +23,12 @@ action select_count(handle: EventHandle) {
   field.select()
 }
 
-pub view CountCell(place: Place, count: Count?, correction: Int) {
+pub view CountCell(place: Place, entry: Entry, correction: Int, is_closed: Bool) {
   // Text that isn't a count stays in the field to be mended, and isn't put in the sheet.
   var mistyped: Text? = none
 
   live label =
     "{workbook.trip_names[place.trip]} {place.measure.label} at {workbook.stop_names[place.stop]}"
-  live is_closed = place.measure == :head_count and place.stop == workbook.stop_names.size - 1
 
   fn take_text(text: Str) {
     typed = read_count(text)
@@ -106,7 +106,12 @@ pub view CountCell(place: Place, count: Count?, correction: Int) {
     select_count(event.handle)
   }
 
-  <td class="count {place.measure.name}" class.corrected={correction != 0}>
+  <td
+    class="count {place.measure.name}"
+    class.corrected={correction != 0}
+    class.unserved={not entry.is_served}
+    class.impossible={stray_count(entry, place.measure) is not none}
+  >
     <label>
       <input
         id={id_of(place)}
@@ -115,8 +120,10 @@ pub view CountCell(place: Place, count: Count?, correction: Int) {
         autocomplete="off"
         aria-label={@label}
         aria-invalid={@mistyped is not none}
-        readonly={@is_closed}
-        value={@mistyped else count.map(it => "{it}") else ""}
+        aria-description={if entry.is_served { none } else { "Not served" }}
+        placeholder={if entry.is_served or is_closed { none } else { "×" }}
+        readonly={is_closed}
+        value={@mistyped else place.measure.in_entry(entry).map(it => "{it}") else ""}
         on.input={take_text(value)}
         on.focus={enter(event.handle)}
         on.blur={finish()}

@@ -45,6 +45,7 @@ tbody .stop::after { content: ""; position: absolute; top: calc(50% - 6px); left
 tbody tr:focus-within .stop::after { background: var(--amber) }
 
 .load { min-width: 3.9rem; background: var(--muted); color: var(--muted-foreground) }
+.load.unserved { background: var(--unserved) }
 .load.impossible { background: var(--alarm); color: #fff; font-weight: 700 }
 .load.impossible ins { color: #fff }
 .figures { display: flex; align-items: baseline }

@@ -93,18 +93,19 @@ view CallCells(trip: Size, stop: Size, repair: Repair) {
     }
     <CountCell
       place={Place { trip, stop, measure }}
-      count={measure.in_entry(entry)}
+      entry={entry}
       correction={correction}
+      is_closed={measure == :head_count and not repair.trip.takes_head_count(stop)}
     />
   }
-  if stop < repair.trip.stops_counted() {
+  if repair.trip.shows_load(stop) {
     problem = problem_at(repair.trip, stop)
     <td class="load" class.impossible={problem is not none} data-tip={problem.map(wording.explain)}>
       <Corrected counted={counted_load(repair.trip, stop)} corrected={leaving(repair.calls, stop)}/>
       if problem is some(found) { <span class="sr-only">" {wording.explain(found)}"</span> }
     </td>
   } else {
-    <td class="load"></td>
+    <td class="load" class.unserved={not entry.is_served}></td>
   }
 }
 

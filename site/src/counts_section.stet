@@ -19,7 +19,8 @@ pub view CountsSection() {
     <header>
       <h2>"Counts"</h2>
       <ul class="legend">
-        <li class="key-impossible">"A load that can't be true"</li>
+        <li class="key-impossible">"Can't be true"</li>
+        <li class="key-unserved">"Not served"</li>
         <li class="key-correction">"A proposed correction. What you typed is never changed"</li>
       </ul>
       <div class="row end">

@@ -30,7 +30,7 @@ pub view EstimatesSection() {
   </header>
   if estimates.rides.is_empty() {
     <p class="panel empty">
-      "There's nothing to estimate yet. That takes a trip with riders, counted to the last stop."
+      "There's nothing to estimate yet. That takes a trip with riders, counted to its last stop."
     </p>
   } else {
     <JourneysPanel/>

@@ -17,7 +17,7 @@ pub view Findings() {
     </a>
     if estimates.rides.is_empty() {
       <p class="waiting">
-        "Journeys, crowding and shorter routes come once a trip is counted to the last stop."
+        "Journeys, crowding and shorter routes come once a trip is counted to its last stop."
       </p>
     } else {
       <Estimated/>

@@ -55,9 +55,11 @@ spec fn text_over(block: [List<Text>], corner: Place, place: Place) -> Text? {
   if 0 <= down < block.size and 0 <= across < block[down].size { block[down][across] } else { none }
 }
 
-// Whether a text can be typed this far from the corner. Only a blank fits the last stop's Heads.
+// Whether a text can be typed this far from the corner. Only a blank fits Heads at a trip's last
+// stop, or at one that it doesn't serve.
 spec fn can_land(sheet: Sheet, corner: Place, down: Int, across: Int, text: Str) -> Bool {
-  is_closed = corner.stop + down == sheet.stops.size - 1 and (column_of(corner) + across) % 3 == 2
+  column = column_of(corner) + across
+  is_closed = column % 3 == 2 and not sheet.trips[column / 3].takes_head_count(corner.stop + down)
   if read_count(text) is none { text.is_blank() } else { not is_closed }
 }
 
@@ -146,6 +148,11 @@ fn write_text(edit sheet: Sheet, place: Place, text: Str) {
   if sheet.has(place) {
     sheet.write(place, count)
   } else if count is not none {
-    fail BadPaste { reason: "It has a head count at the last stop, which no tram leaves." }
+    (trip, stop) = (sheet.trip_name(place.trip), sheet.stop_name(place.stop))
+    if not sheet.trips[place.trip].entries[place.stop].is_served {
+      fail BadPaste { reason: "It has a head count at {stop}, which {trip} doesn't serve." }
+    }
+
+    fail BadPaste { reason: "It has a head count at the last stop of {trip}, which is {stop}." }
   }
 }

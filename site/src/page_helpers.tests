@@ -17,3 +17,17 @@ pub fn loads(tab: BrowserTab) -> List<Text> { tab.texts(css(".counts .load .figu
 pub fn lit_loads(tab: BrowserTab) -> List<Text> { tab.texts(css(".counts .impossible .figures")) }
 
 pub fn verdicts(tab: BrowserTab) -> List<Text> { tab.texts(css(".counts .trip .verdict")) }
+
+// The pairs that somebody rode between, such as "AB 4", from the table of journeys.
+pub fn journeys(tab: BrowserTab) -> List<Text> {
+  stops = tab.texts(css(".counts tbody .stop"))
+  var cells = tab.texts(css(".matrix .heat")).reversed(), found = List<Text>()
+  for at, from in stops {
+    for to in stops[at + 1..] {
+      riders = cells.pop() else "0"
+      if riders != "0" { found.push("{from}{to} {riders}") }
+    }
+  }
+
+  found
+}

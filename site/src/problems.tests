@@ -31,3 +31,15 @@ test "only a complete trip has to end empty" {
   expect problems_of("5/- 0/1 -/2") == [none, none, :left_aboard(2)]
   expect problems_of("5/- 0/1 -/-") == [none, none, none]
 }
+
+test "a trip has to end empty at its own last stop" {
+  expect problems_of("x 5/- -/3 x") == [none, none, :left_aboard(2), none]
+}
+
+test "a count at a stop that isn't served is kept out of the load, and is a problem unless it's 0" {
+  text = "5/- x6/0 x0/9 -/5"
+  expect problems_of(text) == [none, none, none, none]
+  expect trip_of(text).entries
+      .flat_map(entry => Measure.all.filter_map(it => stray_count(entry, it)))
+    == [:not_served(:boardings, 6), :not_served(:exits, 9)]
+}

@@ -84,15 +84,15 @@ pub fn Sheet.usable_trips(self) -> List<Size> {
 // Where a count is in the sheet.
 pub data Place { trip: Size, stop: Size, measure: Measure }
 
-// No tram leaves the last stop, so there's no place for a head count there.
+// Boardings and exits can be typed at any stop, but not every stop has a place for a head count.
 pub fn Sheet.has(self, place: Place) -> Bool {
   claim result
     == (place.trip < @trips.size
       and place.stop < @stops.size
-      and (place.measure, place.stop) != (:head_count, @stops.size - 1))
+      and (place.measure != :head_count or @trips[place.trip].takes_head_count(place.stop)))
 
-  stops = if place.measure == :head_count { @stops.size - 1 } else { @stops.size }
-  place.trip < @trips.size and place.stop < stops
+  if place.trip >= @trips.size or place.stop >= @stops.size { return false }
+  place.measure != :head_count or @trips[place.trip].takes_head_count(place.stop)
 }
 
 pub fn Sheet.count_at(self, place: Place) -> Count? {
@@ -113,7 +113,11 @@ pub spec fn Sheet.has_the_settings_of(self, other: Sheet) -> Bool {
 }
 
 pub spec fn Sheet.differs_only_in_counts_from(self, other: Sheet) -> Bool {
-  @stops == other.stops and @has_the_settings_of(other)
+  @stops == other.stops
+    and @has_the_settings_of(other)
+    and (every at, trip in @trips {
+      every stop, entry in trip.entries { entry.is_served == other.trips[at].entries[stop].is_served }
+    })
 }
 
 pub fn Sheet.write(edit self, place: Place, count: Count?) {

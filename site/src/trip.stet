@@ -52,6 +52,13 @@ pub fn Trip.last_stop(self) -> Size {
   @entries.find_last_where(entry => entry.is_served) else panic("a trip serves at least two stops")
 }
 
+pub fn Trip.takes_head_count(self, stop: Size) -> Bool {
+  require stop < @entries.size
+  claim result == (@entries[stop].is_served and (any later in stop + 1..@entries.size { @entries[later].is_served }))
+
+  @entries[stop].is_served and stop != @last_stop()
+}
+
 // The riders who get on and off when a tram calls at a stop, whether as counted or as corrected.
 pub data Call { boardings: Size, exits: Size }
 
@@ -101,6 +108,13 @@ pub fn Trip.stops_counted(self) -> Size {
   claim every stop in result..@entries.size { not @entries[stop].has_a_count() }
 
   (@entries.find_last_where(entry => not entry.is_blank()) else return 0) + 1
+}
+
+// Whether the page and the download give a load for this stop.
+pub fn Trip.shows_load(self, stop: Size) -> Bool {
+  claim result == (@first_stop() <= stop <= @last_stop() and stop < @stops_counted())
+
+  stop < @stops_counted() and @first_stop() <= stop <= @last_stop()
 }
 
 // The load that the tram has to leave this stop with, if that's known for certain.

@@ -20,7 +20,7 @@ pub view TripChart(repair: Repair) {
       <div class="bars trip-bars">
         for stop, entry in repair.trip.entries key stop {
           <div>
-            if stop < stops {
+            if repair.trip.shows_load(stop) {
               <div
                 class="bar"
                 style.bottom="{scale.at(0.0)}%"

@@ -1,6 +1,7 @@
 // The trip that's being worked on: what's wrong with its counts, and what the page proposes.
 import widgets/toasts
-import ./problems { problem_at }
+import ./measure { Measure }
+import ./problems { Problem, problem_at, stray_count }
 import ./remove_button { RemoveButton }
 import ./repair { Repair }
 import ./selection
@@ -61,7 +62,7 @@ view Diagnosis(repair: Repair) {
     </p>
   } else if not repair.trip.is_complete() {
     <p class="advice">
-      "This trip is unfinished, so it needn't end empty. It's complete once it has a count under Off at the last stop."
+      "This trip is unfinished, so it needn't end empty. It's complete once it has a count under Off at its last stop, {workbook.sheet.stop_name(repair.trip.last_stop())}."
     </p>
   } else if repair.size() == 0 {
     <p class="advice">"These counts balance as they are, so nothing is corrected."</p>
@@ -69,9 +70,15 @@ view Diagnosis(repair: Repair) {
   if repair.size() > 0 {
     <h3>"What can't be true"</h3>
     <ul class="problems">
-      for stop in 0..repair.trip.stops_counted() {
-        problem = problem_at(repair.trip, stop) else continue
-        <li><b>"{workbook.sheet.stop_name(stop)}: "</b>{wording.explain(problem)}</li>
+      for stop, entry in repair.trip.entries key stop {
+        for measure in Measure.all {
+          if stray_count(entry, measure) is some(problem) {
+            <Explained stop={stop} problem={problem}/>
+          }
+        }
+        if repair.trip.shows_load(stop) and problem_at(repair.trip, stop) is some(problem) {
+          <Explained stop={stop} problem={problem}/>
+        }
       }
     </ul>
     <h3>"The smallest repair changes the counts by {wording.riders(repair.size())}"</h3>
@@ -82,6 +89,10 @@ view Diagnosis(repair: Repair) {
       </p>
     }
   }
+}
+
+view Explained(stop: Size, problem: Problem) {
+  <li><b>"{workbook.sheet.stop_name(stop)}: "</b>{wording.explain(problem)}</li>
 }
 
 view Corrections(repair: Repair) {

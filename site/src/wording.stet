@@ -21,6 +21,8 @@ pub fn explain(problem: Problem) -> Text {
     :misses_head_count(load, heads) =>
       "The counts leave {number(load)} aboard, but the head count is {heads}."
     :left_aboard(load) => "The trip ends with {riders(load)} still aboard."
+    :not_served(measure, count) =>
+      "{riders(count)} got {measure.label}, but the trip doesn't serve this stop."
   }
 }
 
