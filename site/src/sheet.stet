@@ -116,7 +116,9 @@ pub spec fn Sheet.differs_only_in_counts_from(self, other: Sheet) -> Bool {
   @stops == other.stops
     and @has_the_settings_of(other)
     and (every at, trip in @trips {
-      every stop, entry in trip.entries { entry.is_served == other.trips[at].entries[stop].is_served }
+      every stop, entry in trip.entries {
+        entry.is_served == other.trips[at].entries[stop].is_served
+      }
     })
 }
 
@@ -161,7 +163,9 @@ spec fn has_same_counts(a: Sheet, b: Sheet) -> Bool {
 pub fn Sheet.add_trip(edit self) {
   require @trips.size < max_trips
   claim @trips.size == old @trips.size + 1 and (old @trips).is_prefix_of(@trips)
-  claim every entry in @trips[@trips.size - 1].entries { not entry.has_a_count() }
+  claim every entry in @trips[@trips.size - 1].entries {
+    entry.is_served and not entry.has_a_count()
+  }
 
   var number = @trips.size + 1
   while @trips.any(trip => trip.name == "Trip {number}") { number += 1 }
@@ -181,6 +185,12 @@ pub fn Sheet.insert_stop(edit self, stop: Size) {
   claim @trips.size == old @trips.size
   claim every at, was in old @trips { @trips[at].entries.without(stop) == was.entries }
   claim every trip in @trips { not trip.entries[stop].has_a_count() }
+  claim every at, was in old @trips {
+    @trips[at].entries[stop].is_served
+      == ((stop == 0 or was.entries[stop - 1].is_served)
+        and (stop == was.entries.size or was.entries[stop].is_served))
+  }
+
   claim @stops.without(stop) == old @stops
   claim @has_the_settings_of(old self)
 
@@ -188,34 +198,55 @@ pub fn Sheet.insert_stop(edit self, stop: Size) {
   @trips = @trips.map(trip => with_stop(trip, stop))
 }
 
+// A trip serves a new stop if it serves each stop next to it.
 fn with_stop(take trip: Trip, stop: Size) -> Trip {
-  trip.entries.insert(stop, Entry {})
+  neighbors = trip.entries[max(stop, 1) - 1..min(stop + 1, trip.entries.size)]
+  is_served = neighbors.all(entry => entry.is_served)
+  trip.entries.insert(stop, Entry { is_served })
   trip
+}
+
+// The places of the trips that would serve fewer than two stops without this one.
+pub fn Sheet.trips_needing(self, stop: Size) -> List<Size> {
+  require stop < @stops.size
+  claim every at in result { at < @trips.size }
+  claim every at, trip in @trips {
+    result.has(at) == (trip.entries.without(stop).count(entry => entry.is_served) < 2)
+  }
+
+  var needing = List<Size>()
+  for at, trip in @trips {
+    if trip.entries[stop].is_served and trip.entries.count(entry => entry.is_served) == 2 {
+      needing.push(at)
+    }
+  }
+
+  needing
 }
 
 // Whether removing this stop would lose anything that was counted.
 pub fn Sheet.has_counts_at(self, stop: Size) -> Bool {
   require stop < @stops.size
 
-  is_last = stop == @stops.size - 1
   @trips.any(trip => {
-    not trip.entries[stop].is_blank() or (is_last and trip.entries[stop - 1].head_count is not none)
+    if not trip.entries[stop].is_blank() { return true }
+    stop == trip.last_stop()
+      and trip.entries[..stop].last_where(entry => entry.is_served) is some(before)
+      and before.head_count is not none
   })
 }
 
-// If it's the last stop, the head counts that were taken on the way to it go too.
+// If it's a trip's last stop, the head count at that trip's new last stop goes too.
 pub fn Sheet.remove_stop(edit self, stop: Size) {
-  require stop < @stops.size and @stops.size > 2
+  require stop < @stops.size and @stops.size > 2 and @trips_needing(stop).is_empty()
   claim @trips.size == old @trips.size and @stops == (old @stops).without(stop)
   claim @has_the_settings_of(old self)
-  claim if stop < @stops.size {
-    every at, was in old @trips { @trips[at].entries == was.entries.without(stop) }
-  }
-
-  claim if stop == @stops.size {
-    every at, was in old @trips {
-      @trips[at].entries
-        == was.entries[..stop - 1] + [Entry { ..was.entries[stop - 1], head_count: none }]
+  claim every at, was in old @trips {
+    (kept, last) = (was.entries.without(stop), @trips[at].last_stop())
+    if stop == was.last_stop() {
+      @trips[at].entries == kept.with_item_at(last, Entry { ..kept[last], head_count: none })
+    } else {
+      @trips[at].entries == kept
     }
   }
 
@@ -231,6 +262,7 @@ pub fn Sheet.remove_stop(edit self, stop: Size) {
 fn without_stop(trip: Trip, stop: Size) -> Trip {
   var entries = trip.entries
   _ = entries.remove(stop)
-  entries[entries.size - 1].head_count = none
+  last = entries.find_last_where(entry => entry.is_served) else panic("two stops are still served")
+  entries[last].head_count = none
   Trip { ..trip, entries }
 }

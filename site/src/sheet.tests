@@ -13,6 +13,25 @@ test "removing the last stop removes the head count on the way to it" {
   expect sheet.trips[0].entries == trip_of("5/-=5 1/2").entries
 }
 
+test "a trip serves a new stop if it serves each stop next to it" {
+  (trip, served) = each(
+    ("x 9/0 0/9 x x", [false, false, true, false, false, false]),
+    ("9/0 x 0/0 0/0 0/9", [true, false, false, true, true, true]),
+  )
+  for stop, is_served in served {
+    var sheet = sheet_of([trip])
+    sheet.insert_stop(stop)
+    expect sheet.trips[0].entries[stop] == Entry { is_served }
+  }
+}
+
+test "removing a trip's last stop takes the head count at its new last, even across a skipped stop" {
+  var sheet = sheet_of(["5/-=5 1/2=4 x -/- x", "5/-=5 1/2=4 -/-=4 x -/4"])
+  expect sheet.has_counts_at(3)
+  sheet.remove_stop(3)
+  expect sheet.trips == sheet_of(["5/-=5 1/2 x x", "5/-=5 1/2=4 -/-=4 -/4"]).trips
+}
+
 test "a new trip doesn't take the name of another" {
   var sheet = Sheet.blank("Line", ["A", "B"])
   sheet.add_trip()

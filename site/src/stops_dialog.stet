@@ -1,6 +1,7 @@
 // The dialog in which stops are named, added and removed.
 import icons { Icon }
 import widgets/dialog
+import widgets/toasts
 import ./remove_button { RemoveButton }
 import ./sheet { max_stops }
 import ./workbook
@@ -42,6 +43,14 @@ view StopRow(stop: Size, name: Str) {
     skip if running
 
     (removed, was) = (@label, workbook.sheet)
+    needing = was.trips_needing(stop).map(trip => was.trip_name(trip))
+    if not needing.is_empty() {
+      return toasts.show(
+        "{removed} wasn't removed, since {needing.join(", ")} would serve fewer than two stops.",
+        kind: :error,
+      )
+    }
+
     if was.has_counts_at(stop) {
       is_sure = await dialog.confirm(
         "Remove {removed} and its counts?",

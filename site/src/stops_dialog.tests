@@ -58,3 +58,36 @@ test "a stop isn't removed if another tab changed the sheet while the question w
   tab.click("Remove")
   expect stops(tab) == ["Stop 1", "A", "B", "C", "D"]
 }
+
+test "a stop isn't removed if a trip would be left with one, and the page names the trips" {
+  tab = open_sheet(["x 9/0 0/9 x x", "1/0 0/0 0/0 0/0 0/1", "2/0 0/2 x x x"])
+  tab.click("Edit stops")
+  tab.click("Remove B")
+  expect tab.is_visible("B wasn't removed, since T1, T3 would serve fewer than two stops.")
+  tab.click("Remove C")
+  expect tab.is_visible("C wasn't removed, since T1 would serve fewer than two stops.")
+  tab.click("Done")
+  expect stops(tab) == ["A", "B", "C", "D", "E"] and tab.is_disabled("Undo")
+}
+
+test "a trip serves a new stop between its own, and not one beyond them" {
+  tab = open_sheet(["x 9/0 0/9 x x"])
+  tab.click("Edit stops")
+  for stop in ["B", "C", "D"] { tab.click("Add a stop before {stop}") }
+  tab.click("Done")
+  expect stops(tab) == ["A", "Stop 2", "B", "Stop 4", "C", "Stop 6", "D", "E"]
+  expect tab.texts(css(".counts tbody tr:not(:has(.unserved)) .stop")) == ["B", "Stop 4", "C"]
+  expect verdicts(tab) == ["Balances"]
+}
+
+test "a trip's last stop is removed after a question, with the head count at its new last" {
+  tab = open_sheet([each("12/0 6/4=14 0/14 x x", "12/0 6/4=14 -/- x x")])
+  tab.click("Edit stops")
+  tab.click("Remove C")
+  expect tab.is_visible("Remove C and its counts?")
+  tab.click("Remove")
+  tab.click("Done")
+  expect tab.texts(css(".counts tbody tr:not(:has(.unserved)) .stop")) == ["A", "B"]
+  expect tab.value("T1 head count at B") == "" and tab.value("T1 on at B") == "6"
+  expect tab.attribute("T1 head count at B", "readonly") is not none
+}
