@@ -1,5 +1,5 @@
 import test_tabs { BrowserTab, css, open_tab, role }
-import ./page_helpers { open_sheet, verdicts }
+import ./page_helpers { journeys, open_sheet, verdicts }
 
 with test_tabs
 
@@ -223,4 +223,39 @@ test "a file's empty columns are skipped, but a count with no heading is refused
   expect ["A", "B", "C", "D"].map(
     stop => "{tab.value("T1 on at {stop}")}/{tab.value("T1 off at {stop}")}"
   ) == ["10/0", "5/2", "0/4", "0/9"]
+}
+
+const part_trip_file =
+  "Stop,T1 on,T1 off,T1 not served\nA,,,yes\nB,8,0,\nC,,,YES\nD,0,8,\nE,0,0,yes"
+
+fn expect_the_part_trip(tab: BrowserTab) {
+  expect tab.texts(css(".counts tbody tr:not(:has(.unserved)) .stop")) == ["B", "D"]
+  expect verdicts(tab) == ["Balances"] and journeys(tab) == ["BD 8"]
+  expect tab.value("T1 on at E") == "0" and tab.value("T1 off at E") == "0"
+  expect tab.count(css(".impossible")) == 0
+}
+
+test "a trip's stops are opened from a file, and outlast a reload and a download" {
+  tab = open_tab("/")
+  drop(tab, "Part.csv", part_trip_file)
+  expect_the_part_trip(tab)
+  tab.reload()
+  expect_the_part_trip(tab)
+  tab.click("Download")
+  tab.click("Counts and corrections")
+  other = open_tab("/", browser: "another")
+  drop(other, "Part.csv", tab.downloads()[0].body)
+  expect_the_part_trip(other)
+  expect other.stored(:unsent, "sheet") == tab.stored(:unsent, "sheet")
+}
+
+test "a file with a bad choice of stops leaves the sheet alone, and the page names the trip" {
+  tab = open_sheet(["5/- -/5"])
+  (good, bad, reason) = each(
+    ("YES", "maybe", "“maybe”, under “T1 not served” at C"),
+    ("B,8,0,", "B,8,0,yes", "T1 serves fewer than two stops."),
+  )
+  drop(tab, "Part.csv", part_trip_file.replace(good, bad))
+  expect tab.has_text(css(".toasts"), "Part.csv wasn't opened. {reason}")
+  expect tab.value("T1 on at A") == "5" and tab.is_disabled("Undo")
 }

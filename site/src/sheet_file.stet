@@ -5,7 +5,7 @@ import ./journeys { Journeys }
 import ./measure { Measure }
 import ./repair { repair }
 import ./sheet { Capacity, Sheet, max_stops, max_trips, usual_capacity }
-import ./trip { Entry, Trip, leaving, max_count, read_count }
+import ./trip { Entry, Trip, flaw_in, leaving, max_count, read_count }
 
 // The columns that end with this are skipped on reading, so corrections never come back as counts.
 const corrected = "(corrected)"
@@ -13,6 +13,9 @@ const corrected = "(corrected)"
 // These columns are only there if they're needed, and have their one value in the first row.
 const left_out = "left out"
 const room = "Room on a tram"
+
+// Only a trip that needs this column has one, with "yes" at each stop that it doesn't serve.
+const not_served = "not served"
 
 pub data Unreadable { reason: Text }
 
@@ -27,6 +30,7 @@ pub fn write_counts(sheet: Sheet) -> Text {
     name = sheet.trip_name(trip)
     for measure in Measure.all { file.write_cell("{name} {measure.label}") }
     for label in ["on", "off", "load"] { file.write_cell("{name} {label} {corrected}") }
+    if not sheet.trips[trip].serves_every_stop() { file.write_cell("{name} {not_served}") }
     if sheet.trips[trip].is_set_aside { file.write_cell("{name} {left_out}") }
   }
 
@@ -44,8 +48,14 @@ pub fn write_counts(sheet: Sheet) -> Text {
       }
 
       call = repaired.calls[stop]
-      for riders in [Int(call.boardings), call.exits, leaving(repaired.calls, stop)] {
+      for riders in [call.boardings, call.exits] {
         file.write_cell(if stop < repaired.trip.stops_counted() { "{riders}" } else { "" })
+      }
+
+      load = leaving(repaired.calls, stop)
+      file.write_cell(if repaired.trip.shows_load(stop) { "{load}" } else { "" })
+      if not repaired.trip.serves_every_stop() {
+        file.write_cell(if repaired.trip.entries[stop].is_served { "" } else { "yes" })
       }
 
       if repaired.trip.is_set_aside {
@@ -129,9 +139,11 @@ fn read_table(name: Str, cells: [List<Text>]) -> Reading {
 
 spec fn is_for_no_trip(heading: Text) -> Bool { heading.ends_with(corrected) or is_room(heading) }
 
-// Whether the cell is one of this trip's counts, unless it's the one that says if it's left out.
+// Whether the cell is one of this trip's counts or a "yes" at a stop that it doesn't serve, unless
+// it's the one that says if it's left out.
 spec fn is_kept_in(trip: Trip, heading: Text, stop: Int, cell: Text) -> Bool {
   heading.equals_no_case_ascii("{trip.name} {left_out}")
+    or (is_not_served_of(trip.name, heading) and is_yes(cell) and not trip.entries[stop].is_served)
     or (read_heading(heading) is some((name, measure))
       and trip.name == name
       and read_count(cell) is some(count)
@@ -156,6 +168,8 @@ fn refuse_stray_cells(header: [Text], row: [Text]) {
     }
   }
 }
+
+fn is_yes(cell: Text) -> Bool { cell.equals_no_case_ascii("yes") }
 
 fn is_room(heading: Text) -> Bool { heading.equals_no_case_ascii(room) }
 
@@ -182,10 +196,16 @@ fn on_one_line(cell: Str) -> Text {
 }
 
 // Which of the file's columns has each of a trip's measures.
-data TripColumns { name: Text, places: Map<Measure, Size> = Map(), left_out: Size? = none }
+data TripColumns {
+  name: Text,
+  places: Map<Measure, Size> = Map(),
+  not_served: Size? = none,
+  left_out: Size? = none,
+}
 
 spec fn TripColumns.has(self, heading: Text, place: Int) -> Bool {
   heading.equals_no_case_ascii("{@name} {left_out}")
+    or (is_not_served_of(@name, heading) and @not_served is some(column) and column == place)
     or (read_heading(heading) is some((name, measure))
       and @name == name
       and @places.get(measure) is some(found)
@@ -215,11 +235,21 @@ fn trip_columns(header: [Text]) -> List<TripColumns> {
       continue
     }
 
+    spec before = trips
+    if name_before(heading, not_served) is some(name) {
+      is_same_trip = trips.last() is some(last)
+        and last.name.equals_no_case_ascii(name)
+        and last.not_served is none
+      if not is_same_trip { trips.push(TripColumns { name }) }
+      trips[trips.size - 1].not_served = place
+      proof still_accounted_for(header, place, before, trips)
+      continue
+    }
+
     (name, measure) = read_heading(heading) else fail Unreadable {
       reason: "The heading “{heading}” should be a trip's name and then “on”, “off” or “head count”.",
     }
 
-    spec before = trips
     is_same_trip = trips.last() is some(last) and last.name == name and not last.places.has(measure)
     if not is_same_trip { trips.push(TripColumns { name }) }
     trips[trips.size - 1].places[measure] = place
@@ -240,6 +270,7 @@ proof fn still_accounted_for(
   require every place in 1..end { is_accounted_for(header[place], place, before) }
   require every at, was in before {
     after[at].name == was.name
+      and (was.not_served is none or after[at].not_served == was.not_served)
       and (every measure, place in was.places { after[at].places.get(measure) == place })
   }
 
@@ -247,8 +278,21 @@ proof fn still_accounted_for(
 }
 
 fn read_heading(heading: Str) -> (Text, Measure)? {
-  measure = try Measure.all.first_where(it => heading.lower_ascii().ends_with(" {it.label}"))
-  (heading.first_bytes(heading.size - measure.label.size).trim(), measure)
+  for measure in Measure.all {
+    if name_before(heading, measure.label) is some(name) { return (name, measure) }
+  }
+
+  none
+}
+
+// The trip's name in a heading that ends with this label.
+fn name_before(heading: Str, label: Str) -> Text? {
+  if not heading.lower_ascii().ends_with(" {label}") { return none }
+  heading.first_bytes(heading.size - label.size).trim()
+}
+
+spec fn is_not_served_of(trip_name: Text, heading: Text) -> Bool {
+  name_before(heading, not_served) is some(name) and trip_name.equals_no_case_ascii(name)
 }
 
 fn read_trip(columns: TripColumns, header: [Text], rows: [List<Text>]) -> Trip {
@@ -266,11 +310,28 @@ fn read_trip(columns: TripColumns, header: [Text], rows: [List<Text>]) -> Trip {
     }
   }
 
+  // A trip serves just the stops that have no "yes", and anything else there is refused.
+  claim if succeeds {
+    every stop, row in rows {
+      if columns.not_served is some(place) and place < row.size and not row[place].is_empty() {
+        is_yes(row[place]) and not result.entries[stop].is_served
+      } else {
+        result.entries[stop].is_served
+      }
+    }
+  }
+
+  if columns.places.is_empty() {
+    fail Unreadable {
+      reason: "{columns.name} can have one “{not_served}” column, which goes beside its counts.",
+    }
+  }
+
   if not columns.places.has(:boardings) or not columns.places.has(:exits) {
     fail Unreadable { reason: "{columns.name} needs an “on” and an “off” column, side by side." }
   }
 
-  var entries = List.filled(rows.size, Entry {})
+  var entries = rows.map(row => Entry { is_served: read_is_served(columns, row) })
   for measure, place in columns.places {
     for stop, row in rows {
       cell = row.get(place) else continue
@@ -283,9 +344,15 @@ fn read_trip(columns: TripColumns, header: [Text], rows: [List<Text>]) -> Trip {
     }
   }
 
-  if entries[entries.size - 1].head_count is not none {
+  if flaw_in(entries) is some(flaw) {
     fail Unreadable {
-      reason: "{columns.name} has a head count at the last stop, which no tram leaves.",
+      reason: match flaw {
+        :too_few_stops => "{columns.name} serves fewer than two stops."
+        :head_count_at_end(stop) =>
+          "{columns.name} has a head count at its last stop, {rows[stop][0]}."
+        :head_count_unserved(stop) =>
+          "{columns.name} has a head count at {rows[stop][0]}, which it doesn't serve."
+      },
     }
   }
 
@@ -297,4 +364,13 @@ fn read_trip(columns: TripColumns, header: [Text], rows: [List<Text>]) -> Trip {
   }
 
   Trip { name: columns.name, entries, is_set_aside: answer.lower_ascii() == "yes" }
+}
+
+fn read_is_served(columns: TripColumns, row: [Text]) -> Bool {
+  cell = row.get(columns.not_served else return true) else return true
+  if cell.is_empty() { return true }
+  if is_yes(cell) { return false }
+  fail Unreadable {
+    reason: "“{cell}”, under “{columns.name} {not_served}” at {row[0]}, isn't “yes” or a blank.",
+  }
 }

@@ -1,5 +1,5 @@
 import csv
-import ./helpers { Drawn, Few, sheet_of, trip_from, trip_of }
+import ./helpers { Drawn, Few, SomePassed, sheet_of, trip_from, trip_of, with_passed }
 import ./journeys { pool }
 import ./sheet { Capacity }
 
@@ -113,7 +113,7 @@ test "the marks in a file's names aren't taken for its separator" {
 // The pieces that mean something to a spreadsheet, to CSV or to the headings.
 const pieces: List<Str> = [
   ";", "|", "\t", ",", "\"", "'", "=", "-", "1", " ", "\n", "\r", "é", " on", " left out",
-  "(corrected)",
+  "(corrected)", " not served",
 ]
 
 fn name_from(picks: [u8]) -> Text { "{picks.map(pick => pieces[pick % pieces.size]).join("")}x" }
@@ -251,4 +251,62 @@ test "anything in a stop's row that has no heading is refused by its column, and
   reason = refusal(file_of(cells, picks.2))
   expect reason.starts_with("The row for {cells[line][0]} has")
   expect [",", "."].any(mark => reason.contains("“{count}” in column {place + 1}{mark}"))
+}
+
+test "only a trip that needs one gets a column of the stops that it doesn't serve" {
+  lines = write_counts(sheet_of(["x2/- 5/- x -/5 x-/0", "1/- 0/0 0/0 0/0 -/1"])).lines()
+  expect lines[0].contains(",T1 load (corrected),T1 not served,T2 on,")
+  expect lines[0].ends_with(",T2 load (corrected)")
+  expect lines[1..] == [
+    "A,2,,,0,0,,yes,1,,,1,0,1",
+    "B,5,,,5,0,5,,0,0,,0,0,1",
+    "C,,,,0,0,5,yes,0,0,,0,0,1",
+    "D,,5,,0,5,0,,0,0,,0,0,1",
+    "E,,0,,0,0,,yes,,1,,0,1,0",
+  ]
+}
+
+test "each trip's stops read back, even if the trips have the same name" (
+  stops: List<Drawn>,
+  offs: Few?,
+  passed: SomePassed,
+  name: List<u8>,
+  kinds: (u8, u8, u8),
+) {
+  whole = trip_from(stops[..min(stops.size, 50)], none, offs)
+  part = with_passed(whole, passed)
+  blank = Trip { name: "", entries: List.filled(part.entries.size, Entry {}) }
+  trips = [kinds.0, kinds.1, kinds.2].map(kind => Trip {
+    name: on_one_line(name_from(name)),
+    entries: if kind % 2 == 0 { part.entries } else { blank.entries },
+    is_set_aside: kind % 3 == 0,
+  })
+
+  sheet = Sheet("Line", List.filled(part.entries.size, "A"), trips)
+  expect sheet_in(write_counts(sheet)) == sheet
+}
+
+test "the stops that aren't served may be anywhere among a trip's columns, in capitals or not" {
+  text = each(
+    "Stop,Early on,Early off,EARLY NOT SERVED\nA,,,Yes\nB,5\nC,,5",
+    "Stop,Early on,Early Not Served,Early off\nA,, YES \nB,5\nC,,,5",
+    "Stop,Early not served,Early on,Early off\nA,yes\nB,,5\nC,,,5\nTotal,1,5,5",
+  )
+  expect sheet_in(text).trips == [Trip { ..trip_of("x 5/- -/5"), name: "Early" }]
+}
+
+test "a file whose stops break a rule is refused, and the trip is named" {
+  header = "Stop,X on,X off,X head count,X not served"
+  answer = each("maybe", "no", "1")
+  expect refusal("{header}\nA,1\nB,,,,{answer}\nC,,1")
+    == "“{answer}”, under “X not served” at B, isn't “yes” or a blank."
+  expect refusal("{header}\nA,1\nB,,,,yes") == "X serves fewer than two stops."
+  expect refusal("{header}\nA,,,,yes\nB,,,,yes") == "X serves fewer than two stops."
+  expect refusal("{header}\nA,1\nB,,,0,yes\nC,,1")
+    == "X has a head count at B, which it doesn't serve."
+  expect refusal("{header}\nA,1\nB,,1,0\nC,,,,yes") == "X has a head count at its last stop, B."
+  for more in ["X not served", "Y on,Y off,X not served"] {
+    expect refusal("{header},{more}\nA,1\nB,,1")
+      == "X can have one “not served” column, which goes beside its counts."
+  }
 }

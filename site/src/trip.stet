@@ -52,6 +52,8 @@ pub fn Trip.last_stop(self) -> Size {
   @entries.find_last_where(entry => entry.is_served) else panic("a trip serves at least two stops")
 }
 
+pub fn Trip.serves_every_stop(self) -> Bool { @entries.all(entry => entry.is_served) }
+
 pub fn Trip.takes_head_count(self, stop: Size) -> Bool {
   require stop < @entries.size
   claim result == (@entries[stop].is_served and (any later in stop + 1..@entries.size { @entries[later].is_served }))
