@@ -1,4 +1,4 @@
-import test_tabs { css, open_tab }
+import test_tabs { css, open_blank_tab, open_tab }
 import ./page_helpers { open_sheet, verdicts }
 
 with test_tabs
@@ -11,8 +11,32 @@ test "a first visit shows the example, with some trips to repair" {
 test "the findings at the top are the results further down" {
   tab = open_sheet(["10/- 3/4 5/3 -/11", "5/-=7 0/0 0/7 -/0", "1/- 0/4 -/- -/-"])
   expect tab.texts(css(".findings b")) == ["2 of 3", "25", "A → B", "11 riders"]
-  expect tab.texts(css(".findings span"))
-    == ["5 riders added or taken away", "from 2 trips", "17 riders", "if it's A → C"]
+  expect tab.texts(css(".findings span")) == [
+    "5 riders added or taken away",
+    "from 2 trips",
+    "8.5 a tram: 17 riders on 2 trams",
+    "if it's A → C",
+  ]
+}
+
+// The example, as the page saved it before a trip could serve just some stops.
+const saved_example: Str = embed "saved_example.json"
+
+test "the example gives the same results as it did before trips had their own stops" {
+  tab = open_blank_tab()
+  is_saved = each(false, true)
+  if is_saved {
+    tab.store(:local, "sheet", saved_example.replace("Harbor Line", "Old Line"))
+  }
+
+  tab.visit("/")
+  expect tab.value("Sheet name").starts_with("Old Line") == is_saved
+  expect tab.texts(css(".findings b"))[1..] == ["864", "Market Hall → Central", "123 riders"]
+  expect tab.has_text(css(".crowding-lead"), "with 517 riders on 6 trams, or 86.2 a tram.")
+  expect tab.count(css(".unserved, .not-run, .unreadable")) == 0
+  tab.click("Download")
+  tab.click("Counts and corrections")
+  expect not tab.downloads()[0].text().contains("not served")
 }
 
 test "with no complete trip, the only finding is about the counts" {

@@ -1,6 +1,7 @@
 // Finds where the line is most crowded. Stretch n runs from stop n to the next.
-import ./repair { Repair }
-import ./sheet { max_stops }
+import ./choice { Choice }
+import ./repair { Repair, max_load }
+import ./sheet { max_stops, max_trips }
 import ./trip { Call, aboard, leaving }
 
 // The riders on each stretch.
@@ -14,9 +15,72 @@ pub fn loads(calls: [Call]) -> List<Int> {
   List.filled_by(calls.size - 1, stretch => leaving(calls, stretch))
 }
 
+// The riders on a stretch over all the chosen trips, and how many of those trams run over it.
+pub data Traffic { stretch: Size, riders: Int, trams: Size }
+  where 0 <= riders <= max_load * max_trips and trams <= max_trips
+
+pub fn traffic(choice: Choice) -> List<Traffic> {
+  claim never panics
+  claim result.size == choice.stops - 1
+  claim every stretch, found in result {
+    found.stretch == stretch
+      and found.riders == choice.repairs.sum(repair => aboard(repair.calls, stretch + 1))
+      and found.trams == choice.repairs.count(repair => repair.trip.runs_over(stretch))
+  }
+
+  // Nobody rides where no tram runs, so leaving such a stretch out hides no crowd.
+  claim every found in result { found.trams > 0 or found.riders == 0 }
+
+  List.filled_by(choice.stops - 1, stretch => Traffic {
+    stretch,
+    riders: choice.repairs.sum(repair => leaving(repair.calls, stretch)),
+    trams: choice.repairs.count(repair => repair.trip.runs_over(stretch)),
+  })
+}
+
+// Whether there are more riders per tram on `a`, with nothing rounded.
+spec fn is_more_crowded(a: Traffic, b: Traffic) -> Bool { a.riders * b.trams > b.riders * a.trams }
+
+// The stretch with the most riders per tram. If several tie, it's the first of them.
+pub fn most_crowded(stretches: [Traffic]) -> Traffic? {
+  claim never panics
+  claim (result is none) == (every other in stretches { other.trams == 0 })
+  claim if result is some(found) {
+    found.trams > 0
+      and (any place, same in stretches {
+        same == found
+          and (every at, other in stretches {
+            other.trams == 0
+              or (if at < place {
+                is_more_crowded(found, other)
+              } else {
+                not is_more_crowded(other, found)
+              })
+          })
+      })
+  }
+
+  var best: Traffic? = none
+  for next in stretches {
+    if next.trams == 0 { continue }
+    if best is some(found) and next.riders * found.trams <= found.riders * next.trams { continue }
+    best = next
+  }
+
+  best
+}
+
+// The riders per tram, to the nearest tenth. A half is rounded up.
+pub fn Traffic.tenths_a_tram(self) -> Int {
+  require @trams > 0
+  claim (2 * result - 1) * @trams <= 20 * @riders < (2 * result + 1) * @trams
+
+  (20 * @riders + @trams) / (2 * @trams)
+}
+
 pub data Peak { stretch: Size, load: Int }
 
-// The stretch with the most riders. If several tie, it's the first of them.
+// The stretch on which a trip has the most riders. If several tie, it's the first of them.
 pub fn peak(calls: [Call]) -> Peak {
   require calls.size >= 2
   proved require calls.size <= max_stops

@@ -4,7 +4,9 @@
 
 .peak .bar, .legend .key-peak::before { background: var(--amber) }
 
-.trip-loads { display: table; width: 100%; margin-top: 0.5rem; overflow: visible; border-collapse: collapse; table-layout: fixed; font-size: 0.75rem }
-.trip-loads td, .trip-loads th { height: auto; padding: 1px; border: 0; line-height: 1.4rem; text-align: center }
-.trip-loads th div { width: calc(100% + 1.4rem); padding-left: 0.3rem; overflow: hidden; text-align: left; text-overflow: ellipsis; white-space: nowrap }
+table { display: table; width: 100%; margin-top: 0.5rem; overflow: visible; border-collapse: collapse; table-layout: fixed; font-size: 0.75rem }
+table td, table th { height: auto; padding: 1px; border: 0; line-height: 1.4rem; text-align: center }
+th div { width: calc(100% + 1.4rem); padding-left: 0.3rem; overflow: hidden; text-align: left; text-overflow: ellipsis; white-space: nowrap }
+.tram-counts td { font-weight: 700 }
+.not-run { border-radius: 4px; background: var(--unserved); color: var(--muted-foreground) }
 .heat.over { background: var(--alarm); color: #fff; font-weight: 700 }

@@ -9,6 +9,8 @@ import ./workbook
 pub view CrowdingPanel() {
   var shows_shares = false
 
+  live most_riders = estimates.traffic.map(stretch => stretch.riders).max() else 0
+
   <section id="crowding" class="panel">
     <header>
       <h3>"Crowding"</h3>
@@ -19,13 +21,15 @@ pub view CrowdingPanel() {
     </header>
     <Summary/>
     // A share such as 105% is about as wide as 1,000.
-    <LineFigure largest={max(estimates.peak.load, if @shows_shares { 1000 } else { 0 })}>
+    <LineFigure largest={max(@most_riders, if @shows_shares { 1000 } else { 0 })}>
       <TotalLoads/>
+      <TramCounts/>
       <TripLoads shows_shares={@shows_shares}/>
     </LineFigure>
     <ul class="legend">
       <li class="key-load">"Riders on the stretch"</li>
-      <li class="key-peak">"The most crowded"</li>
+      <li class="key-peak">"The most riders a tram"</li>
+      <li class="key-unserved">"Not run"</li>
       <li class="key-impossible">"Over capacity"</li>
     </ul>
   </section>
@@ -42,14 +46,15 @@ view CapacityField() {
 
 view Summary() {
   fullest = crowding.fullest(estimates.repairs) else return
+  crowded = estimates.most_crowded else return
 
   <p class="lead crowding-lead">
-    <b>{wording.stretch(workbook.sheet, estimates.peak.stretch)}</b>
-    " is the most crowded stretch, with {wording.riders(estimates.peak.load)}"
+    <b>{wording.stretch(workbook.sheet, crowded.stretch)}</b>
+    " is the most crowded stretch, with {wording.riders_on_trams(crowded)}, or {wording.per_tram(crowded)}"
     if estimates.trips.size == 1 {
       ", which is {fill(fullest.peak)} of the tram's room."
     } else {
-      " over {estimates.trips.size} trips. The fullest tram is "
+      ". The fullest tram is "
       <b>{workbook.sheet.trip_name(estimates.trips[fullest.trip])}</b>
       ", which leaves {workbook.sheet.stop_name(fullest.peak.stretch)} with {fullest.peak.load} aboard, or {fill(fullest.peak)} of its room."
     }
@@ -59,18 +64,31 @@ view Summary() {
 fn fill(peak: Peak) -> Text { wording.percent(peak.load, workbook.sheet.capacity) }
 
 view TotalLoads() {
-  totals = loads(estimates.pooled.calls)
-  scale = Scale.around(totals.map(load => F64(load)))
+  scale = Scale.around(estimates.traffic.map(traffic => F64(traffic.riders)))
 
   <div class="bars total-bars">
-    for stretch, load in totals key stretch {
-      <div class.peak={stretch == estimates.peak.stretch}>
+    for traffic in estimates.traffic key traffic.stretch {
+      load = traffic.riders
+      <div class.peak={traffic == estimates.most_crowded}>
         <div class="bar" style.height="{scale.span(F64(load))}%"></div>
         <b style.bottom="{scale.at(F64(load))}%">{wording.number(load)}</b>
       </div>
     }
     <div></div>
   </div>
+}
+
+view TramCounts() {
+  <table class="tram-counts" aria-label="The trams that run over each stretch">
+    <tbody>
+      <tr>
+        for traffic in estimates.traffic key traffic.stretch {
+          <td><div class.not-run={traffic.trams == 0}>{traffic.trams}</div></td>
+        }
+        <th scope="row"><div>"Trams"</div></th>
+      </tr>
+    </tbody>
+  </table>
 }
 
 // No stretch leaves the last stop, so the trips' names go in its share of the width.
@@ -81,8 +99,15 @@ view TripLoads(shows_shares: Bool) {
     <tbody>
       for trip in estimates.trips {
         name = workbook.sheet.trip_name(trip)
+        repair = workbook.repairs[trip]
         <tr>
-          for stretch, load in loads(workbook.repairs[trip].calls) key stretch {
+          for stretch, load in loads(repair.calls) key stretch {
+            if not repair.trip.runs_over(stretch) {
+              <td data-tip="{name} doesn't run {wording.stretch(workbook.sheet, stretch)}">
+                <div class="not-run" role="img" aria-label="Not run">"–"</div>
+              </td>
+              continue
+            }
             <td data-tip="{name}, {wording.stretch(workbook.sheet, stretch)}: {wording.percent(load, capacity)} full">
               <div
                 class="heat"

@@ -22,7 +22,7 @@ test "a doubtful trip counts in the results, and the page says so from any other
   tab = open_with_a_lone_count()
   tab.click("T1 on at A")
   expect tab.texts(css(".findings b"))[1..3] == ["45", "C → D"]
-  expect tab.texts(css(".findings span"))[2] == "39 riders"
+  expect tab.texts(css(".findings span"))[2] == "19.5 a tram: 39 riders on 2 trams"
   expect headings(tab) == ["T1 Balances", "T2 Out by 30 Doubtful"]
   expect notices(tab) == [one_doubtful, "T2 (30 riders changed)"]
 }

@@ -14,7 +14,8 @@ pub live repairs = @choice.repairs
 pub live doubts = @choice.doubts()
 pub live pooled = @choice.journeys()
 pub live rides = @pooled.list()
-pub live peak = crowding.peak(@pooled.calls)
+pub live traffic = crowding.traffic(@choice)
+pub live most_crowded = crowding.most_crowded(@traffic)
 
 pub fn choose(trip: Size?) { @chosen = trip }
 

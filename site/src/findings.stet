@@ -36,6 +36,7 @@ view Estimated() {
   source = estimates.only.map(trip => "{workbook.sheet.trip_name(trip)} only")
     else estimates.trips.size.with_noun("trip")
   route = shortening_panel.route
+  crowded = estimates.most_crowded else return
 
   <a href="#journeys">
     <small>"Journeys estimated"</small>
@@ -44,8 +45,8 @@ view Estimated() {
   </a>
   <a href="#crowding">
     <small>"Most crowded stretch"</small>
-    <b>{wording.stretch(workbook.sheet, estimates.peak.stretch)}</b>
-    <span>{wording.riders(estimates.peak.load)}</span>
+    <b>{wording.stretch(workbook.sheet, crowded.stretch)}</b>
+    <span>"{wording.per_tram(crowded)}: {wording.riders_on_trams(crowded)}"</span>
   </a>
   <a href="#shortening">
     <small>"Stranded by a shorter route"</small>

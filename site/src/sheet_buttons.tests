@@ -173,8 +173,9 @@ test "a download opens again with the same findings" {
 
   other = open_tab("/", browser: "another")
   drop(other, "Test Line.csv", tab.downloads()[0].body)
-  expect other.texts(css(".crowding-lead"))
-    == ["A → B is the most crowded stretch, with 100 riders, which is 125% of the tram's room."]
+  expect other.texts(css(".crowding-lead")) == [
+    "A → B is the most crowded stretch, with 100 riders on 1 tram, or 100.0 a tram, which is 125% of the tram's room.",
+  ]
 }
 
 test "the example's file opens the same with a row of totals, and the page says that it's skipped" {
@@ -183,7 +184,7 @@ test "the example's file opens the same with a row of totals, and the page says 
   drop(tab, "Harbor.csv", "{example_file}{totals}")
   expect tab.value("Sheet name") == "Harbor" and tab.count(css(".counts tbody .stop")) == 10
   expect tab.texts(css(".findings b"))[1..3] == ["864", "Market Hall → Central"]
-  expect tab.texts(css(".findings span"))[2] == "517 riders"
+  expect tab.texts(css(".findings span"))[2] == "86.2 a tram: 517 riders on 6 trams"
   expect tab.is_visible("The row of totals at the end of Harbor.csv was skipped.") == (totals != "")
 }
 
@@ -198,7 +199,7 @@ test "a row of totals is skipped whatever it holds, but only once the file is op
   expect tab.texts(css(".counts tbody .stop")) == ["A", "B", "C", "D"]
   expect verdicts(tab) == ["Balances"]
   expect tab.texts(css(".findings b"))[1..3] == ["15", "B → C"]
-  expect tab.texts(css(".findings span"))[2] == "13 riders"
+  expect tab.texts(css(".findings span"))[2] == "13.0 a tram: 13 riders on 1 tram"
 }
 
 test "a stop called Total partway along is a stop, and so is a last one that only starts so" {

@@ -52,6 +52,14 @@ pub fn Trip.last_stop(self) -> Size {
   @entries.find_last_where(entry => entry.is_served) else panic("a trip serves at least two stops")
 }
 
+// A tram runs over every stretch from its first stop to its last. Stretch n leaves stop n.
+pub fn Trip.runs_over(self, stretch: Size) -> Bool {
+  claim result == ((any stop, entry in @entries { entry.is_served and stop <= stretch })
+    and (any stop, entry in @entries { entry.is_served and stop > stretch }))
+
+  @first_stop() <= stretch < @last_stop()
+}
+
 pub fn Trip.serves_every_stop(self) -> Bool { @entries.all(entry => entry.is_served) }
 
 pub fn Trip.takes_head_count(self, stop: Size) -> Bool {

@@ -1,4 +1,5 @@
 // How the page puts its findings into words.
+import ./crowding { Traffic }
 import ./problems { Problem }
 import ./repair { Repair }
 import ./sheet { Sheet }
@@ -42,6 +43,15 @@ pub fn between(sheet: Sheet, from: Size, to: Size) -> Text {
 }
 
 pub fn stretch(sheet: Sheet, from: Size) -> Text { between(sheet, from, from + 1) }
+
+pub fn riders_on_trams(traffic: Traffic) -> Text {
+  "{riders(traffic.riders)} on {traffic.trams.with_noun("tram")}"
+}
+
+pub fn per_tram(traffic: Traffic) -> Text {
+  tenths = traffic.tenths_a_tram()
+  "{number(tenths / 10)}.{tenths % 10} a tram"
+}
 
 // A share to the nearest percent, except that only the whole is 100%, and only nothing is 0%.
 pub fn percent(part: Int, whole: Int) -> Text {
