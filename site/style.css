@@ -11,7 +11,7 @@
   --pencil-soft: light-dark(#e7eeff, #1b2a4a);
   --alarm: light-dark(#c9302c, #d8433d);
   --amber: light-dark(#e39a0c, #f2b53c);
-  --unserved: repeating-linear-gradient(135deg, var(--input) 0 1px, transparent 1px 6px), light-dark(#e6e6e1, #2b302f);
+  --unserved: repeating-linear-gradient(135deg, var(--card) 0 1px, transparent 1px 6px), light-dark(#d9d9d3, #343a38);
   --gutter: clamp(0.75rem, 2.5vw, 2rem);
 }
 

@@ -46,6 +46,9 @@ test "Undo's and Redo's keys take one step, from every count and every kind of c
     "Help",
     "Trip T1",
     "Leave out of the estimates",
+    "Starts at",
+    "Ends at",
+    "Skips",
     "Trips to estimate from",
     "Last stop",
   ]

@@ -2,6 +2,7 @@
 // It holds only what was typed. Corrections are worked out from it, and have no place in it.
 import json { Json }
 import ./measure { Measure }
+import ./service { Service }
 import ./trip { Count, Entry, Trip }
 
 // These keep the grid quick to draw.
@@ -153,6 +154,26 @@ pub fn Sheet.set_aside(edit self, trip: Size, is_set_aside: Bool) {
   claim @trips == (old @trips).with_item_at(trip, Trip { ..(old @trips)[trip], is_set_aside })
 
   @trips[trip].is_set_aside = is_set_aside
+}
+
+// It fails with a Flaw, and then changes nothing.
+pub fn Sheet.choose_stops(edit self, trip: Size, service: Service) {
+  require trip < @trips.size and service.last < @stops.size
+  claim if fails { identical(self, old self) }
+  claim @stops == old @stops and @has_the_settings_of(old self)
+  claim every at, was in old @trips { at == trip or @trips[at] == was }
+  claim if succeeds {
+    every stop, entry in @trips[trip].entries { entry.is_served == service.has(stop) }
+  }
+
+  // No count is changed, or left without a place in the grid.
+  claim every place: Place {
+    if (old self).has(place) {
+      @count_at(place) == old @count_at(place) and (@count_at(place) is none or @has(place))
+    }
+  }
+
+  @trips[trip] = service.given_to(@trips[trip])
 }
 
 spec fn has_same_counts(a: Sheet, b: Sheet) -> Bool {

@@ -5,6 +5,8 @@ import ./problems { Problem, problem_at, stray_count }
 import ./remove_button { RemoveButton }
 import ./repair { Repair }
 import ./selection
+import ./service { Service }
+import ./service_picker { ServicePicker }
 import ./trip_chart { TripChart }
 import ./wording
 import ./workbook
@@ -15,6 +17,7 @@ pub view TripPanel() {
   <section class="trip-panel halves" aria-label="The chosen trip">
     <div class="stack">
       <TripControls trip={selection.trip} repair={repair} key={selection.trip}/>
+      <ServicePicker trip={selection.trip} service={Service.of(repair.trip)} key={selection.trip}/>
       <Diagnosis repair={repair}/>
     </div>
     <TripChart repair={repair}/>

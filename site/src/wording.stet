@@ -3,6 +3,7 @@ import ./crowding { Traffic }
 import ./problems { Problem }
 import ./repair { Repair }
 import ./sheet { Sheet }
+import ./trip { Flaw }
 
 // A number with a true minus sign.
 pub fn number(n: Int) -> Text {
@@ -25,6 +26,18 @@ pub fn explain(problem: Problem) -> Text {
     :not_served(measure, count) =>
       "{riders(count)} got {measure.label}, but the trip doesn't serve this stop."
   }
+}
+
+pub fn refused_stops(sheet: Sheet, trip: Size, flaw: Flaw) -> Text {
+  reason = match flaw {
+    :too_few_stops => "It needs two stops, so it has to start before it ends."
+    :head_count_at_end(stop) =>
+      "It has a head count at {sheet.stop_name(stop)}, which would be its last stop. Clear that first."
+    :head_count_unserved(stop) =>
+      "It has a head count at {sheet.stop_name(stop)}, which it wouldn't serve. Clear that first."
+  }
+
+  "The stops of {sheet.trip_name(trip)} weren't changed. {reason}"
 }
 
 // A trip's state, in a word or two.

@@ -90,3 +90,12 @@ test "if the sheet that an older version saved is damaged, the page says so unti
   tab.click("Add trip")
   expect tab.count(css(".unreadable")) == 0 and verdicts(tab).size == 7
 }
+
+test "a trip's stops aren't chosen over a sheet that this tab hasn't seen" {
+  tab = open_sheet(["5/- 0/0 -/5"])
+  tab.type("T1 on at A", "6")
+  save_elsewhere(tab, ["5/- 0/0=5 -/5"])
+  tab.type("Ends at", "B")
+  expect tab.value("T1 head count at B") == "5" and tab.value("Ends at") == "2"
+  expect tab.has_text(css(".toasts"), "Another tab had changed the sheet")
+}
