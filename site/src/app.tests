@@ -55,7 +55,7 @@ test "Ctrl+Z works outside the grid too" {
 test "the help opens and closes" {
   tab = open_tab("/")
   tab.click("Help")
-  expect tab.is_visible("Typing counts")
+  expect tab.is_visible("Typing counts") and tab.is_visible("Trips that serve part of the line")
   tab.click("Close")
   expect not tab.is_visible("Typing counts")
 }

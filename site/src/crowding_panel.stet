@@ -32,6 +32,9 @@ pub view CrowdingPanel() {
       <li class="key-unserved">"Not run"</li>
       <li class="key-impossible">"Over capacity"</li>
     </ul>
+    <p class="hint">
+      "Under each bar is how many trams run over the stretch, and then each one's load."
+    </p>
   </section>
 }
 

@@ -99,3 +99,12 @@ test "the totals have room even if the most crowded stretch has few riders" {
   boxes = tab.bounding_boxes(css(".total-bars b"))
   expect finding(tab)[0] == "A → B" and not boxes[1].overlaps(boxes[2])
 }
+
+test "the findings give all of the crowding's figures on any screen, and the grid stays put" {
+  tab = open_sheet(["999/- 999/0 -/-"])
+  tab.resize(each(320, 810, 1280), 1400)
+  before = tab.bounding_box("T1 on at A")
+  tab.type("T1 off at C", "999")
+  expect finding(tab).size == 2 and tab.bounding_box("T1 on at A").y == before.y
+  expect not tab.overflows_horizontally(css(".findings [href='#crowding'] span"))
+}

@@ -14,6 +14,11 @@ a > * { overflow: hidden; text-overflow: ellipsis; white-space: nowrap }
 small, span { color: var(--muted-foreground); font-size: 0.8rem }
 b { font-size: 1.25rem; line-height: 1.35 }
 
+/* The crowding's figures may take two lines. Every finding keeps room for both, for the same reason. */
+@media (width < 80rem) {
+  .findings > a > span { height: 2lh; line-height: 1.25; white-space: normal }
+}
+
 @media (width < 50rem) {
   .findings { grid-template: 1fr 1fr / repeat(2, minmax(0, 1fr)) }
   .waiting { grid-row: span 2 }

@@ -15,6 +15,8 @@ test "a trip that starts late is given no riders before its first stop" {
   expect journeys(tab) == ["CD 5", "CE 18", "DE 10"]
   expect load_column(tab)[..2] == ["", ""] and loads(tab) == ["20 →23", "28", "0"]
   expect tab.texts(css(".trip-bars > div")) == ["", "", "23", "28", "0"]
+  expect tab.texts(css(".trip-panel .line-map .closed")) == ["A", "B"]
+  expect tab.texts(css(".tram-counts td")) == ["0", "0", "1", "1"]
   tab.type("Last stop", "4")
   tab.type("First stop", "2")
   expect tab.texts(css(".shortening-lead")) == ["Running only C → E strands 0 of 33 riders (0%)."]

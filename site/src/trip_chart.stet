@@ -3,6 +3,7 @@ import ./crowding
 import ./line_figure { LineFigure, Scale }
 import ./problems { counted_load, problem_at }
 import ./repair { Repair }
+import ./shortening { Route }
 import ./trip { leaving }
 
 pub view TripChart(repair: Repair) {
@@ -13,6 +14,7 @@ pub view TripChart(repair: Repair) {
 
   <div class="stack">
     <LineFigure
+      route={Route { first: repair.trip.first_stop(), last: repair.trip.last_stop() }}
       largest={crowding.peak(repair.calls).load}
       role="img"
       aria-label="The trip's load after each stop, which the grid also gives"
