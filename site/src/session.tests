@@ -8,7 +8,7 @@ import ./page_helpers { open_sheet }
 with test_tabs
 
 // A row has On, Off and Heads for one trip, and then for the other.
-data Row { stop: Text, cells: List<Few?> }
+data Row { stop: Text, cells: List<Few?>, is_served: [Bool; 2] = [true, true] }
 
 const trips = 2
 const columns = 3 * trips
@@ -19,8 +19,18 @@ fn field(rows: [Row], line: Int, column: Int) -> Text {
   "T{column / 3 + 1} {["on", "off", "head count"][column % 3]} at {rows[line].stop}"
 }
 
+fn served(rows: [Row], trip: Int) -> List<Int> {
+  List.filled_by(rows.size, line => Int(line)).filter(line => rows[line].is_served[trip])
+}
+
+fn ends(rows: [Row], trip: Int) -> (Int, Int) {
+  lines = served(rows, trip)
+  (lines[0], lines[lines.size - 1])
+}
+
 fn is_open(rows: [Row], line: Int, column: Int) -> Bool {
-  column < columns and line < rows.size - (if column % 3 == 2 { 1 } else { 0 })
+  if column >= columns or line >= rows.size { return false }
+  column % 3 != 2 or (rows[line].is_served[column / 3] and line != ends(rows, column / 3).1)
 }
 
 fn any_count(edit rng: random.Rng) -> Few? { Few.of(rng.below(16) - 3) }
@@ -46,13 +56,52 @@ fn make_edit(tab: BrowserTab, edit rows: List<Row>, edit rng: random.Rng, step: 
   }
 }
 
+// Moves one end of a trip to any stop, or skips a stop between them or serves it again.
+fn choose_stops(tab: BrowserTab, edit rows: List<Row>, edit rng: random.Rng) {
+  (trip, line, way) = (rng.below(trips), rng.below(rows.size), rng.below(3))
+  (first, last) = ends(rows, trip)
+  tab.click("Trip T{trip + 1}")
+  var chosen = rows
+  if way > 0 and first < line < last {
+    chosen[line].is_served[trip] = not rows[line].is_served[trip]
+    if rows[line].is_served[trip] {
+      tab.click("Skips")
+      tab.click(css(".service [role=option]", text: rows[line].stop))
+      tab.focus("Starts at")
+    } else {
+      chip = rows[first..line].count(row => not row.is_served[trip]) + 1
+      tab.click(css(".service :nth-child({chip} of .chip) .chip-remove"))
+    }
+  } else {
+    is_start = rng.below(2) == 0
+    tab.type(if is_start { "Starts at" } else { "Ends at" }, rows[line].stop)
+    (from, to) = if is_start { (line, last) } else { (first, line) }
+    for at, row in rows {
+      is_skipped = first < at < last and at != line and not row.is_served[trip]
+      chosen[at].is_served[trip] = from <= at <= to and not is_skipped
+    }
+  }
+
+  // A choice that's refused changes nothing.
+  if served(chosen, trip).size < 2 { return }
+  for at, row in chosen {
+    if row.cells[3 * trip + 2] is not none and not is_open(chosen, at, 3 * trip + 2) { return }
+  }
+
+  rows = chosen
+}
+
 fn remove_stop(tab: BrowserTab, edit rows: List<Row>, line: Int) {
   tab.click("Edit stops")
   tab.click("Remove {rows[line].stop}")
   if tab.is_visible("Remove {rows[line].stop} and its counts?") { tab.click("Remove") }
   tab.click("Done")
+  if [0, 1].any(trip => served(rows, trip).filter(other => other != line).size < 2) { return }
   _ = rows.remove(line)
-  for trip in 0..trips { rows[rows.size - 1].cells[3 * trip + 2] = none }
+  for trip in 0..trips {
+    last = ends(rows, trip).1
+    rows[last].cells[3 * trip + 2] = none
+  }
 }
 
 fn number_in(text: Str) -> Int {
@@ -69,21 +118,34 @@ fn corrected_on(tab: BrowserTab, rows: [Row]) -> List<List<Int>> {
 }
 
 fn check_trip(tab: BrowserTab, rows: [Row], corrected: [List<Int>], trip: Int) {
+  (first, last) = ends(rows, trip)
   var counted = 0, load = 0
   for line, row in rows {
     [ons, offs, heads] = row.cells[3 * trip..3 * trip + 3] else panic("a trip has three cells")
-    known = if line == rows.size - 1 and offs is not none { 0 } else { heads }
+    known = if line == last and offs is not none { 0 } else { heads }
     (boardings, exits) = (corrected[line][3 * trip], corrected[line][3 * trip + 1])
     expect boardings >= 0 and 0 <= exits <= load
     load += boardings - exits
     expect known is none or known == load
 
-    is_too_many = (offs else 0) > counted
-    counted += Int(ons else 0) - (offs else 0)
+    is_served = row.is_served[trip]
+    expect is_served or (boardings == 0 and exits == 0)
+    for at, count in [ons, offs, heads] {
+      typed = ".counts tbody tr:nth-child({line + 1}) > :nth-child({4 * trip + 2 + at})"
+      expect (tab.count(css("{typed}.unserved")) == 0) == is_served
+      expect (tab.count(css("{typed}.impossible")) == 1) == (not is_served and (count else 0) > 0)
+    }
+
+    is_too_many = (if is_served { offs else 0 } else { 0 }) > counted
+    if is_served { counted += Int(ons else 0) - (offs else 0) }
     cell = ".counts tbody tr:nth-child({line + 1}) > :nth-child({4 * trip + 5})"
     shown =
       tab.texts(css("{cell} .figures")).flat_map(text => text.words().list().map(word => "{word}"))
-    if rows[line..].any(later => later.cells[3 * trip..3 * trip + 3].any(it => it is not none)) {
+    if line < first or line > last {
+      expect shown.is_empty() and tab.count(css("{cell}.impossible")) == 0
+    } else if rows[line..].any(
+      later => later.cells[3 * trip..3 * trip + 3].any(it => it is not none)
+    ) {
       expect shown.map(word => number_in(word.replace("→", "")))
         == (if counted == load { [load] } else { [counted, load] })
       expect (tab.count(css("{cell}.impossible")) == 1)
@@ -96,9 +158,35 @@ fn check_trip(tab: BrowserTab, rows: [Row], corrected: [List<Int>], trip: Int) {
   }
 }
 
+fn complete_trips(rows: [Row]) -> List<Int> {
+  [0, 1].filter(trip => rows[ends(rows, trip).1].cells[3 * trip + 1] is not none)
+}
+
+fn check_crowding(tab: BrowserTab, rows: [Row], corrected: [List<Int>]) {
+  complete = complete_trips(rows)
+  riders = List.filled_by(rows.size - 1, line => {
+    corrected[..line + 1].sum(row => complete.sum(trip => row[3 * trip] - row[3 * trip + 1]))
+  })
+
+  if riders.sum() == 0 { return }
+  trams = List.filled_by(riders.size, line => {
+    complete.count(trip => ends(rows, trip).0 <= line < ends(rows, trip).1)
+  })
+
+  expect tab.texts(css(".total-bars b")) == riders.map(count => "{count}")
+  expect tab.texts(css(".tram-counts td")) == trams.map(count => "{count}")
+
+  // With at most two trams, halves are exact.
+  halves = List.filled_by(riders.size, line => 2 * riders[line] / max(trams[line], 1))
+  worst = halves.find(halves.max() else 0) else panic("the most is one of them")
+  expect tab.texts(css(".findings b"))[2] == "{rows[worst].stop} → {rows[worst + 1].stop}"
+  expect tab.texts(css(".findings span"))[2]
+    .starts_with("{halves[worst] / 2}.{halves[worst] % 2 * 5} a tram")
+}
+
 // The table's own cells have to add up to the complete trips' corrected counts.
 fn check_journeys(tab: BrowserTab, rows: [Row], corrected: [List<Int>]) {
-  complete = [0, 1].filter(trip => rows[rows.size - 1].cells[3 * trip + 1] is not none)
+  complete = complete_trips(rows)
   var ons = List.filled(rows.size, 0)
   var offs = List.filled(rows.size, 0)
   var cells = tab.texts(css(".matrix .heat")).reversed()
@@ -116,6 +204,19 @@ fn check_journeys(tab: BrowserTab, rows: [Row], corrected: [List<Int>]) {
   expect offs == corrected.map(row => complete.sum(trip => row[3 * trip + 1]))
 }
 
+fn check_page(tab: BrowserTab, rows: [Row]) {
+  for line, row in rows {
+    for column, count in row.cells {
+      expect tab.value(field(rows, line, column)) == text_of(count)
+    }
+  }
+
+  corrected = corrected_on(tab, rows)
+  for trip in 0..trips { check_trip(tab, rows, corrected, trip) }
+  check_journeys(tab, rows, corrected)
+  check_crowding(tab, rows, corrected)
+}
+
 test "after any edits, the page shows what was typed and keeps the brief's rules" {
   set_time_limit(180s)
 
@@ -131,14 +232,25 @@ test "after any edits, the page shows what was typed and keeps the brief's rules
   ].list()
   for step in 0..20 {
     make_edit(tab, edit rows, edit rng, step)
-    for line, row in rows {
-      for column, count in row.cells {
-        expect tab.value(field(rows, line, column)) == text_of(count)
-      }
-    }
+    check_page(tab, rows)
+  }
+}
 
-    corrected = corrected_on(tab, rows)
-    for trip in 0..trips { check_trip(tab, rows, corrected, trip) }
-    check_journeys(tab, rows, corrected)
+test "the same holds while the trips' stops are chosen between the edits" {
+  set_time_limit(180s)
+  var rng = random.new(each(1, 2, 3))
+  tab = open_sheet(["9/- 4/3=8 x 2/1 0/7 -/4", "x 7/0 1/2 -/1 -/5 x"])
+  var rows = [
+    Row { stop: "A", cells: [9, none, none, none, none, none], is_served: [true, false] },
+    Row { stop: "B", cells: [4, 3, 8, 7, 0, none] },
+    Row { stop: "C", cells: [none, none, none, 1, 2, none], is_served: [false, true] },
+    Row { stop: "D", cells: [2, 1, none, none, 1, none] },
+    Row { stop: "E", cells: [0, 7, none, none, 5, none] },
+    Row { stop: "F", cells: [none, 4, none, none, none, none], is_served: [true, false] },
+  ].list()
+  for step in 0..16 {
+    choose_stops(tab, edit rows, edit rng)
+    make_edit(tab, edit rows, edit rng, step)
+    check_page(tab, rows)
   }
 }
