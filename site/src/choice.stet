@@ -84,9 +84,10 @@ pub fn Choice.journeys(self) -> Journeys {
   // Nobody rides between two stops unless one of the trams serves both.
   claim every to, origins in result.arrivals {
     every from, riders in origins {
-      riders == 0 or (any repair in @repairs {
-        repair.trip.entries[from].is_served and repair.trip.entries[to].is_served
-      })
+      riders == 0
+        or (any repair in @repairs {
+          repair.trip.entries[from].is_served and repair.trip.entries[to].is_served
+        })
     }
   }
 

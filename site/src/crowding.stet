@@ -1,6 +1,6 @@
 // Finds where the line is most crowded. Stretch n runs from stop n to the next.
 import ./choice { Choice }
-import ./repair { Repair, max_load }
+import ./repair { Repair, is_empty_beyond_its_ends, max_load }
 import ./sheet { max_stops, max_trips }
 import ./trip { Call, aboard, leaving }
 
@@ -31,11 +31,24 @@ pub fn traffic(choice: Choice) -> List<Traffic> {
   // Nobody rides where no tram runs, so leaving such a stretch out hides no crowd.
   claim every found in result { found.trams > 0 or found.riders == 0 }
 
-  List.filled_by(choice.stops - 1, stretch => Traffic {
-    stretch,
-    riders: choice.repairs.sum(repair => leaving(repair.calls, stretch)),
-    trams: choice.repairs.count(repair => repair.trip.runs_over(stretch)),
-  })
+  List.filled_by(choice.stops - 1, stretch => traffic_on(choice, stretch))
+}
+
+fn traffic_on(choice: Choice, stretch: Size) -> Traffic {
+  require stretch < choice.stops - 1
+
+  var riders = 0, trams: Size = 0
+  for done, repair in choice.repairs {
+    invariant riders == choice.repairs[..done].sum(earlier => aboard(earlier.calls, stretch + 1))
+    invariant trams == choice.repairs[..done].count(earlier => earlier.trip.runs_over(stretch))
+    invariant 0 <= riders <= max_load * trams and trams <= done
+
+    proof is_empty_beyond_its_ends(repair, stretch + 1)
+    riders += leaving(repair.calls, stretch)
+    if repair.trip.runs_over(stretch) { trams += 1 }
+  }
+
+  Traffic { stretch, riders, trams }
 }
 
 // Whether there are more riders per tram on `a`, with nothing rounded.

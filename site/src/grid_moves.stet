@@ -103,16 +103,20 @@ fn with_block(sheet: Sheet, corner: Place, block: [List<Text>]) -> Sheet {
   for down, row in rows {
     invariant changed.differs_only_in_counts_from(sheet)
     invariant is_laid_up_to(changed, sheet, corner, block, down, 0)
+    invariant every above in 0..down {
+      every across, text in block[above] { can_land(sheet, corner, above, across, text) }
+    }
 
     for across, typed in row.texts {
       invariant changed.differs_only_in_counts_from(sheet)
       invariant is_laid_up_to(changed, sheet, corner, block, down, across)
+      invariant every left in 0..across { can_land(sheet, corner, down, left, block[down][left]) }
 
-      write_text(
-        edit changed,
-        place_of(Cell { line: row.row, column: start.column + across }),
-        typed,
-      )
+      place = place_of(Cell { line: row.row, column: start.column + across })
+      prove place.trip == (column_of(corner) + across) / 3 and place.stop == corner.stop + down
+      prove changed.has(place) == sheet.has(place)
+      write_text(edit changed, place, typed)
+      prove can_land(sheet, corner, down, across, typed)
     }
   }
 

@@ -3,7 +3,7 @@
 import ./demand { Pooled, can_always_be_rounded }
 import ./exact { could_ride, exact_figure, impossible_is_zero }
 import ./figures { figures_from }
-import ./repair { Repair, max_load }
+import ./repair { Repair, is_empty_beyond_its_ends, max_load }
 import ./rounding { departures, round }
 import ./sheet { max_stops, max_trips }
 import ./trip { Call, aboard }
@@ -104,6 +104,10 @@ proof fn all_get_off(repairs: [Repair], calls: [Call]) {
 
   prove every stop in 0..=calls.size {
     aboard(calls, stop) == repairs.sum(repair => aboard(repair.calls, stop))
+  }
+
+  prove every repair in repairs { aboard(repair.calls, calls.size) == 0 } by {
+    is_empty_beyond_its_ends(repair, calls.size)
   }
 
   prove aboard(calls, calls.size) == 0

@@ -7,7 +7,7 @@ import ./balance {
 import ./measure { Measure }
 import ./sheet { max_stops }
 import ./spread { spread }
-import ./trip { Call, Count, Trip, aboard, is_balanced, max_count }
+import ./trip { Call, Count, Trip, aboard, is_balanced, is_possible_at, max_count }
 
 // No repair has a load beyond this, which is what keeps the later sums from overflowing.
 pub const max_load = 4 * max_count * max_stops
@@ -137,6 +137,21 @@ pub fn Repair.corrections(self) -> List<Correction> {
   found
 }
 
+// A tram is empty until its first stop, and a complete one is again from its last.
+pub proof fn is_empty_beyond_its_ends(repair: Repair, stop: Int) {
+  require 0 <= stop <= repair.calls.size
+
+  (trip, calls) = (repair.trip, repair.calls)
+  claim if stop <= trip.first_stop() or (stop > trip.last_stop() and trip.is_complete()) {
+    aboard(calls, stop) == 0
+  }
+
+  if stop > 0 {
+    is_empty_beyond_its_ends(repair, stop - 1)
+    prove is_possible_at(trip, calls, stop - 1)
+  }
+}
+
 // The brief's rules, in its own terms.
 pub proof fn keeps_the_rules(repair: Repair) {
   (entries, calls) = (repair.trip.entries, repair.calls)
@@ -152,6 +167,8 @@ pub proof fn keeps_the_rules(repair: Repair) {
   claim every stop, entry in entries {
     if entry.head_count is some(heads) { aboard(calls, stop + 1) == heads }
   }
+
+  is_empty_beyond_its_ends(repair, calls.size)
 }
 
 // The page and the download stop at `stops_counted`. That hides no correction, and no load that

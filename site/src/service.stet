@@ -46,6 +46,7 @@ pub fn Service.given_to(self, trip: Trip) -> Trip {
 
   entries =
     List.filled_by(trip.entries.size, stop => Entry { ..trip.entries[stop], is_served: @has(stop) })
+  prove @first >= @last or (entries[@first].is_served and entries[@last].is_served)
   if flaw_in(entries) is some(flaw) { fail flaw }
   Trip { ..trip, entries }
 }

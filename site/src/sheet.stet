@@ -128,7 +128,9 @@ pub fn Sheet.write(edit self, place: Place, count: Count?) {
   claim @differs_only_in_counts_from(old self)
   claim @count_at(place) == count
   claim every other: Place {
-    if other != place and @has(other) { @count_at(other) == old @count_at(other) }
+    if other != place and other.trip < @trips.size and other.stop < @stops.size {
+      @count_at(other) == old @count_at(other)
+    }
   }
 
   var entry = copy @trips[place.trip].entries[place.stop]
@@ -159,6 +161,12 @@ pub fn Sheet.set_aside(edit self, trip: Size, is_set_aside: Bool) {
 // It fails with a Flaw, and then changes nothing.
 pub fn Sheet.choose_stops(edit self, trip: Size, service: Service) {
   require trip < @trips.size and service.last < @stops.size
+  claim succeeds
+    == (service.first < service.last
+      and (every stop, entry in (old @trips)[trip].entries {
+        entry.head_count is none or (service.has(stop) and stop != service.last)
+      }))
+
   claim if fails { identical(self, old self) }
   claim @stops == old @stops and @has_the_settings_of(old self)
   claim every at, was in old @trips { at == trip or @trips[at] == was }

@@ -331,17 +331,10 @@ fn read_trip(columns: TripColumns, header: [Text], rows: [List<Text>]) -> Trip {
     fail Unreadable { reason: "{columns.name} needs an “on” and an “off” column, side by side." }
   }
 
-  var entries = rows.map(row => Entry { is_served: read_is_served(columns, row) })
-  for measure, place in columns.places {
-    for stop, row in rows {
-      cell = row.get(place) else continue
-      if cell.is_empty() { continue }
-      count = read_count(cell) else fail Unreadable {
-        reason: "“{cell}”, under “{header[place]}” at {row[0]}, isn't a whole number from 0 to {max_count}.",
-      }
-
-      measure.write(edit entries[stop], count)
-    }
+  counts = read_entries(columns, header, rows)
+  var entries = List<Entry>()
+  for stop, row in rows {
+    entries.push(Entry { ..counts[stop], is_served: read_is_served(columns, row) })
   }
 
   if flaw_in(entries) is some(flaw) {
@@ -364,6 +357,34 @@ fn read_trip(columns: TripColumns, header: [Text], rows: [List<Text>]) -> Trip {
   }
 
   Trip { name: columns.name, entries, is_set_aside: answer.lower_ascii() == "yes" }
+}
+
+fn read_entries(columns: TripColumns, header: [Text], rows: [List<Text>]) -> List<Entry> {
+  claim if succeeds { result.size == rows.size }
+  claim if succeeds {
+    every measure, place in columns.places {
+      every stop, row in rows {
+        if place < row.size and not row[place].is_empty() {
+          read_count(row[place]) is some(count) and measure.in_entry(result[stop]) == count
+        }
+      }
+    }
+  }
+
+  var entries = List.filled(rows.size, Entry {})
+  for measure, place in columns.places {
+    for stop, row in rows {
+      cell = row.get(place) else continue
+      if cell.is_empty() { continue }
+      count = read_count(cell) else fail Unreadable {
+        reason: "“{cell}”, under “{header[place]}” at {row[0]}, isn't a whole number from 0 to {max_count}.",
+      }
+
+      measure.write(edit entries[stop], count)
+    }
+  }
+
+  entries
 }
 
 fn read_is_served(columns: TripColumns, row: [Text]) -> Bool {

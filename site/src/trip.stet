@@ -54,8 +54,9 @@ pub fn Trip.last_stop(self) -> Size {
 
 // A tram runs over every stretch from its first stop to its last. Stretch n leaves stop n.
 pub fn Trip.runs_over(self, stretch: Size) -> Bool {
-  claim result == ((any stop, entry in @entries { entry.is_served and stop <= stretch })
-    and (any stop, entry in @entries { entry.is_served and stop > stretch }))
+  claim result
+    == ((any stop, entry in @entries { entry.is_served and stop <= stretch })
+      and (any stop, entry in @entries { entry.is_served and stop > stretch }))
 
   @first_stop() <= stretch < @last_stop()
 }
@@ -64,7 +65,9 @@ pub fn Trip.serves_every_stop(self) -> Bool { @entries.all(entry => entry.is_ser
 
 pub fn Trip.takes_head_count(self, stop: Size) -> Bool {
   require stop < @entries.size
-  claim result == (@entries[stop].is_served and (any later in stop + 1..@entries.size { @entries[later].is_served }))
+  claim result
+    == (@entries[stop].is_served
+      and (any later in stop + 1..@entries.size { @entries[later].is_served }))
 
   @entries[stop].is_served and stop != @last_stop()
 }

@@ -31,8 +31,7 @@ pub fn explain(problem: Problem) -> Text {
 pub fn refused_stops(sheet: Sheet, trip: Size, flaw: Flaw) -> Text {
   reason = match flaw {
     :too_few_stops => "It needs two stops, so it has to start before it ends."
-    :head_count_at_end(stop) =>
-      "It has a head count at {sheet.stop_name(stop)}, which would be its last stop. Clear that first."
+    :head_count_at_end(stop) => "It has a head count at {sheet.stop_name(stop)}, which would be its last stop. Clear that first."
     :head_count_unserved(stop) =>
       "It has a head count at {sheet.stop_name(stop)}, which it wouldn't serve. Clear that first."
   }
