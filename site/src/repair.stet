@@ -7,7 +7,7 @@ import ./balance {
 import ./measure { Measure }
 import ./sheet { max_stops }
 import ./spread { spread }
-import ./trip { Call, Count, Trip, aboard, is_balanced, is_possible_at, max_count }
+import ./trip { Call, Count, Trip, aboard, is_balanced, max_count }
 
 // No repair has a load beyond this, which is what keeps the later sums from overflowing.
 pub const max_load = 4 * max_count * max_stops
@@ -146,10 +146,7 @@ pub proof fn is_empty_beyond_its_ends(repair: Repair, stop: Int) {
     aboard(calls, stop) == 0
   }
 
-  if stop > 0 {
-    is_empty_beyond_its_ends(repair, stop - 1)
-    prove is_possible_at(trip, calls, stop - 1)
-  }
+  if stop > 0 { is_empty_beyond_its_ends(repair, stop - 1) }
 }
 
 // The brief's rules, in its own terms.

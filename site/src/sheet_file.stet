@@ -235,14 +235,12 @@ fn trip_columns(header: [Text]) -> List<TripColumns> {
       continue
     }
 
-    spec before = trips
     if name_before(heading, not_served) is some(name) {
       is_same_trip = trips.last() is some(last)
         and last.name.equals_no_case_ascii(name)
         and last.not_served is none
       if not is_same_trip { trips.push(TripColumns { name }) }
       trips[trips.size - 1].not_served = place
-      proof still_accounted_for(header, place, before, trips)
       continue
     }
 
@@ -253,28 +251,9 @@ fn trip_columns(header: [Text]) -> List<TripColumns> {
     is_same_trip = trips.last() is some(last) and last.name == name and not last.places.has(measure)
     if not is_same_trip { trips.push(TripColumns { name }) }
     trips[trips.size - 1].places[measure] = place
-    proof still_accounted_for(header, place, before, trips)
   }
 
   trips
-}
-
-// Adding a trip, or a column to a trip, loses none of the columns that were placed before.
-proof fn still_accounted_for(
-  header: [Text],
-  end: Int,
-  before: [TripColumns],
-  after: [TripColumns],
-) {
-  require end <= header.size and before.size <= after.size
-  require every place in 1..end { is_accounted_for(header[place], place, before) }
-  require every at, was in before {
-    after[at].name == was.name
-      and (was.not_served is none or after[at].not_served == was.not_served)
-      and (every measure, place in was.places { after[at].places.get(measure) == place })
-  }
-
-  claim every place in 1..end { is_accounted_for(header[place], place, after) }
 }
 
 fn read_heading(heading: Str) -> (Text, Measure)? {
