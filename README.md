@@ -17,7 +17,7 @@ out like [the example](site/src/example.csv).
 
 1. Type each trip's counts under On and Off, or paste them from a spreadsheet. Under Heads, put any
    exact count of those aboard as the tram left the stop.
-2. A load that can't be true turns red as you type. The proposed corrections are in blue, beside
+2. A load or a count that can't be true turns red as you type. The proposed corrections are in blue, beside
    your counts, and the panel by the grid explains them for the trip that you're in.
 3. Further down are the journeys, the crowding, and a slider that shortens the route, for all the
    trips or for one. **Download** saves the counts with their corrections, or the journeys.
@@ -83,15 +83,19 @@ These hold for every sheet, of up to 60 stops and 60 trips. The files are in sit
   (repair.stet, choice.stet. Why a rounding always exists is in demand.stet, and why the search
   finds it is in proofs/rounding.stet.)
 - **Corrected loads never go negative,** even between the exits and the boardings at one stop.
-  **Every head count is met, and each complete trip ends empty.** (repair.stet)
+  **Every head count is met, and each complete trip ends empty** at its own last stop. (repair.stet)
+- **In the corrected counts, nobody gets on or off a trip at a stop that it doesn't serve,** and
+  nobody is given a journey unless one of the chosen trams serves both its stops. (repair.stet,
+  choice.stet)
 - **No whole-number repair changes fewer riders** than the one that's proposed, and counts that
   balance are left alone. The proof measures repairs by a rule of its own, and not by the code's.
   The list of corrections has just the counts that change, and adds up to the repair's size.
   (balance.stet, repair.stet)
-- A problem is found in a trip if, and only if, its counts can't be true. (problems.stet)
+- A problem is found in a trip if, and only if, its counts can't be true. A count at a stop that
+  isn't served is a problem unless it's 0, and is no part of the counted load. (problems.stet)
 - **Stopping at a trip's last count hides nothing.** No count is corrected further on, and if the
-  counts can't be true, there's a problem at or before that stop. (trip.stet, repair.stet,
-  problems.stet)
+  counts can't be true, there's a problem with a count or with one of the loads that are shown.
+  (trip.stet, repair.stet, problems.stet)
 - The estimates are drawn from just the complete trips that aren't left out, or from the one of them
   that's chosen. Each is used once, with its own repair. (choice.stet)
 - **The list behind both notices has exactly the doubtful trips among those,** once each and in the
@@ -102,23 +106,31 @@ These hold for every sheet, of up to 60 stops and 60 trips. The files are in sit
 - **Each estimate is less than one rider from its exact figure,** however many trips are chosen, so
   an exact figure of 0 shows 0. **Nobody is given a journey that was impossible on every chosen
   trip.** (journeys.stet, choice.stet, exact.stet)
-- No stretch has more riders than the one that's called the most crowded, and no tram more than the
-  fullest. (crowding.stet)
+- Each stretch's riders and trams are those of the chosen trips, and nobody rides where no tram runs.
+  **No stretch has more riders per tram than the one that's called the most crowded,** and every
+  earlier one with a tram has fewer. Its figure is right to the nearest tenth. No tram has more
+  riders than the fullest. (crowding.stet)
 - The stranded riders are just those whose estimated journey has an end outside the route. Each is
   counted once, as unable to get on, get off or do either, by which of their stops close.
   (shortening.stet)
 - **The original counts are unchanged.** A repair holds its trip just as it was counted. Writing one
   count changes no other, and nor does adding a stop or a trip, renaming one, or leaving a trip out.
-  Removing a trip or a stop only takes its own counts, and for the last stop, the head counts on the
-  way to it. Adding or removing a stop doesn't change which trips are left out. (repair.stet,
+  Removing a trip or a stop only takes its own counts, and for a trip's last stop, the head count at
+  its new last. Adding or removing a stop doesn't change which trips are left out. (repair.stet,
   sheet.stet)
+- **Choosing a trip's stops changes no count, and no other trip.** A choice is accepted if, and only
+  if, it starts before it ends and leaves no head count at its last stop or at one that isn't
+  served. Otherwise nothing changes. (service.stet, sheet.stet)
+- A trip serves a new stop if, and only if, it serves each stop next to it. The trips that stop a
+  removal are just those that would be left with fewer than two. (sheet.stet)
 - A pasted block is accepted if, and only if, it fits the grid and has only counts and blanks, with
-  no head count at the last stop. It then sets the counts under it, and changes nothing else.
-  (grid_moves.stet)
+  no head count at a trip's last stop or at one that it doesn't serve. It then sets the counts under
+  it, and changes nothing else. (grid_moves.stet)
 - If a file opens, its stops are just the rows that were found under its headings, less a last row
   of totals. **No count in a stop's row is dropped or changed:** each is at that stop, in a trip with
-  its heading's name. Only the "(corrected)", "left out" and "Room on a tram" columns aren't read as
-  counts. (sheet_file.stet)
+  its heading's name. Only the "(corrected)", "left out", "not served" and "Room on a tram" columns
+  aren't read as counts. Whatever is under "not served" is a "yes", at a stop that a trip of that
+  name then doesn't serve. (sheet_file.stet)
 
 The proofs stop at these functions' answers, and none covers what's drawn or written to a file. They
 rely on what Stet says of its own libraries, such as its sort and its paste, and of how a page's
@@ -134,12 +146,15 @@ whenever its calculation returns.
 - That the search for a rounding fits on the stack. It makes at most two nested calls for each stop.
 - Splitting a file or the clipboard's text into cells, dropping a file's empty rows, and reading a
   heading or a count from text, which the proofs about files and pasting take as given.
-- That a file's blanks stay blank, and that two trips with the same name each keep their own counts.
+- That a file's blanks stay blank, and that two trips with the same name each keep their own counts
+  and stops.
+- That a refusal names the right stop or trip, and that a download has the "not served" columns that
+  it needs and no others.
 - That a file which should open does, and as the same sheet with or without a row of totals and empty
   columns. sheet_file.tests adds those to generated files.
 - All that the page shows and does: that **the original counts stay visible**, that each figure and
   drawing comes from the right data, and the keys, Undo, saving and files. session.tests makes
-  random edits, and checks the brief's rules on the numbers that the page then shows, and
+  random edits and choices of stops, and checks the rules on the numbers that the page then shows.
   doubtful.tests does the same for the "Doubtful" marks and notices. gestures.tests checks that keys
   and the mouse change only what they're meant to, and workbook.tests that no tab saves over
   another's work. That the sheet outlasts a crash of the browser was only tried by hand.
@@ -170,17 +185,21 @@ stranded by cutting both ends can be a few riders from it. Cutting one end stran
 - After a file's first column, one with no heading and nothing in any stop's row is skipped. If a
   stop's row has something under no heading, the file is refused, and the message gives the column's
   number, counting from 1.
+- A trip has at most one "not served" column, anywhere beside its other columns.
 - A download has a column such as "07:10 left out" for each trip that's left out, and "Room on a
   tram" unless that's 150.
 
 ## Stet's parts
 
 The page uses the look, icons, dialog, menus, toasts, tooltips, shortcuts, range_slider, uploads,
-extra/undo, and extra/data_table for the table of cuts. It leaves these:
+extra/undo, combobox's MultiSelect for the skipped stops, and extra/data_table for the table of cuts.
+It leaves these:
 
 - **extra/data_table/grid,** for the counts. It only edits fields that a row's type declares, and
   trips are columns that come and go. The grid here is built on its `cells` and `clipboard_text`.
-- **extra/data_table,** for the journeys and the trips' loads. The first is a triangle with totals
-  on two sides, and the second has to line up with the map. Neither should be sorted.
+- **extra/data_table,** for the journeys, and for the trams and their loads. The first is a triangle
+  with totals on two sides, and the others have to line up with the map. None should be sorted.
+- **range_slider,** for a trip's first and last stop. It picks numbers and not names, and a drag
+  would save, or be refused at, each stop on its way.
 - **extra/sortable,** for the stops. Moving one would change what the head counts around it mean.
 - **tabs,** since the counts should stay on the page with their results.
