@@ -72,7 +72,26 @@ counts, added over those trips. Only that total is rounded, up or down, so that 
 adds up. So **the table for all trips needn't be the sum of the single trips' tables.**
 
 The same counts always give the same journeys. The table, the arcs, the most common journey, the
-stranded riders and the download all use those numbers.
+stranded riders and the download all use those numbers, or their sums where stops are joined.
+
+## Places
+
+In the Journeys panel, press the link between two stops to **join** them, and press it again to
+separate them. Joined stops make one *place*, named after its first and last stops, such as "B–D".
+A stop that isn't joined is a place by itself. There can be several joined places, but a join that
+would leave fewer than two places is refused with a message.
+
+- The panel's table, its arcs and its most common journey go by places, and so does the journeys
+  download. A place's riders can be followed as a stop's can.
+- A place's figures are those of its stops added together. Nothing is estimated or rounded again.
+- **Riders between two stops of one place still count.** They're in the table where the place's row
+  meets its column, in a ring among the arcs, and in a row of the download such as `B–D,B–D,7`. If
+  theirs is the most common journey, it's "within B–D".
+- Joining changes nothing in the grid, the findings, the crowding, the shorter route or the counts
+  download.
+- Like the shorter route, it's only a way of looking. It isn't saved, and isn't a step to undo. Joins
+  stay while counts are edited, a stop is renamed or "Estimates from" is changed. They're all cleared
+  by a reload, by opening or starting a sheet, and when a stop is added or removed.
 
 ## What's proved
 
@@ -171,6 +190,8 @@ stranded by cutting both ends can be a few riders from it. Cutting one end stran
 - The grid's totals add up what was typed, even at stops that aren't served.
 - A blank means "not counted". It's read as 0, and is the first place to get a missing rider.
 - The counted load goes on from a head count, so each slip lights up on its own side of it.
+- Undo, Redo or another tab clears the joins if it changes the number of stops, and not otherwise.
+- A stop that's being followed and is then joined is followed as its whole place.
 - A stranded rider isn't assumed to walk to another stop.
 - A count is at most 999, and a sheet has at most 60 stops and 60 trips. At that size a keystroke
   takes about half a second, against about a tenth for 25 stops and 30 trips. If every trip is also
