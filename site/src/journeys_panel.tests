@@ -21,7 +21,7 @@ test "the journeys add up to the corrected boardings and exits" {
 
 test "each arc joins its two stops, and is as thick as it has riders" {
   tab = open_sheet(["6/- 0/2 0/0 -/4"])
-  expect tab.count(css("#journeys path")) == 2
+  expect tab.count(css("#journeys figure path")) == 2
   expect tab.attribute(css(`#journeys path[d="M 0 3 A 0.5 1 0 0 1 1 3"]`), "stroke-width") == "7.0"
   expect tab.attribute(css(`#journeys path[d="M 0 3 A 1.5 3 0 0 1 3 3"]`), "stroke-width") == "14.0"
 }

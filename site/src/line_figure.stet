@@ -1,12 +1,11 @@
 // A drawing that stands on a map of the line. Its width is shared equally among the stops, and each
 // stop is at the left edge of its share, so the share is also the stretch that leaves it.
 import ./shortening { Route }
-import ./workbook
 
 // The stops outside `route` are drawn as closed. Each share has room for a number as long as
-// `largest`, even if the drawing then has to be scrolled.
-pub view LineFigure(children: view(), route: Route? = none, largest: Int = 0, ...figure) {
-  stops = workbook.sheet.stops.size
+// `largest`, even if the drawing then has to be scrolled. `names` has each stop's name.
+pub view LineFigure(children: view(), names: [Text], route: Route? = none, largest: Int = 0, ...figure) {
+  stops = names.size
   share = max(1.6, 0.5 + 0.5 * F64(largest.with_commas().size))
   <figure class="line-figure" ...>
     <div style.min-width="{F64(stops) * share}rem">
@@ -17,7 +16,7 @@ pub view LineFigure(children: view(), route: Route? = none, largest: Int = 0, ..
             class.closed={route is some(open) and not open.has(stop)}
             class.cut={route is some(open) and not (open.has(stop) and open.has(stop + 1))}
           >
-            <span>{workbook.sheet.stop_name(stop)}</span>
+            <span>{names[stop]}</span>
           </li>
         }
       </ol>

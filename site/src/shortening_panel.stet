@@ -36,6 +36,7 @@ pub view ShorteningPanel() {
       <div class="stack">
         <Outcome/>
         <LineFigure
+          names={workbook.stop_names}
           route={@route}
           role="img"
           aria-label="The journeys as arcs, with the stranded ones in red"

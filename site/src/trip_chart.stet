@@ -5,6 +5,7 @@ import ./problems { counted_load, problem_at }
 import ./repair { Repair }
 import ./shortening { Route }
 import ./trip { leaving }
+import ./workbook
 
 pub view TripChart(repair: Repair) {
   stops = repair.trip.stops_counted()
@@ -14,6 +15,7 @@ pub view TripChart(repair: Repair) {
 
   <div class="stack">
     <LineFigure
+      names={workbook.stop_names}
       route={Route { first: repair.trip.first_stop(), last: repair.trip.last_stop() }}
       largest={crowding.peak(repair.calls).load}
       role="img"

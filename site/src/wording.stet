@@ -1,5 +1,6 @@
 // How the page puts its findings into words.
 import ./crowding { Traffic }
+import ./joins { Place }
 import ./problems { Problem }
 import ./repair { Repair }
 import ./sheet { Sheet }
@@ -52,6 +53,11 @@ pub fn doubtful_trips(count: Int) -> Text {
 
 pub fn between(sheet: Sheet, from: Size, to: Size) -> Text {
   "{sheet.stop_name(from)} → {sheet.stop_name(to)}"
+}
+
+pub fn place(sheet: Sheet, stops: Place) -> Text {
+  first = sheet.stop_name(stops.first)
+  if stops.is_joined() { "{first}–{sheet.stop_name(stops.last)}" } else { first }
 }
 
 pub fn stretch(sheet: Sheet, from: Size) -> Text { between(sheet, from, from + 1) }
