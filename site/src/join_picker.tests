@@ -84,6 +84,19 @@ test "riders within a place are in the table, even at either end of the line" {
   expect lead(tab) == "The most common journey from C–D is within C–D, with 5 of 5 riders."
 }
 
+test "riders within a place are a ring above it, as thick as it has riders" {
+  tab = open_sheet([short_rides])
+  expect tab.count(css("#journeys circle")) == 0
+  for step in ["Join A to B", "Join C to D", "Follow riders from C–D"] { tab.click(step) }
+  expect tab.count(css("#journeys figure path")) == 1
+  expect tab.attribute(css("#journeys circle:not(.marked)"), "stroke-width") == "6.2"
+  expect tab.attribute(css("#journeys circle.marked"), "stroke-width") == "7.8"
+  stops = tab.bounding_boxes(css("#journeys .line-map li"))
+  for at, ring in tab.bounding_boxes(css("#journeys circle")) {
+    expect (ring.x + ring.width / 2.0 - stops[at].x).abs() < 1.0
+  }
+}
+
 test "each number is under the place that its riders went to" {
   (join, cells) = each(
     ("Join A to B", [0, 1, 2, 2].list()),

@@ -18,3 +18,8 @@ button:hover, .picked button { text-decoration: underline }
 
 .nobody { color: var(--muted-foreground) }
 .sum { font-weight: 700 }
+
+/* Room for names that are twice as long, and for a ring at the first place. */
+.has-joins { --map-name: 9.5rem; --map-height: 8rem; --map-start: 1.6rem; --map-end: 4rem }
+.has-joins thead span { max-height: 11rem }
+.has-joins button { max-width: min(13rem, 45vw) }

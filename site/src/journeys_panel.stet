@@ -29,7 +29,7 @@ pub view JourneysPanel() {
       </p>
     </header>
     <JoinPicker/>
-    <div class="halves">
+    <div class="halves" class.has-joins={places.joins.to_next.has(true)}>
       <div class="stack" class.picking={@shown is not none}>
         <p class="lead journey-lead"><Busiest origin={@shown}/></p>
         <LineFigure
@@ -43,7 +43,12 @@ pub view JourneysPanel() {
             is_marked={ride => ride.from == @shown}
           />
         </LineFigure>
-        <p class="hint">"Pick a place in the table to follow the riders who board there."</p>
+        <p class="hint">
+          "Pick a place in the table to follow the riders who board there."
+          if places.rides.any(ride => ride.from == ride.to) {
+            " A ring shows those who get on and off within one place."
+          }
+        </p>
       </div>
       <Matrix origin={@shown} on.pick={follow(value)}/>
     </div>
