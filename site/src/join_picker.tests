@@ -26,6 +26,13 @@ fn journeys(tab: BrowserTab) -> Text {
 
 fn lead(tab: BrowserTab) -> Text { tab.texts(css(".journey-lead")).join("") }
 
+fn download(tab: BrowserTab, item: Str) -> List<Text> {
+  tab.click("Download")
+  tab.click(item)
+  files = tab.downloads()
+  files[files.size - 1].text().lines().map(line => "{line}")
+}
+
 fn mapped(tab: BrowserTab) -> Text { tab.texts(css("#journeys .line-map span")).join(" ") }
 
 test "the table, the most common journey and the riders to follow go by places" {
@@ -55,6 +62,7 @@ test "there can be several joined places, and each is separated by itself" {
   tab = open_sheet([first_case])
   for step in ["Join B to C", "Join D to E"] { tab.click(step) }
   expect journeys(tab) == "A → B–C 4, A → D–E 8, B–C → D–E 12"
+  expect download(tab, "Estimated journeys")[1..] == ["A,B–C,4", "A,D–E,8", "B–C,D–E,12"]
   tab.click("Separate B from C")
   expect journeys(tab) == "A → B 4, A → D–E 8, B → D–E 8, C → D–E 4"
 }
@@ -74,12 +82,13 @@ test "a join that would leave one place is refused, with a message" {
   expect mapped(tab) == "A–B C–D" and tab.is_visible("Join B to C")
 }
 
-test "riders within a place are in the table, even at either end of the line" {
+test "riders within a place are in the table and the download, even at either end of the line" {
   tab = open_sheet([short_rides])
   for step in ["Join A to B", "Join C to D"] { tab.click(step) }
   expect journeys(tab) == "A–B → A–B 4, A–B → C–D 9, C–D → C–D 5"
   expect tab.texts(css(".matrix tbody .sum")) == ["13", "5"]
   expect tab.texts(css(".matrix tfoot .sum")) == ["4", "14", "18"]
+  expect download(tab, "Estimated journeys")[1..] == ["A–B,A–B,4", "A–B,C–D,9", "C–D,C–D,5"]
   tab.click("Follow riders from C–D")
   expect lead(tab) == "The most common journey from C–D is within C–D, with 5 of 5 riders."
 }

@@ -7,6 +7,7 @@ import widgets/toasts
 import ./estimates
 import ./example { example }
 import ./new_sheet_dialog { NewSheetDialog }
+import ./places
 import ./sheet { Sheet }
 import ./sheet_file
 import ./workbook
@@ -97,7 +98,7 @@ fn offer(sheet: Sheet) -> Bool {
 
 fn download_journeys() {
   trips = estimates.only.map(trip => " {workbook.sheet.trip_name(trip)}") else ""
-  download("{trips} journeys", sheet_file.write_journeys(workbook.sheet, estimates.pooled))
+  download("{trips} journeys", sheet_file.write_journeys(workbook.sheet, places.journeys))
 }
 
 fn download(suffix: Str, text: Str) {

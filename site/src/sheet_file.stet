@@ -1,11 +1,12 @@
 // A sheet as a CSV file. It's laid out like the grid, with a row for each stop, and with columns
 // such as "07:05 on", "07:05 off" and "07:05 head count" for each trip.
 import csv
-import ./journeys { Journeys }
 import ./measure { Measure }
+import ./place_journeys { PlaceJourneys }
 import ./repair { repair }
 import ./sheet { Capacity, Sheet, max_stops, max_trips, usual_capacity }
 import ./trip { Entry, Trip, flaw_in, leaving, max_count, read_count }
+import ./wording
 
 // The columns that end with this are skipped on reading, so corrections never come back as counts.
 const corrected = "(corrected)"
@@ -71,11 +72,12 @@ pub fn write_counts(sheet: Sheet) -> Text {
   file.take_text()
 }
 
-pub fn write_journeys(sheet: Sheet, journeys: Journeys) -> Text {
+pub fn write_journeys(sheet: Sheet, journeys: PlaceJourneys) -> Text {
+  names = journeys.places.map(place => wording.place(sheet, place))
   var file = csv.Writer.for_people(',')
   file.write_row(["From", "To", "Estimated riders"])
   for journey in journeys.list().sorted_by(journey => journey.from) {
-    file.write_row([sheet.stop_name(journey.from), sheet.stop_name(journey.to), "{journey.riders}"])
+    file.write_row([names[journey.from], names[journey.to], "{journey.riders}"])
   }
 
   file.take_text()

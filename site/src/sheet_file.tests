@@ -1,5 +1,6 @@
 import csv
 import ./helpers { Drawn, Few, SomePassed, sheet_of, trip_from, trip_of, with_passed }
+import ./joins { Joins }
 import ./journeys { pool }
 import ./sheet { Capacity }
 
@@ -30,7 +31,7 @@ test "a trip that's left out and a tram's own room each get a column" {
 
 test "the journeys are listed by where they start" {
   sheet = sheet_of(["10/- 3/4 5/3 -/11"])
-  expect write_journeys(sheet, pool(sheet.trips.map(repair), 4)).lines()
+  expect write_journeys(sheet, PlaceJourneys(pool(sheet.trips.map(repair), 4), Joins(4))).lines()
     == ["From,To,Estimated riders", "A,B,4", "A,C,2", "A,D,4", "B,C,1", "B,D,2", "C,D,5"]
 }
 
