@@ -1,5 +1,5 @@
 import test_tabs { BrowserTab, css }
-import ./page_helpers { open_sheet }
+import ./page_helpers { download, mapped, open_sheet, table_of_places }
 
 with test_tabs
 
@@ -8,38 +8,13 @@ const first_case = "12/0 8/4 4/0 0/15 0/5"
 // By stops, its journeys are AB 4, AC 2, AD 4, BC 1, BD 2 and CD 5.
 const short_rides = "10/- 3/4 5/3 -/11"
 
-// The table's cells that aren't 0. Each row ends at the last column, wherever it starts.
-fn journeys(tab: BrowserTab) -> Text {
-  columns = tab.texts(css(".matrix thead th:not(:last-child)"))
-  var found = List<Text>()
-  for row, from in tab.texts(css(".matrix tbody th")) {
-    cells = tab.texts(css(".matrix tbody tr:nth-child({row + 1}) .heat"))
-    for at, riders in cells {
-      if riders != "0" {
-        found.push("{from} → {columns[columns.size - cells.size + at]} {riders}")
-      }
-    }
-  }
-
-  found.join(", ")
-}
-
 fn lead(tab: BrowserTab) -> Text { tab.texts(css(".journey-lead")).join("") }
-
-fn download(tab: BrowserTab, item: Str) -> List<Text> {
-  tab.click("Download")
-  tab.click(item)
-  files = tab.downloads()
-  files[files.size - 1].text().lines().map(line => "{line}")
-}
-
-fn mapped(tab: BrowserTab) -> Text { tab.texts(css("#journeys .line-map span")).join(" ") }
 
 test "the table, the most common journey and the riders to follow go by places" {
   tab = open_sheet([first_case])
-  expect journeys(tab) == "A → B 4, A → D 6, A → E 2, B → D 6, B → E 2, C → D 3, C → E 1"
+  expect table_of_places(tab) == "A → B 4, A → D 6, A → E 2, B → D 6, B → E 2, C → D 3, C → E 1"
   tab.click("Join B to C")
-  expect journeys(tab) == "A → B–C 4, A → D 6, A → E 2, B–C → D 9, B–C → E 3"
+  expect table_of_places(tab) == "A → B–C 4, A → D 6, A → E 2, B–C → D 9, B–C → E 3"
   expect tab.texts(css(".matrix tbody .sum")) == ["12", "12", "0"]
   expect tab.texts(css(".matrix tfoot .sum")) == ["4", "15", "5", "24"]
   expect lead(tab) == "The most common journey is B–C → D, with 9 of 24 riders."
@@ -61,18 +36,18 @@ test "the arcs and their map go by places" {
 test "there can be several joined places, and each is separated by itself" {
   tab = open_sheet([first_case])
   for step in ["Join B to C", "Join D to E"] { tab.click(step) }
-  expect journeys(tab) == "A → B–C 4, A → D–E 8, B–C → D–E 12"
+  expect table_of_places(tab) == "A → B–C 4, A → D–E 8, B–C → D–E 12"
   expect download(tab, "Estimated journeys")[1..] == ["A,B–C,4", "A,D–E,8", "B–C,D–E,12"]
   tab.click("Separate B from C")
-  expect journeys(tab) == "A → B 4, A → D–E 8, B → D–E 8, C → D–E 4"
+  expect table_of_places(tab) == "A → B 4, A → D–E 8, B → D–E 8, C → D–E 4"
 }
 
 test "a place of three stops is named after its first and last" {
   tab = open_sheet(["6/0 3/0 3/0 0/8 0/4"])
   for step in ["Join A to B", "Join B to C"] { tab.click(step) }
-  expect journeys(tab) == "A–C → D 8, A–C → E 4"
+  expect table_of_places(tab) == "A–C → D 8, A–C → E 4"
   tab.click("Separate A from B")
-  expect journeys(tab) == "A → D 4, A → E 2, B–C → D 4, B–C → E 2"
+  expect table_of_places(tab) == "A → D 4, A → E 2, B–C → D 4, B–C → E 2"
 }
 
 test "a join that would leave one place is refused, with a message" {
@@ -85,7 +60,7 @@ test "a join that would leave one place is refused, with a message" {
 test "riders within a place are in the table and the download, even at either end of the line" {
   tab = open_sheet([short_rides])
   for step in ["Join A to B", "Join C to D"] { tab.click(step) }
-  expect journeys(tab) == "A–B → A–B 4, A–B → C–D 9, C–D → C–D 5"
+  expect table_of_places(tab) == "A–B → A–B 4, A–B → C–D 9, C–D → C–D 5"
   expect tab.texts(css(".matrix tbody .sum")) == ["13", "5"]
   expect tab.texts(css(".matrix tfoot .sum")) == ["4", "14", "18"]
   expect download(tab, "Estimated journeys")[1..] == ["A–B,A–B,4", "A–B,C–D,9", "C–D,C–D,5"]

@@ -1,5 +1,5 @@
 import json
-import test_tabs { BrowserTab, css, open_blank_tab }
+import test_tabs { BrowserTab, css, open_blank_tab, wait }
 import ./helpers { sheet_of }
 
 // Opens the page on a sheet with stops A, B and so on, and trips T1, T2 and so on. It goes where
@@ -31,3 +31,31 @@ pub fn journeys(tab: BrowserTab) -> List<Text> {
 
   found
 }
+
+// The journeys that aren't 0, as in "A → B–C 4". Each row ends at the last column, wherever it starts.
+pub fn table_of_places(tab: BrowserTab) -> Text {
+  columns = tab.texts(css(".matrix thead th:not(:last-child)"))
+  var found = List<Text>()
+  for row, from in tab.texts(css(".matrix tbody th")) {
+    cells = tab.texts(css(".matrix tbody tr:nth-child({row + 1}) .heat"))
+    for at, riders in cells {
+      if riders != "0" {
+        found.push("{from} → {columns[columns.size - cells.size + at]} {riders}")
+      }
+    }
+  }
+
+  found.join(", ")
+}
+
+// Chromium holds back a burst of more than ten downloads, so this pauses after each.
+pub fn download(tab: BrowserTab, item: Str) -> List<Text> {
+  earlier = tab.downloads().size
+  tab.click("Download")
+  tab.click(item)
+  wait(250ms)
+  files = tab.downloads()
+  files[earlier].text().lines().map(line => "{line}")
+}
+
+pub fn mapped(tab: BrowserTab) -> Text { tab.texts(css("#journeys .line-map span")).join(" ") }
