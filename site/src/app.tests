@@ -56,6 +56,7 @@ test "the help opens and closes" {
   tab = open_tab("/")
   tab.click("Help")
   expect tab.is_visible("Typing counts") and tab.is_visible("Trips that serve part of the line")
+  expect tab.has_text(css("dialog"), "To see neighboring stops as one place")
   tab.click("Close")
   expect not tab.is_visible("Typing counts")
 }

@@ -29,6 +29,9 @@ pub view HelpDialog(on.close) {
     <p>
       "At each stop, those who get off are drawn from those aboard, in proportion to where they boarded. The totals match the corrected counts exactly, but any one pair of stops is only an estimate."
     </p>
+    <p>
+      "To see neighboring stops as one place, such as “B–D”, press the link between them in the Journeys panel, and press it again to separate them. Their figures are added together, there and in the journeys download, and those who ride within a place still count. Joins aren't saved, and are cleared when a stop is added or removed."
+    </p>
     <h3>"Crowding"</h3>
     <p>
       "A tram runs over every stretch from its first stop to its last. The most crowded stretch has the most riders per tram, so its bar needn't be the tallest. A dash marks a stretch that a tram doesn't run over."

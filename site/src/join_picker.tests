@@ -1,4 +1,4 @@
-import test_tabs { BrowserTab, css }
+import test_tabs { BrowserTab, css, open_blank_tab }
 import ./page_helpers { download, mapped, open_sheet, table_of_places }
 
 with test_tabs
@@ -100,4 +100,33 @@ test "the riders who are followed stay the same as other stops are joined" {
   expect lead(tab) == "The most common journey from C is C → D, with 3 of 4 riders."
   tab.click("Join B to C")
   expect lead(tab) == "The most common journey from A–C is A–C → D, with 15 of 24 riders."
+}
+
+test "stops are joined and separated by keyboard alone, and the focus stays put" {
+  tab = open_sheet([first_case])
+  tab.focus("Trips to estimate from")
+  for key in ["tab", "tab", "enter", "tab", "space"] { tab.press(key) }
+  expect mapped(tab) == "A B–D E" and tab.is_focused("Separate C from D")
+  for key in ["shift+tab", "space"] { tab.press(key) }
+  expect mapped(tab) == "A B C–D E" and tab.is_focused("Join B to C")
+}
+
+test "stops are joined by touch on a phone, and a long name doesn't widen the page" {
+  tab = open_blank_tab()
+  tab.add_touch_screen()
+  tab.resize(360, 740)
+  tab.visit("/")
+  long_name = "Unbroken".repeat(12)
+  tab.click("Edit stops")
+  tab.type("Name of stop 2", long_name)
+  tab.click("Done")
+  tab.tap("Join Heron Park to {long_name}")
+  expect mapped(tab).starts_with("Heron Park–{long_name} Orchard Row")
+  expect not tab.overflows_horizontally(css("html"))
+  for box in tab.bounding_boxes(css(".joins button")) {
+    expect box.width >= 32.0 and box.height >= 32.0
+  }
+
+  tab.tap("Separate Heron Park from {long_name}")
+  expect mapped(tab).starts_with("Heron Park {long_name} Orchard Row")
 }
