@@ -21,7 +21,10 @@ pub view CrowdingPanel() {
     </header>
     <Summary/>
     // A share such as 105% is about as wide as 1,000.
-    <LineFigure names={workbook.stop_names} largest={max(@most_riders, if @shows_shares { 1000 } else { 0 })}>
+    <LineFigure
+      names={workbook.stop_names}
+      largest={max(@most_riders, if @shows_shares { 1000 } else { 0 })}
+    >
       <TotalLoads/>
       <TramCounts/>
       <TripLoads shows_shares={@shows_shares}/>

@@ -53,11 +53,19 @@ pub fn Joins.separate(edit self, stop: Size) {
 
 pub fn Joins.places(self) -> List<Place> {
   claim result.size >= 2 and cover(result, @to_next.size + 1)
+  claim every later, place in result {
+    every earlier in 0..later { result[earlier].last < place.first }
+  }
 
   // Two neighbors are in the same place if, and only if, they're joined.
   claim every place in result {
     (every stop in place.first..place.last { @to_next[stop] })
       and (place.last == @to_next.size or not @to_next[place.last])
+  }
+
+  claim if not @to_next.has(true) {
+    result.size == @to_next.size + 1
+      and (every stop, place in result { place.first == stop and place.last == stop })
   }
 
   var places = List<Place>(), first: Size = 0

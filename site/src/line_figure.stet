@@ -4,7 +4,13 @@ import ./shortening { Route }
 
 // The stops outside `route` are drawn as closed. Each share has room for a number as long as
 // `largest`, even if the drawing then has to be scrolled. `names` has each stop's name.
-pub view LineFigure(children: view(), names: [Text], route: Route? = none, largest: Int = 0, ...figure) {
+pub view LineFigure(
+  children: view(),
+  names: [Text],
+  route: Route? = none,
+  largest: Int = 0,
+  ...figure,
+) {
   stops = names.size
   share = max(1.6, 0.5 + 0.5 * F64(largest.with_commas().size))
   <figure class="line-figure" ...>

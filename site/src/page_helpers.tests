@@ -32,7 +32,8 @@ pub fn journeys(tab: BrowserTab) -> List<Text> {
   found
 }
 
-// The journeys that aren't 0, as in "A → B–C 4". Each row ends at the last column, wherever it starts.
+// The journeys that aren't 0, as in "A → B–C 4". Each row ends at the last column, wherever it
+// starts.
 pub fn table_of_places(tab: BrowserTab) -> Text {
   columns = tab.texts(css(".matrix thead th:not(:last-child)"))
   var found = List<Text>()
