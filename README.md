@@ -20,7 +20,8 @@ out like [the example](site/src/example.csv).
 2. A load or a count that can't be true turns red as you type. The proposed corrections are in blue, beside
    your counts, and the panel by the grid explains them for the trip that you're in.
 3. Further down are the journeys, the crowding, and a slider that shortens the route, for all the
-   trips or for one. **Download** saves the counts with their corrections, or the journeys.
+   trips or for one. The journeys can show neighboring stops as [one place](#places). **Download**
+   saves the counts with their corrections, or the journeys.
 
 ## Trips that serve part of the line
 
@@ -125,6 +126,12 @@ These hold for every sheet, of up to 60 stops and 60 trips. The files are in sit
 - **Each estimate is less than one rider from its exact figure,** however many trips are chosen, so
   an exact figure of 0 shows 0. **Nobody is given a journey that was impossible on every chosen
   trip.** (journeys.stet, choice.stet, exact.stet)
+- **A place's figures are exactly those of its stops added together, and no rider is lost or counted
+  twice,** however the stops are joined. Its journeys add up to its boardings and exits, and none
+  runs backward. With nothing joined, each figure is the stop's own. (place_journeys.stet)
+- Each stop is in just one place, which it shares with a neighbor if, and only if, they're joined. A
+  join is refused just when it would leave fewer than two places, and then changes nothing. Joining
+  or separating two stops changes no other join. (joins.stet)
 - Each stretch's riders and trams are those of the chosen trips, and nobody rides where no tram runs.
   **No stretch has more riders per tram than the one that's called the most crowded,** and every
   earlier one with a tram has fewer. Its figure is right to the nearest tenth. No tram has more
@@ -153,8 +160,8 @@ These hold for every sheet, of up to 60 stops and 60 trips. The files are in sit
 
 The proofs stop at these functions' answers, and none covers what's drawn or written to a file. They
 rely on what Stet says of its own libraries, such as its sort and its paste, and of how a page's
-values are kept up to date. Apart from the repairs, the journeys and the crowding, a rule holds
-whenever its calculation returns.
+values are kept up to date. Apart from the repairs, the journeys between stops and the crowding, a
+rule holds whenever its calculation returns.
 
 ## What's only tested
 
@@ -169,6 +176,9 @@ whenever its calculation returns.
   and stops.
 - That a refusal names the right stop or trip, and that a download has the "not served" columns that
   it needs and no others.
+- A place's name, the most common journey, when joins stay or are cleared, and that they change
+  nothing outside the journeys. places.tests joins stops at random, and compares the table and the
+  download with plain sums.
 - That a file which should open does, and as the same sheet with or without a row of totals and empty
   columns. sheet_file.tests adds those to generated files.
 - All that the page shows and does: that **the original counts stay visible**, that each figure and
@@ -222,5 +232,7 @@ It leaves these:
   with totals on two sides, and the others have to line up with the map. None should be sorted.
 - **range_slider,** for a trip's first and last stop. It picks numbers and not names, and a drag
   would save, or be refused at, each stop on its way.
+- **combobox's MultiSelect,** for the joins. Its chips would be pairs of stops, and wouldn't show
+  the places that those make along the line.
 - **extra/sortable,** for the stops. Moving one would change what the head counts around it mean.
 - **tabs,** since the counts should stay on the page with their results.
