@@ -96,7 +96,14 @@ would leave fewer than two places is refused with a message.
 
 ## What's proved
 
-These hold for every sheet, of up to 60 stops and 60 trips. The files are in site/src.
+These hold for every sheet, of up to 60 stops and 60 trips, with a blank On or Off read as 0. The
+files are in site/src.
+
+**The proofs are about the calculations and the edits, and not the page around them.** What's drawn,
+saved or downloaded is only tested, as are Undo and which edit a key or a click makes. REVIEWS.md has
+the bugs that have been found there.
+
+### Repairs
 
 - **Every trip gets a repair, and every choice of trips gets its journeys.** Those calculations
   always end, and never overflow or stop with an error, as long as memory and the stack hold out.
@@ -108,24 +115,26 @@ These hold for every sheet, of up to 60 stops and 60 trips. The files are in sit
   nobody is given a journey unless one of the chosen trams serves both its stops. (repair.stet,
   choice.stet)
 - **No whole-number repair changes fewer riders** than the one that's proposed, and counts that
-  balance are left alone. The proof measures repairs by a rule of its own, and not by the code's.
-  The list of corrections has just the counts that change, and adds up to the repair's size.
-  (balance.stet, repair.stet)
+  balance are left alone. The list of corrections has just the counts that change, and adds up to
+  the repair's size. (balance.stet, repair.stet)
 - A problem is found in a trip if, and only if, its counts can't be true. A count at a stop that
   isn't served is a problem unless it's 0, and is no part of the counted load. (problems.stet)
-- **Stopping at a trip's last count hides nothing.** No count is corrected further on, and if the
-  counts can't be true, there's a problem with a count or with one of the loads that are shown.
-  (trip.stet, repair.stet, problems.stet)
+- The grid's loads stop at a trip's last count, and **that hides nothing.** No count further on is
+  corrected. If the counts can't be true, there's a problem with a count or with one of the loads
+  that are shown. (trip.stet, repair.stet, problems.stet)
+
+### Estimates
+
 - The estimates are drawn from just the complete trips that aren't left out, or from the one of them
   that's chosen. Each is used once, with its own repair. (choice.stet)
-- **The list behind both notices has exactly the doubtful trips among those,** once each and in the
-  sheet's order, with the size of each one's repair. A trip is doubtful just as defined above, so one
-  that balances never is. (choice.stet, repair.stet)
+- **Every doubtful trip in the estimates is listed, and no other.** Each is there once, in the
+  sheet's order, with the size of its repair. A trip is doubtful just as defined above, so one that
+  balances never is. (choice.stet, repair.stet)
 - **Journeys only run forward, and add up exactly** to the corrected boardings and exits at every
   stop, for one trip or for several. (journeys.stet)
-- **Each estimate is less than one rider from its exact figure,** however many trips are chosen, so
-  an exact figure of 0 shows 0. **Nobody is given a journey that was impossible on every chosen
-  trip.** (journeys.stet, choice.stet, exact.stet)
+- **The estimate for each pair of stops is less than one rider from its exact figure,** however many
+  trips are chosen, so an exact figure of 0 shows 0. **Nobody is given a journey that was impossible
+  on every chosen trip.** (journeys.stet, choice.stet, exact.stet)
 - **A place's figures are exactly those of its stops added together, and no rider is lost or counted
   twice,** however the stops are joined. Its journeys add up to its boardings and exits, and none
   runs backward. With nothing joined, each figure is the stop's own. (place_journeys.stet)
@@ -133,35 +142,40 @@ These hold for every sheet, of up to 60 stops and 60 trips. The files are in sit
   join is refused just when it would leave fewer than two places, and then changes nothing. Joining
   or separating two stops changes no other join. (joins.stet)
 - Each stretch's riders and trams are those of the chosen trips, and nobody rides where no tram runs.
-  **No stretch has more riders per tram than the one that's called the most crowded,** and every
-  earlier one with a tram has fewer. Its figure is right to the nearest tenth. No tram has more
-  riders than the fullest. (crowding.stet)
+  **No stretch has more riders per tram than the one that's called the most crowded,** and in a tie
+  it's the first. Its figure is right to the nearest tenth. No tram has more riders than the one
+  that's called the fullest. (crowding.stet)
 - The stranded riders are just those whose estimated journey has an end outside the route. Each is
   counted once, as unable to get on, get off or do either, by which of their stops close.
   (shortening.stet)
-- **The original counts are unchanged.** A repair holds its trip just as it was counted. Writing one
-  count changes no other, and nor does adding a stop or a trip, renaming one, or leaving a trip out.
-  Removing a trip or a stop only takes its own counts, and for a trip's last stop, the head count at
-  its new last. Adding or removing a stop doesn't change which trips are left out. (repair.stet,
-  sheet.stet)
+
+A *sum* of estimates can be a few riders from its exact figure. That goes for the journeys to or from
+a joined place, and for the riders who are stranded by cutting both ends. Cutting one end strands an
+exact number.
+
+### Edits and files
+
+- **A repair leaves the original counts unchanged.** Writing one count changes no other, and nor
+  does adding a stop or a trip, renaming one, or leaving a trip out. Removing a trip or a stop only
+  takes its own counts, and for a trip's last stop, the head count at its new last. Adding or
+  removing a stop doesn't change which trips are left out. (repair.stet, sheet.stet)
 - **Choosing a trip's stops changes no count, and no other trip.** A choice is accepted if, and only
   if, it starts before it ends and leaves no head count at its last stop or at one that isn't
   served. Otherwise nothing changes. (service.stet, sheet.stet)
-- A trip serves a new stop if, and only if, it serves each stop next to it. The trips that stop a
-  removal are just those that would be left with fewer than two. (sheet.stet)
+- A trip serves a new stop if, and only if, it serves each stop next to it. The trips that keep a
+  stop from being removed are just those that would be left with fewer than two. (sheet.stet)
 - A pasted block is accepted if, and only if, it fits the grid and has only counts and blanks, with
   no head count at a trip's last stop or at one that it doesn't serve. It then sets the counts under
   it, and changes nothing else. (grid_moves.stet)
-- If a file opens, its stops are just the rows that were found under its headings, less a last row
-  of totals. **No count in a stop's row is dropped or changed:** each is at that stop, in a trip with
-  its heading's name. Only the "(corrected)", "left out", "not served" and "Room on a tram" columns
-  aren't read as counts. Whatever is under "not served" is a "yes", at a stop that a trip of that
-  name then doesn't serve. (sheet_file.stet)
+- If a file opens, its stops are just the rows under its headings, less a last row that's named
+  "Total" or "Totals". **No count in a stop's row is dropped or changed:** each is at that stop, in a
+  trip with its heading's name. Only the "(corrected)", "left out", "not served" and "Room on a tram"
+  columns aren't read as counts. Anything under "not served" has to be a "yes", and a trip of that
+  name then doesn't serve that stop. (sheet_file.stet)
 
-The proofs stop at these functions' answers, and none covers what's drawn or written to a file. They
-rely on what Stet says of its own libraries, such as its sort and its paste, and of how a page's
-values are kept up to date. Apart from the repairs, the journeys between stops and the crowding, a
-rule holds whenever its calculation returns.
+The proofs rely on what Stet says of its own libraries, such as its sort and its paste, and of how a
+page's values are kept up to date. Only the repairs, the journeys between stops and the crowding are
+proved never to stop with an error. The other rules hold whenever there's an answer.
 
 ## What's only tested
 
@@ -172,8 +186,9 @@ rule holds whenever its calculation returns.
 - That the search for a rounding fits on the stack. It makes at most two nested calls for each stop.
 - Splitting a file or the clipboard's text into cells, dropping a file's empty rows, and reading a
   heading or a count from text, which the proofs about files and pasting take as given.
-- That a file's blanks stay blank, and that two trips with the same name each keep their own counts
-  and stops.
+- That opening a file adds nothing: its blanks stay blank, and no trip is read twice. Also that two
+  trips with the same name each keep their own counts and stops, and that "left out" and "Room on a
+  tram" are read correctly.
 - That a refusal names the right stop or trip, and that a download has the "not served" columns that
   it needs and no others.
 - A place's name, the most common journey, when joins stay or are cleared, and that they change
@@ -187,9 +202,6 @@ rule holds whenever its calculation returns.
   doubtful.tests does the same for the "Doubtful" marks and notices. gestures.tests checks that keys
   and the mouse change only what they're meant to, and workbook.tests that no tab saves over
   another's work. That the sheet outlasts a crash of the browser was only tried by hand.
-
-Nothing holds a *sum* of estimates to within a rider of its exact figure. So the number who are
-stranded by cutting both ends can be a few riders from it. Cutting one end strands an exact number.
 
 ## Where the brief was silent
 
