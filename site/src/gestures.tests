@@ -44,19 +44,20 @@ test "Undo's and Redo's keys take one step, from every count and every kind of c
 
   controls: List<Text> = [
     "Help",
+    "Sheet name",
     "Trip T1",
+    "Trip name",
     "Leave out of the estimates",
     "Starts at",
     "Ends at",
     "Skips",
     "Trips to estimate from",
+    "Room on a tram",
     "Last stop",
   ]
   for target in fields(1) + controls {
     tab.focus(target)
-    for (key, count) in [
-      ("ctrl+z", "2"), ("ctrl+z", "1"), ("ctrl+shift+z", "2"), ("ctrl+shift+z", "3"),
-    ] {
+    for (key, count) in [("ctrl+z", "2"), ("ctrl+z", "1"), ("ctrl+shift+z", "2"), ("ctrl+y", "3")] {
       tab.press(key)
       expect (target, tab.value("T1 on at A")) == (target, count)
     }

@@ -1,4 +1,5 @@
-import test_tabs { open_tab }
+import random
+import test_tabs { css, open_tab }
 
 with test_tabs
 
@@ -29,5 +30,38 @@ test "Ctrl+Z takes back what was typed in a name, and then the count before it" 
   for left in ["125", "9", "9", "9", "9"] {
     tab.press("ctrl+z")
     expect tab.value(count) == left and tab.value("Sheet name") == name
+  }
+}
+
+// Both tabs get the same typing, and the last of it may be unfinished. Then one gets Undo's or
+// Redo's keys, and the other its button.
+test "the keys do just what the buttons do, whatever has been typed and wherever" {
+  set_time_limit(120s)
+  var rng = random.new(each(1, 2))
+  fields = [
+    css("#count-0-0-boardings"),
+    css("#count-0-1-exits"),
+    "Sheet name",
+    "Trip name",
+    "Room on a tram",
+    "Skips",
+  ]
+  (by_keys, by_buttons) = (open_tab("/"), open_tab("/", browser: "another"))
+  for _ in 0..15 {
+    (field, text) = (fields[rng.below(fields.size)], "{100 + rng.below(900)}")
+    is_finished = rng.below(2) == 0
+    for tab in [by_keys, by_buttons] {
+      tab.type(field, text)
+      if is_finished { tab.focus("Help") }
+    }
+
+    if is_finished { by_keys.focus(fields[rng.below(fields.size)]) }
+    for _ in 0..rng.below(4) {
+      (key, button) = if rng.below(3) > 0 { ("ctrl+z", "Undo") } else { ("ctrl+shift+z", "Redo") }
+      by_keys.press(key)
+      by_buttons.focus("Help")
+      if by_buttons.is_enabled(button) { by_buttons.click(button) }
+      expect fields[..5].map(it => by_keys.value(it)) == fields[..5].map(it => by_buttons.value(it))
+    }
   }
 }

@@ -13,7 +13,7 @@ import tempfile
 import threading
 import time
 
-ALT, CTRL, META, SHIFT = 1, 2, 4, 8
+CTRL, META, SHIFT = 2, 4, 8
 
 
 class Tab:
@@ -90,9 +90,9 @@ class Tab:
             self.call("Input.dispatchMouseEvent", type=kind, x=x, y=y, button="left", clickCount=1)
         self.settle()
 
-    def press(self, key, code="", key_code=0, modifiers=0, **more):
+    def press(self, key, code="", key_code=0, modifiers=0, commands=(), text=""):
         event = dict(key=key, code=code, windowsVirtualKeyCode=key_code, modifiers=modifiers)
-        self.call("Input.dispatchKeyEvent", type="keyDown", **event, **more)
+        self.call("Input.dispatchKeyEvent", type="keyDown", **event, commands=commands, text=text)
         self.call("Input.dispatchKeyEvent", type="keyUp", **event)
         self.settle()
 
