@@ -8,6 +8,7 @@ experimental, and has only been tried in Chromium.
     stet run --watch    # serves it at http://127.0.0.1:8080
     stet prove          # proves the claims
     stet test           # runs the tests, most of the page's in Chromium
+    stet test --scripts # also runs test/, which needs Python 3
     stet release        # writes the site to site/dist
 
 ## Using it
@@ -22,6 +23,19 @@ out like [the example](site/src/example.csv).
 3. Further down are the journeys, the crowding, and a slider that shortens the route, for all the
    trips or for one. The journeys can show neighboring stops as [one place](#places). **Download**
    saves the counts with their corrections, or the journeys.
+
+## Undo and Redo
+
+Outside a dialog, Ctrl+Z does just what the Undo button does, and Ctrl+Shift+Z or Ctrl+Y what Redo
+does. That holds from any field and on any keyboard layout, and ⌘ does for Ctrl. All that's typed in
+a field at one go is one step, so **no way of undoing or redoing leaves a count at a number that was
+only passed through while typing it.**
+
+- If a count or "Room on a tram" holds text that it can't take, such as "x", the keys first take back
+  just that text.
+- Undo in the browser's own menus does what Ctrl+Z does, whenever the browser offers it. Their Redo
+  isn't offered for a step that the page has undone.
+- In a dialog, the keys and menus only undo typing in that dialog's fields.
 
 ## Trips that serve part of the line
 
@@ -201,7 +215,9 @@ proved never to stop with an error. The other rules hold whenever there's an ans
   random edits and choices of stops, and checks the rules on the numbers that the page then shows.
   doubtful.tests does the same for the "Doubtful" marks and notices. gestures.tests checks that keys
   and the mouse change only what they're meant to, and workbook.tests that no tab saves over
-  another's work. That the sheet outlasts a crash of the browser was only tried by hand.
+  another's work. undoing.tests compares Undo's and Redo's keys with their buttons, and test/undo.py
+  sends other layouts' keys and the menus' commands, with no real keyboard. That the sheet
+  outlasts a crash of the browser was only tried by hand.
 
 ## Where the brief was silent
 

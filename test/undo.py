@@ -67,6 +67,20 @@ def no_way_changes_a_count_from_a_dialog(tab):
             assert tab.value(field) == "Millbrook", tab.value(field)
 
 
+def text_that_is_not_in_the_sheet_is_taken_back_first(tab):
+    for field, text in [("Room on a tram", "0"), ("Room on a tram", "80"), ("06:50 on at Foundry", "x")]:
+        for undo in [KEYS["Russian"][0], MENU[0]]:
+            type_three_counts(tab)
+            was = tab.value(field)
+            tab.click(field)
+            tab.press("a", "KeyA", 65, CTRL)
+            tab.type(text)
+            assert tab.value(field) != was
+            for count in ["789", "456"]:
+                tab.press(*undo)
+                assert (tab.value(field), tab.value(COUNT)) == (was, count), (field, text, undo)
+
+
 def a_script_cannot_undo_part_of_a_count(tab):
     type_three_counts(tab)
     for command in ["undo"] * 5 + ["redo"] * 5:
@@ -79,4 +93,5 @@ with open_tab() as tab:
     russian_keys_work_in_the_grid(tab)
     every_way_takes_one_whole_step_from_every_control(tab)
     no_way_changes_a_count_from_a_dialog(tab)
+    text_that_is_not_in_the_sheet_is_taken_back_first(tab)
     a_script_cannot_undo_part_of_a_count(tab)

@@ -2,7 +2,6 @@
 import icons { Icon }
 import uploads
 import widgets/dialog
-import widgets/shortcuts { Command }
 import widgets/toasts
 import widgets/tooltips
 import ./counts_section { CountsSection }
@@ -10,30 +9,15 @@ import ./estimates_section { EstimatesSection }
 import ./findings { Findings }
 import ./help_dialog { HelpDialog }
 import ./sheet_buttons { SheetButtons }
+import ./undoing
 import ./workbook
 
-type Step = undo | redo
-
-const commands: List<Command<Step>> = [
-  Command { id: :undo, label: "Undo", keys: "mod+z" },
-  Command { id: :redo, label: "Redo", keys: "mod+shift+z" },
-]
-
 view Page() {
-  var listener = shortcuts.Listener()
-
-  fn press(event: KeyEvent) {
-    step = @listener.press(event, commands) else return
-    match step {
-      :undo => workbook.undo_change()
-      :redo => workbook.redo_change()
-    }
-  }
-
   <uploads.DropZone
     class="page"
     on.files={sheet_buttons.open_file(value)}
-    on.keydown={press(event)}
+    on.keydown={undoing.press(event)}
+    on.beforeinput={undoing.before_edit(event)}
   >
     // Cells that are copied from a spreadsheet come with a picture, which isn't a file to open.
     // And a drag across the grid would have the browser move one count onto another.

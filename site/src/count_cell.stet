@@ -6,6 +6,7 @@ import ./problems { stray_count }
 import ./selection
 import ./sheet { Place }
 import ./trip { Entry, max_count, read_count }
+import ./undoing
 import ./wording
 import ./workbook
 
@@ -15,12 +16,12 @@ pub fn focus_count(place: Place) { Window.focus(id_of(place)) }
 
 // As in a spreadsheet, typing replaces what's there. So a count is selected whenever an entry could
 // begin, and that has to wait until the field shows it.
-action select_count(handle: EventHandle) {
+pub action select_count() {
   restart if running
 
-  field = browser.event_of(handle)?.target?.as<HTMLInputElement>() else return
   await next_draw()
-  field.select()
+  field = document.active_element?.as<HTMLInputElement>() else return
+  if field.matches(".count input") { field.select() }
 }
 
 pub view CountCell(place: Place, entry: Entry, correction: Int, is_closed: Bool) {
@@ -30,7 +31,9 @@ pub view CountCell(place: Place, entry: Entry, correction: Int, is_closed: Bool)
   live label =
     "{workbook.trip_names[place.trip]} {place.measure.label} at {workbook.stop_names[place.stop]}"
 
-  fn take_text(text: Str) {
+  fn take_text(text: Str, event: TextEvent) {
+    // The page can't stop the browser's Undo if a script asks for it, as an extension might.
+    if undoing.step_of_edit(event) is not none { return }
     typed = read_count(text)
     if typed is none and not text.is_blank() {
       @mistyped = text
@@ -42,9 +45,9 @@ pub view CountCell(place: Place, entry: Entry, correction: Int, is_closed: Bool)
     workbook.type_change(sheet => sheet.write(place, typed))
   }
 
-  fn enter(handle: EventHandle) {
+  fn enter() {
     selection.choose_trip(place.trip)
-    select_count(handle)
+    select_count()
   }
 
   fn finish() {
@@ -65,11 +68,8 @@ pub view CountCell(place: Place, entry: Entry, correction: Int, is_closed: Bool)
     is_command = event.ctrl or event.meta
     if event.key == "Escape" {
       cancel()
-    } else if is_command and event.key.lower_ascii() is "z" | "y" {
-      step_history(is_back: event.key.lower_ascii() == "z" and not event.shift)
-
-      // The page's own shortcut would take a second step, from a field that's read-only.
-      event.stop_propagation()
+    } else if undoing.step_of_key(event) is not none {
+      return before_step(event.handle)
     } else if not event.alt and (not event.shift or event.key == "Enter") {
       key = if event.shift { "ArrowUp" } else { event.key }
       next = grid_moves.after_key(workbook.sheet, place, key, is_command) else return
@@ -85,12 +85,14 @@ pub view CountCell(place: Place, entry: Entry, correction: Int, is_closed: Bool)
     }
 
     event.prevent_default()
-    select_count(event.handle)
+    select_count()
   }
 
-  fn step_history(is_back: Bool) {
-    if @mistyped is not none { return cancel() }
-    if is_back { workbook.undo_change() } else { workbook.redo_change() }
+  fn before_step(handle: EventHandle) {
+    if @mistyped is none { return }
+    cancel()
+    undoing.keep_from_page(handle)
+    select_count()
   }
 
   fn paste(event: TextEvent) {
@@ -103,7 +105,7 @@ pub view CountCell(place: Place, entry: Entry, correction: Int, is_closed: Bool)
 
     @mistyped = none
     workbook.change(sheet => sheet = copy changed)
-    select_count(event.handle)
+    select_count()
   }
 
   <td
@@ -124,8 +126,9 @@ pub view CountCell(place: Place, entry: Entry, correction: Int, is_closed: Bool)
         placeholder={if entry.is_served or is_closed { none } else { "×" }}
         readonly={is_closed}
         value={@mistyped else place.measure.in_entry(entry).map(it => "{it}") else ""}
-        on.input={take_text(value)}
-        on.focus={enter(event.handle)}
+        on.beforeinput={if undoing.step_of_edit(event) is not none { before_step(event.handle) }}
+        on.input={take_text(value, event)}
+        on.focus={enter()}
         on.blur={finish()}
         on.keydown={press(event)}
         on.paste={paste(event)}

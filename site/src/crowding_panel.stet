@@ -1,8 +1,10 @@
 // The riders on each stretch, for the trips together and for each one.
+import browser
 import ./crowding { Peak, loads }
 import ./estimates
 import ./line_figure { LineFigure, Scale }
 import ./sheet { Capacity }
+import ./undoing
 import ./wording
 import ./workbook
 
@@ -44,9 +46,28 @@ pub view CrowdingPanel() {
 view CapacityField() {
   fn set(capacity: Capacity) { workbook.change(sheet => sheet.capacity = capacity) }
 
+  // The room is only set once its field is left, and Undo's keys don't leave it.
+  fn before_step(handle: EventHandle) {
+    field = browser.event_of(handle)?.target?.as<HTMLInputElement>() else return
+    (text, room) = (field.value, "{workbook.sheet.capacity}")
+    if text == room { return }
+    field.value = room
+    if text.trim().to_int() is some(number) and Capacity.of(number) is some(capacity) {
+      set(capacity)
+    } else {
+      undoing.keep_from_page(handle)
+    }
+  }
+
   <label class="capacity end">
     "Room on a tram"
-    <input inputmode="numeric" value={workbook.sheet.capacity} on.change={set(value)}/>
+    <input
+      inputmode="numeric"
+      value={workbook.sheet.capacity}
+      on.change={set(value)}
+      on.keydown={if undoing.step_of_key(event) is not none { before_step(event.handle) }}
+      on.beforeinput={if undoing.step_of_edit(event) is not none { before_step(event.handle) }}
+    />
   </label>
 }
 

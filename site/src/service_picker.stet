@@ -30,14 +30,6 @@ pub view ServicePicker(trip: Size, service: Service) {
     })
   }
 
-  // The page leaves Undo's keys to a text field, but an empty one has nothing of its own to undo.
-  fn press(event: KeyEvent) {
-    is_history_key = (event.ctrl or event.meta) and event.key.lower_ascii() == "z"
-    if not is_history_key or not event.in_text_field or not @query.is_empty() { return }
-    event.prevent_default()
-    if event.shift { workbook.redo_change() } else { workbook.undo_change() }
-  }
-
   <div class="service" role="group" aria-label="The stops that this trip serves">
     <label>
       "Starts at"
@@ -51,7 +43,7 @@ pub view ServicePicker(trip: Size, service: Service) {
         <StopOptions/>
       </select>
     </label>
-    <div class="skips" on.keydown={press(event)}>
+    <div class="skips">
       <label for="skipped-stops">"Skips"</label>
       <MultiSelect
         id="skipped-stops"
