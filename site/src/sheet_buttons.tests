@@ -260,3 +260,50 @@ test "a file with a bad choice of stops leaves the sheet alone, and the page nam
   expect tab.has_text(css(".toasts"), "Part.csv wasn't opened. {reason}")
   expect tab.value("T1 on at A") == "5" and tab.is_disabled("Undo")
 }
+
+const totaled_file = """
+  Stop,T1 on,T1 off,T2 on,T2 off,Total on,Total off
+  A,5,0,4,0,9,0
+  B,3,2,1,1,4,3
+  C,0,6,0,4,0,10
+  Total,8,8,5,5,13,13
+  """
+
+const totals_first_file = """
+  Stop,TOTALS on,TOTALS off,T1 on,T1 off,T2 on,T2 off
+  A,1200,0,5,0,4,0
+  B,4,3,3,2,1,1
+  C,0,10,0,6,0,4
+  Total,13,13,8,8,5,5
+  """
+
+fn trip_names(tab: BrowserTab) -> List<Text> { tab.texts(css(".counts .trip b")) }
+
+test "columns of totals aren't a trip, and the page says that they're skipped" {
+  tab = open_tab("/")
+  drop(tab, "new.csv", each(totaled_file, totals_first_file))
+  expect tab.texts(css(".counts tbody .stop")) == ["A", "B", "C"]
+  expect trip_names(tab) == ["T1", "T2"] and journeys(tab) == ["AB 3", "AC 6", "BC 4"]
+  expect tab.is_visible("The row of totals at the end of new.csv was skipped.")
+  expect tab.is_visible("The columns of totals in new.csv were skipped.")
+}
+
+test "a file's only trip is kept, even if it's called Total" {
+  tab = open_tab("/")
+  drop(tab, "new.csv", "Stop,Total on,Total off\nA,9,0\nB,4,3\nC,0,10")
+  expect trip_names(tab) == ["Total"] and journeys(tab) == ["AB 3", "AC 6", "BC 4"]
+  expect not tab.has_text(css("body"), "skipped")
+}
+
+test "a trip that's called Total is kept in the page's own download" {
+  tab = open_tab("/")
+  drop(tab, "new.csv", totaled_file)
+  tab.click("Trip T2")
+  tab.type("Trip name", "Total")
+  tab.click("Download")
+  tab.click("Counts and corrections")
+  other = open_tab("/", browser: "another")
+  drop(other, "new.csv", tab.downloads()[0].body)
+  expect trip_names(other) == ["T1", "Total"] and other.texts(css(".findings b"))[1] == "13"
+  expect not other.has_text(css("body"), "skipped")
+}
