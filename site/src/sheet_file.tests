@@ -311,3 +311,81 @@ test "a file whose stops break a rule is refused, and the trip is named" {
       == "X can have one “not served” column, which goes beside its counts."
   }
 }
+
+const labels: List<Str> = ["on", "OFF", "head count", "Not Served", "left out"]
+
+// Puts in a column of totals, whose cells are the `texts` in turn.
+fn insert_totals(edit cells: List<List<Text>>, place: Size, heading: Str, texts: [Text]) {
+  for line, _ in copy cells {
+    cells[line].insert(place, if line == 0 { heading } else { texts[line % texts.size] })
+  }
+}
+
+test "columns of totals make no difference to a sheet, wherever they are and whatever they hold" (
+  stops: List<(Drawn, u8)>,
+  columns: List<(u8, u8, u8)>,
+  contents: List<List<u8>>,
+  has_totals_row: Bool,
+  picks: (u8, u8),
+) {
+  sheet = sheet_from(stops, 3, "Z")
+  var cells = cells_of(sheet)
+  if has_totals_row { cells.push(["Total"] + cells[0][1..].map(_ => "7")) }
+
+  // A spreadsheet's sums may be filled down past the line's end, or across a gap in it.
+  cells.insert(1 + picks.0 % cells.size, cells[0].map(_ => ""))
+  for (place, name, label) in columns {
+    heading = "{totals_names[name % totals_names.size]} {labels[label % labels.size]}"
+    texts = ["0", "1200"] + contents.map(name_from)
+    insert_totals(edit cells, 1 + place % cells[0].size, heading, texts)
+  }
+
+  expect sheet_in(file_of(cells, picks.1)) == sheet
+}
+
+test "totals that are added to a download are told from its trips, even those of the same name" (
+  names: (u8, u8, u8),
+  is_set_aside: Bool,
+  added: (u8, u8),
+) {
+  choices = totals_names + other_names
+  trips = [names.0, names.1, names.2].map(pick => Trip {
+    ..trip_of("x 5/-=5 -/5"),
+    name: choices[pick % choices.size].trim(),
+    is_set_aside,
+  })
+
+  sheet = Sheet("Line", ["A", "B", "C"], trips)
+  var cells = cells_of(sheet)
+  place = 1 + added.0 % 4 * (cells[0].size - 1) / 3
+  for label in ["off", "on"] {
+    insert_totals(edit cells, place, "{totals_names[added.1 % totals_names.size]} {label}", ["15"])
+  }
+
+  expect sheet_in(write_counts(sheet)) == sheet and sheet_in(file_of(cells, 0)) == sheet
+}
+
+test "only Total and Totals are skipped, and only beside another trip and with no corrections" {
+  (headings, names) = each(
+    ("X on,X off,Subtotal on,Subtotal off", "X|Subtotal"),
+    ("X on,X off,Grand Total on,Grand Total off", "X|Grand Total"),
+    ("X on,X off,Total on on,Total on off", "X|Total on"),
+    ("Total on,Total off,Totals on,Totals off", "Total|Totals"),
+    ("Total on,Total off,,,Room on a tram,X on (corrected)", "Total"),
+    ("X on,X off,Total on,Total off,X on (corrected),Totals on (corrected)", "X"),
+    ("X on,X off,Total on,Total off,Total on on (corrected)", "X"),
+    ("Total on,Total off,X on,X off,Total load (corrected)", "Total|X"),
+    ("X on,X off,Total on (corrected),Total on,Total off", "X|Total"),
+  )
+  expect sheet_in("Stop,{headings}\nA,1\nB,,1").trips.map(trip => trip.name).join("|") == names
+}
+
+test "columns of totals don't count toward the 60 trips" {
+  (trips, answer) = each((60, "read"), (61, "It needs columns for 1 to 60 trips."))
+  expect refusal("Stop{",X on,X off".repeat(trips)},Total on,Total off\nA,1\nB,,1") == answer
+}
+
+test "a refusal gives a column's number in the file, with the columns of totals" {
+  expect refusal("Stop,Total on,Total off,X on,X off,\nA,1,0,1,0,7\nB,0,1,0,1")
+    == "The row for A has “7” in column 6, which has no heading."
+}
