@@ -241,6 +241,11 @@ proved never to stop with an error. The other rules hold whenever there's an ans
   named "Total" or "Totals", in capitals or not, whatever else it holds. A message says so, and the
   row isn't one of the 2 to 60 stops. **A last stop that's really called Total is skipped too,** even
   in the page's own download, so give it a longer name, or put a row of totals under it.
+- The columns of a trip that's named "Total" or "Totals", in capitals or not, are skipped too,
+  wherever they are and whatever they hold. A message says so, and they aren't one of the 60 trips. A
+  row with nothing else in it is empty. They're kept if skipping would leave no trip, or if that trip
+  has "(corrected)" columns, as in the page's own download. **Totals under any other name, such as
+  "Grand Total" or "Sum", are read as a trip,** and double the riders.
 - After a file's first column, one with no heading and nothing in any stop's row is skipped. If a
   stop's row has something under no heading, the file is refused, and the message gives the column's
   number, counting from 1.

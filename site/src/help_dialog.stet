@@ -38,7 +38,7 @@ pub view HelpDialog(on.close) {
     </p>
     <h3>"Files"</h3>
     <p>
-      "The sheet is kept in this browser. A CSV file to open has a row for each stop, with its name first, and then columns such as “07:10 on”, “07:10 off” and “07:10 head count”. Download the example to see one. A trip that serves part of the line also has a column such as “07:10 not served”, with “yes” at each such stop. Empty columns are skipped, and so is a last row that's named “Total” or “Totals”."
+      "The sheet is kept in this browser. A CSV file to open has a row for each stop, with its name first, and then columns such as “07:10 on”, “07:10 off” and “07:10 head count”. Download the example to see one. A trip that serves part of the line also has a column such as “07:10 not served”, with “yes” at each such stop. Empty columns are skipped, and so is a last row that's named “Total” or “Totals”. So are the columns of a trip with either name, unless it's the only trip or the file is this page's own download."
     </p>
     <footer><button class="primary" on.click={on.close()}>"Close"</button></footer>
   </dialog.Dialog>

@@ -68,8 +68,12 @@ pub action open_file(files: List<File>) {
   }
 
   is_opened = await offer(reading.sheet)
-  if is_opened and reading.skipped_totals {
+  if is_opened and reading.skipped_row {
     toasts.show("The row of totals at the end of {Files.name(file)} was skipped.")
+  }
+
+  if is_opened and reading.skipped_columns {
+    toasts.show("The columns of totals in {Files.name(file)} were skipped.")
   }
 }
 

@@ -5,23 +5,24 @@ import ./measure { Measure }
 import ./place_journeys { PlaceJourneys }
 import ./repair { repair }
 import ./sheet { Capacity, Sheet, max_stops, max_trips, usual_capacity }
+import ./totals { columns_of_totals, is_total, with_emptied }
 import ./trip { Entry, Trip, flaw_in, leaving, max_count, read_count }
 import ./wording
 
 // The columns that end with this are skipped on reading, so corrections never come back as counts.
-const corrected = "(corrected)"
+pub const corrected = "(corrected)"
 
 // These columns are only there if they're needed, and have their one value in the first row.
-const left_out = "left out"
+pub const left_out = "left out"
 const room = "Room on a tram"
 
 // Only a trip that needs this column has one, with "yes" at each stop that it doesn't serve.
-const not_served = "not served"
+pub const not_served = "not served"
 
 pub data Unreadable { reason: Text }
 
-// A file's sheet, and whether the file ended in a row of totals, which is no part of it.
-pub data Reading { sheet: Sheet, skipped_totals: Bool }
+// A file's sheet, and whether the file had a row or columns of totals, which are no part of it.
+pub data Reading { sheet: Sheet, skipped_row: Bool, skipped_columns: Bool = false }
 
 pub fn write_counts(sheet: Sheet) -> Text {
   repairs = sheet.trips.map(repair)
@@ -88,11 +89,17 @@ pub fn read_counts(name: Str, text: Str) -> Reading {
   // tried first. If none makes a sheet, the guess gives the likeliest reason.
   usual: List<csv.Separator> = [',', ';', '\t', '|']
   for separator in usual {
-    reading = read_table(name, table_of(text, separator)) catch _ { continue }
+    reading = read_cells(name, table_of(text, separator)) catch _ { continue }
     return reading
   }
 
-  read_table(name, table_of(text, csv.guess_separator(text)))
+  read_cells(name, table_of(text, csv.guess_separator(text)))
+}
+
+fn read_cells(name: Str, cells: [List<Text>]) -> Reading {
+  totals = if cells.first() is some(header) { columns_of_totals(header) } else { List<Size>() }
+  reading = read_table(name, with_emptied(cells, totals))
+  Reading { ..reading, skipped_columns: not totals.is_empty() }
 }
 
 fn read_table(name: Str, cells: [List<Text>]) -> Reading {
@@ -101,7 +108,7 @@ fn read_table(name: Str, cells: [List<Text>]) -> Reading {
     last_name = cells[cells.size - 1][0].lower_ascii()
     end = if last_name == "total" or last_name == "totals" { cells.size - 1 } else { cells.size }
     result.sheet.stops == cells[1..end].map(row => row[0])
-      and result.skipped_totals == (end < cells.size)
+      and result.skipped_row == (end < cells.size)
   }
 
   // No count in a stop's row is dropped or changed.
@@ -118,7 +125,7 @@ fn read_table(name: Str, cells: [List<Text>]) -> Reading {
   }
 
   header = cells.first() else fail Unreadable { reason: "It's empty." }
-  has_totals = cells[1..].last() is some(last) and last[0].lower_ascii() is "total" | "totals"
+  has_totals = cells[1..].last() is some(last) and is_total(last[0])
   rows = if has_totals { cells[1..cells.size - 1] } else { cells[1..] }
   if rows.size < 2 or rows.size > max_stops {
     fail Unreadable { reason: "It needs a row for each of 2 to {max_stops} stops." }
@@ -136,7 +143,7 @@ fn read_table(name: Str, cells: [List<Text>]) -> Reading {
     }
   }
 
-  Reading { sheet, skipped_totals: has_totals }
+  Reading { sheet, skipped_row: has_totals }
 }
 
 spec fn is_for_no_trip(heading: Text) -> Bool { heading.ends_with(corrected) or is_room(heading) }
@@ -267,7 +274,7 @@ fn read_heading(heading: Str) -> (Text, Measure)? {
 }
 
 // The trip's name in a heading that ends with this label.
-fn name_before(heading: Str, label: Str) -> Text? {
+pub fn name_before(heading: Str, label: Str) -> Text? {
   if not heading.lower_ascii().ends_with(" {label}") { return none }
   heading.first_bytes(heading.size - label.size).trim()
 }

@@ -184,7 +184,7 @@ test "a row of totals makes no difference to a sheet, whatever it holds" (
   var cells = cells_of(sheet)
   cells.push(["{totals_names[picks.1 % totals_names.size]}"] + totals.map(name_from))
   for _ in 0..empty_rows { cells.push(["", " "]) }
-  expect read_counts("Line", file_of(cells, picks.2)) == Reading { sheet, skipped_totals: true }
+  expect read_counts("Line", file_of(cells, picks.2)) == Reading { sheet, skipped_row: true }
 }
 
 test "with no row of totals, every row is a stop" (
@@ -194,7 +194,7 @@ test "with no row of totals, every row is a stop" (
 ) {
   sheet = sheet_from(stops, offs, other_names[picks.0 % other_names.size])
   expect read_counts("Line", file_of(cells_of(sheet), picks.1))
-    == Reading { sheet, skipped_totals: false }
+    == Reading { sheet, skipped_row: false }
 }
 
 test "a column with no heading is empty if only the row of totals has anything in it" {
@@ -340,7 +340,8 @@ test "columns of totals make no difference to a sheet, wherever they are and wha
     insert_totals(edit cells, 1 + place % cells[0].size, heading, texts)
   }
 
-  expect sheet_in(file_of(cells, picks.1)) == sheet
+  expect read_counts("Line", file_of(cells, picks.1))
+    == Reading { sheet, skipped_row: has_totals_row, skipped_columns: not columns.is_empty() }
 }
 
 test "totals that are added to a download are told from its trips, even those of the same name" (
