@@ -1,5 +1,5 @@
 import test_tabs { BrowserTab, css, open_tab, role }
-import ./page_helpers { journeys, open_sheet, verdicts }
+import ./page_helpers { journeys, loads, open_sheet, verdicts }
 
 with test_tabs
 
@@ -306,4 +306,19 @@ test "a trip that's called Total is kept in the page's own download" {
   drop(other, "new.csv", tab.downloads()[0].body)
   expect trip_names(other) == ["T1", "Total"] and other.texts(css(".findings b"))[1] == "13"
   expect not other.has_text(css("body"), "skipped")
+}
+
+test "a download opens again if a trip that's left out has a space after its name" {
+  tab = open_tab("/")
+  tab.type("Trip name", "06:50 ")
+  tab.click("Leave out of the estimates")
+  tab.click("Download")
+  tab.click("Counts and corrections")
+  other = open_tab("/", browser: "another")
+  drop(other, "Harbor.csv", tab.downloads()[0].body)
+  expect other.value("Sheet name") == "Harbor"
+  expect other.texts(css(".counts .set-aside b")) == ["06:50"]
+  expect other.texts(css(".findings b"))[1] == "791"
+  expect other.texts(css(".findings span"))[1] == "from 5 trips"
+  expect verdicts(other) == verdicts(tab) and loads(other) == loads(tab)
 }
