@@ -390,3 +390,47 @@ test "a refusal gives a column's number in the file, with the columns of totals"
   expect refusal("Stop,Total on,Total off,X on,X off,\nA,1,0,1,0,7\nB,0,1,0,1")
     == "The row for A has “7” in column 6, which has no heading."
 }
+
+// Whatever can be typed or pasted may be anywhere in a name, or be all of it.
+const name_pieces: List<Str> = pieces + totals_names + [
+  " ", "  ", "\u{a0}", "\u{feff}", "\u{b}", "\u{c}", "\u{2028}", "\u{0}", "+", "@", "x", "X", "İ",
+  "on", " off", " head count", " load", "left out", "Room on a tram", "Stop", "Trip 1", "sep=",
+]
+
+type Name = List<u8> where it.size <= 4
+
+// What a download has to keep of each trip.
+fn without_names(sheet: Sheet) -> List<Trip> { sheet.trips.map(trip => Trip { ..trip, name: "" }) }
+
+fn expect_to_read_back(names: [Text], kinds: [u8]) {
+  trips = List.filled_by(names.size, at => Trip {
+    ..trip_of(if kinds[at] % 2 == 0 { "x 5/-=5 x1/- -/{at}" } else { "{at}/- 2/1 -/- 0/4" }),
+    name: names[at],
+    is_set_aside: kinds[at] % 4 < 2,
+  })
+
+  sheet = Sheet("Line", ["A", "B", "C", "D"], trips)
+  reading = read_counts("Line", "\u{feff}{write_counts(sheet)}")
+  expect without_names(reading.sheet) == without_names(sheet) and not reading.skipped_columns
+}
+
+test "whatever its trips are named, a download has the same counts, stops and trips left out" (
+  names: (Name, Name, Name),
+  kinds: (u8, u8, u8),
+) {
+  expect_to_read_back(
+    [names.0, names.1, names.2].map(
+      picks => picks.map(pick => name_pieces[pick % name_pieces.size]).join("")
+    ),
+    [kinds.0, kinds.1, kinds.2],
+  )
+}
+
+test "a download reads back with any two pieces for a name" {
+  set_time_limit(120s)
+  first = name_pieces[each(0..name_pieces.size)]
+  for second in name_pieces {
+    name = "{first}{second}"
+    expect_to_read_back([name, name, "Y", name], [0, 1, 2, 3])
+  }
+}
