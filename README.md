@@ -208,8 +208,9 @@ proved never to stop with an error. The other rules hold whenever there's an ans
 - A place's name, the most common journey, when joins stay or are cleared, and that they change
   nothing outside the journeys. places.tests joins stops at random, and compares the table and the
   download with plain sums.
-- That a file which should open does, and as the same sheet with or without a row of totals and empty
-  columns. sheet_file.tests adds those to generated files.
+- That a file which should open does, and as the same sheet with or without totals and empty
+  columns. sheet_file.tests adds those to generated files, and reads back downloads whose trips have
+  generated names.
 - All that the page shows and does: that **the original counts stay visible**, that each figure and
   drawing comes from the right data, and the keys, Undo, saving and files. session.tests makes
   random edits and choices of stops, and checks the rules on the numbers that the page then shows.
@@ -250,6 +251,8 @@ proved never to stop with an error. The other rules hold whenever there's an ans
   stop's row has something under no heading, the file is refused, and the message gives the column's
   number, counting from 1.
 - A trip has at most one "not served" column, anywhere beside its other columns.
+- Whatever the trips are named, the counts download opens with the same counts, stops served and trips
+  left out. Spaces at the ends of a name are dropped.
 - A download has a column such as "07:10 left out" for each trip that's left out, and "Room on a
   tram" unless that's 150.
 

@@ -151,8 +151,10 @@ spec fn is_for_no_trip(heading: Text) -> Bool { heading.ends_with(corrected) or 
 // Whether the cell is one of this trip's counts or a "yes" at a stop that it doesn't serve, unless
 // it's the one that says if it's left out.
 spec fn is_kept_in(trip: Trip, heading: Text, stop: Int, cell: Text) -> Bool {
-  heading.equals_no_case_ascii("{trip.name} {left_out}")
-    or (is_not_served_of(trip.name, heading) and is_yes(cell) and not trip.entries[stop].is_served)
+  is_heading_of(trip.name, left_out, heading)
+    or (is_heading_of(trip.name, not_served, heading)
+      and is_yes(cell)
+      and not trip.entries[stop].is_served)
     or (read_heading(heading) is some((name, measure))
       and trip.name == name
       and read_count(cell) is some(count)
@@ -195,7 +197,7 @@ fn table_of(text: Str, separator: csv.Separator) -> List<List<Text>> {
   }
 
   rows
-    .map(row => row.map(cell => on_one_line(csv.unescape_formula(cell.trim()))))
+    .map(row => row.map(cell => on_one_line(csv.unescape_formula(cell))))
     .filter(row => row.any(cell => not cell.is_empty()))
 }
 
@@ -213,8 +215,10 @@ data TripColumns {
 }
 
 spec fn TripColumns.has(self, heading: Text, place: Int) -> Bool {
-  heading.equals_no_case_ascii("{@name} {left_out}")
-    or (is_not_served_of(@name, heading) and @not_served is some(column) and column == place)
+  is_heading_of(@name, left_out, heading)
+    or (is_heading_of(@name, not_served, heading)
+      and @not_served is some(column)
+      and column == place)
     or (read_heading(heading) is some((name, measure))
       and @name == name
       and @places.get(measure) is some(found)
@@ -239,7 +243,7 @@ fn trip_columns(header: [Text]) -> List<TripColumns> {
 
     if place == 0 or heading.is_empty() { continue }
     if heading.ends_with(corrected) or is_room(heading) { continue }
-    if trips.last() is some(last) and heading.equals_no_case_ascii("{last.name} {left_out}") {
+    if trips.last() is some(last) and is_heading_of(last.name, left_out, heading) {
       trips[trips.size - 1].left_out = place
       continue
     }
@@ -273,14 +277,14 @@ fn read_heading(heading: Str) -> (Text, Measure)? {
   none
 }
 
-// The trip's name in a heading that ends with this label.
+// The trip's name in a heading that ends with this label, less any spaces at its ends.
 pub fn name_before(heading: Str, label: Str) -> Text? {
   if not heading.lower_ascii().ends_with(" {label}") { return none }
   heading.first_bytes(heading.size - label.size).trim()
 }
 
-spec fn is_not_served_of(trip_name: Text, heading: Text) -> Bool {
-  name_before(heading, not_served) is some(name) and trip_name.equals_no_case_ascii(name)
+fn is_heading_of(trip_name: Str, label: Str, heading: Str) -> Bool {
+  name_before(heading, label) is some(name) and trip_name.equals_no_case_ascii(name)
 }
 
 fn read_trip(columns: TripColumns, header: [Text], rows: [List<Text>]) -> Trip {

@@ -434,3 +434,7 @@ test "a download reads back with any two pieces for a name" {
     expect_to_read_back([name, name, "Y", name], [0, 1, 2, 3])
   }
 }
+
+test "an apostrophe after a space isn't taken for the mark that keeps a cell from being a formula" {
+  expect_to_read_back([" '\t", " '=1"], [0, 1])
+}
