@@ -1,4 +1,5 @@
 import json
+import random
 import test_tabs { BrowserTab, css, open_blank_tab }
 import ./helpers { trip_of }
 import ./page_helpers { open_sheet }
@@ -101,4 +102,76 @@ test "on a phone, an end that's dragged under a stop of a long line picks that s
 test "on the longest line, the right end starts under the last stop but one" {
   set_time_limit(120s)
   expect is_under(open_line(60, 1400, false), "Last stop", 58)
+}
+
+const ends: List<Str> = ["First stop", "Last stop"]
+
+fn picked(tab: BrowserTab) -> List<Int> {
+  ends.map(end => tab.value(end).to_int() else panic("a slider has a number"))
+}
+
+// Whether there's room to take hold of an end that's under this stop.
+fn is_in_sight(tab: BrowserTab, stop: Int) -> Bool {
+  column = tab.bounding_box(css(".shortening-lead"))
+  column.x + 7.0 <= stop_x(tab, stop) <= column.x + column.width - 7.0
+}
+
+test "each end is under its stop, and picks the one that it's put under, on any line and screen" {
+  set_time_limit(120s)
+  (stops, width, has_touch) = each(
+    (2, 320, true),
+    (10, 1400, false),
+    (14, 320, true),
+    (25, 390, true),
+    (40, 800, false),
+    (60, 1400, false),
+  )
+  tab = open_line(stops, width, has_touch)
+  var rng = random.new(u64(stops))
+  for _ in 0..12 {
+    side = rng.below(2)
+    tab.focus(ends[side])
+    tab.press(["left", "right", "home", "end"][rng.below(4)])
+    var wanted = picked(tab)
+    expect is_in_sight(tab, wanted[side])
+
+    // A finger or a mouse may be a little to either side of the stop.
+    (low, high) = if side == 0 { (0, wanted[1]) } else { (wanted[0], stops - 1) }
+    reach = List.filled_by(high - low + 1, at => low + at).filter(stop => is_in_sight(tab, stop))
+    wanted[side] = reach[rng.below(reach.size)]
+    drag_end(tab, ends[side], stop_x(tab, wanted[side]) + F64(rng.below(15) - 7), has_touch)
+    expect picked(tab) == wanted
+    expect lead(tab).starts_with("Running only S{wanted[0] + 1} → S{wanted[1] + 1} strands")
+
+    // Ends that are at one stop are side by side, so that either can be taken.
+    if wanted[0] == wanted[1] {
+      middle = (end_x(tab, ends[0]) + end_x(tab, ends[1])) / 2.0
+      expect (middle - stop_x(tab, wanted[0])).abs() < 1.5
+    } else {
+      expect is_under(tab, ends[0], wanted[0]) and is_under(tab, ends[1], wanted[1])
+    }
+  }
+
+  expect not tab.overflows_horizontally(css("html"))
+}
+
+test "the keys take each end to every stop of a long line, and keep it in sight" {
+  set_time_limit(120s)
+  tab = open_line(25, 390, false)
+  (end, key, start, step) = each(("First stop", "right", 0, 1), ("Last stop", "left", 24, -1))
+  tab.press_in("Last stop", "end")
+  tab.focus(end)
+  for moves in 0..25 {
+    stop = start + moves * step
+    expect tab.value(end) == "{stop}" and is_in_sight(tab, stop)
+    tab.press(key)
+  }
+}
+
+test "an end that's dragged past the edge is brought into sight, so it can go on along the line" {
+  set_time_limit(120s)
+  has_touch = each(true, false)
+  tab = open_line(25, 390, has_touch)
+  for _ in 0..12 { drag_end(tab, "First stop", 385.0, has_touch) }
+  expect picked(tab) == [23, 23] and is_in_sight(tab, 23)
 }
