@@ -231,6 +231,9 @@ proved never to stop with an error. The other rules hold whenever there's an ans
 - The counted load goes on from a head count, so each slip lights up on its own side of it.
 - Undo, Redo or another tab clears the joins if it changes the number of stops, and not otherwise.
 - A stop that's being followed and is then joined is followed as its whole place.
+- Each end of the shorter route's slider is under the stop that it picks. If the map doesn't fit, the
+  two scroll together, and an end is brought into sight once it's moved or reached by Tab. Ends that
+  are at the same stop sit side by side.
 - A stranded rider isn't assumed to walk to another stop.
 - A count is at most 999, and a sheet has at most 60 stops and 60 trips. At that size a keystroke
   takes about half a second, against about a tenth for 25 stops and 30 trips. If every trip is also

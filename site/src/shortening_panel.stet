@@ -1,4 +1,5 @@
 // Lets the planner try a shorter route, and shows who it would strand.
+import browser
 import fields
 import extra/data_table
 import widgets/range_slider { Range }
@@ -35,29 +36,10 @@ pub view ShorteningPanel() {
     <div class="halves">
       <div class="stack">
         <Outcome/>
-        <LineFigure
-          names={workbook.stop_names}
-          route={@route}
-          role="img"
-          aria-label="The journeys as arcs, with the stranded ones in red"
-        >
-          <Arcs
-            rides={estimates.rides}
-            stops={@last_stop + 1}
-            is_marked={ride => not @route.serves(ride)}
-          />
-        </LineFigure>
-        <div class="ends" style.--stops="{@last_stop + 1}">
-          <range_slider.Slider
-            aria-label="The stops to keep"
-            low_label="First stop"
-            high_label="Last stop"
-            min={0}
-            max={@last_stop}
-            value={edit @kept}
-          />
-        </div>
-        <p class="hint">"Drag either end to shorten the route."</p>
+        <RoutePicker/>
+        <p class="hint">
+          "Drag either end to shorten the route. If the map doesn't fit, scroll it sideways."
+        </p>
       </div>
       <div class="stack">
         <Breakdown/>
@@ -65,6 +47,65 @@ pub view ShorteningPanel() {
       </div>
     </div>
   </section>
+}
+
+// The map is the slider's only scale, so the two have one width and scroll together.
+view RoutePicker() {
+  // A press on the track gives it the focus too, and the map mustn't move from under the pointer.
+  fn enter(handle: EventHandle) {
+    if end_of(handle) is some(end) and end.matches(":focus-visible") { bring_into_sight(handle) }
+  }
+
+  <div class="route-box">
+    <div>
+      <LineFigure
+        names={workbook.stop_names}
+        route={@route}
+        role="img"
+        aria-label="The journeys as arcs, with the stranded ones in red"
+      >
+        <Arcs
+          rides={estimates.rides}
+          stops={@last_stop + 1}
+          is_marked={ride => not @route.serves(ride)}
+        />
+      </LineFigure>
+      <div
+        class="ends"
+        class.apart={@route.first < @route.last}
+        style.--stops="{@last_stop + 1}"
+        on.focusin={enter(event.handle)}
+        on.change={bring_into_sight(event.handle)}
+      >
+        <range_slider.Slider
+          aria-label="The stops to keep"
+          low_label="First stop"
+          high_label="Last stop"
+          min={0}
+          max={@last_stop}
+          value={edit @kept}
+        />
+      </div>
+    </div>
+  </div>
+}
+
+// The room to leave on the left of a stop, and on its right.
+const thumb_pixels = 24.0
+const name_pixels = 64.0
+
+fn end_of(handle: EventHandle) -> HTMLInputElement? {
+  browser.event_of(handle)?.target?.as<HTMLInputElement>()
+}
+
+// Scrolls the map just far enough to show the stop that an end is at, with its name. The browser
+// doesn't, since it's content with any part of the track.
+fn bring_into_sight(handle: EventHandle) {
+  end = end_of(handle) else return
+  box = end.closest(".route-box") else return
+  stop = box.query_selector("li:nth-child({end.value_as_number + 1.0})") else return
+  (x, edges) = (stop.get_bounding_client_rect().x, box.get_bounding_client_rect())
+  box.scroll_left += x - max(min(x, edges.right - name_pixels), edges.left + thumb_pixels)
 }
 
 view Outcome() {
