@@ -1,6 +1,6 @@
 #!/usr/bin/env -S python3 -B
 """Looks at the pixels that the page draws with forced colors, in a light theme and a dark one."""
-from support.chromium import open_tab
+from support.chromium import CTRL, open_tab
 
 # The colors within each element that a selector matches, the most common first. An element's edges
 # are left out, and a key of a legend is the swatch before its words.
@@ -80,6 +80,57 @@ def the_example_is_plain_to_see(tab, theme):
     assert all(contrast(market_hall_to_central, bar) >= 3 for bar in bars), bars
 
 
+def show_every_kind_of_mark(tab):
+    """Has 07:10 start at its third stop, overfills some trams, and makes each kind of choice."""
+    tab.click("Room on a tram")
+    tab.press("a", "KeyA", 65, CTRL)
+    tab.type("100\n")
+    tab.click("Trip 07:10")
+    tab.focus("Starts at")
+    for _ in range(2):
+        tab.press("ArrowDown", "ArrowDown", 40)
+    for button in [".joins button", ".matrix button"]:
+        tab.run(f"document.querySelector('{button}').click()")
+    tab.click("Trip 07:30")
+
+
+# What each key of a legend stands for. The two that are lines are only checked to be there.
+MARKS = {
+    "#counts > header .key-impossible": ".counts .impossible",
+    "#counts .key-unserved": ".counts .unserved:not(.impossible)",
+    "#counts .key-correction": ".counts .corrected:not(.impossible)",
+    "#counts .key-load": ".trip-bars > :not(:last-child) .bar",
+    "#counts .key-exact": ".trip-bars .exact",
+    "#crowding .key-load": ".total-bars > :not(.peak) .bar",
+    "#crowding .key-peak": ".peak .bar",
+    "#crowding .key-unserved": ".not-run",
+    "#crowding .key-impossible": ".over",
+}
+
+
+def every_mark_looks_like_its_key(tab, theme):
+    open_example(tab, theme)
+    show_every_kind_of_mark(tab)
+    [paper] = fills(tab, "#crowding")
+    for legend in ["#counts > header", ".trip-panel", "#crowding"]:
+        keys = colors(tab, f"{legend} .legend li")
+        assert all(key != [paper] and keys.count(key) == 1 for key in keys), (legend, keys)
+
+    for key, marks in MARKS.items():
+        key_fill, *mark_fills = fills(tab, key) + fills(tab, marks)
+        assert all(fill == key_fill for fill in mark_fills), (key, key_fill, mark_fills)
+
+    # These have no text, so whatever's in them is the hatching.
+    expect_to_be_readable(tab, ".load.unserved, .count:has([readonly]), .key-unserved")
+    assert [name for name in marked_cells(tab) if " on " in name] == [
+        "07:10 on at Heron Park", "07:10 on at Millbrook",
+    ]
+    expect_to_be_readable(tab, ".counts .figures > *, .count ins, .count.impossible input, .bars b, .over")
+    expect_to_be_readable(tab, ".trip b, .trip .badge, [aria-pressed=true]")
+
+
 with open_tab() as tab:
     the_example_is_plain_to_see(tab, "light")
     the_example_is_plain_to_see(tab, "dark")
+    every_mark_looks_like_its_key(tab, "light")
+    every_mark_looks_like_its_key(tab, "dark")
