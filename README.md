@@ -217,8 +217,9 @@ proved never to stop with an error. The other rules hold whenever there's an ans
   doubtful.tests does the same for the "Doubtful" marks and notices. gestures.tests checks that keys
   and the mouse change only what they're meant to, and workbook.tests that no tab saves over
   another's work. undoing.tests compares Undo's and Redo's keys with their buttons, and test/undo.py
-  sends other layouts' keys and the menus' commands, with no real keyboard. That the sheet
-  outlasts a crash of the browser was only tried by hand.
+  sends other layouts' keys and the menus' commands, with no real keyboard. test/contrast.py
+  checks the pixels under Chromium's emulation of forced colors, and shortening_panel.tests where the
+  slider's ends are. That the sheet outlasts a crash of the browser was only tried by hand.
 
 ## Where the brief was silent
 
@@ -234,6 +235,9 @@ proved never to stop with an error. The other rules hold whenever there's an ans
 - Each end of the shorter route's slider is under the stop that it picks. If the map doesn't fit, the
   two scroll together, and an end is brought into sight once it's moved or reached by Tab. Ends that
   are at the same stop sit side by side.
+- With a contrast theme (forced colors), the marks use the theme's own colors. A load or a count that
+  can't be true has them reversed, as nothing else in the grid does. The chosen trip is framed, and
+  the most crowded stretch's bar has the theme's highlight.
 - A stranded rider isn't assumed to walk to another stop.
 - A count is at most 999, and a sheet has at most 60 stops and 60 trips. At that size a keystroke
   takes about half a second, against about a tenth for 25 stops and 30 trips. If every trip is also

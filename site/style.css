@@ -10,7 +10,9 @@
   --pencil: light-dark(#1c4fd1, #9dbbff);
   --pencil-soft: light-dark(#e7eeff, #1b2a4a);
   --alarm: light-dark(#c9302c, #d8433d);
+  --on-alarm: #fff;
   --amber: light-dark(#e39a0c, #f2b53c);
+  --on-amber: #1b1500;
   --unserved: repeating-linear-gradient(135deg, var(--card) 0 1px, transparent 1px 6px), light-dark(#d9d9d3, #343a38);
   --gutter: clamp(0.75rem, 2.5vw, 2rem);
 }
@@ -99,3 +101,33 @@ ins { color: var(--pencil); font-weight: 600; text-decoration: none }
 
 /* A cell that's shaded by its number. --heat runs from 0% to 100%. */
 .heat { border-radius: 4px; background: color-mix(in srgb, var(--heat-color, var(--line)) calc(6% + var(--heat) * 0.52), var(--card)) }
+
+/* A contrast theme takes away backgrounds. Where one means something it's kept, in the theme's own
+   colors, and what can't be true is the one thing in the grid that has them reversed. */
+@media (forced-colors: active) {
+  .counts td, .bars, .not-run, .over, .legend li::before {
+    forced-color-adjust: none;
+    --card: Canvas;
+    --muted: Canvas;
+    --destructive-soft: Canvas;
+    --foreground: CanvasText;
+    --muted-foreground: CanvasText;
+    --border: CanvasText;
+    --input: CanvasText;
+    --line: CanvasText;
+    --alarm: CanvasText;
+    --on-alarm: Canvas;
+    --amber: Highlight;
+    --on-amber: HighlightText;
+    --pencil: LinkText;
+    --pencil-soft: color-mix(in srgb, LinkText 15%, Canvas);
+    --unserved: repeating-linear-gradient(135deg, color-mix(in srgb, CanvasText 60%, Canvas) 0 1.5px, Canvas 1.5px 6px);
+    color: CanvasText;
+  }
+
+  .bars .bar, .legend .key-load::before { background: color-mix(in srgb, CanvasText 30%, Canvas) }
+  .bars .bar, .legend :is(.key-load, .key-peak)::before { box-shadow: inset 0 0 0 1px CanvasText }
+
+  /* This clears the hatching from around a figure. */
+  .unserved:not(.impossible) input, .not-run { text-shadow: 2px 0 1px Canvas, -2px 0 1px Canvas, 0 2px 1px Canvas, 0 -2px 1px Canvas }
+}

@@ -7,7 +7,7 @@
 .count:has([readonly]) { background: repeating-linear-gradient(135deg, var(--border) 0 1px, transparent 1px 6px) }
 .count.unserved:not(:has([aria-invalid="true"])) { background: var(--unserved) }
 .count.unserved.impossible:not(:has([aria-invalid="true"])) { background: var(--alarm) }
-.impossible :is(input:not([aria-invalid="true"]), ins) { color: #fff; font-weight: 700 }
+.impossible :is(input:not([aria-invalid="true"]), ins) { color: var(--on-alarm); font-weight: 700 }
 
 /* A large correction widens its column, so that it never covers the count. */
 label { display: flex; gap: 0; margin: 0; font-weight: 400; cursor: cell }
@@ -17,3 +17,8 @@ input { flex: none; width: calc(3ch + 0.3rem); height: 2rem; min-height: 0; padd
 
 .count.head_count { min-width: 2.5rem }
 .head_count input { width: 2.4rem; font-weight: 700; text-align: center }
+
+@media (forced-colors: active) {
+  .count.impossible:focus-within { outline-color: Canvas; outline-offset: -4px }
+  .count:has([aria-invalid="true"]):focus-within { outline: 3px dashed CanvasText }
+}

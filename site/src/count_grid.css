@@ -46,10 +46,16 @@ tbody tr:focus-within .stop::after { background: var(--amber) }
 
 .load { min-width: 3.9rem; background: var(--muted); color: var(--muted-foreground) }
 .load.unserved { background: var(--unserved) }
-.load.impossible { background: var(--alarm); color: #fff; font-weight: 700 }
-.load.impossible ins { color: #fff }
+.load.impossible { background: var(--alarm); color: var(--on-alarm); font-weight: 700 }
+.load.impossible ins { color: var(--on-alarm) }
 .figures { display: flex; align-items: baseline }
 .counted { min-width: 2rem; padding-left: 0.2rem; text-align: right }
 .figures ins { padding-inline: 0.1rem 0.2rem; font-size: 0.7rem }
 tfoot .figures { flex-direction: column; align-items: start; line-height: 1.1 }
 tfoot .figures ins { min-width: 2rem; padding: 0; text-align: right }
+
+/* The chosen trip is framed. Filled, as a pressed button is, it would look impossible. */
+@media (forced-colors: active) {
+  .trip.current button { forced-color-adjust: auto; background: none; color: CanvasText; outline-offset: -7px }
+  .trip.current { outline: 4px solid Highlight; outline-offset: -4px }
+}

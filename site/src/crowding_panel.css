@@ -9,4 +9,4 @@ table td, table th { height: auto; padding: 1px; border: 0; line-height: 1.4rem;
 th div { width: calc(100% + 1.4rem); padding-left: 0.3rem; overflow: hidden; text-align: left; text-overflow: ellipsis; white-space: nowrap }
 .tram-counts td { font-weight: 700 }
 .not-run { border-radius: 4px; background: var(--unserved); color: var(--muted-foreground) }
-.heat.over { background: var(--alarm); color: #fff; font-weight: 700 }
+.heat.over { background: var(--alarm); color: var(--on-alarm); font-weight: 700 }

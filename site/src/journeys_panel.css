@@ -14,6 +14,7 @@ thead span { display: inline-block; max-height: 6rem; overflow: hidden; text-ove
 .matrix th[scope="row"] { position: sticky; left: 0; background: var(--card); text-align: left }
 button { display: block; max-width: 9rem; overflow: hidden; text-overflow: ellipsis; white-space: nowrap; color: var(--primary-text); outline-offset: -2px }
 button:hover, .picked button { text-decoration: underline }
+@media (forced-colors: active) { button[aria-pressed="true"] { color: HighlightText } }
 .picked { --heat-color: var(--amber) }
 
 .nobody { color: var(--muted-foreground) }

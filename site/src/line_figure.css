@@ -4,6 +4,7 @@
 li { position: relative; flex: 1; margin: 0; border-top: 4px solid var(--line) }
 li.cut { border-top: 4px dotted var(--input) }
 li:last-child { border-top-color: transparent }
+@media (forced-colors: active) { li:last-child { border-top-color: Canvas } }
 li::before { content: ""; position: absolute; z-index: 1; top: -8px; left: -6px; box-sizing: border-box; width: 12px; height: 12px; border: 3px solid var(--line); border-radius: 50%; background: var(--card) }
 li.closed::before { border-color: var(--input) }
 
