@@ -184,8 +184,10 @@ exact number.
 - If a file opens, its stops are just the rows under its headings, less a last row that's named
   "Total" or "Totals". **No count in a stop's row is dropped or changed:** each is at that stop, in a
   trip with its heading's name. Only the "(corrected)", "left out", "not served" and "Room on a tram"
-  columns aren't read as counts. Anything under "not served" has to be a "yes", and a trip of that
-  name then doesn't serve that stop. (sheet_file.stet)
+  columns, and any that are skipped as totals, aren't read as counts. Anything under "not served" has
+  to be a "yes", and a trip of that name then doesn't serve that stop. (sheet_file.stet)
+- **Only the columns of a trip named "Total" or "Totals" are picked out as totals,** and never every
+  trip's. In a file with another trip and no "(corrected)" columns, all of them are. (totals.stet)
 
 The proofs rely on what Stet says of its own libraries, such as its sort and its paste, and of how a
 page's values are kept up to date. Only the repairs, the journeys between stops and the crowding are
@@ -200,6 +202,8 @@ proved never to stop with an error. The other rules hold whenever there's an ans
 - That the search for a rounding fits on the stack. It makes at most two nested calls for each stop.
 - Splitting a file or the clipboard's text into cells, dropping a file's empty rows, and reading a
   heading or a count from text, which the proofs about files and pasting take as given.
+- That the columns which are picked out as totals are then skipped, along with any row that has
+  nothing else, and which trips called Total are kept for their "(corrected)" columns.
 - That opening a file adds nothing: its blanks stay blank, and no trip is read twice. Also that two
   trips with the same name each keep their own counts and stops, and that "left out" and "Room on a
   tram" are read correctly.
@@ -259,7 +263,8 @@ proved never to stop with an error. The other rules hold whenever there's an ans
   number, counting from 1.
 - A trip has at most one "not served" column, anywhere beside its other columns.
 - Whatever the trips are named, the counts download opens with the same counts, stops served and trips
-  left out. Spaces at the ends of a name are dropped.
+  left out. Spaces at the ends of a name are dropped. No file over 1 MB is opened, which is about ten
+  times the largest sheet's download unless its names run to thousands of letters.
 - A download has a column such as "07:10 left out" for each trip that's left out, and "Room on a
   tram" unless that's 150.
 

@@ -5,7 +5,7 @@ import ./measure { Measure }
 import ./place_journeys { PlaceJourneys }
 import ./repair { repair }
 import ./sheet { Capacity, Sheet, max_stops, max_trips, usual_capacity }
-import ./totals { columns_of_totals, is_total, with_emptied }
+import ./totals { columns_of_totals, is_headed_total, is_total, with_emptied }
 import ./trip { Entry, Trip, flaw_in, leaving, max_count, read_count }
 import ./wording
 
@@ -97,6 +97,27 @@ pub fn read_counts(name: Str, text: Str) -> Reading {
 }
 
 fn read_cells(name: Str, cells: [List<Text>]) -> Reading {
+  proved require every row in cells { row.any(cell => not cell.is_empty()) }
+
+  // Skipping the totals loses nothing else. `read_table` says which stop each row is.
+  claim if succeeds {
+    every line in 1..cells.size {
+      every place, cell in cells[line] {
+        if place > 0 and not cell.is_empty() and not is_total(cells[line][0]) {
+          place < cells[0].size
+            and (is_headed_total(cells[0][place])
+              or is_for_no_trip(cells[0][place])
+              or (any stop, stop_name in result.sheet.stops {
+                stop_name == cells[line][0]
+                  and (any trip in result.sheet.trips {
+                    is_kept_in(trip, cells[0][place], stop, cell)
+                  })
+              }))
+        }
+      }
+    }
+  }
+
   totals = if cells.first() is some(header) { columns_of_totals(header) } else { List<Size>() }
   reading = read_table(name, with_emptied(cells, totals))
   Reading { ..reading, skipped_columns: not totals.is_empty() }

@@ -17,6 +17,7 @@ pub fn columns_of_totals(header: [Text]) -> List<Size> {
   spec has_another_trip = any place in 1..header.size {
     is_headed_trip(header[place]) and not is_headed_total(header[place])
   }
+
   claim if has_another_trip and has_no_corrections(header) {
     every place in 1..header.size { result.has(place) == is_headed_total(header[place]) }
   }
@@ -24,6 +25,13 @@ pub fn columns_of_totals(header: [Text]) -> List<Size> {
   downloaded = columns_of_corrected_trips(header)
   var totals = List<Size>(), has_a_trip = false
   for place, heading in header {
+    invariant every found in totals { 0 < found < place and is_headed_total(header[found]) }
+    invariant has_a_trip
+      == (any earlier in 1..place { is_headed_trip(header[earlier]) and not totals.has(earlier) })
+    invariant every earlier in 1..place {
+      if is_headed_total(header[earlier]) and not downloaded.has(earlier) { totals.has(earlier) }
+    }
+
     if place == 0 { continue }
     (name, _) = split_heading(heading) else continue
     if is_total(name) and not downloaded.has(place) {
@@ -38,7 +46,7 @@ pub fn columns_of_totals(header: [Text]) -> List<Size> {
 
 spec fn is_headed_trip(heading: Text) -> Bool { split_heading(heading) is not none }
 
-spec fn is_headed_total(heading: Text) -> Bool {
+pub spec fn is_headed_total(heading: Text) -> Bool {
   split_heading(heading) is some((name, _))
     and (name.lower_ascii() == "total" or name.lower_ascii() == "totals")
 }
@@ -64,9 +72,14 @@ fn columns_of_corrected_trips(header: [Text]) -> List<Size> {
 
   var trips = List<Group>()
   for place, heading in header {
+    invariant if has_no_corrections(header) {
+      every trip in trips { not trip.is_corrected }
+    }
+
     if place == 0 { continue }
     is_corrected = heading.ends_with(corrected)
-    (name, label) = split_heading((heading.strip_suffix(corrected) else heading).trim()) else continue
+    (name, label) =
+      split_heading((heading.strip_suffix(corrected) else heading).trim()) else continue
     var at = trips.find_last_where(trip => trip.name == name) else trips.size
     if at == trips.size or (not is_corrected and trips[at].places.has(label)) {
       at = trips.size
@@ -87,7 +100,9 @@ pub fn with_emptied(cells: [List<Text>], columns: [Size]) -> List<List<Text>> {
 
 fn emptied(row: [Text], columns: [Size]) -> List<Text> {
   claim result.size == row.size
-  claim every place, cell in result { if columns.has(place) { cell == "" } else { cell == row[place] } }
+  claim every place, cell in result {
+    if columns.has(place) { cell == "" } else { cell == row[place] }
+  }
 
   List.filled_by(row.size, place => if columns.has(place) { "" } else { row[place] })
 }
