@@ -1,5 +1,5 @@
 import test_tabs { css, open_blank_tab, open_tab }
-import ./page_helpers { open_sheet, verdicts }
+import ./page_helpers { counts_download, open_sheet, verdicts }
 
 with test_tabs
 
@@ -34,9 +34,7 @@ test "the example gives the same results as it did before trips had their own st
   expect tab.texts(css(".findings b"))[1..] == ["864", "Market Hall → Central", "123 riders"]
   expect tab.has_text(css(".crowding-lead"), "with 517 riders on 6 trams, or 86.2 a tram.")
   expect tab.count(css(".unserved, .not-run, .unreadable")) == 0
-  tab.click("Download")
-  tab.click("Counts and corrections")
-  expect not tab.downloads()[0].text().contains("not served")
+  expect not counts_download(tab).text().contains("not served")
 }
 
 test "with no complete trip, the only finding is about the counts" {

@@ -1,5 +1,5 @@
 import test_tabs { css, open_tab, role }
-import ./page_helpers { lit_loads, loads, open_sheet, verdicts }
+import ./page_helpers { counts_download, lit_loads, loads, open_sheet, rows_of, verdicts }
 
 with test_tabs
 
@@ -63,9 +63,7 @@ test "an unfinished trip is shown as far as its last count, of whichever kind" {
   expect tab.texts(css(".trip-bars b"))[2..] == [corrected]
   expect tab.count(css(".as-counted.impossible")) == lit_loads(tab).size
   expect tab.count(css(".problems li")) == lit_loads(tab).size
-  tab.click("Download")
-  tab.click("Counts and corrections")
-  expect tab.downloads()[0].text().lines()[3..] == [row, "D,,,,,,", "E,,,,,,"]
+  expect rows_of(counts_download(tab))[2..] == [row, "D,,,,,,", "E,,,,,,"]
 }
 
 test "text that isn't a count leaves the count as it was" {

@@ -1,5 +1,5 @@
 import test_tabs { BrowserTab, css, open_blank_tab }
-import ./page_helpers { download, mapped, open_sheet, table_of_places }
+import ./page_helpers { journeys_download, mapped, open_sheet, rows_of, table_of_places }
 
 with test_tabs
 
@@ -37,7 +37,7 @@ test "there can be several joined places, and each is separated by itself" {
   tab = open_sheet([first_case])
   for step in ["Join B to C", "Join D to E"] { tab.click(step) }
   expect table_of_places(tab) == "A → B–C 4, A → D–E 8, B–C → D–E 12"
-  expect download(tab, "Estimated journeys")[1..] == ["A,B–C,4", "A,D–E,8", "B–C,D–E,12"]
+  expect rows_of(journeys_download(tab)) == ["A,B–C,4", "A,D–E,8", "B–C,D–E,12"]
   tab.click("Separate B from C")
   expect table_of_places(tab) == "A → B 4, A → D–E 8, B → D–E 8, C → D–E 4"
 }
@@ -63,7 +63,7 @@ test "riders within a place are in the table and the download, even at either en
   expect table_of_places(tab) == "A–B → A–B 4, A–B → C–D 9, C–D → C–D 5"
   expect tab.texts(css(".matrix tbody .sum")) == ["13", "5"]
   expect tab.texts(css(".matrix tfoot .sum")) == ["4", "14", "18"]
-  expect download(tab, "Estimated journeys")[1..] == ["A–B,A–B,4", "A–B,C–D,9", "C–D,C–D,5"]
+  expect rows_of(journeys_download(tab)) == ["A–B,A–B,4", "A–B,C–D,9", "C–D,C–D,5"]
   tab.click("Follow riders from C–D")
   expect lead(tab) == "The most common journey from C–D is within C–D, with 5 of 5 riders."
 }

@@ -1,5 +1,5 @@
 import test_tabs { BrowserTab, css }
-import ./page_helpers { open_sheet }
+import ./page_helpers { journeys_download, open_sheet, rows_of }
 
 with test_tabs
 
@@ -98,9 +98,7 @@ test "only the trips that remain are shared out" {
 test "many trips' journeys are the same in the download, and after a reload" {
   tab = open_sheet(List.filled(16, "1/0 1/0 1/1 1/1 1/1 0/2"[..]))
   expect matrix(tab) == "0 8 4 2 2 8 4 2 2 8 4 4 8 8 16"
-  tab.click("Download")
-  tab.click("Estimated journeys")
-  expect tab.downloads()[0].text().lines()[1..].join(" ")
+  expect rows_of(journeys_download(tab)).join(" ")
     == "A,C,8 A,D,4 A,E,2 A,F,2 B,C,8 B,D,4 B,E,2 B,F,2 C,D,8 C,E,4 C,F,4 D,E,8 D,F,8 E,F,16"
   tab.reload()
   expect matrix(tab) == "0 8 4 2 2 8 4 2 2 8 4 4 8 8 16"

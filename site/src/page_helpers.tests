@@ -1,5 +1,5 @@
 import json
-import test_tabs { BrowserTab, css, open_blank_tab, wait }
+import test_tabs { BrowserTab, TestFile, css, open_blank_tab, open_tab, wait }
 import ./helpers { sheet_of }
 
 // Opens the page on a sheet with stops A, B and so on, and trips T1, T2 and so on. It goes where
@@ -49,14 +49,31 @@ pub fn table_of_places(tab: BrowserTab) -> Text {
   found.join(", ")
 }
 
+pub fn mapped(tab: BrowserTab) -> Text { tab.texts(css("#journeys .line-map span")).join(" ") }
+
+pub fn drop(tab: BrowserTab, name: Str, contents: [u8]) {
+  tab.add_file(name, "text/csv", contents)
+  tab.drop_files(css("main"), [name])
+}
+
+pub fn counts_download(tab: BrowserTab) -> TestFile { download(tab, "Counts and corrections") }
+
+pub fn journeys_download(tab: BrowserTab) -> TestFile { download(tab, "Estimated journeys") }
+
 // Chromium holds back a burst of more than ten downloads, so this pauses after each.
-pub fn download(tab: BrowserTab, item: Str) -> List<Text> {
+fn download(tab: BrowserTab, item: Str) -> TestFile {
   earlier = tab.downloads().size
   tab.click("Download")
   tab.click(item)
   wait(250ms)
-  files = tab.downloads()
-  files[earlier].text().lines().map(line => "{line}")
+  tab.downloads()[earlier]
 }
 
-pub fn mapped(tab: BrowserTab) -> Text { tab.texts(css("#journeys .line-map span")).join(" ") }
+// A file's lines, less its headings.
+pub fn rows_of(file: TestFile) -> List<Text> { file.text().lines()[1..].map(line => "{line}") }
+
+pub fn open_in_another_browser(file: TestFile) -> BrowserTab {
+  tab = open_tab("/", browser: "another")
+  drop(tab, file.name, file.body)
+  tab
+}

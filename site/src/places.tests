@@ -2,7 +2,9 @@ import json
 import random
 import test_tabs { BrowserTab, css }
 import ./helpers { sheet_of }
-import ./page_helpers { download, mapped, open_sheet, table_of_places }
+import ./page_helpers {
+  counts_download, drop, journeys_download, mapped, open_sheet, rows_of, table_of_places,
+}
 
 with test_tabs
 
@@ -44,8 +46,7 @@ test "a join isn't saved, and isn't a step to undo" {
 // All that joining has to leave alone.
 fn other_results(tab: BrowserTab) -> List<Text> {
   tab.texts(css(".findings, #counts, #crowding, #shortening"))
-    + download(tab, "Counts and corrections")
-    + ["{tab.count(css("#shortening path"))} arcs"]
+    + [counts_download(tab).text(), "{tab.count(css("#shortening path"))} arcs"]
 }
 
 test "a join changes nothing outside the journeys" {
@@ -90,8 +91,7 @@ test "opening or starting a sheet clears the joins, even if it has the same stop
   tab = open_sheet(["5/0 0/0 0/5"])
   tab.click("Join B to C")
   if each(true, false) {
-    tab.add_file("Other.csv", "text/csv", "Stop,X on,X off\nA,2,0\nB,0,0\nC,0,2\n".bytes)
-    tab.drop_files(css("main"), ["Other.csv"])
+    drop(tab, "Other.csv", "Stop,X on,X off\nA,2,0\nB,0,0\nC,0,2\n")
     tab.click("Replace")
   } else {
     for step in ["New", "Blank sheet…"] { tab.click(step) }
@@ -127,7 +127,7 @@ test "after any joins, the table and the download are the stops' journeys added 
   set_time_limit(120s)
   var rng = random.new(each(1, 2)), to_next = List.filled(5, false)
   tab = open_sheet(["9/- 4/3=8 x 2/1 3/7 -/4", "x 7/0 4/2 2/1 -/5 x", "5/0 5/1 5/2 5/3 5/4 0/15"])
-  (by_stops, others) = (download(tab, "Estimated journeys")[1..].list(), other_results(tab))
+  (by_stops, others) = (rows_of(journeys_download(tab)), other_results(tab))
   for _ in 0..14 {
     stop = rng.below(5)
     (name, next) = (letter(stop), letter(stop + 1))
@@ -143,7 +143,7 @@ test "after any joins, the table and the download are the stops' journeys added 
 
     rows = sums.map((ends, riders) => (copy ends.0, copy ends.1, riders)).sorted()
     expect table_of_places(tab) == rows.map(row => "{row.0} → {row.1} {row.2}").join(", ")
-    expect download(tab, "Estimated journeys")[1..] == rows.map(row => "{row.0},{row.1},{row.2}")
+    expect rows_of(journeys_download(tab)) == rows.map(row => "{row.0},{row.1},{row.2}")
     expect other_results(tab) == others
   }
 }

@@ -1,14 +1,12 @@
-import test_tabs { BrowserTab, css, open_tab, role }
-import ./page_helpers { journeys, loads, open_sheet, verdicts }
+import test_tabs { BrowserTab, TestFile, css, open_tab }
+import ./page_helpers {
+  counts_download, drop, journeys, journeys_download, loads, open_in_another_browser, open_sheet,
+  rows_of, verdicts,
+}
 
 with test_tabs
 
 const example_file: Str = embed "example.csv"
-
-fn drop(tab: BrowserTab, name: Str, contents: [u8]) {
-  tab.add_file(name, "text/csv", contents)
-  tab.drop_files(css("main"), [name])
-}
 
 test "a new sheet is started from a list of stops, and can be undone" {
   tab = open_sheet(["5/- -/5"])
@@ -49,13 +47,10 @@ test "the example only replaces someone's work if they agree" {
 
 test "a download opens again with its counts, and not their corrections" {
   tab = open_sheet(["5/-=7 -/6"])
-  tab.click("Download")
-  tab.click("Counts and corrections")
-  file = tab.downloads()[0]
-  expect file.name == "Test Line.csv" and file.text().lines()[1] == "A,5,,7,7,0,7"
+  file = counts_download(tab)
+  expect file.name == "Test Line.csv" and rows_of(file)[0] == "A,5,,7,7,0,7"
 
-  other = open_tab("/", browser: "another")
-  drop(other, file.name, file.body)
+  other = open_in_another_browser(file)
   expect other.value("Sheet name") == "Test Line" and other.value("T1 on at A") == "5"
   expect verdicts(other) == ["Out by 3"]
 }
@@ -63,10 +58,8 @@ test "a download opens again with its counts, and not their corrections" {
 test "the journeys that are downloaded are those on the page" {
   tab = open_sheet(["5/- -/5", "2/-=3 -/2"])
   tab.type("Trips to estimate from", "T2 only")
-  tab.click("Download")
-  tab.click("Estimated journeys")
-  file = tab.downloads()[0]
-  expect file.name == "Test Line T2 journeys.csv" and file.text().lines()[1..] == ["A,B,3"]
+  file = journeys_download(tab)
+  expect file.name == "Test Line T2 journeys.csv" and rows_of(file) == ["A,B,3"]
 }
 
 test "a file that can't be read leaves the sheet alone, and the page says why" {
@@ -168,11 +161,7 @@ test "a download opens again with the same findings" {
   tab.click("Leave out of the estimates")
   tab.type("Room on a tram", "80")
   tab.press("enter")
-  tab.click("Download")
-  tab.click("Counts and corrections")
-
-  other = open_tab("/", browser: "another")
-  drop(other, "Test Line.csv", tab.downloads()[0].body)
+  other = open_in_another_browser(counts_download(tab))
   expect other.texts(css(".crowding-lead")) == [
     "A → B is the most crowded stretch, with 100 riders on 1 tram, or 100.0 a tram, which is 125% of the tram's room.",
   ]
@@ -242,10 +231,7 @@ test "a trip's stops are opened from a file, and outlast a reload and a download
   expect_the_part_trip(tab)
   tab.reload()
   expect_the_part_trip(tab)
-  tab.click("Download")
-  tab.click("Counts and corrections")
-  other = open_tab("/", browser: "another")
-  drop(other, "Part.csv", tab.downloads()[0].body)
+  other = open_in_another_browser(counts_download(tab))
   expect_the_part_trip(other)
   expect other.stored(:unsent, "sheet") == tab.stored(:unsent, "sheet")
 }
@@ -300,10 +286,7 @@ test "a trip that's called Total is kept in the page's own download" {
   drop(tab, "new.csv", totaled_file)
   tab.click("Trip T2")
   tab.type("Trip name", "Total")
-  tab.click("Download")
-  tab.click("Counts and corrections")
-  other = open_tab("/", browser: "another")
-  drop(other, "new.csv", tab.downloads()[0].body)
+  other = open_in_another_browser(counts_download(tab))
   expect trip_names(other) == ["T1", "Total"] and other.texts(css(".findings b"))[1] == "13"
   expect not other.has_text(css("body"), "skipped")
 }
@@ -312,10 +295,7 @@ test "a download opens again if a trip that's left out has a space after its nam
   tab = open_tab("/")
   tab.type("Trip name", "06:50 ")
   tab.click("Leave out of the estimates")
-  tab.click("Download")
-  tab.click("Counts and corrections")
-  other = open_tab("/", browser: "another")
-  drop(other, "Harbor.csv", tab.downloads()[0].body)
+  other = open_in_another_browser(TestFile { ..counts_download(tab), name: "Harbor.csv" })
   expect other.value("Sheet name") == "Harbor"
   expect other.texts(css(".counts .set-aside b")) == ["06:50"]
   expect other.texts(css(".findings b"))[1] == "791"
