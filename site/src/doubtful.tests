@@ -1,7 +1,7 @@
 // What the page says of doubtful trips, in the grid, the findings and beside "Estimates from".
 import random
 import test_tabs { BrowserTab, css, open_tab }
-import ./page_helpers { open_sheet }
+import ./page_helpers { number_in, open_sheet }
 
 with test_tabs
 
@@ -90,11 +90,6 @@ fn take_a_step(tab: BrowserTab, edit rng: random.Rng, trips: Int) {
       ["", "0", "4", "5", "40"][rng.below(5)],
     )
   }
-}
-
-fn number_in(text: Str) -> Int {
-  if text.is_blank() { return 0 }
-  text.trim().replace("−", "-").to_int() else panic("“{text}” isn't a number")
 }
 
 // This goes by the counts and corrections that the grid shows, and uses none of the page's code.

@@ -1,22 +1,21 @@
 import test_tabs { BrowserTab, css }
-import ./page_helpers { journeys_download, open_sheet, rows_of }
+import ./page_helpers {
+  four_stop_trip, journeys, journeys_download, journeys_lead, open_sheet, route_lead, rows_of,
+}
 
 with test_tabs
 
-// The first trip's journeys are AB 4, AC 2, AD 4, BC 1, BD 2 and CD 5. The second is corrected to
-// 7 riders, who all go from A to C.
-const trips: List<Str> = ["10/- 3/4 5/3 -/11", "5/-=7 0/0 0/7 -/0"]
+// The second trip is corrected to 7 riders, who all go from A to C.
+const trips: List<Str> = [four_stop_trip, "5/-=7 0/0 0/7 -/0"]
 
-fn matrix(tab: BrowserTab) -> Text { tab.texts(css(".matrix .heat")).join(" ") }
-
-fn lead(tab: BrowserTab) -> Text { tab.texts(css(".journey-lead")).join("") }
+const first_trip_only = "A → B 4, A → C 2, A → D 4, B → C 1, B → D 2, C → D 5"
 
 test "the journeys add up to the corrected boardings and exits" {
   tab = open_sheet(trips)
-  expect matrix(tab) == "4 9 4 1 2 5"
+  expect journeys(tab) == "A → B 4, A → C 9, A → D 4, B → C 1, B → D 2, C → D 5"
   expect tab.texts(css(".matrix tbody .sum")) == ["17", "3", "5"]
   expect tab.texts(css(".matrix tfoot .sum")) == ["4", "10", "11", "25"]
-  expect lead(tab) == "The most common journey is A → C, with 9 of 25 riders."
+  expect journeys_lead(tab) == "The most common journey is A → C, with 9 of 25 riders."
 }
 
 test "each arc joins its two stops, and is as thick as it has riders" {
@@ -29,7 +28,7 @@ test "each arc joins its two stops, and is as thick as it has riders" {
 test "picking a stop follows its riders, until it's picked again" {
   tab = open_sheet(trips)
   tab.click("Follow riders from B")
-  expect lead(tab) == "The most common journey from B is B → D, with 2 of 3 riders."
+  expect journeys_lead(tab) == "The most common journey from B is B → D, with 2 of 3 riders."
   expect tab.count(css("#journeys .marked")) == 2
   tab.click("Follow riders from B")
   expect tab.count(css("#journeys .marked")) == 0
@@ -38,24 +37,24 @@ test "picking a stop follows its riders, until it's picked again" {
 test "one trip can be looked at by itself, for as long as it's usable" {
   tab = open_sheet(trips)
   tab.type("Trips to estimate from", "T2 only")
-  expect matrix(tab) == "0 7 0 0 0 0"
+  expect journeys(tab) == "A → C 7"
   tab.click("Follow riders from C")
-  expect lead(tab) == "Nobody rides from C."
+  expect journeys_lead(tab) == "Nobody rides from C."
   tab.type("T2 off at D", "")
-  expect matrix(tab) == "4 2 4 1 2 5" and tab.is_visible("Left out: T2 (unfinished)")
+  expect journeys(tab) == first_trip_only and tab.is_visible("Left out: T2 (unfinished)")
 }
 
 test "removing a trip doesn't swap the one that's looked at for another" {
   tab = open_sheet(["1/- -/1", "2/- -/2", "4/- -/4"])
   tab.type("Trips to estimate from", "T2 only")
   tab.click("Remove this trip")
-  expect matrix(tab) == "6"
+  expect journeys(tab) == "A → B 6"
 }
 
 test "a trip can be left out, and with none there's nothing to estimate" {
   tab = open_sheet(trips)
   tab.click("Leave out of the estimates")
-  expect matrix(tab) == "4 2 4 1 2 5" and tab.is_visible("Left out: T2 (by choice)")
+  expect journeys(tab) == first_trip_only and tab.is_visible("Left out: T2 (by choice)")
   tab.click("Trip T1")
   tab.click("Leave out of the estimates")
   expect tab.has_text(css("main"), "There's nothing to estimate yet.")
@@ -72,38 +71,41 @@ test "each number is under the stop that its riders went to" {
 
 test "forty trips of two riders are shared among all four journeys" {
   tab = open_sheet(List.filled(40, "1/0 1/0 0/1 0/1"[..]))
-  expect matrix(tab) == "0 20 20 20 20 0"
+  expect journeys(tab) == "A → C 20, A → D 20, B → C 20, B → D 20"
   expect tab.texts(css(".matrix tbody .sum")) == ["40", "40", "0"]
   expect tab.texts(css(".matrix tfoot .sum")) == ["0", "40", "40", "80"]
-  expect lead(tab) == "The most common journey is A → C, with 20 of 80 riders."
+  expect journeys_lead(tab) == "The most common journey is A → C, with 20 of 80 riders."
   expect tab.count(css(`#journeys path[stroke-width="14.0"]`)) == 4
   tab.type("First stop", "1")
-  expect tab.texts(css(".shortening-lead")) == ["Running only B → C strands 60 of 80 riders (75%)."]
+  expect route_lead(tab) == "Running only B → C strands 60 of 80 riders (75%)."
   tab.type("Trips to estimate from", "T1 only")
-  expect matrix(tab) is "0 1 0 0 1 0" | "0 0 1 1 0 0"
+  expect journeys(tab) is "A → C 1, B → D 1" | "A → D 1, B → C 1"
 }
 
 test "only the trips that remain are shared out" {
   tab = open_sheet(List.filled(12, "2/0 1/0 0/1 0/2"[..]))
-  expect matrix(tab) == "0 8 16 4 8 0"
+  expect journeys(tab) == "A → C 8, A → D 16, B → C 4, B → D 8"
   for trip in ["Trip T1", "Trip T2"] {
     tab.click(trip)
     tab.click("Leave out of the estimates")
   }
 
   tab.type("T3 off at D", "")
-  expect matrix(tab) == "0 6 12 3 6 0"
+  expect journeys(tab) == "A → C 6, A → D 12, B → C 3, B → D 6"
 }
 
 test "many trips' journeys are the same in the download, and after a reload" {
   tab = open_sheet(List.filled(16, "1/0 1/0 1/1 1/1 1/1 0/2"[..]))
-  expect matrix(tab) == "0 8 4 2 2 8 4 2 2 8 4 4 8 8 16"
+  shown = journeys(tab)
+  expect shown
+    == "A → C 8, A → D 4, A → E 2, A → F 2, B → C 8, B → D 4, B → E 2, B → F 2, "
+      + "C → D 8, C → E 4, C → F 4, D → E 8, D → F 8, E → F 16"
   expect rows_of(journeys_download(tab)).join(" ")
     == "A,C,8 A,D,4 A,E,2 A,F,2 B,C,8 B,D,4 B,E,2 B,F,2 C,D,8 C,E,4 C,F,4 D,E,8 D,F,8 E,F,16"
   tab.reload()
-  expect matrix(tab) == "0 8 4 2 2 8 4 2 2 8 4 4 8 8 16"
+  expect journeys(tab) == shown
 }
 
 test "riders on different trips aren't mixed" {
-  expect matrix(open_sheet(["10/0 0/0 0/10 0/0", "0/0 10/0 0/0 0/10"])) == "0 10 0 0 10 0"
+  expect journeys(open_sheet(["10/0 0/0 0/10 0/0", "0/0 10/0 0/0 0/10"])) == "A → C 10, B → D 10"
 }

@@ -11,6 +11,24 @@ pub fn open_sheet(trips: [Str]) -> BrowserTab {
   tab
 }
 
+// Its journeys are AB 4, AC 2, AD 4, BC 1, BD 2 and CD 5.
+pub const four_stop_trip = "10/- 3/4 5/3 -/11"
+
+// Its journeys are AB 4, AD 6, AE 2, BD 6, BE 2, CD 3 and CE 1.
+pub const five_stop_trip = "12/0 8/4 4/0 0/15 0/5"
+
+pub fn number_in(text: Str) -> Int {
+  if text.is_blank() { return 0 }
+  text.trim().replace("−", "-").to_int() else panic("“{text}” isn't a number")
+}
+
+pub fn stop_names(tab: BrowserTab) -> List<Text> { tab.texts(css(".counts tbody .stop")) }
+
+// The stops that every trip serves, as in "B, D".
+pub fn served_stops(tab: BrowserTab) -> Text {
+  tab.texts(css(".counts tbody tr:not(:has(.unserved)) .stop")).join(", ")
+}
+
 // The grid's loads, a row at a time.
 pub fn loads(tab: BrowserTab) -> List<Text> { tab.texts(css(".counts .load .figures")) }
 
@@ -18,38 +36,40 @@ pub fn lit_loads(tab: BrowserTab) -> List<Text> { tab.texts(css(".counts .imposs
 
 pub fn verdicts(tab: BrowserTab) -> List<Text> { tab.texts(css(".counts .trip .verdict")) }
 
-// The pairs that somebody rode between, such as "AB 4", from the table of journeys.
-pub fn journeys(tab: BrowserTab) -> List<Text> {
-  stops = tab.texts(css(".counts tbody .stop"))
-  var cells = tab.texts(css(".matrix .heat")).reversed(), found = List<Text>()
-  for at, from in stops {
-    for to in stops[at + 1..] {
-      riders = cells.pop() else "0"
-      if riders != "0" { found.push("{from}{to} {riders}") }
-    }
-  }
+// The places on the journeys' map, as in "A B–C D".
+pub fn mapped(tab: BrowserTab) -> Text { tab.texts(css("#journeys .line-map span")).join(" ") }
 
-  found
-}
+pub fn journeys_lead(tab: BrowserTab) -> Text { tab.texts(css(".journey-lead")).join("") }
 
-// The journeys that aren't 0, as in "A → B–C 4". Each row ends at the last column, wherever it
+pub fn route_lead(tab: BrowserTab) -> Text { tab.texts(css(".shortening-lead")).join("") }
+
+pub data Pair { from: Text, to: Text, riders: Text }
+
+// Each cell of the journeys table, with its headings. A row ends at the last column, wherever it
 // starts.
-pub fn table_of_places(tab: BrowserTab) -> Text {
+pub fn journeys_table(tab: BrowserTab) -> List<Pair> {
   columns = tab.texts(css(".matrix thead th:not(:last-child)"))
-  var found = List<Text>()
+  var pairs = List<Pair>()
   for row, from in tab.texts(css(".matrix tbody th")) {
     cells = tab.texts(css(".matrix tbody tr:nth-child({row + 1}) .heat"))
     for at, riders in cells {
-      if riders != "0" {
-        found.push("{from} → {columns[columns.size - cells.size + at]} {riders}")
-      }
+      pairs.push(Pair { from, to: columns[columns.size - cells.size + at], riders })
     }
   }
 
-  found.join(", ")
+  // Even if nobody rode, there's a cell for every two places, and one within each that's joined.
+  names = tab.texts(css("#journeys .line-map span"))
+  expect pairs.size == names.size * (Int(names.size) - 1) / 2 + names.count(it => it.contains("–"))
+  pairs
 }
 
-pub fn mapped(tab: BrowserTab) -> Text { tab.texts(css("#journeys .line-map span")).join(" ") }
+// The table's journeys that aren't 0, as in "A → B–C 4, A → D 6".
+pub fn journeys(tab: BrowserTab) -> Text {
+  journeys_table(tab)
+    .filter(pair => pair.riders != "0")
+    .map(pair => "{pair.from} → {pair.to} {pair.riders}")
+    .join(", ")
+}
 
 pub fn drop(tab: BrowserTab, name: Str, contents: [u8]) {
   tab.add_file(name, "text/csv", contents)

@@ -1,6 +1,6 @@
 // What the grid, the trip's panel and the journeys show of a trip that serves part of the line.
 import test_tabs { BrowserTab, css }
-import ./page_helpers { journeys, lit_loads, loads, open_sheet, verdicts }
+import ./page_helpers { journeys, lit_loads, loads, open_sheet, route_lead, verdicts }
 
 with test_tabs
 
@@ -12,14 +12,14 @@ fn corrections(tab: BrowserTab) -> List<Text> { tab.texts(css(".corrections li")
 test "a trip that starts late is given no riders before its first stop" {
   tab = open_sheet(["x x 20/0=23 10/5 0/28"])
   expect verdicts(tab) == ["Out by 3"] and corrections(tab) == ["C on: 20 → 23"]
-  expect journeys(tab) == ["CD 5", "CE 18", "DE 10"]
+  expect journeys(tab) == "C → D 5, C → E 18, D → E 10"
   expect load_column(tab)[..2] == ["", ""] and loads(tab) == ["20 →23", "28", "0"]
   expect tab.texts(css(".trip-bars > div")) == ["", "", "23", "28", "0"]
   expect tab.texts(css(".trip-panel .line-map .closed")) == ["A", "B"]
   expect tab.texts(css(".tram-counts td")) == ["0", "0", "1", "1"]
   tab.type("Last stop", "4")
   tab.type("First stop", "2")
-  expect tab.texts(css(".shortening-lead")) == ["Running only C → E strands 0 of 33 riders (0%)."]
+  expect route_lead(tab) == "Running only C → E strands 0 of 33 riders (0%)."
   tab.type("T1 head count at C", "")
   expect verdicts(tab) == ["Out by 3"]
   expect corrections(tab) == ["C on: 20 → 21", "D on: 10 → 11", "E off: 28 → 27"]
@@ -28,7 +28,7 @@ test "a trip that starts late is given no riders before its first stop" {
 test "a trip that turns back early is complete, and empty, at its own last stop" {
   tab = open_sheet(["12/0 6/4 0/14 x x"])
   expect verdicts(tab) == ["Balances"] and load_column(tab) == ["12", "14", "0", "", ""]
-  expect journeys(tab) == ["AB 4", "AC 8", "BC 6"]
+  expect journeys(tab) == "A → B 4, A → C 8, B → C 6"
   tab.type("T1 off at C", "")
   expect verdicts(tab) == ["Unfinished"]
   expect tab.has_text(css(".trip-panel"), "a count under Off at its last stop, C.")
@@ -40,7 +40,7 @@ test "a trip that turns back early is complete, and empty, at its own last stop"
 
 test "riders stay aboard through a skipped stop, and a count there lights up by itself" {
   tab = open_sheet(["20/0 10/5 x 5/10 0/20"])
-  rides: List<Text> = ["AB 5", "AD 6", "AE 9", "BD 4", "BE 6", "DE 5"]
+  rides = "A → B 5, A → D 6, A → E 9, B → D 4, B → E 6, D → E 5"
   expect verdicts(tab) == ["Balances"] and journeys(tab) == rides
   expect load_column(tab) == ["20", "25", "25", "20", "0"]
   tab.type("T1 on at C", "6")

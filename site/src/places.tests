@@ -3,29 +3,28 @@ import random
 import test_tabs { BrowserTab, css }
 import ./helpers { sheet_of }
 import ./page_helpers {
-  counts_download, drop, journeys_download, mapped, open_sheet, rows_of, table_of_places,
+  counts_download, drop, five_stop_trip, journeys, journeys_download, mapped, open_sheet, rows_of,
+  stop_names,
 }
 
 with test_tabs
 
-const first_case = "12/0 8/4 4/0 0/15 0/5"
-
 test "joins stay through a choice of trips, an edit and its Undo" {
-  tab = open_sheet([first_case, "x 5/0 x 0/5 x"])
+  tab = open_sheet([five_stop_trip, "x 5/0 x 0/5 x"])
   tab.click("Join B to C")
-  expect table_of_places(tab) == "A → B–C 4, A → D 6, A → E 2, B–C → D 14, B–C → E 3"
+  expect journeys(tab) == "A → B–C 4, A → D 6, A → E 2, B–C → D 14, B–C → E 3"
   tab.type("Trips to estimate from", "T2 only")
-  expect table_of_places(tab) == "B–C → D 5"
+  expect journeys(tab) == "B–C → D 5"
   tab.type("T2 on at B", "7")
   tab.type("T2 off at D", "7")
-  expect table_of_places(tab) == "B–C → D 7"
+  expect journeys(tab) == "B–C → D 7"
   tab.click("Undo")
   expect tab.value("T2 on at B") == "7" and tab.value("T2 off at D") == "5"
   expect mapped(tab) == "A B–C D E"
 }
 
 test "joins outlast a moment with nothing to estimate" {
-  tab = open_sheet([first_case])
+  tab = open_sheet([five_stop_trip])
   tab.click("Join B to C")
   tab.type("T1 off at E", "")
   expect tab.count(css("#journeys")) == 0
@@ -34,7 +33,7 @@ test "joins outlast a moment with nothing to estimate" {
 }
 
 test "a join isn't saved, and isn't a step to undo" {
-  tab = open_sheet([first_case])
+  tab = open_sheet([five_stop_trip])
   tab.type("T1 on at A", "13")
   tab.click("Undo")
   saved = tab.stored(:unsent, "sheet")
@@ -50,17 +49,17 @@ fn other_results(tab: BrowserTab) -> List<Text> {
 }
 
 test "a join changes nothing outside the journeys" {
-  tab = open_sheet([first_case])
+  tab = open_sheet([five_stop_trip])
   before = other_results(tab)
   tab.click("Join B to C")
-  expect other_results(tab) == before and tab.count(css(".counts tbody .stop")) == 5
+  expect other_results(tab) == before and stop_names(tab).size == 5
   expect tab.texts(css(".findings b"))[2..] == ["C → D", "5 riders"]
   expect tab.texts(css(".findings span"))[2..]
     == ["20.0 a tram: 20 riders on 1 tram", "if it's A → D"]
 }
 
 test "a place takes its stop's new name, and is gone after a reload or a new stop" {
-  tab = open_sheet([first_case])
+  tab = open_sheet([five_stop_trip])
   tab.click("Join B to C")
   tab.click("Edit stops")
   tab.type("Name of stop 3", "")
@@ -101,16 +100,16 @@ test "opening or starting a sheet clears the joins, even if it has the same stop
     tab.type("Trip 1 off at C", "2")
   }
 
-  expect table_of_places(tab) == "A → C 2"
+  expect journeys(tab) == "A → C 2"
 }
 
 test "another tab's counts keep the joins, and its removing a stop clears them" {
-  tab = open_sheet([first_case])
+  tab = open_sheet([five_stop_trip])
   tab.click("Join D to E")
   tab.store(:unsent, "sheet", json.encode(sheet_of(["3/0 0/0 0/0 0/0 0/3"])))
-  expect table_of_places(tab) == "A → D–E 3"
+  expect journeys(tab) == "A → D–E 3"
   tab.store(:unsent, "sheet", json.encode(sheet_of(["3/0 0/0 0/3"])))
-  expect table_of_places(tab) == "A → C 3"
+  expect journeys(tab) == "A → C 3"
 }
 
 // The name of the place that a stop is in, on a line whose stops are named by letters.
@@ -142,7 +141,7 @@ test "after any joins, the table and the download are the stops' journeys added 
     }
 
     rows = sums.map((ends, riders) => (copy ends.0, copy ends.1, riders)).sorted()
-    expect table_of_places(tab) == rows.map(row => "{row.0} → {row.1} {row.2}").join(", ")
+    expect journeys(tab) == rows.map(row => "{row.0} → {row.1} {row.2}").join(", ")
     expect rows_of(journeys_download(tab)) == rows.map(row => "{row.0},{row.1},{row.2}")
     expect other_results(tab) == others
   }

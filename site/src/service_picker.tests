@@ -1,11 +1,7 @@
 import test_tabs { BrowserTab, css, open_blank_tab }
-import ./page_helpers { open_sheet, verdicts }
+import ./page_helpers { open_sheet, served_stops, verdicts }
 
 with test_tabs
-
-fn served(tab: BrowserTab) -> Text {
-  tab.texts(css(".counts tbody tr:not(:has(.unserved)) .stop")).join("")
-}
 
 // What the controls say, as the first stop's number, the last's, and the skipped stops.
 fn picked(tab: BrowserTab) -> List<Text> {
@@ -23,16 +19,18 @@ test "a trip's stops are picked in its panel, saved, and undone one at a time" {
   tab.type("Starts at", "B")
   tab.type("Ends at", "D")
   skip(tab, "C")
-  expect served(tab) == "BD" and verdicts(tab) == ["Balances"] and picked(tab) == ["1", "3", "C"]
-  for stops in ["BCD", "BCDE", "ABCDE"] {
+  expect served_stops(tab) == "B, D"
+    and verdicts(tab) == ["Balances"]
+    and picked(tab) == ["1", "3", "C"]
+  for stops in ["B, C, D", "B, C, D, E", "A, B, C, D, E"] {
     tab.click("Undo")
-    expect served(tab) == stops
+    expect served_stops(tab) == stops
   }
 
   expect picked(tab) == ["0", "4"]
   for _ in 0..3 { tab.click("Redo") }
   tab.reload()
-  expect served(tab) == "BD" and picked(tab) == ["1", "3", "C"]
+  expect served_stops(tab) == "B, D" and picked(tab) == ["1", "3", "C"]
 }
 
 test "a choice that would strand a head count is refused by its stop, until that's cleared" {
@@ -45,15 +43,17 @@ test "a choice that would strand a head count is refused by its stop, until that
   }
 
   expect tab.has_text(css(".toasts"), "The stops of T1 weren't changed. It has a head count at C,")
-  expect served(tab) == "ABCDE" and picked(tab) == ["0", "4"] and tab.is_disabled("Undo")
+  expect served_stops(tab) == "A, B, C, D, E"
+    and picked(tab) == ["0", "4"]
+    and tab.is_disabled("Undo")
   expect tab.value("T1 head count at C") == "25"
   tab.type("T1 head count at C", "")
   skip(tab, "C")
-  expect served(tab) == "ABDE" and tab.value("T1 on at C") == "0"
+  expect served_stops(tab) == "A, B, D, E" and tab.value("T1 on at C") == "0"
   tab.paste("T1 on at C", "0\t0\t25")
   expect tab.has_text(css(".toasts"), "It has a head count at C, which T1 doesn't serve.")
   tab.click("Undo")
-  expect served(tab) == "ABCDE" and tab.value("T1 head count at C") == ""
+  expect served_stops(tab) == "A, B, C, D, E" and tab.value("T1 head count at C") == ""
 }
 
 test "a trip can't be left with fewer than two stops" {
@@ -61,15 +61,15 @@ test "a trip can't be left with fewer than two stops" {
   (control, stop) = each(("Starts at", "C"), ("Starts at", "D"), ("Ends at", "B"), ("Ends at", "A"))
   tab.type(control, stop)
   expect tab.has_text(css(".toasts"), "It needs two stops, so it has to start before it ends.")
-  expect served(tab) == "BC" and picked(tab) == ["1", "2"]
+  expect served_stops(tab) == "B, C" and picked(tab) == ["1", "2"]
 }
 
 test "moving an end outward serves the stops that it adds, and keeps those that were skipped" {
   tab = open_sheet(["x x 5/0 x 0/5 x"])
   tab.type("Starts at", "A")
-  expect served(tab) == "ABCE"
+  expect served_stops(tab) == "A, B, C, E"
   tab.type("Ends at", "D")
-  expect served(tab) == "ABCD" and tab.value("T1 off at E") == "5"
+  expect served_stops(tab) == "A, B, C, D" and tab.value("T1 off at E") == "5"
 }
 
 test "only the chosen trip's stops change, and a new trip serves every stop" {
@@ -86,13 +86,13 @@ test "the stops are picked, and taken back, by keyboard alone" {
   tab = open_sheet(["5/0 0/0 0/0 0/0 0/0 0/5"])
   tab.focus("Starts at")
   for key in ["down", "tab", "up", "tab", "d", "down", "enter"] { tab.press(key) }
-  expect served(tab) == "BCE"
+  expect served_stops(tab) == "B, C, E"
   tab.press("ctrl+z")
-  expect served(tab) == "BCDE"
+  expect served_stops(tab) == "B, C, D, E"
   tab.press("ctrl+shift+z")
-  expect served(tab) == "BCE"
+  expect served_stops(tab) == "B, C, E"
   tab.press("backspace")
-  expect served(tab) == "BCDE"
+  expect served_stops(tab) == "B, C, D, E"
 }
 
 test "the stops are picked by touch on a phone, and a long name doesn't widen the page" {

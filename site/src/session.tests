@@ -3,7 +3,7 @@
 import random
 import test_tabs { BrowserTab, css }
 import ./helpers { Few }
-import ./page_helpers { open_sheet }
+import ./page_helpers { journeys_table, number_in, open_sheet }
 
 with test_tabs
 
@@ -17,6 +17,10 @@ fn text_of(count: Few?) -> Text { count.map(it => "{it}") else "" }
 
 fn field(rows: [Row], line: Int, column: Int) -> Text {
   "T{column / 3 + 1} {["on", "off", "head count"][column % 3]} at {rows[line].stop}"
+}
+
+fn line_of(rows: [Row], stop: Str) -> Int {
+  rows.find_where(row => row.stop == stop) else panic("there's no stop {stop}")
 }
 
 fn served(rows: [Row], trip: Int) -> List<Int> {
@@ -104,11 +108,6 @@ fn remove_stop(tab: BrowserTab, edit rows: List<Row>, line: Int) {
   }
 }
 
-fn number_in(text: Str) -> Int {
-  if text.is_blank() { return 0 }
-  text.trim().replace("−", "-").to_int() else panic("“{text}” isn't a number")
-}
-
 // The counts, each with the correction that's drawn beside it.
 fn corrected_on(tab: BrowserTab, rows: [Row]) -> List<List<Int>> {
   drawn = tab.texts(css(".counts tbody .count"))
@@ -189,17 +188,14 @@ fn check_journeys(tab: BrowserTab, rows: [Row], corrected: [List<Int>]) {
   complete = complete_trips(rows)
   var ons = List.filled(rows.size, 0)
   var offs = List.filled(rows.size, 0)
-  var cells = tab.texts(css(".matrix .heat")).reversed()
-  for from in 0..rows.size {
-    for to in from + 1..rows.size {
-      riders = number_in(cells.pop() else "")
-      expect riders >= 0
-      ons[from] += riders
-      offs[to] += riders
-    }
+  for pair in journeys_table(tab) {
+    (from, to) = (line_of(rows, pair.from), line_of(rows, pair.to))
+    riders = number_in(pair.riders)
+    expect from < to and riders >= 0
+    ons[from] += riders
+    offs[to] += riders
   }
 
-  expect cells.is_empty()
   expect ons == corrected.map(row => complete.sum(trip => row[3 * trip]))
   expect offs == corrected.map(row => complete.sum(trip => row[3 * trip + 1]))
 }

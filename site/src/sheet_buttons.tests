@@ -1,7 +1,7 @@
 import test_tabs { BrowserTab, TestFile, css, open_tab }
 import ./page_helpers {
   counts_download, drop, journeys, journeys_download, loads, open_in_another_browser, open_sheet,
-  rows_of, verdicts,
+  route_lead, rows_of, served_stops, stop_names, verdicts,
 }
 
 with test_tabs
@@ -33,7 +33,7 @@ test "the way back has the same stops in reverse, even one with no name" {
   tab.click("Blank sheet…")
   tab.click("Use this sheet's stops, in reverse")
   tab.click("Start counting")
-  expect tab.texts(css(".counts tbody .stop")) == ["C", "Stop 2", "A"]
+  expect stop_names(tab) == ["C", "Stop 2", "A"]
 }
 
 test "the example only replaces someone's work if they agree" {
@@ -77,7 +77,7 @@ test "opening a sheet forgets the trip and the route that were chosen in the las
   tab.type("Last stop", "2")
   drop(tab, "new.csv", "Stop,X on,X off,Y on,Y off\nP,1,,2,\nQ,0,0,0,0\nR,,1,,2")
   tab.click("Replace")
-  expect tab.texts(css(".shortening-lead")) == ["Running only P → Q strands 3 of 3 riders (100%)."]
+  expect route_lead(tab) == "Running only P → Q strands 3 of 3 riders (100%)."
 }
 
 test "the Open button takes a file" {
@@ -171,7 +171,7 @@ test "the example's file opens the same with a row of totals, and the page says 
   totals = each("", "Total,72,75,,112,112,,165,164,,219,214,,166,173,,121,121,\n")
   tab = open_tab("/")
   drop(tab, "Harbor.csv", "{example_file}{totals}")
-  expect tab.value("Sheet name") == "Harbor" and tab.count(css(".counts tbody .stop")) == 10
+  expect tab.value("Sheet name") == "Harbor" and stop_names(tab).size == 10
   expect tab.texts(css(".findings b"))[1..3] == ["864", "Market Hall → Central"]
   expect tab.texts(css(".findings span"))[2] == "86.2 a tram: 517 riders on 6 trams"
   expect tab.is_visible("The row of totals at the end of Harbor.csv was skipped.") == (totals != "")
@@ -185,7 +185,7 @@ test "a row of totals is skipped whatever it holds, but only once the file is op
   tab.click(answer)
   expect tab.has_text(css("body"), "was skipped") == (answer == "Replace")
   if answer == "Cancel" { return }
-  expect tab.texts(css(".counts tbody .stop")) == ["A", "B", "C", "D"]
+  expect stop_names(tab) == ["A", "B", "C", "D"]
   expect verdicts(tab) == ["Balances"]
   expect tab.texts(css(".findings b"))[1..3] == ["15", "B → C"]
   expect tab.texts(css(".findings span"))[2] == "13.0 a tram: 13 riders on 1 tram"
@@ -194,7 +194,7 @@ test "a row of totals is skipped whatever it holds, but only once the file is op
 test "a stop called Total partway along is a stop, and so is a last one that only starts so" {
   tab = open_tab("/")
   drop(tab, "new.csv", "Stop,T1 on,T1 off\nA,10,0\nTotal,5,2\nC,0,4\nTotal Garage,0,9")
-  expect tab.texts(css(".counts tbody .stop")) == ["A", "Total", "C", "Total Garage"]
+  expect stop_names(tab) == ["A", "Total", "C", "Total Garage"]
   expect tab.texts(css(".findings b"))[1] == "15" and not tab.has_text(css("body"), "was skipped")
 }
 
@@ -209,7 +209,7 @@ test "a file's empty columns are skipped, but a count with no heading is refused
   )
 
   expect tab.value("Sheet name") == "gaps"
-  expect tab.texts(css(".counts tbody .stop")) == ["A", "B", "C", "D"]
+  expect stop_names(tab) == ["A", "B", "C", "D"]
   expect ["A", "B", "C", "D"].map(
     stop => "{tab.value("T1 on at {stop}")}/{tab.value("T1 off at {stop}")}"
   ) == ["10/0", "5/2", "0/4", "0/9"]
@@ -219,8 +219,8 @@ const part_trip_file =
   "Stop,T1 on,T1 off,T1 not served\nA,,,yes\nB,8,0,\nC,,,YES\nD,0,8,\nE,0,0,yes"
 
 fn expect_the_part_trip(tab: BrowserTab) {
-  expect tab.texts(css(".counts tbody tr:not(:has(.unserved)) .stop")) == ["B", "D"]
-  expect verdicts(tab) == ["Balances"] and journeys(tab) == ["BD 8"]
+  expect served_stops(tab) == "B, D"
+  expect verdicts(tab) == ["Balances"] and journeys(tab) == "B → D 8"
   expect tab.value("T1 on at E") == "0" and tab.value("T1 off at E") == "0"
   expect tab.count(css(".impossible")) == 0
 }
@@ -268,8 +268,8 @@ fn trip_names(tab: BrowserTab) -> List<Text> { tab.texts(css(".counts .trip b"))
 test "columns of totals aren't a trip, and the page says that they're skipped" {
   tab = open_tab("/")
   drop(tab, "new.csv", each(totaled_file, totals_first_file))
-  expect tab.texts(css(".counts tbody .stop")) == ["A", "B", "C"]
-  expect trip_names(tab) == ["T1", "T2"] and journeys(tab) == ["AB 3", "AC 6", "BC 4"]
+  expect stop_names(tab) == ["A", "B", "C"]
+  expect trip_names(tab) == ["T1", "T2"] and journeys(tab) == "A → B 3, A → C 6, B → C 4"
   expect tab.is_visible("The row of totals at the end of new.csv was skipped.")
   expect tab.is_visible("The columns of totals in new.csv were skipped.")
 }
@@ -277,7 +277,7 @@ test "columns of totals aren't a trip, and the page says that they're skipped" {
 test "a file's only trip is kept, even if it's called Total" {
   tab = open_tab("/")
   drop(tab, "new.csv", "Stop,Total on,Total off\nA,9,0\nB,4,3\nC,0,10")
-  expect trip_names(tab) == ["Total"] and journeys(tab) == ["AB 3", "AC 6", "BC 4"]
+  expect trip_names(tab) == ["Total"] and journeys(tab) == "A → B 3, A → C 6, B → C 4"
   expect not tab.has_text(css("body"), "skipped")
 }
 

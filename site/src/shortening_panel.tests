@@ -2,27 +2,22 @@ import json
 import random
 import test_tabs { BrowserTab, css, open_blank_tab }
 import ./helpers { trip_of }
-import ./page_helpers { open_sheet }
+import ./page_helpers { four_stop_trip, open_sheet, route_lead }
 import ./sheet { Sheet }
 
 with test_tabs
 
-// The journeys are AB 4, AC 2, AD 4, BC 1, BD 2 and CD 5.
-const trips: List<Str> = ["10/- 3/4 5/3 -/11"]
-
-fn lead(tab: BrowserTab) -> Text { tab.texts(css(".shortening-lead")).join("") }
-
 test "the first route drops the last stop" {
-  tab = open_sheet(trips)
-  expect lead(tab) == "Running only A → C strands 11 of 18 riders (61%)."
+  tab = open_sheet([four_stop_trip])
+  expect route_lead(tab) == "Running only A → C strands 11 of 18 riders (61%)."
   expect tab.texts(css("#shortening .closed")) == ["D"]
   expect tab.count(css("#shortening path.marked")) == 3
 }
 
 test "cutting both ends counts each stranded rider once" {
-  tab = open_sheet(trips)
+  tab = open_sheet([four_stop_trip])
   tab.type("First stop", "1")
-  expect lead(tab) == "Running only B → C strands 17 of 18 riders (94%)."
+  expect route_lead(tab) == "Running only B → C strands 17 of 18 riders (94%)."
   expect tab.texts(css(".breakdown dd")) == ["1", "6", "7", "4"]
   expect tab.texts(css("#shortening .closed")) == ["A", "D"]
   expect tab.texts(css("#shortening .line-map li:not(.cut)")) == ["B"]
@@ -30,13 +25,13 @@ test "cutting both ends counts each stranded rider once" {
 }
 
 test "the whole route strands nobody" {
-  tab = open_sheet(trips)
+  tab = open_sheet([four_stop_trip])
   tab.type("Last stop", "3")
-  expect lead(tab) == "Running only A → D strands 0 of 18 riders (0%)."
+  expect route_lead(tab) == "Running only A → D strands 0 of 18 riders (0%)."
 }
 
 test "the table has the cost of cutting back to each stop, from either end" {
-  tab = open_sheet(trips)
+  tab = open_sheet([four_stop_trip])
   expect tab.texts(css(".cuts td")).join(" ").trim() == "A 0 18 B 10 14 C 13 11 D 18 0"
 }
 
@@ -94,7 +89,7 @@ test "on a phone, an end that's dragged under a stop of a long line picks that s
   set_time_limit(120s)
   tab = open_line(25, 390, true)
   drag_end(tab, "First stop", stop_x(tab, 6), true)
-  expect lead(tab) == "Running only S7 → S24 strands 7 of 24 riders (29%)."
+  expect route_lead(tab) == "Running only S7 → S24 strands 7 of 24 riders (29%)."
   tab.scroll_by(css("#shortening .line-map li:nth-child(7)"), 2000.0, 0.0)
   expect 0.0 < stop_x(tab, 23) < 390.0 and is_under(tab, "Last stop", 23)
 }
@@ -147,7 +142,7 @@ test "each end is under its stop, and picks the one that it's put under, on any 
     wanted[side] = reach[rng.below(reach.size)]
     drag_end(tab, ends[side], stop_x(tab, wanted[side]) + F64(rng.below(15) - 7), has_touch)
     expect picked(tab) == wanted
-    expect lead(tab).starts_with("Running only S{wanted[0] + 1} → S{wanted[1] + 1} strands")
+    expect route_lead(tab).starts_with("Running only S{wanted[0] + 1} → S{wanted[1] + 1} strands")
 
     // Ends that are at one stop are side by side, so that either can be taken.
     if wanted[0] == wanted[1] {

@@ -1,9 +1,7 @@
 import test_tabs { BrowserTab, css, open_tab }
-import ./page_helpers { loads, open_sheet, verdicts }
+import ./page_helpers { loads, open_sheet, served_stops, stop_names, verdicts }
 
 with test_tabs
-
-fn stops(tab: BrowserTab) -> List<Text> { tab.texts(css(".counts tbody .stop")) }
 
 test "a stop is added and named, and the counts stay with their own stops" {
   tab = open_sheet(["5/- -/5"])
@@ -12,9 +10,9 @@ test "a stop is added and named, and the counts stay with their own stops" {
   expect tab.is_focused("Name of stop 2")
   tab.type("Name of stop 2", "Mill")
   tab.press("escape")
-  expect stops(tab) == ["A", "Mill", "B"] and tab.value("T1 off at B") == "5"
+  expect stop_names(tab) == ["A", "Mill", "B"] and tab.value("T1 off at B") == "5"
   tab.click("Undo")
-  expect stops(tab) == ["A", "Stop 2", "B"]
+  expect stop_names(tab) == ["A", "Stop 2", "B"]
 }
 
 test "a stop at the end leaves the trips unfinished, and goes without a question" {
@@ -33,11 +31,11 @@ test "a stop that has counts is only removed after a question" {
   tab.click("Edit stops")
   tab.click("Remove B")
   tab.click("Cancel")
-  expect stops(tab) == ["A", "B", "C", "D"]
+  expect stop_names(tab) == ["A", "B", "C", "D"]
   tab.click("Remove B")
   tab.click("Remove")
   tab.click("Done")
-  expect stops(tab) == ["A", "C", "D"] and loads(tab) == ["5", "5", "0"]
+  expect stop_names(tab) == ["A", "C", "D"] and loads(tab) == ["5", "5", "0"]
   expect tab.has_text(css(".shortening-lead"), "A → C")
 }
 
@@ -56,7 +54,7 @@ test "a stop isn't removed if another tab changed the sheet while the question w
   other.click("Edit stops")
   other.click("Add a stop before A")
   tab.click("Remove")
-  expect stops(tab) == ["Stop 1", "A", "B", "C", "D"]
+  expect stop_names(tab) == ["Stop 1", "A", "B", "C", "D"]
 }
 
 test "a stop isn't removed if a trip would be left with one, and the page names the trips" {
@@ -67,7 +65,7 @@ test "a stop isn't removed if a trip would be left with one, and the page names 
   tab.click("Remove C")
   expect tab.is_visible("C wasn't removed, since T1 would serve fewer than two stops.")
   tab.click("Done")
-  expect stops(tab) == ["A", "B", "C", "D", "E"] and tab.is_disabled("Undo")
+  expect stop_names(tab) == ["A", "B", "C", "D", "E"] and tab.is_disabled("Undo")
 }
 
 test "a trip serves a new stop between its own, and not one beyond them" {
@@ -75,8 +73,8 @@ test "a trip serves a new stop between its own, and not one beyond them" {
   tab.click("Edit stops")
   for stop in ["B", "C", "D"] { tab.click("Add a stop before {stop}") }
   tab.click("Done")
-  expect stops(tab) == ["A", "Stop 2", "B", "Stop 4", "C", "Stop 6", "D", "E"]
-  expect tab.texts(css(".counts tbody tr:not(:has(.unserved)) .stop")) == ["B", "Stop 4", "C"]
+  expect stop_names(tab) == ["A", "Stop 2", "B", "Stop 4", "C", "Stop 6", "D", "E"]
+  expect served_stops(tab) == "B, Stop 4, C"
   expect verdicts(tab) == ["Balances"]
 }
 
@@ -87,7 +85,7 @@ test "a trip's last stop is removed after a question, with the head count at its
   expect tab.is_visible("Remove C and its counts?")
   tab.click("Remove")
   tab.click("Done")
-  expect tab.texts(css(".counts tbody tr:not(:has(.unserved)) .stop")) == ["A", "B"]
+  expect served_stops(tab) == "A, B"
   expect tab.value("T1 head count at B") == "" and tab.value("T1 on at B") == "6"
   expect tab.attribute("T1 head count at B", "readonly") is not none
 }
