@@ -1,5 +1,5 @@
 import test_tabs { css, open_blank_tab, open_tab }
-import ./page_helpers { counts_download, open_sheet, verdicts }
+import ./page_helpers { counts_download, finding, open_sheet, verdicts }
 
 with test_tabs
 
@@ -31,7 +31,9 @@ test "the example gives the same results as it did before trips had their own st
 
   tab.visit("/")
   expect tab.value("Sheet name").starts_with("Old Line") == is_saved
-  expect tab.texts(css(".findings b"))[1..] == ["864", "Market Hall → Central", "123 riders"]
+  expect finding(tab, "Journeys estimated") == "864"
+  expect finding(tab, "Most crowded stretch") == "Market Hall → Central"
+  expect finding(tab, "Stranded by a shorter route") == "123 riders"
   expect tab.has_text(css(".crowding-lead"), "with 517 riders on 6 trams, or 86.2 a tram.")
   expect tab.count(css(".unserved, .not-run, .unreadable")) == 0
   expect not counts_download(tab).text().contains("not served")
@@ -85,8 +87,8 @@ test "the largest sheet adds up, and can't be made larger" {
   // missed.
   trip = "30/- {"5/5 ".repeat(58)}-/29"
   tab = open_sheet(List.filled(60, trip[..]))
-  expect tab.texts(css(".findings b"))[0] == "60 of 60"
-  expect tab.texts(css(".findings b"))[1] == "19,140"
+  expect finding(tab, "Trips to repair") == "60 of 60"
+  expect finding(tab, "Journeys estimated") == "19,140"
   expect tab.is_disabled(css("#counts > header .primary"))
 }
 

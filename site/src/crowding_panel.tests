@@ -1,5 +1,5 @@
 import test_tabs { BrowserTab, css }
-import ./page_helpers { open_sheet }
+import ./page_helpers { finding, finding_detail, open_sheet }
 
 with test_tabs
 
@@ -56,21 +56,19 @@ fn open_with_an_extra(riders: Int) -> BrowserTab {
   open_sheet(["30/0 0/10 0/0 0/10 0/10", "x {riders}/0 0/0 0/{riders} x"])
 }
 
-fn finding(tab: BrowserTab) -> List<Text> {
-  tab.texts(css(".findings [href='#crowding'] > :not(small)"))
-}
-
 test "the most crowded stretch has the most riders per tram, and not the most riders" {
   tab = open_with_an_extra(16)
   expect tab.texts(css(".total-bars b")) == ["30", "36", "36", "10"]
   expect tab.texts(css(".tram-counts td")) == ["1", "2", "2", "1"]
   expect tab.texts(css(".total-bars .peak")) == ["30"]
-  expect finding(tab) == ["A → B", "30.0 a tram: 30 riders on 1 tram"]
+  expect finding(tab, "Most crowded stretch") == "A → B"
+  expect finding_detail(tab, "Most crowded stretch") == "30.0 a tram: 30 riders on 1 tram"
   expect tab.texts(css(".crowding-lead")) == [
     "A → B is the most crowded stretch, with 30 riders on 1 tram, or 30.0 a tram. The fullest tram is T1, which leaves A with 30 aboard, or 20% of its room.",
   ]
   tab.type("Trips to estimate from", "T2 only")
-  expect finding(tab) == ["B → C", "16.0 a tram: 16 riders on 1 tram"]
+  expect finding(tab, "Most crowded stretch") == "B → C"
+  expect finding_detail(tab, "Most crowded stretch") == "16.0 a tram: 16 riders on 1 tram"
   expect tab.texts(css(".tram-counts td")) == ["0", "1", "1", "0"]
 }
 
@@ -79,7 +77,9 @@ test "a tie in riders per tram goes to the first stretch, and one more rider bre
     (40, "A → B", "30.0 a tram: 30 riders on 1 tram"),
     (41, "B → C", "30.5 a tram: 61 riders on 2 trams"),
   )
-  expect finding(open_with_an_extra(riders)) == [stretch, figures]
+  tab = open_with_an_extra(riders)
+  expect finding(tab, "Most crowded stretch") == stretch
+  expect finding_detail(tab, "Most crowded stretch") == figures
 }
 
 test "a stretch that a tram doesn't run over looks different from one that it runs empty" {
@@ -97,7 +97,7 @@ test "the totals have room even if the most crowded stretch has few riders" {
     ["999/- -/999 {"x ".repeat(38)}"[..]] + List.filled(12, "x 900/- {"0/0 ".repeat(37)}-/900"[..])
   )
   boxes = tab.bounding_boxes(css(".total-bars b"))
-  expect finding(tab)[0] == "A → B" and not boxes[1].overlaps(boxes[2])
+  expect finding(tab, "Most crowded stretch") == "A → B" and not boxes[1].overlaps(boxes[2])
 }
 
 test "the findings give all of the crowding's figures on any screen, and the grid stays put" {
@@ -105,6 +105,8 @@ test "the findings give all of the crowding's figures on any screen, and the gri
   tab.resize(each(320, 810, 1280), 1400)
   before = tab.bounding_box("T1 on at A")
   tab.type("T1 off at C", "999")
-  expect finding(tab).size == 2 and tab.bounding_box("T1 on at A").y == before.y
+  expect finding(tab, "Most crowded stretch") != ""
+    and finding_detail(tab, "Most crowded stretch") != ""
+  expect tab.bounding_box("T1 on at A").y == before.y
   expect not tab.overflows_horizontally(css(".findings [href='#crowding'] span"))
 }

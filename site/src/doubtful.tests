@@ -1,7 +1,7 @@
 // What the page says of doubtful trips, in the grid, the findings and beside "Estimates from".
 import random
 import test_tabs { BrowserTab, css, open_tab }
-import ./page_helpers { number_in, open_sheet }
+import ./page_helpers { finding, finding_detail, number_in, open_sheet }
 
 with test_tabs
 
@@ -21,8 +21,9 @@ fn open_with_a_lone_count() -> BrowserTab { open_sheet(["10/0 5/2 0/4 0/9", "-/-
 test "a doubtful trip counts in the results, and the page says so from any other trip" {
   tab = open_with_a_lone_count()
   tab.click("T1 on at A")
-  expect tab.texts(css(".findings b"))[1..3] == ["45", "C → D"]
-  expect tab.texts(css(".findings span"))[2] == "19.5 a tram: 39 riders on 2 trams"
+  expect finding(tab, "Journeys estimated") == "45"
+  expect finding(tab, "Most crowded stretch") == "C → D"
+  expect finding_detail(tab, "Most crowded stretch") == "19.5 a tram: 39 riders on 2 trams"
   expect headings(tab) == ["T1 Balances", "T2 Out by 30 Doubtful"]
   expect notices(tab) == [one_doubtful, "T2 (30 riders changed)"]
 }
@@ -36,7 +37,7 @@ test "the notices follow the trips that the estimates are drawn from, and the he
   tab.type("Trips to estimate from", "All trips")
   tab.click("Trip T2")
   tab.click("Leave out of the estimates")
-  expect tab.texts(css(".findings b"))[1] == "15" and notices(tab).is_empty()
+  expect finding(tab, "Journeys estimated") == "15" and notices(tab).is_empty()
   expect headings(tab)[1] == "T2 Out by 30 Doubtful"
   tab.click("Undo")
   expect notices(tab) == [one_doubtful, "T2 (30 riders changed)"]
@@ -60,7 +61,7 @@ test "a slip in the example is marked as it's typed, and cleared as it's mended"
   tab.type("06:50 off at Lighthouse", "111")
   expect headings(tab) == ["06:50 Out by 103 Doubtful"] + before[1..]
   expect notices(tab) == [one_doubtful, "06:50 (103 riders changed)"]
-  expect tab.texts(css(".findings b"))[3] == "178 riders"
+  expect finding(tab, "Stranded by a shorter route") == "178 riders"
   tab.type("06:50 off at Lighthouse", "11")
   expect headings(tab) == before and notices(tab).is_empty()
 }

@@ -36,6 +36,16 @@ pub fn lit_loads(tab: BrowserTab) -> List<Text> { tab.texts(css(".counts .imposs
 
 pub fn verdicts(tab: BrowserTab) -> List<Text> { tab.texts(css(".counts .trip .verdict")) }
 
+// The figure in the finding that has this title, and the line of detail under it.
+pub fn finding(tab: BrowserTab, title: Str) -> Text { part_of_finding(tab, title, "b") }
+
+pub fn finding_detail(tab: BrowserTab, title: Str) -> Text { part_of_finding(tab, title, "span") }
+
+fn part_of_finding(tab: BrowserTab, title: Str, tag: Str) -> Text {
+  at = tab.texts(css(".findings small")).find(title) else panic("no finding is titled “{title}”")
+  tab.texts(css(".findings {tag}"))[at]
+}
+
 // The places on the journeys' map, as in "A B–C D".
 pub fn mapped(tab: BrowserTab) -> Text { tab.texts(css("#journeys .line-map span")).join(" ") }
 

@@ -3,8 +3,8 @@ import random
 import test_tabs { BrowserTab, css }
 import ./helpers { sheet_of }
 import ./page_helpers {
-  counts_download, drop, five_stop_trip, journeys, journeys_download, mapped, open_sheet, rows_of,
-  stop_names,
+  counts_download, drop, finding, finding_detail, five_stop_trip, journeys, journeys_download,
+  mapped, open_sheet, rows_of, stop_names,
 }
 
 with test_tabs
@@ -53,9 +53,10 @@ test "a join changes nothing outside the journeys" {
   before = other_results(tab)
   tab.click("Join B to C")
   expect other_results(tab) == before and stop_names(tab).size == 5
-  expect tab.texts(css(".findings b"))[2..] == ["C → D", "5 riders"]
-  expect tab.texts(css(".findings span"))[2..]
-    == ["20.0 a tram: 20 riders on 1 tram", "if it's A → D"]
+  expect finding(tab, "Most crowded stretch") == "C → D"
+  expect finding(tab, "Stranded by a shorter route") == "5 riders"
+  expect finding_detail(tab, "Most crowded stretch") == "20.0 a tram: 20 riders on 1 tram"
+  expect finding_detail(tab, "Stranded by a shorter route") == "if it's A → D"
 }
 
 test "a place takes its stop's new name, and is gone after a reload or a new stop" {

@@ -3,7 +3,7 @@
 import random
 import test_tabs { BrowserTab, css }
 import ./helpers { Few }
-import ./page_helpers { journeys_table, number_in, open_sheet }
+import ./page_helpers { finding, finding_detail, journeys_table, number_in, open_sheet }
 
 with test_tabs
 
@@ -178,8 +178,8 @@ fn check_crowding(tab: BrowserTab, rows: [Row], corrected: [List<Int>]) {
   // With at most two trams, halves are exact.
   halves = List.filled_by(riders.size, line => 2 * riders[line] / max(trams[line], 1))
   worst = halves.find(halves.max() else 0) else panic("the most is one of them")
-  expect tab.texts(css(".findings b"))[2] == "{rows[worst].stop} → {rows[worst + 1].stop}"
-  expect tab.texts(css(".findings span"))[2]
+  expect finding(tab, "Most crowded stretch") == "{rows[worst].stop} → {rows[worst + 1].stop}"
+  expect finding_detail(tab, "Most crowded stretch")
     .starts_with("{halves[worst] / 2}.{halves[worst] % 2 * 5} a tram")
 }
 

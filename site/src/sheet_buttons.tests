@@ -1,7 +1,7 @@
 import test_tabs { BrowserTab, TestFile, css, open_tab }
 import ./page_helpers {
-  counts_download, drop, journeys, journeys_download, loads, open_in_another_browser, open_sheet,
-  route_lead, rows_of, served_stops, stop_names, verdicts,
+  counts_download, drop, finding, finding_detail, journeys, journeys_download, loads,
+  open_in_another_browser, open_sheet, route_lead, rows_of, served_stops, stop_names, verdicts,
 }
 
 with test_tabs
@@ -172,8 +172,9 @@ test "the example's file opens the same with a row of totals, and the page says 
   tab = open_tab("/")
   drop(tab, "Harbor.csv", "{example_file}{totals}")
   expect tab.value("Sheet name") == "Harbor" and stop_names(tab).size == 10
-  expect tab.texts(css(".findings b"))[1..3] == ["864", "Market Hall → Central"]
-  expect tab.texts(css(".findings span"))[2] == "86.2 a tram: 517 riders on 6 trams"
+  expect finding(tab, "Journeys estimated") == "864"
+  expect finding(tab, "Most crowded stretch") == "Market Hall → Central"
+  expect finding_detail(tab, "Most crowded stretch") == "86.2 a tram: 517 riders on 6 trams"
   expect tab.is_visible("The row of totals at the end of Harbor.csv was skipped.") == (totals != "")
 }
 
@@ -187,15 +188,16 @@ test "a row of totals is skipped whatever it holds, but only once the file is op
   if answer == "Cancel" { return }
   expect stop_names(tab) == ["A", "B", "C", "D"]
   expect verdicts(tab) == ["Balances"]
-  expect tab.texts(css(".findings b"))[1..3] == ["15", "B → C"]
-  expect tab.texts(css(".findings span"))[2] == "13.0 a tram: 13 riders on 1 tram"
+  expect finding(tab, "Journeys estimated") == "15"
+  expect finding(tab, "Most crowded stretch") == "B → C"
+  expect finding_detail(tab, "Most crowded stretch") == "13.0 a tram: 13 riders on 1 tram"
 }
 
 test "a stop called Total partway along is a stop, and so is a last one that only starts so" {
   tab = open_tab("/")
   drop(tab, "new.csv", "Stop,T1 on,T1 off\nA,10,0\nTotal,5,2\nC,0,4\nTotal Garage,0,9")
   expect stop_names(tab) == ["A", "Total", "C", "Total Garage"]
-  expect tab.texts(css(".findings b"))[1] == "15" and not tab.has_text(css("body"), "was skipped")
+  expect finding(tab, "Journeys estimated") == "15" and not tab.has_text(css("body"), "was skipped")
 }
 
 test "a file's empty columns are skipped, but a count with no heading is refused by its column" {
@@ -287,7 +289,7 @@ test "a trip that's called Total is kept in the page's own download" {
   tab.click("Trip T2")
   tab.type("Trip name", "Total")
   other = open_in_another_browser(counts_download(tab))
-  expect trip_names(other) == ["T1", "Total"] and other.texts(css(".findings b"))[1] == "13"
+  expect trip_names(other) == ["T1", "Total"] and finding(other, "Journeys estimated") == "13"
   expect not other.has_text(css("body"), "skipped")
 }
 
@@ -298,7 +300,7 @@ test "a download opens again if a trip that's left out has a space after its nam
   other = open_in_another_browser(TestFile { ..counts_download(tab), name: "Harbor.csv" })
   expect other.value("Sheet name") == "Harbor"
   expect other.texts(css(".counts .set-aside b")) == ["06:50"]
-  expect other.texts(css(".findings b"))[1] == "791"
-  expect other.texts(css(".findings span"))[1] == "from 5 trips"
+  expect finding(other, "Journeys estimated") == "791"
+  expect finding_detail(other, "Journeys estimated") == "from 5 trips"
   expect verdicts(other) == verdicts(tab) and loads(other) == loads(tab)
 }
