@@ -62,7 +62,7 @@ fn worst_error(trips: [Trip]) -> F64 {
 }
 
 test "each estimate is near its exact fraction" (stops: List<Drawn>, ons: Few?, offs: Few) {
-  expect worst_error([trip_from(stops, ons, offs)]) < 2.0
+  expect worst_error([trip_from(stops, ons, offs)]) < 1.0
 }
 
 type Line = List<Drawn> where it.size < max_stops
@@ -81,10 +81,10 @@ test "each estimate is near its exact figure, over any number of trips" (
     trips.grow_by(drawn.repeats + 1, trip_from(stops, none, drawn.offs))
   }
 
-  expect worst_error(trips) < 2.0
+  expect worst_error(trips) < 1.0
 }
 
-expect worst_error(List.filled(3, trip_of("-/- -/- -/- -/1=3 -/0"))) < 2.0
+expect worst_error(List.filled(3, trip_of("-/- -/- -/- -/1=3 -/0"))) < 1.0
 
 // A trip on which each rider boards anywhere, and gets off at any later stop.
 fn ridden_trip(edit rng: random.Rng, stops: Size, riders: Size) -> Trip {
@@ -103,7 +103,7 @@ test "each estimate is near its exact figure on a varied day" (seed: u64) {
   stops = 2 + rng.below(24)
   riders = 1 + rng.below(80)
   expect worst_error(List.filled_by(1 + rng.below(40), _ => ridden_trip(edit rng, stops, riders)))
-    < 2.0
+    < 1.0
 }
 
 // Zeros empty the tram along the way, which leaves the rounding few ways to add up.
@@ -120,7 +120,7 @@ test "each estimate is near its exact figure on a long line, however quiet or bu
     trips.grow_by(1 + rng.below(2) * rng.below(15), trip_of(written(calls)))
   }
 
-  expect worst_error(trips) < 2.0
+  expect worst_error(trips) < 1.0
 }
 
 test "each estimate is near its exact figure on the fullest sheet" {
@@ -129,7 +129,7 @@ test "each estimate is near its exact figure on the fullest sheet" {
   // The second trip's blank is corrected to over 58,000 riders.
   filling = trip_of("{"999/0 ".repeat(30)}{"0/999 ".repeat(30)}")
   emptying = trip_of("-/- {"7/999 ".repeat(58)}-/999")
-  expect worst_error(List.filled_by(60, at => if at < 59 { filling } else { emptying })) < 2.0
+  expect worst_error(List.filled_by(60, at => if at < 59 { filling } else { emptying })) < 1.0
 }
 
 test "the order of the trips makes no difference" (seed: u64) {

@@ -40,7 +40,7 @@ test "a new trip doesn't take the name of another" {
   expect sheet.trips.map(trip => trip.name) == ["Trip 2", "Trip 3"]
 }
 
-test "a line needs two stops, and every trip has to call at each" {
+test "a sheet needs 2 to 60 stops and a trip, and each trip has an entry for every stop" {
   expect Sheet.blank("Line", ["A"]) fails Misfit.stop_count
   expect Sheet.blank("Line", List.filled(max_stops + 1, "A")) fails Misfit.stop_count
   expect Sheet("Line", ["A", "B"], []) fails Misfit.trip_count

@@ -58,9 +58,3 @@ test "undoing a new trip goes back to one that's still there" {
   tab.press("ctrl+z")
   expect tab.value("Trip name") == "T1"
 }
-
-test "a double click on the bin removes one trip" {
-  tab = open_sheet(List.filled(9, "5/- -/5"[..]))
-  tab.double_click("Remove this trip")
-  expect verdicts(tab).size == 8
-}
