@@ -43,15 +43,6 @@ test "with no complete trip, the only finding is about the counts" {
   expect open_sheet(["-/- -/-"]).texts(css(".findings b")) == ["0 of 1"]
 }
 
-test "Ctrl+Z works outside the grid too" {
-  tab = open_sheet(["5/- -/5", "2/- -/2"])
-  tab.click("Remove this trip")
-  tab.press("ctrl+z")
-  expect verdicts(tab).size == 2
-  tab.press("ctrl+shift+z")
-  expect verdicts(tab).size == 1
-}
-
 test "the help opens and closes" {
   tab = open_tab("/")
   tab.click("Help")

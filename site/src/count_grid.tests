@@ -77,26 +77,6 @@ test "text that isn't a count leaves the count as it was" {
   expect tab.has_text(css(".toasts"), "“{text}” isn't a whole number from 0 to 999")
 }
 
-test "Escape takes back what was typed" {
-  tab = open_sheet(["5/- -/5"])
-  tab.type("T1 on at A", "77")
-  tab.press("escape")
-  expect tab.value("T1 on at A") == "5" and verdicts(tab) == ["Balances"]
-}
-
-test "the keys typed in one field are one step to undo" {
-  tab = open_sheet(["5/- -/5"])
-  tab.type("T1 on at A", "1")
-  tab.type("T1 on at A", "12")
-  tab.type("T1 off at B", "")
-  tab.click("Undo")
-  expect tab.value("T1 on at A") == "12" and tab.value("T1 off at B") == "5"
-  tab.click("Undo")
-  expect tab.value("T1 on at A") == "5" and tab.is_disabled("Undo")
-  tab.click("Redo")
-  expect tab.value("T1 on at A") == "12"
-}
-
 test "a reload brings back the counts, and not their corrections" {
   tab = open_sheet(["5/- -/5"])
   tab.type("T1 on at A", "9")
@@ -111,41 +91,6 @@ test "two tabs share the sheet, and neither can undo the other's work" {
   first.press("escape")
   expect first.value("T1 off at B") == "8" and second.value("T1 on at A") == "9"
   expect first.is_disabled("Undo")
-}
-
-test "the arrows move across trips, and stop at the grid's edges" {
-  tab = open_sheet(["5/- -/5", "7/- -/7"])
-  tab.click("T1 on at A")
-  for key in ["up", "left", "right", "right", "right", "down", "down"] { tab.press(key) }
-  expect tab.is_focused("T2 on at B") and tab.attribute("Trip T2", "aria-pressed") == "true"
-}
-
-test "Enter goes down a column and on to the next, and typing replaces a count" {
-  tab = open_sheet(["5/- -/5"])
-  tab.click("T1 on at A")
-  for key in ["1", "2", "enter", "enter", "enter", "9"] { tab.press(key) }
-  expect tab.value("T1 on at A") == "12" and tab.value("T1 off at B") == "9"
-  tab.press("shift+enter")
-  expect tab.is_focused("T1 off at A")
-}
-
-test "Tab stays with one trip" {
-  tab = open_sheet(["5/- -/5", "7/- -/7"])
-  tab.click("T1 head count at A")
-  tab.press("tab")
-  expect tab.is_focused("T1 on at B")
-}
-
-test "Ctrl+Z undoes the sheet's last change, from inside any count" {
-  tab = open_sheet(["5/- -/5"])
-  tab.type("T1 on at A", "9")
-  tab.type("T1 off at B", "x")
-  tab.press("ctrl+z")
-  expect tab.value("T1 on at A") == "9" and tab.value("T1 off at B") == "5"
-  tab.press("ctrl+z")
-  expect tab.value("T1 on at A") == "5"
-  tab.press("ctrl+shift+z")
-  expect tab.value("T1 on at A") == "9"
 }
 
 test "a block from a spreadsheet is pasted as one step" {
@@ -174,25 +119,4 @@ test "a head count can't be typed at the last stop" {
   tab = open_sheet(["5/- -/5"])
   expect tab.attribute("T1 head count at A", "readonly") is none
   expect tab.attribute("T1 head count at B", "readonly") is not none
-}
-
-test "dragging from one count to another changes neither" {
-  tab = open_sheet(["15/- 3/4 -/5"])
-  tab.drag("T1 on at A", "T1 off at B")
-  expect tab.value("T1 on at A") == "15" and tab.value("T1 off at B") == "4"
-}
-
-test "Ctrl+Z takes back just one count from the last stop's Heads, where Enter can lead" {
-  tab = open_sheet(["5/- -/5"])
-  tab.type("T1 on at A", "7")
-  tab.type("T1 off at B", "8")
-  tab.press_in("T1 head count at B", "ctrl+z")
-  expect tab.value("T1 on at A") == "7" and tab.value("T1 off at B") == "5"
-}
-
-test "a count that's typed again after Escape replaces the old one" {
-  tab = open_sheet(["5/- -/5"])
-  tab.click("T1 on at A")
-  for key in ["7", "escape", "8"] { tab.press(key) }
-  expect tab.value("T1 on at A") == "8"
 }

@@ -22,6 +22,14 @@ pub fn number_in(text: Str) -> Int {
   text.trim().replace("−", "-").to_int() else panic("“{text}” isn't a number")
 }
 
+// The labels of the grid's fields on a line of three stops, a stop at a time.
+pub fn count_fields(trips: Int) -> List<Text> {
+  width = 3 * trips
+  List.filled_by(3 * width, at => {
+    "T{at % width / 3 + 1} {["on", "off", "head count"][at % 3]} at {["A", "B", "C"][at / width]}"
+  })
+}
+
 pub fn stop_names(tab: BrowserTab) -> List<Text> { tab.texts(css(".counts tbody .stop")) }
 
 // The stops that every trip serves, as in "B, D".

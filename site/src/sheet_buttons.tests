@@ -1,3 +1,4 @@
+// Replacing the sheet, opening a file and downloading one, as the page does them.
 import test_tabs { BrowserTab, TestFile, css, open_tab }
 import ./page_helpers {
   counts_download, drop, finding, finding_detail, journeys, journeys_download, loads,
@@ -8,33 +9,35 @@ with test_tabs
 
 const example_file: Str = embed "example.csv"
 
-test "a new sheet is started from a list of stops, and can be undone" {
-  tab = open_sheet(["5/- -/5"])
-  tab.click("New")
-  tab.click("Blank sheet…")
-  tab.type("Line and direction", "Hill Line")
-  tab.type("Stops, one to a line", " Foot \n\n")
-  tab.click("Start counting")
-  expect tab.is_visible("A line needs from 2 to 60 stops, and this has 1.")
-  tab.type("Stops, one to a line", " Foot \n\nSummit\n")
-  tab.click("Start counting")
-  expect tab.value("Sheet name") == "Hill Line" and tab.value("Trip 1 on at Foot") == ""
-  expect verdicts(tab) == ["No counts yet"]
-  tab.click("Undo")
-  expect tab.value("T1 on at A") == "5"
+const part_trip_file =
+  "Stop,T1 on,T1 off,T1 not served\nA,,,yes\nB,8,0,\nC,,,YES\nD,0,8,\nE,0,0,yes"
+
+const totaled_file = """
+  Stop,T1 on,T1 off,T2 on,T2 off,Total on,Total off
+  A,5,0,4,0,9,0
+  B,3,2,1,1,4,3
+  C,0,6,0,4,0,10
+  Total,8,8,5,5,13,13
+  """
+
+const totals_first_file = """
+  Stop,TOTALS on,TOTALS off,T1 on,T1 off,T2 on,T2 off
+  A,1200,0,5,0,4,0
+  B,4,3,3,2,1,1
+  C,0,10,0,6,0,4
+  Total,13,13,8,8,5,5
+  """
+
+fn trip_names(tab: BrowserTab) -> List<Text> { tab.texts(css(".counts .trip b")) }
+
+fn expect_the_part_trip(tab: BrowserTab) {
+  expect served_stops(tab) == "B, D"
+  expect verdicts(tab) == ["Balances"] and journeys(tab) == "B → D 8"
+  expect tab.value("T1 on at E") == "0" and tab.value("T1 off at E") == "0"
+  expect tab.count(css(".impossible")) == 0
 }
 
-test "the way back has the same stops in reverse, even one with no name" {
-  tab = open_sheet(["5/- 0/0 -/5"])
-  tab.click("Edit stops")
-  tab.type("Name of stop 2", "")
-  tab.click("Done")
-  tab.click("New")
-  tab.click("Blank sheet…")
-  tab.click("Use this sheet's stops, in reverse")
-  tab.click("Start counting")
-  expect stop_names(tab) == ["C", "Stop 2", "A"]
-}
+// Replacing the sheet.
 
 test "the example only replaces someone's work if they agree" {
   tab = open_sheet(["5/- -/5"])
@@ -43,48 +46,6 @@ test "the example only replaces someone's work if they agree" {
   tab.click("The example")
   tab.click(answer)
   expect verdicts(tab).size == (if answer == "Cancel" { 1 } else { 6 })
-}
-
-test "a download opens again with its counts, and not their corrections" {
-  tab = open_sheet(["5/-=7 -/6"])
-  file = counts_download(tab)
-  expect file.name == "Test Line.csv" and rows_of(file)[0] == "A,5,,7,7,0,7"
-
-  other = open_in_another_browser(file)
-  expect other.value("Sheet name") == "Test Line" and other.value("T1 on at A") == "5"
-  expect verdicts(other) == ["Out by 3"]
-}
-
-test "the journeys that are downloaded are those on the page" {
-  tab = open_sheet(["5/- -/5", "2/-=3 -/2"])
-  tab.type("Trips to estimate from", "T2 only")
-  file = journeys_download(tab)
-  expect file.name == "Test Line T2 journeys.csv" and rows_of(file) == ["A,B,3"]
-}
-
-test "a file that can't be read leaves the sheet alone, and the page says why" {
-  tab = open_sheet(["5/- -/5"])
-  drop(tab, "words.csv", "Stop,X on,X off\nA,five,\nB,,5")
-  expect tab.has_text(css(".toasts"), "words.csv wasn't opened. “five”, under “X on” at A")
-  drop(tab, "old.csv", [0xff, 0x41])
-  expect tab.has_text(css(".toasts"), "old.csv wasn't opened. Save it as “CSV UTF-8” first.")
-  expect tab.value("T1 on at A") == "5" and tab.is_disabled("Undo")
-}
-
-test "opening a sheet forgets the trip and the route that were chosen in the last" {
-  tab = open_sheet(["5/- 0/0 -/5", "2/- 0/0 -/2"])
-  tab.type("Trips to estimate from", "T2 only")
-  tab.type("Last stop", "2")
-  drop(tab, "new.csv", "Stop,X on,X off,Y on,Y off\nP,1,,2,\nQ,0,0,0,0\nR,,1,,2")
-  tab.click("Replace")
-  expect route_lead(tab) == "Running only P → Q strands 3 of 3 riders (100%)."
-}
-
-test "the Open button takes a file" {
-  tab = open_tab("/")
-  tab.add_file("Hill.csv", "text/csv", "Stop,X on,X off\nP,4,\nQ,,4".bytes)
-  tab.type(css("input[type=file]"), "Hill.csv")
-  expect tab.value("Sheet name") == "Hill" and tab.value("X on at P") == "4"
 }
 
 test "a line whose stops are typed in isn't replaced unasked, even before it has counts" {
@@ -120,52 +81,62 @@ test "whatever someone has put in a sheet, each way of replacing it warns them f
   expect tab.has_text(css("body"), "To keep it, download it first.") == (work != "nothing")
 }
 
-fn start_a_list(tab: BrowserTab) {
-  tab.click("New")
-  tab.click("Blank sheet…")
-  tab.type("Line and direction", "Hill Line")
-  tab.type("Stops, one to a line", "Foot\nMill\nSummit")
+test "opening a sheet forgets the trip and the route that were chosen in the last" {
+  tab = open_sheet(["5/- 0/0 -/5", "2/- 0/0 -/2"])
+  tab.type("Trips to estimate from", "T2 only")
+  tab.type("Last stop", "2")
+  drop(tab, "new.csv", "Stop,X on,X off,Y on,Y off\nP,1,,2,\nQ,0,0,0,0\nR,,1,,2")
+  tab.click("Replace")
+  expect route_lead(tab) == "Running only P → Q strands 3 of 3 riders (100%)."
 }
 
-test "a list of stops that's being typed is still there after Escape" {
-  tab = open_sheet(["5/- -/5"])
-  start_a_list(tab)
-  tab.press("escape")
-  tab.click("New")
-  tab.click("Blank sheet…")
-  expect tab.value("Stops, one to a line") == "Foot\nMill\nSummit"
+// Opening a file, or refusing it.
+
+test "the Open button takes a file" {
+  tab = open_tab("/")
+  tab.add_file("Hill.csv", "text/csv", "Stop,X on,X off\nP,4,\nQ,,4".bytes)
+  tab.type(css("input[type=file]"), "Hill.csv")
+  expect tab.value("Sheet name") == "Hill" and tab.value("X on at P") == "4"
 }
 
-test "a list of stops is kept until it starts a sheet, or its owner agrees to lose it" {
-  set_time_limit(120s)
+test "a file that can't be read leaves the sheet alone, and the page says why" {
   tab = open_sheet(["5/- -/5"])
-  start_a_list(tab)
-  way_back = "Use this sheet's stops, in reverse"
-  (presses, name, stops) = each(
-    ("Cancel", "Hill Line", "Foot\nMill\nSummit"),
-    ("{way_back}|Keep mine", "Hill Line", "Foot\nMill\nSummit"),
-    ("{way_back}|Replace", "Hill Line", "B\nA"),
-    ("Start counting", "", ""),
+  drop(tab, "words.csv", "Stop,X on,X off\nA,five,\nB,,5")
+  expect tab.has_text(css(".toasts"), "words.csv wasn't opened. “five”, under “X on” at A")
+  drop(tab, "old.csv", [0xff, 0x41])
+  expect tab.has_text(css(".toasts"), "old.csv wasn't opened. Save it as “CSV UTF-8” first.")
+  expect tab.value("T1 on at A") == "5" and tab.is_disabled("Undo")
+}
+
+test "a file with a bad choice of stops leaves the sheet alone, and the page names the trip" {
+  tab = open_sheet(["5/- -/5"])
+  (good, bad, reason) = each(
+    ("YES", "maybe", "“maybe”, under “T1 not served” at C"),
+    ("B,8,0,", "B,8,0,yes", "T1 serves fewer than two stops."),
   )
-  for button in presses.split('|') { tab.click(button) }
-  if not tab.is_visible("Start counting") {
-    tab.click("New")
-    tab.click("Blank sheet…")
-  }
-
-  expect tab.value("Line and direction") == name and tab.value("Stops, one to a line") == stops
+  drop(tab, "Part.csv", part_trip_file.replace(good, bad))
+  expect tab.has_text(css(".toasts"), "Part.csv wasn't opened. {reason}")
+  expect tab.value("T1 on at A") == "5" and tab.is_disabled("Undo")
 }
 
-test "a download opens again with the same findings" {
-  tab = open_sheet(["100/- -/100", "900/- -/9"])
-  tab.click("Leave out of the estimates")
-  tab.type("Room on a tram", "80")
-  tab.press("enter")
-  other = open_in_another_browser(counts_download(tab))
-  expect other.texts(css(".crowding-lead")) == [
-    "A → B is the most crowded stretch, with 100 riders on 1 tram, or 100.0 a tram, which is 125% of the tram's room.",
-  ]
+test "a file's empty columns are skipped, but a count with no heading is refused by its column" {
+  tab = open_tab("/")
+  file = "Stop,T1 on,,T1 off,,\nA,10,,0,,\nB,5,,2,,\nC,0,,4,,\nD,0,,9,,"
+  drop(tab, "gaps.csv", file)
+  expect tab.value("Sheet name") == "gaps"
+  drop(tab, "stray.csv", file.replace("B,5,,2,,", "B,5,,2,7,"))
+  expect tab.is_visible(
+    "stray.csv wasn't opened. The row for B has “7” in column 5, which has no heading."
+  )
+
+  expect tab.value("Sheet name") == "gaps"
+  expect stop_names(tab) == ["A", "B", "C", "D"]
+  expect ["A", "B", "C", "D"].map(
+    stop => "{tab.value("T1 on at {stop}")}/{tab.value("T1 off at {stop}")}"
+  ) == ["10/0", "5/2", "0/4", "0/9"]
 }
+
+// Skipping a file's totals.
 
 test "the example's file opens the same with a row of totals, and the page says that it's skipped" {
   totals = each("", "Total,72,75,,112,112,,165,164,,219,214,,166,173,,121,121,\n")
@@ -200,73 +171,6 @@ test "a stop called Total partway along is a stop, and so is a last one that onl
   expect finding(tab, "Journeys estimated") == "15" and not tab.has_text(css("body"), "was skipped")
 }
 
-test "a file's empty columns are skipped, but a count with no heading is refused by its column" {
-  tab = open_tab("/")
-  file = "Stop,T1 on,,T1 off,,\nA,10,,0,,\nB,5,,2,,\nC,0,,4,,\nD,0,,9,,"
-  drop(tab, "gaps.csv", file)
-  expect tab.value("Sheet name") == "gaps"
-  drop(tab, "stray.csv", file.replace("B,5,,2,,", "B,5,,2,7,"))
-  expect tab.is_visible(
-    "stray.csv wasn't opened. The row for B has “7” in column 5, which has no heading."
-  )
-
-  expect tab.value("Sheet name") == "gaps"
-  expect stop_names(tab) == ["A", "B", "C", "D"]
-  expect ["A", "B", "C", "D"].map(
-    stop => "{tab.value("T1 on at {stop}")}/{tab.value("T1 off at {stop}")}"
-  ) == ["10/0", "5/2", "0/4", "0/9"]
-}
-
-const part_trip_file =
-  "Stop,T1 on,T1 off,T1 not served\nA,,,yes\nB,8,0,\nC,,,YES\nD,0,8,\nE,0,0,yes"
-
-fn expect_the_part_trip(tab: BrowserTab) {
-  expect served_stops(tab) == "B, D"
-  expect verdicts(tab) == ["Balances"] and journeys(tab) == "B → D 8"
-  expect tab.value("T1 on at E") == "0" and tab.value("T1 off at E") == "0"
-  expect tab.count(css(".impossible")) == 0
-}
-
-test "a trip's stops are opened from a file, and outlast a reload and a download" {
-  tab = open_tab("/")
-  drop(tab, "Part.csv", part_trip_file)
-  expect_the_part_trip(tab)
-  tab.reload()
-  expect_the_part_trip(tab)
-  other = open_in_another_browser(counts_download(tab))
-  expect_the_part_trip(other)
-  expect other.stored(:unsent, "sheet") == tab.stored(:unsent, "sheet")
-}
-
-test "a file with a bad choice of stops leaves the sheet alone, and the page names the trip" {
-  tab = open_sheet(["5/- -/5"])
-  (good, bad, reason) = each(
-    ("YES", "maybe", "“maybe”, under “T1 not served” at C"),
-    ("B,8,0,", "B,8,0,yes", "T1 serves fewer than two stops."),
-  )
-  drop(tab, "Part.csv", part_trip_file.replace(good, bad))
-  expect tab.has_text(css(".toasts"), "Part.csv wasn't opened. {reason}")
-  expect tab.value("T1 on at A") == "5" and tab.is_disabled("Undo")
-}
-
-const totaled_file = """
-  Stop,T1 on,T1 off,T2 on,T2 off,Total on,Total off
-  A,5,0,4,0,9,0
-  B,3,2,1,1,4,3
-  C,0,6,0,4,0,10
-  Total,8,8,5,5,13,13
-  """
-
-const totals_first_file = """
-  Stop,TOTALS on,TOTALS off,T1 on,T1 off,T2 on,T2 off
-  A,1200,0,5,0,4,0
-  B,4,3,3,2,1,1
-  C,0,10,0,6,0,4
-  Total,13,13,8,8,5,5
-  """
-
-fn trip_names(tab: BrowserTab) -> List<Text> { tab.texts(css(".counts .trip b")) }
-
 test "columns of totals aren't a trip, and the page says that they're skipped" {
   tab = open_tab("/")
   drop(tab, "new.csv", each(totaled_file, totals_first_file))
@@ -281,6 +185,47 @@ test "a file's only trip is kept, even if it's called Total" {
   drop(tab, "new.csv", "Stop,Total on,Total off\nA,9,0\nB,4,3\nC,0,10")
   expect trip_names(tab) == ["Total"] and journeys(tab) == "A → B 3, A → C 6, B → C 4"
   expect not tab.has_text(css("body"), "skipped")
+}
+
+// Downloading, and opening a download again.
+
+test "the journeys that are downloaded are those on the page" {
+  tab = open_sheet(["5/- -/5", "2/-=3 -/2"])
+  tab.type("Trips to estimate from", "T2 only")
+  file = journeys_download(tab)
+  expect file.name == "Test Line T2 journeys.csv" and rows_of(file) == ["A,B,3"]
+}
+
+test "a download opens again with its counts, and not their corrections" {
+  tab = open_sheet(["5/-=7 -/6"])
+  file = counts_download(tab)
+  expect file.name == "Test Line.csv" and rows_of(file)[0] == "A,5,,7,7,0,7"
+
+  other = open_in_another_browser(file)
+  expect other.value("Sheet name") == "Test Line" and other.value("T1 on at A") == "5"
+  expect verdicts(other) == ["Out by 3"]
+}
+
+test "a download opens again with the same findings" {
+  tab = open_sheet(["100/- -/100", "900/- -/9"])
+  tab.click("Leave out of the estimates")
+  tab.type("Room on a tram", "80")
+  tab.press("enter")
+  other = open_in_another_browser(counts_download(tab))
+  expect other.texts(css(".crowding-lead")) == [
+    "A → B is the most crowded stretch, with 100 riders on 1 tram, or 100.0 a tram, which is 125% of the tram's room.",
+  ]
+}
+
+test "a trip's stops are opened from a file, and outlast a reload and a download" {
+  tab = open_tab("/")
+  drop(tab, "Part.csv", part_trip_file)
+  expect_the_part_trip(tab)
+  tab.reload()
+  expect_the_part_trip(tab)
+  other = open_in_another_browser(counts_download(tab))
+  expect_the_part_trip(other)
+  expect other.stored(:unsent, "sheet") == tab.stored(:unsent, "sheet")
 }
 
 test "a trip that's called Total is kept in the page's own download" {

@@ -1,7 +1,52 @@
+// Undo and Redo, by their keys and their buttons. Other keyboard layouts and the browser's menus
+// are in test/undo.py.
 import random
 import test_tabs { css, open_tab }
+import ./page_helpers { count_fields, open_sheet, verdicts }
 
 with test_tabs
+
+test "the keys typed in one field are one step to undo" {
+  tab = open_sheet(["5/- -/5"])
+  tab.type("T1 on at A", "1")
+  tab.type("T1 on at A", "12")
+  tab.type("T1 off at B", "")
+  tab.click("Undo")
+  expect tab.value("T1 on at A") == "12" and tab.value("T1 off at B") == "5"
+  tab.click("Undo")
+  expect tab.value("T1 on at A") == "5" and tab.is_disabled("Undo")
+  tab.click("Redo")
+  expect tab.value("T1 on at A") == "12"
+}
+
+test "Ctrl+Z undoes the sheet's last change, from inside any count" {
+  tab = open_sheet(["5/- -/5"])
+  tab.type("T1 on at A", "9")
+  tab.type("T1 off at B", "x")
+  tab.press("ctrl+z")
+  expect tab.value("T1 on at A") == "9" and tab.value("T1 off at B") == "5"
+  tab.press("ctrl+z")
+  expect tab.value("T1 on at A") == "5"
+  tab.press("ctrl+shift+z")
+  expect tab.value("T1 on at A") == "9"
+}
+
+test "Ctrl+Z takes back just one count from the last stop's Heads, where Enter can lead" {
+  tab = open_sheet(["5/- -/5"])
+  tab.type("T1 on at A", "7")
+  tab.type("T1 off at B", "8")
+  tab.press_in("T1 head count at B", "ctrl+z")
+  expect tab.value("T1 on at A") == "7" and tab.value("T1 off at B") == "5"
+}
+
+test "Ctrl+Z works outside the grid too" {
+  tab = open_sheet(["5/- -/5", "2/- -/2"])
+  tab.click("Remove this trip")
+  tab.press("ctrl+z")
+  expect verdicts(tab).size == 2
+  tab.press("ctrl+shift+z")
+  expect verdicts(tab).size == 1
+}
 
 test "Ctrl+Z in a name or the room takes back the whole of the last count" {
   set_time_limit(120s)
@@ -30,6 +75,36 @@ test "Ctrl+Z takes back what was typed in a name, and then the count before it" 
   for left in ["125", "9", "9", "9", "9"] {
     tab.press("ctrl+z")
     expect tab.value(count) == left and tab.value("Sheet name") == name
+  }
+}
+
+test "Undo's and Redo's keys take one step, from every count and every kind of control" {
+  set_time_limit(120s)
+  tab = open_sheet(["5/- 0/0 -/5"])
+  for count in ["1", "2", "3"] {
+    tab.type("T1 on at A", count)
+    tab.press("enter")
+  }
+
+  controls: List<Text> = [
+    "Help",
+    "Sheet name",
+    "Trip T1",
+    "Trip name",
+    "Leave out of the estimates",
+    "Starts at",
+    "Ends at",
+    "Skips",
+    "Trips to estimate from",
+    "Room on a tram",
+    "Last stop",
+  ]
+  for target in count_fields(1) + controls {
+    tab.focus(target)
+    for (key, count) in [("ctrl+z", "2"), ("ctrl+z", "1"), ("ctrl+shift+z", "2"), ("ctrl+y", "3")] {
+      tab.press(key)
+      expect (target, tab.value("T1 on at A")) == (target, count)
+    }
   }
 }
 
