@@ -1,5 +1,7 @@
 import test_tabs { css, open_blank_tab, open_tab }
-import ./page_helpers { counts_download, finding, open_sheet, verdicts }
+import ./page_helpers {
+  counts_download, drop, finding, journeys_download, journeys_lead, open_sheet, rows_of, verdicts,
+}
 
 with test_tabs
 
@@ -17,6 +19,17 @@ test "the findings at the top are the results further down" {
     "8.5 a tram: 17 riders on 2 trams",
     "if it's A → C",
   ]
+}
+
+test "in a tie, the most common journey is the first to end, and the fullest tram is the first" {
+  tab = open_tab("/")
+  drop(tab, "new.csv", "Stop,T1 on,T1 off,T2 on,T2 off\nA,5,0,0,0\nB,0,0,5,0\nC,0,0,0,5\nD,0,5,0,0")
+  expect journeys_lead(tab) == "The most common journey is B → C, with 5 of 10 riders."
+  expect tab.has_text(
+    css(".crowding-lead"),
+    "The fullest tram is T1, which leaves A with 5 aboard,",
+  )
+  expect rows_of(journeys_download(tab)) == ["A,D,5", "B,C,5"]
 }
 
 // The example, as the page saved it before a trip could serve just some stops.

@@ -1,7 +1,7 @@
 // The keys that move about the grid, and that start and end an entry. Undo's are in undoing.tests.
 import random
-import test_tabs
-import ./page_helpers { count_fields, open_sheet, verdicts }
+import test_tabs { open_tab }
+import ./page_helpers { count_fields, drop, open_sheet, verdicts }
 
 with test_tabs
 
@@ -54,6 +54,20 @@ test "Enter goes down a column and on to the next, and typing replaces a count" 
   expect tab.value("T1 on at A") == "12" and tab.value("T1 off at B") == "9"
   tab.press("shift+enter")
   expect tab.is_focused("T1 off at A")
+}
+
+test "Page Down and Page Up go ten stops, as far as the line's end, and Ctrl+Home to the first count" {
+  tab = open_tab("/")
+  rows = List.filled_by(25, stop => "S{stop + 1},0,0")
+  drop(tab, "Long.csv", "Stop,T1 on,T1 off\n{rows.join("\n")}")
+  tab.click("T1 off at S1")
+  for (key, stop) in [("pagedown", 11), ("pagedown", 21), ("pagedown", 25), ("pageup", 15)] {
+    tab.press(key)
+    expect tab.is_focused("T1 off at S{stop}")
+  }
+
+  tab.press_in("T1 off at S11", "ctrl+home")
+  expect tab.is_focused("T1 on at S1")
 }
 
 test "Tab stays with one trip" {

@@ -44,6 +44,8 @@ pub fn lit_loads(tab: BrowserTab) -> List<Text> { tab.texts(css(".counts .imposs
 
 pub fn verdicts(tab: BrowserTab) -> List<Text> { tab.texts(css(".counts .trip .verdict")) }
 
+pub fn messages(tab: BrowserTab) -> Text { tab.texts(css(".toasts")).join("") }
+
 // The figure in the finding that has this title, and the line of detail under it.
 pub fn finding(tab: BrowserTab, title: Str) -> Text { part_of_finding(tab, title, "b") }
 

@@ -1,7 +1,7 @@
 // Replacing the sheet, opening a file and downloading one, as the page does them.
 import test_tabs { BrowserTab, TestFile, css, open_tab }
 import ./page_helpers {
-  counts_download, drop, finding, finding_detail, journeys, journeys_download, loads,
+  counts_download, drop, finding, finding_detail, journeys, journeys_download, loads, messages,
   open_in_another_browser, open_sheet, route_lead, rows_of, served_stops, stop_names, verdicts,
 }
 
@@ -29,6 +29,8 @@ const totals_first_file = """
   """
 
 fn trip_names(tab: BrowserTab) -> List<Text> { tab.texts(css(".counts .trip b")) }
+
+fn left_out_trips(tab: BrowserTab) -> List<Text> { tab.texts(css(".counts .set-aside b")) }
 
 fn expect_the_part_trip(tab: BrowserTab) {
   expect served_stops(tab) == "B, D"
@@ -136,6 +138,36 @@ test "a file's empty columns are skipped, but a count with no heading is refused
   ) == ["10/0", "5/2", "0/4", "0/9"]
 }
 
+test "a heading's capitals don't matter for “left out”, but they do for a trip's counts" {
+  tab = open_tab("/")
+  drop(tab, "bad.csv", "Stop,Early on,EARLY off\nA,5,0\nB,0,5")
+  expect tab.is_visible(
+    "bad.csv wasn't opened. Early needs an “on” and an “off” column, side by side."
+  )
+  headings = "Stop,Early on,Early off,EARLY LEFT OUT,Late on,Late off,late left out"
+  drop(tab, "new.csv", "{headings}\nA,5,0,YES,3,0,No\nB,0,5,,0,3,")
+  expect trip_names(tab) == ["Early", "Late"] and left_out_trips(tab) == ["Early"]
+  expect finding(tab, "Journeys estimated") == "3"
+  expect finding_detail(tab, "Journeys estimated") == "from 1 trip"
+}
+
+test "a “left out” column may be among its trip's others, but not before them" {
+  tab = open_tab("/")
+  drop(tab, "bad.csv", "Stop,T1 left out,T1 on,T1 off\nA,yes,5,0\nB,,0,5")
+  expect tab.has_text(css(".toasts"), "bad.csv wasn't opened. The heading “T1 left out” should be")
+  drop(tab, "new.csv", "Stop,T1 on,T1 left out,T1 off\nA,5,yes,0\nB,0,,5")
+  expect verdicts(tab) == ["Balances"] and left_out_trips(tab) == ["T1"]
+}
+
+test "a file of a million bytes opens, and one that's larger doesn't" {
+  tab = open_tab("/")
+  largest = "Stop,T1 on,T1 off\nA,5,0\nB,0,5".pad_end(1_000_000)
+  drop(tab, "largest.csv", largest)
+  drop(tab, "larger.csv", "{largest} ")
+  expect tab.is_visible("larger.csv wasn't opened. It's too large.")
+  expect tab.value("Sheet name") == "largest" and finding(tab, "Journeys estimated") == "5"
+}
+
 // Skipping a file's totals.
 
 test "the example's file opens the same with a row of totals, and the page says that it's skipped" {
@@ -180,6 +212,23 @@ test "columns of totals aren't a trip, and the page says that they're skipped" {
   expect tab.is_visible("The columns of totals in new.csv were skipped.")
 }
 
+test "a load is skipped if it's a total or is “(corrected)”, and any other is refused" {
+  (heading, message) = each(
+    ("Total load", "The columns of totals in new.csv were skipped."),
+    ("T1 load (corrected)", ""),
+    ("T1 load", "new.csv wasn't opened. The heading “T1 load” should be"),
+    ("T1 load (Corrected)", "new.csv wasn't opened. The heading “T1 load (Corrected)” should be"),
+  )
+  tab = open_tab("/")
+  drop(tab, "new.csv", "Stop,T1 on,T1 off,{heading}\nA,5,0,5\nB,0,5,0")
+  expect if message == "" { messages(tab) == "" } else { messages(tab).contains(message) }
+  if message.contains("wasn't opened") {
+    expect tab.is_disabled("Undo")
+  } else {
+    expect trip_names(tab) == ["T1"] and journeys(tab) == "A → B 5"
+  }
+}
+
 test "a file's only trip is kept, even if it's called Total" {
   tab = open_tab("/")
   drop(tab, "new.csv", "Stop,Total on,Total off\nA,9,0\nB,4,3\nC,0,10")
@@ -194,6 +243,13 @@ test "the journeys that are downloaded are those on the page" {
   tab.type("Trips to estimate from", "T2 only")
   file = journeys_download(tab)
   expect file.name == "Test Line T2 journeys.csv" and rows_of(file) == ["A,B,3"]
+}
+
+test "the downloads of a sheet with no name are called Counts" {
+  tab = open_tab("/")
+  tab.type("Sheet name", "")
+  expect counts_download(tab).name == "Counts.csv"
+  expect journeys_download(tab).name == "Counts journeys.csv"
 }
 
 test "a download opens again with its counts, and not their corrections" {
@@ -244,7 +300,7 @@ test "a download opens again if a trip that's left out has a space after its nam
   tab.click("Leave out of the estimates")
   other = open_in_another_browser(TestFile { ..counts_download(tab), name: "Harbor.csv" })
   expect other.value("Sheet name") == "Harbor"
-  expect other.texts(css(".counts .set-aside b")) == ["06:50"]
+  expect left_out_trips(other) == ["06:50"]
   expect finding(other, "Journeys estimated") == "791"
   expect finding_detail(other, "Journeys estimated") == "from 5 trips"
   expect verdicts(other) == verdicts(tab) and loads(other) == loads(tab)

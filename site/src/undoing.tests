@@ -2,7 +2,7 @@
 // are in test/undo.py.
 import random
 import test_tabs { css, open_tab }
-import ./page_helpers { count_fields, open_sheet, verdicts }
+import ./page_helpers { count_fields, messages, open_sheet, verdicts }
 
 with test_tabs
 
@@ -76,6 +76,19 @@ test "Ctrl+Z takes back what was typed in a name, and then the count before it" 
     tab.press("ctrl+z")
     expect tab.value(count) == left and tab.value("Sheet name") == name
   }
+}
+
+test "a room that's being typed is a step of its own, and text that isn't a count goes first" {
+  (room, count) = ("Room on a tram", "06:50 on at Foundry")
+  tab = open_tab("/")
+  tab.type(room, "80")
+  tab.press("ctrl+z")
+  expect tab.value(room) == "120"
+  tab.type(count, "x")
+  tab.press("ctrl+shift+z")
+  expect tab.value(count) == "9" and tab.value(room) == "120" and messages(tab) == ""
+  tab.press("ctrl+shift+z")
+  expect tab.value(count) == "9" and tab.value(room) == "80"
 }
 
 test "Undo's and Redo's keys take one step, from every count and every kind of control" {
