@@ -1,6 +1,9 @@
 // A sheet as a CSV file. It's laid out like the grid, with a row for each stop, and with columns
 // such as "07:05 on", "07:05 off" and "07:05 head count" for each trip.
 import csv
+import ./files/headings {
+  Content, corrected_heading, corrected_mark, read_heading, room_heading, trip_heading,
+}
 import ./measure { Measure }
 import ./place_journeys { PlaceJourneys }
 import ./repair { repair }
@@ -8,16 +11,6 @@ import ./sheet { Capacity, Sheet, max_stops, max_trips, usual_capacity }
 import ./totals { columns_of_totals, is_headed_total, is_total, with_emptied }
 import ./trip { Entry, Trip, flaw_in, leaving, max_count, read_count }
 import ./wording
-
-// The columns that end with this are skipped on reading, so corrections never come back as counts.
-pub const corrected = "(corrected)"
-
-// These columns are only there if they're needed, and have their one value in the first row.
-pub const left_out = "left out"
-const room = "Room on a tram"
-
-// Only a trip that needs this column has one, with "yes" at each stop that it doesn't serve.
-pub const not_served = "not served"
 
 pub data Unreadable { reason: Text }
 
@@ -30,14 +23,20 @@ pub fn write_counts(sheet: Sheet) -> Text {
   file.write_cell("Stop")
   for trip in 0..sheet.trips.size {
     name = sheet.trip_name(trip)
-    for measure in Measure.all { file.write_cell("{name} {measure.label}") }
-    for label in ["on", "off", "load"] { file.write_cell("{name} {label} {corrected}") }
-    if not sheet.trips[trip].serves_every_stop() { file.write_cell("{name} {not_served}") }
-    if sheet.trips[trip].is_set_aside { file.write_cell("{name} {left_out}") }
+    for measure in Measure.all { file.write_cell(trip_heading(name, :count(measure))) }
+    for content in [Content.count(:boardings), :count(:exits), :load] {
+      file.write_cell(corrected_heading(name, content))
+    }
+
+    if not sheet.trips[trip].serves_every_stop() {
+      file.write_cell(trip_heading(name, :not_served))
+    }
+
+    if sheet.trips[trip].is_set_aside { file.write_cell(trip_heading(name, :left_out)) }
   }
 
   has_own_room = sheet.capacity != usual_capacity
-  if has_own_room { file.write_cell(room) }
+  if has_own_room { file.write_cell(room_heading) }
 
   for stop in 0..sheet.stops.size {
     file.end_row()
@@ -158,28 +157,32 @@ fn read_table(name: Str, cells: [List<Text>]) -> Reading {
     fail Unreadable { reason: "It needs columns for 1 to {max_trips} trips." }
   }
 
-  if value_under(header.find_where(is_room), rows) is some(cell) {
+  if value_under(header.find_where(heading => read_heading(heading) is :room), rows) is some(cell) {
     sheet.capacity = Capacity.of(cell.to_int() else 0) else fail Unreadable {
-      reason: "“{cell}”, under “{room}”, isn't a whole number from 1 to 999.",
+      reason: "“{cell}”, under “{room_heading}”, isn't a whole number from 1 to 999.",
     }
   }
 
   Reading { sheet, skipped_row: has_totals }
 }
 
-spec fn is_for_no_trip(heading: Text) -> Bool { heading.ends_with(corrected) or is_room(heading) }
+spec fn is_for_no_trip(heading: Text) -> Bool {
+  heading.ends_with(corrected_mark) or heading.equals_no_case_ascii(room_heading)
+}
 
 // Whether the cell is one of this trip's counts or a "yes" at a stop that it doesn't serve, unless
 // it's the one that says if it's left out.
 spec fn is_kept_in(trip: Trip, heading: Text, stop: Int, cell: Text) -> Bool {
-  is_heading_of(trip.name, left_out, heading)
-    or (is_heading_of(trip.name, not_served, heading)
-      and is_yes(cell)
-      and not trip.entries[stop].is_served)
-    or (read_heading(heading) is some((name, measure))
-      and trip.name == name
+  :of_trip(name, content) = read_heading(heading) else return false
+  match content {
+    :count(measure) => trip.name == name
       and read_count(cell) is some(count)
-      and measure.in_entry(trip.entries[stop]) == count)
+      and measure.in_entry(trip.entries[stop]) == count
+    :not_served =>
+      trip.name.equals_no_case_ascii(name) and is_yes(cell) and not trip.entries[stop].is_served
+    :left_out => trip.name.equals_no_case_ascii(name)
+    :load => false
+  }
 }
 
 // A column with no heading is skipped, so a stop's row mustn't have anything in one.
@@ -202,8 +205,6 @@ fn refuse_stray_cells(header: [Text], row: [Text]) {
 }
 
 fn is_yes(cell: Text) -> Bool { cell.equals_no_case_ascii("yes") }
-
-fn is_room(heading: Text) -> Bool { heading.equals_no_case_ascii(room) }
 
 // The first thing that's written in a column, if the file has it.
 fn value_under(column: Size?, rows: [List<Text>]) -> Text? {
@@ -236,14 +237,14 @@ data TripColumns {
 }
 
 spec fn TripColumns.has(self, heading: Text, place: Int) -> Bool {
-  is_heading_of(@name, left_out, heading)
-    or (is_heading_of(@name, not_served, heading)
-      and @not_served is some(column)
-      and column == place)
-    or (read_heading(heading) is some((name, measure))
-      and @name == name
-      and @places.get(measure) is some(found)
-      and found == place)
+  :of_trip(name, content) = read_heading(heading) else return false
+  match content {
+    :count(measure) => @name == name and @places.get(measure) is some(found) and found == place
+    :not_served =>
+      @name.equals_no_case_ascii(name) and @not_served is some(column) and column == place
+    :left_out => @name.equals_no_case_ascii(name)
+    :load => false
+  }
 }
 
 spec fn is_accounted_for(heading: Text, place: Int, trips: [TripColumns]) -> Bool {
@@ -262,50 +263,32 @@ fn trip_columns(header: [Text]) -> List<TripColumns> {
   for place, heading in header {
     invariant every earlier in 1..place { is_accounted_for(header[earlier], earlier, trips) }
 
-    if place == 0 or heading.is_empty() { continue }
-    if heading.ends_with(corrected) or is_room(heading) { continue }
-    if trips.last() is some(last) and is_heading_of(last.name, left_out, heading) {
-      trips[trips.size - 1].left_out = place
-      continue
+    if place == 0 { continue }
+    match read_heading(heading) {
+      :blank | :corrected(_) | :room => {}
+      :of_trip(name, :count(measure)) => {
+        is_same_trip =
+          trips.last() is some(last) and last.name == name and not last.places.has(measure)
+        if not is_same_trip { trips.push(TripColumns { name }) }
+        trips[trips.size - 1].places[measure] = place
+      }
+      :of_trip(name, :not_served) => {
+        is_same_trip = trips.last() is some(last)
+          and last.name.equals_no_case_ascii(name)
+          and last.not_served is none
+        if not is_same_trip { trips.push(TripColumns { name }) }
+        trips[trips.size - 1].not_served = place
+      }
+      :of_trip(name, :left_out)
+        if trips.last() is some(last) and last.name.equals_no_case_ascii(name) =>
+          trips[trips.size - 1].left_out = place
+      else => fail Unreadable {
+        reason: "The heading “{heading}” should be a trip's name and then “on”, “off” or “head count”.",
+      }
     }
-
-    if name_before(heading, not_served) is some(name) {
-      is_same_trip = trips.last() is some(last)
-        and last.name.equals_no_case_ascii(name)
-        and last.not_served is none
-      if not is_same_trip { trips.push(TripColumns { name }) }
-      trips[trips.size - 1].not_served = place
-      continue
-    }
-
-    (name, measure) = read_heading(heading) else fail Unreadable {
-      reason: "The heading “{heading}” should be a trip's name and then “on”, “off” or “head count”.",
-    }
-
-    is_same_trip = trips.last() is some(last) and last.name == name and not last.places.has(measure)
-    if not is_same_trip { trips.push(TripColumns { name }) }
-    trips[trips.size - 1].places[measure] = place
   }
 
   trips
-}
-
-fn read_heading(heading: Str) -> (Text, Measure)? {
-  for measure in Measure.all {
-    if name_before(heading, measure.label) is some(name) { return (name, measure) }
-  }
-
-  none
-}
-
-// The trip's name in a heading that ends with this label, less any spaces at its ends.
-pub fn name_before(heading: Str, label: Str) -> Text? {
-  if not heading.lower_ascii().ends_with(" {label}") { return none }
-  heading.first_bytes(heading.size - label.size).trim()
-}
-
-fn is_heading_of(trip_name: Str, label: Str, heading: Str) -> Bool {
-  name_before(heading, label) is some(name) and trip_name.equals_no_case_ascii(name)
 }
 
 fn read_trip(columns: TripColumns, header: [Text], rows: [List<Text>]) -> Trip {
@@ -336,7 +319,7 @@ fn read_trip(columns: TripColumns, header: [Text], rows: [List<Text>]) -> Trip {
 
   if columns.places.is_empty() {
     fail Unreadable {
-      reason: "{columns.name} can have one “{not_served}” column, which goes beside its counts.",
+      reason: "{columns.name} can have one “not served” column, which goes beside its counts.",
     }
   }
 
@@ -365,7 +348,7 @@ fn read_trip(columns: TripColumns, header: [Text], rows: [List<Text>]) -> Trip {
   answer = value_under(columns.left_out, rows) else "no"
   if answer.lower_ascii() is not "yes" | "no" {
     fail Unreadable {
-      reason: "“{answer}”, under “{columns.name} {left_out}”, isn't “yes” or “no”.",
+      reason: "“{answer}”, under “{trip_heading(columns.name, :left_out)}”, isn't “yes” or “no”.",
     }
   }
 
@@ -405,6 +388,6 @@ fn read_is_served(columns: TripColumns, row: [Text]) -> Bool {
   if cell.is_empty() { return true }
   if is_yes(cell) { return false }
   fail Unreadable {
-    reason: "“{cell}”, under “{columns.name} {not_served}” at {row[0]}, isn't “yes” or a blank.",
+    reason: "“{cell}”, under “{trip_heading(columns.name, :not_served)}” at {row[0]}, isn't “yes” or a blank.",
   }
 }

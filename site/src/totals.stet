@@ -1,8 +1,5 @@
 // A spreadsheet's totals are laid out like one more stop or trip, and would double the riders.
-import ./measure { Measure }
-import ./sheet_file { corrected, left_out, name_before, not_served }
-
-const labels: List<Str> = Measure.all.map(measure => measure.label) + ["load", not_served, left_out]
+import ./files/headings { Content, corrected_mark, read_heading }
 
 pub fn is_total(name: Str) -> Bool { name.lower_ascii() is "total" | "totals" }
 
@@ -33,7 +30,7 @@ pub fn columns_of_totals(header: [Text]) -> List<Size> {
     }
 
     if place == 0 { continue }
-    (name, _) = split_heading(heading) else continue
+    :of_trip(name, _) = read_heading(heading) else continue
     if is_total(name) and not downloaded.has(place) {
       totals.push(place)
     } else {
@@ -44,27 +41,18 @@ pub fn columns_of_totals(header: [Text]) -> List<Size> {
   if has_a_trip { totals } else { [] }
 }
 
-spec fn is_headed_trip(heading: Text) -> Bool { split_heading(heading) is not none }
+spec fn is_headed_trip(heading: Text) -> Bool { read_heading(heading) is :of_trip(_, _) }
 
 pub spec fn is_headed_total(heading: Text) -> Bool {
-  split_heading(heading) is some((name, _))
+  read_heading(heading) is :of_trip(name, _)
     and (name.lower_ascii() == "total" or name.lower_ascii() == "totals")
 }
 
 spec fn has_no_corrections(header: [Text]) -> Bool {
-  every heading in header { not heading.ends_with(corrected) }
+  every heading in header { not heading.ends_with(corrected_mark) }
 }
 
-// A trip's name in lower case, and the label that follows it.
-fn split_heading(heading: Str) -> (Text, Text)? {
-  for label in labels {
-    if name_before(heading, label) is some(name) { return (name.lower_ascii(), "{label}") }
-  }
-
-  none
-}
-
-data Group { name: Text, places: Map<Text, Size> = Map(), is_corrected: Bool = false }
+data Group { name: Text, places: Map<Content, Size> = Map(), is_corrected: Bool = false }
 
 // A heading belongs to the latest trip of its name, unless that has had such a column already.
 fn columns_of_corrected_trips(header: [Text]) -> List<Size> {
@@ -77,19 +65,32 @@ fn columns_of_corrected_trips(header: [Text]) -> List<Size> {
     }
 
     if place == 0 { continue }
-    is_corrected = heading.ends_with(corrected)
-    (name, label) =
-      split_heading((heading.strip_suffix(corrected) else heading).trim()) else continue
-    var at = trips.find_last_where(trip => trip.name == name) else trips.size
-    if at == trips.size or (not is_corrected and trips[at].places.has(label)) {
-      at = trips.size
-      trips.push(Group { name })
-    }
+    match read_heading(heading) {
+      :corrected(some(name)) => {
+        at = latest_of(edit trips, name)
+        trips[at].is_corrected = true
+      }
+      :of_trip(name, content) => {
+        var at = latest_of(edit trips, name)
+        if trips[at].places.has(content) {
+          at = trips.size
+          trips.push(Group { name })
+        }
 
-    if is_corrected { trips[at].is_corrected = true } else { trips[at].places[label] = place }
+        trips[at].places[content] = place
+      }
+      else => {}
+    }
   }
 
   trips.filter(trip => trip.is_corrected).flat_map(trip => trip.places.values())
+}
+
+// The position of the latest trip of this name, which is added if there's none.
+fn latest_of(edit trips: List<Group>, name: Str) -> Size {
+  if trips.find_last_where(trip => trip.name.equals_no_case_ascii(name)) is some(at) { return at }
+  trips.push(Group { name })
+  trips.size - 1
 }
 
 // The columns are emptied and not removed, so that a message can still give another's number. A row
