@@ -1,11 +1,11 @@
 // The sheet that a first visit shows. The line is made up, and so are its counters' slips.
+import ./files/opening
 import ./sheet { Sheet }
-import ./sheet_file
 
 const counts: Str = embed "example.csv"
 
 pub fn example() -> Sheet {
-  reading = sheet_file.read_counts("Harbor Line, morning inbound", counts) catch problem {
+  reading = opening.read_counts("Harbor Line, morning inbound", counts) catch problem {
     panic("{problem.reason}")
   }
 

@@ -6,10 +6,11 @@ import widgets/menus
 import widgets/toasts
 import ./estimates
 import ./example { example }
+import ./files/downloads
+import ./files/opening
 import ./new_sheet_dialog { NewSheetDialog }
 import ./places
 import ./sheet { Sheet }
-import ./sheet_file
 import ./workbook
 
 // The largest sheet makes a file of about a tenth of this.
@@ -39,7 +40,7 @@ pub view SheetButtons() {
     view label() {
       <Icon name={icons.download}/><span class="wide-only">"Download"</span>
     }
-    <menus.MenuItem on.click={download("", sheet_file.write_counts(workbook.sheet))}>
+    <menus.MenuItem on.click={download("", downloads.write_counts(workbook.sheet))}>
       "Counts and corrections"
     </menus.MenuItem>
     <menus.MenuItem disabled={estimates.rides.is_empty()} on.click={download_journeys()}>
@@ -77,11 +78,11 @@ pub action open_file(files: List<File>) {
   }
 }
 
-fn read(file: File) -> sheet_file.Reading {
-  if Files.size(file) > max_file_bytes { fail sheet_file.Unreadable { reason: "It's too large." } }
+fn read(file: File) -> opening.Reading {
+  if Files.size(file) > max_file_bytes { fail opening.Unreadable { reason: "It's too large." } }
   text = await Files.read_text(file)
-    else fail sheet_file.Unreadable { reason: "Save it as “CSV UTF-8” first." }
-  sheet_file.read_counts(Files.name(file).cut_last('.').0, text)
+    else fail opening.Unreadable { reason: "Save it as “CSV UTF-8” first." }
+  opening.read_counts(Files.name(file).cut_last('.').0, text)
 }
 
 // Opens a sheet, but asks first if that would put someone's work away. Returns false if they
@@ -102,7 +103,7 @@ fn offer(sheet: Sheet) -> Bool {
 
 fn download_journeys() {
   trips = estimates.only.map(trip => " {workbook.sheet.trip_name(trip)}") else ""
-  download("{trips} journeys", sheet_file.write_journeys(workbook.sheet, places.journeys))
+  download("{trips} journeys", downloads.write_journeys(workbook.sheet, places.journeys))
 }
 
 fn download(suffix: Str, text: Str) {

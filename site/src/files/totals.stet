@@ -1,5 +1,5 @@
 // A spreadsheet's totals are laid out like one more stop or trip, and would double the riders.
-import ./files/headings { Content, corrected_mark, read_heading }
+import ./headings { Content, corrected_mark, read_heading }
 
 pub fn is_total(name: Str) -> Bool { name.lower_ascii() is "total" | "totals" }
 
