@@ -8,6 +8,7 @@ import ./estimates
 import ./example { example }
 import ./files/downloads
 import ./files/opening
+import ./files/unreadable { Unreadable }
 import ./new_sheet_dialog { NewSheetDialog }
 import ./places
 import ./sheet { Sheet }
@@ -79,9 +80,9 @@ pub action open_file(files: List<File>) {
 }
 
 fn read(file: File) -> opening.Reading {
-  if Files.size(file) > max_file_bytes { fail opening.Unreadable { reason: "It's too large." } }
+  if Files.size(file) > max_file_bytes { fail Unreadable { reason: "It's too large." } }
   text = await Files.read_text(file)
-    else fail opening.Unreadable { reason: "Save it as “CSV UTF-8” first." }
+    else fail Unreadable { reason: "Save it as “CSV UTF-8” first." }
   opening.read_counts(Files.name(file).cut_last('.').0, text)
 }
 

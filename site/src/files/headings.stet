@@ -29,6 +29,10 @@ const contents: List<Content> =
 pub const corrected_mark = "(corrected)"
 pub const room_heading = "Room on a tram"
 
+pub spec fn is_for_no_trip(heading: Text) -> Bool {
+  heading.ends_with(corrected_mark) or heading.equals_no_case_ascii(room_heading)
+}
+
 pub fn Content.label(self) -> Str {
   match self {
     :count(measure) => measure.label

@@ -1,5 +1,7 @@
 import csv
 import ../helpers { Drawn, Few, SomePassed, sheet_of, trip_from, trip_of, with_passed }
+import ../trip { Entry }
+import ./cells { on_one_line }
 import ./downloads { write_counts }
 
 fn sheet_in(text: Str) -> Sheet { read_counts("Line", text).sheet }

@@ -1,0 +1,2 @@
+// Why a file wasn't opened, in a sentence for the planner.
+pub data Unreadable { reason: Text }
