@@ -1,6 +1,6 @@
 // One count's field. It always holds what was typed, and a correction is drawn beside it.
-import browser
 import widgets/toasts
+import ./count_focus
 import ./grid_moves
 import ./problems { stray_count }
 import ./selection
@@ -9,20 +9,6 @@ import ./trip { Entry, max_count, read_count }
 import ./undoing
 import ./wording
 import ./workbook
-
-fn id_of(place: Place) -> HtmlName { "count-{place.trip}-{place.stop}-{place.measure.name}" }
-
-pub fn focus_count(place: Place) { Window.focus(id_of(place)) }
-
-// As in a spreadsheet, typing replaces what's there. So a count is selected whenever an entry could
-// begin, and that has to wait until the field shows it.
-pub action select_count() {
-  restart if running
-
-  await next_draw()
-  field = document.active_element?.as<HTMLInputElement>() else return
-  if field.matches(".count input") { field.select() }
-}
 
 pub view CountCell(place: Place, entry: Entry, correction: Int, is_closed: Bool) {
   // Text that isn't a count stays in the field to be mended, and isn't put in the sheet.
@@ -47,7 +33,7 @@ pub view CountCell(place: Place, entry: Entry, correction: Int, is_closed: Bool)
 
   fn enter() {
     selection.choose_trip(place.trip)
-    select_count()
+    count_focus.select_count()
   }
 
   fn finish() {
@@ -64,35 +50,31 @@ pub view CountCell(place: Place, entry: Entry, correction: Int, is_closed: Bool)
     workbook.cancel_typing()
   }
 
-  fn press(event: KeyEvent) {
-    is_command = event.ctrl or event.meta
-    if event.key == "Escape" {
-      cancel()
-    } else if undoing.step_of_key(event) is not none {
-      return before_step(event.handle)
-    } else if not event.alt and (not event.shift or event.key == "Enter") {
-      key = if event.shift { "ArrowUp" } else { event.key }
-      next = grid_moves.after_key(workbook.sheet, place, key, is_command) else return
-      if next != place {
-        focus_count(next)
-        return event.prevent_default()
-      }
-
-      // At the grid's edge there's nowhere to go, but the entry is still over.
-      finish()
-    } else {
-      return
-    }
-
-    event.prevent_default()
-    select_count()
+  fn take_back() -> Bool {
+    if @mistyped is none { return false }
+    cancel()
+    true
   }
 
-  fn before_step(handle: EventHandle) {
-    if @mistyped is none { return }
-    cancel()
-    undoing.keep_from_page(handle)
-    select_count()
+  fn press(event: KeyEvent) {
+    if event.key == "Escape" {
+      event.prevent_default()
+      cancel()
+      count_focus.select_count()
+    } else if destination(place, event) is some(next) {
+      event.prevent_default()
+      move_to(next)
+    } else {
+      undoing.press_in_field(event, _ => take_back())
+    }
+  }
+
+  fn move_to(next: Place) {
+    if next != place { return count_focus.focus_count(next) }
+
+    // At the grid's edge there's nowhere to go, but the entry is still over.
+    finish()
+    count_focus.select_count()
   }
 
   fn paste(event: TextEvent) {
@@ -105,7 +87,7 @@ pub view CountCell(place: Place, entry: Entry, correction: Int, is_closed: Bool)
 
     @mistyped = none
     workbook.change(sheet => sheet = copy changed)
-    select_count()
+    count_focus.select_count()
   }
 
   <td
@@ -116,7 +98,7 @@ pub view CountCell(place: Place, entry: Entry, correction: Int, is_closed: Bool)
   >
     <label>
       <input
-        id={id_of(place)}
+        id={count_focus.id_of(place)}
         tabindex={if selection.trip == place.trip { 0 } else { -1 }}
         inputmode="numeric"
         autocomplete="off"
@@ -126,7 +108,7 @@ pub view CountCell(place: Place, entry: Entry, correction: Int, is_closed: Bool)
         placeholder={if entry.is_served or is_closed { none } else { "×" }}
         readonly={is_closed}
         value={@mistyped else place.measure.in_entry(entry).map(it => "{it}") else ""}
-        on.beforeinput={if undoing.step_of_edit(event) is not none { before_step(event.handle) }}
+        on.beforeinput={undoing.before_edit_in_field(event, _ => take_back())}
         on.input={take_text(value, event)}
         on.focus={enter()}
         on.blur={finish()}
@@ -136,4 +118,12 @@ pub view CountCell(place: Place, entry: Entry, correction: Int, is_closed: Bool)
       if correction != 0 { <ins>{wording.signed(correction)}</ins> }
     </label>
   </td>
+}
+
+// Where a key leads, if it's one that moves. Shift+Enter goes up, and with Shift or Alt any other
+// key is left to the field.
+fn destination(from: Place, event: KeyEvent) -> Place? {
+  if event.alt or (event.shift and event.key != "Enter") { return none }
+  key = if event.shift { "ArrowUp" } else { event.key }
+  grid_moves.after_key(workbook.sheet, from, key, event.ctrl or event.meta)
 }

@@ -1,6 +1,6 @@
 // The part of the page in which the counts are typed and repaired.
 import icons { Icon }
-import ./count_cell { focus_count }
+import ./count_focus { focus_count }
 import ./count_grid { CountGrid }
 import ./sheet { Place, max_trips }
 import ./stops_dialog { StopsDialog }

@@ -46,17 +46,16 @@ pub view CrowdingPanel() {
 view CapacityField() {
   fn set(capacity: Capacity) { workbook.change(sheet => sheet.capacity = capacity) }
 
-  // The room is only set once its field is left, and Undo's keys don't leave it.
-  fn before_step(handle: EventHandle) {
-    field = browser.event_of(handle)?.target?.as<HTMLInputElement>() else return
+  // The room is only set once its field is left, and Undo's keys don't leave it. So a good value is
+  // set first, to be undone as any change is.
+  fn take_back(field: HTMLInputElement) -> Bool {
     (text, room) = (field.value, "{workbook.sheet.capacity}")
-    if text == room { return }
+    if text == room { return false }
     field.value = room
-    if text.trim().to_int() is some(number) and Capacity.of(number) is some(capacity) {
-      set(capacity)
-    } else {
-      undoing.keep_from_page(handle)
-    }
+    number = text.trim().to_int() else return true
+    capacity = Capacity.of(number) else return true
+    set(capacity)
+    false
   }
 
   <label class="capacity end">
@@ -65,8 +64,8 @@ view CapacityField() {
       inputmode="numeric"
       value={workbook.sheet.capacity}
       on.change={set(value)}
-      on.keydown={if undoing.step_of_key(event) is not none { before_step(event.handle) }}
-      on.beforeinput={if undoing.step_of_edit(event) is not none { before_step(event.handle) }}
+      on.keydown={undoing.press_in_field(event, take_back)}
+      on.beforeinput={undoing.before_edit_in_field(event, take_back)}
     />
   </label>
 }
