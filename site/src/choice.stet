@@ -4,7 +4,7 @@ import ./journeys { Journeys, pool }
 import ./repair { Repair, repair_again }
 import ./sheet { Sheet, max_stops, max_trips }
 
-// `trips` has their places in the sheet. These claims are all that `pool` needs of its callers.
+// `trips` has their positions in the sheet. These claims are all that `pool` needs of its callers.
 pub type Choice {
   pub readonly trips: List<Size>,
   pub readonly repairs: List<Repair>,
@@ -38,7 +38,7 @@ pub fn Choice.new(sheet: Sheet, only: Size?, known: [Repair]) -> Choice {
   Choice { trips, repairs, stops: sheet.stops.size }
 }
 
-// A doubtful trip's place in the sheet, and how many riders its repair changes.
+// A doubtful trip's position in the sheet, and how many riders its repair changes.
 pub data Doubt { trip: Size, riders: Int }
 
 pub fn Choice.doubts(self) -> List<Doubt> {

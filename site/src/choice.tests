@@ -14,7 +14,7 @@ test "a repair that's out of date isn't used" {
   expect choice.repairs.map(it => written(it.calls)) == ["7/0 0/7"]
 }
 
-test "the doubts are those of the chosen trips, by their places in the sheet" {
+test "the doubts are those of the chosen trips, by their positions in the sheet" {
   var sheet =
     sheet_of(["9/- -/-=0 -/-", "-/- -/- -/30", "5/- -/- -/5", "-/- -/- -/7", "-/- -/- -/8"])
   sheet.set_aside(3, true)

@@ -4,18 +4,17 @@ import ./count_focus
 import ./grid_moves
 import ./problems { stray_count }
 import ./selection
-import ./sheet { Place }
+import ./sheet { Address }
 import ./trip { Entry, max_count, read_count }
 import ./undoing
 import ./wording
 import ./workbook
 
-pub view CountCell(place: Place, entry: Entry, correction: Int, is_closed: Bool) {
+pub view CountCell(address: Address, entry: Entry, correction: Int, is_closed: Bool) {
   // Text that isn't a count stays in the field to be mended, and isn't put in the sheet.
   var mistyped: Text? = none
 
-  live label =
-    "{workbook.trip_names[place.trip]} {place.measure.label} at {workbook.stop_names[place.stop]}"
+  live label = "{workbook.trip_names[address.trip]} {address.measure.label} at {workbook.stop_names[address.stop]}"
 
   fn take_text(text: Str, event: TextEvent) {
     // The page can't stop the browser's Undo if a script asks for it, as an extension might.
@@ -28,11 +27,11 @@ pub view CountCell(place: Place, entry: Entry, correction: Int, is_closed: Bool)
     }
 
     @mistyped = none
-    workbook.type_change(sheet => sheet.write(place, typed))
+    workbook.type_change(sheet => sheet.write(address, typed))
   }
 
   fn enter() {
-    selection.choose_trip(place.trip)
+    selection.choose_trip(address.trip)
     count_focus.select_count()
   }
 
@@ -61,7 +60,7 @@ pub view CountCell(place: Place, entry: Entry, correction: Int, is_closed: Bool)
       event.prevent_default()
       cancel()
       count_focus.select_count()
-    } else if destination(place, event) is some(next) {
+    } else if destination(address, event) is some(next) {
       event.prevent_default()
       move_to(next)
     } else {
@@ -69,8 +68,8 @@ pub view CountCell(place: Place, entry: Entry, correction: Int, is_closed: Bool)
     }
   }
 
-  fn move_to(next: Place) {
-    if next != place { return count_focus.focus_count(next) }
+  fn move_to(next: Address) {
+    if next != address { return count_focus.focus_count(next) }
 
     // At the grid's edge there's nowhere to go, but the entry is still over.
     finish()
@@ -81,7 +80,7 @@ pub view CountCell(place: Place, entry: Entry, correction: Int, is_closed: Bool)
     // A single value is left to the field.
     if not event.text.has('\t') and not event.text.has('\n') { return }
     event.prevent_default()
-    changed = grid_moves.pasted(workbook.sheet, place, event.text) catch problem {
+    changed = grid_moves.pasted(workbook.sheet, address, event.text) catch problem {
       return toasts.show("Nothing was pasted. {problem.reason}", kind: :error)
     }
 
@@ -91,15 +90,15 @@ pub view CountCell(place: Place, entry: Entry, correction: Int, is_closed: Bool)
   }
 
   <td
-    class="count {place.measure.name}"
+    class="count {address.measure.name}"
     class.corrected={correction != 0}
     class.unserved={not entry.is_served}
-    class.impossible={stray_count(entry, place.measure) is not none}
+    class.impossible={stray_count(entry, address.measure) is not none}
   >
     <label>
       <input
-        id={count_focus.id_of(place)}
-        tabindex={if selection.trip == place.trip { 0 } else { -1 }}
+        id={count_focus.id_of(address)}
+        tabindex={if selection.trip == address.trip { 0 } else { -1 }}
         inputmode="numeric"
         autocomplete="off"
         aria-label={@label}
@@ -107,7 +106,7 @@ pub view CountCell(place: Place, entry: Entry, correction: Int, is_closed: Bool)
         aria-description={if entry.is_served { none } else { "Not served" }}
         placeholder={if entry.is_served or is_closed { none } else { "×" }}
         readonly={is_closed}
-        value={@mistyped else place.measure.in_entry(entry).map(it => "{it}") else ""}
+        value={@mistyped else address.measure.in_entry(entry).map(it => "{it}") else ""}
         on.beforeinput={undoing.before_edit_in_field(event, _ => take_back())}
         on.input={take_text(value, event)}
         on.focus={enter()}
@@ -122,7 +121,7 @@ pub view CountCell(place: Place, entry: Entry, correction: Int, is_closed: Bool)
 
 // Where a key leads, if it's one that moves. Shift+Enter goes up, and with Shift or Alt any other
 // key is left to the field.
-fn destination(from: Place, event: KeyEvent) -> Place? {
+fn destination(from: Address, event: KeyEvent) -> Address? {
   if event.alt or (event.shift and event.key != "Enter") { return none }
   key = if event.shift { "ArrowUp" } else { event.key }
   grid_moves.after_key(workbook.sheet, from, key, event.ctrl or event.meta)

@@ -1,10 +1,12 @@
 // Moves the focus to a count's field, and selects what's in it.
 import browser
-import ./sheet { Place }
+import ./sheet { Address }
 
-pub fn id_of(place: Place) -> HtmlName { "count-{place.trip}-{place.stop}-{place.measure.name}" }
+pub fn id_of(address: Address) -> HtmlName {
+  "count-{address.trip}-{address.stop}-{address.measure.name}"
+}
 
-pub fn focus_count(place: Place) { Window.focus(id_of(place)) }
+pub fn focus_count(address: Address) { Window.focus(id_of(address)) }
 
 // As in a spreadsheet, typing replaces what's there. So a count is selected whenever an entry could
 // begin, and that has to wait until the field shows it.

@@ -4,7 +4,7 @@ import ./measure { Measure }
 import ./problems { counted_load, problem_at }
 import ./repair { Repair }
 import ./selection
-import ./sheet { Place }
+import ./sheet { Address }
 import ./trip { leaving }
 import ./wording
 import ./workbook
@@ -92,7 +92,7 @@ view CallCells(trip: Size, stop: Size, repair: Repair) {
       :head_count => 0
     }
     <CountCell
-      place={Place { trip, stop, measure }}
+      address={Address { trip, stop, measure }}
       entry={entry}
       correction={correction}
       is_closed={measure == :head_count and not repair.trip.takes_head_count(stop)}

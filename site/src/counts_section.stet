@@ -2,7 +2,7 @@
 import icons { Icon }
 import ./count_focus { focus_count }
 import ./count_grid { CountGrid }
-import ./sheet { Place, max_trips }
+import ./sheet { Address, max_trips }
 import ./stops_dialog { StopsDialog }
 import ./trip_panel { TripPanel }
 import ./workbook
@@ -12,7 +12,7 @@ pub view CountsSection() {
 
   fn add_trip() {
     workbook.change(sheet => sheet.add_trip())
-    focus_count(Place { trip: workbook.sheet.trips.size - 1, stop: 0, measure: :boardings })
+    focus_count(Address { trip: workbook.sheet.trips.size - 1, stop: 0, measure: :boardings })
   }
 
   <section id="counts" class="panel">

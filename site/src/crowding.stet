@@ -60,11 +60,11 @@ pub fn most_crowded(stretches: [Traffic]) -> Traffic? {
   claim (result is none) == (every other in stretches { other.trams == 0 })
   claim if result is some(found) {
     found.trams > 0
-      and (any place, same in stretches {
+      and (any position, same in stretches {
         same == found
           and (every at, other in stretches {
             other.trams == 0
-              or (if at < place {
+              or (if at < position {
                 is_more_crowded(found, other)
               } else {
                 not is_more_crowded(other, found)
@@ -111,7 +111,7 @@ pub fn peak(calls: [Call]) -> Peak {
   best
 }
 
-// The trip that carried the most riders at once, and where. `trip` is its place in `repairs`.
+// The trip that carried the most riders at once, and where. `trip` is its position in `repairs`.
 pub data Fullest { trip: Size, peak: Peak }
 
 pub fn fullest(repairs: [Repair]) -> Fullest? {

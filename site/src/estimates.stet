@@ -3,7 +3,7 @@ import ./choice { Choice }
 import ./crowding
 import ./workbook
 
-// One trip to look at by itself, by its place in the sheet.
+// One trip to look at by itself, by its position in the sheet.
 var chosen: Size? = none
 
 pub live usable = workbook.sheet.usable_trips()
@@ -19,7 +19,7 @@ pub live most_crowded = crowding.most_crowded(@traffic)
 
 pub fn choose(trip: Size?) { @chosen = trip }
 
-// When a trip comes or goes, the chosen place may be another trip's.
+// When a trip comes or goes, the chosen position may be another trip's.
 task forget_choice {
   restart on workbook.sheet.trips.size, workbook.sheets_opened
 

@@ -2,23 +2,23 @@
 import extra/data_table/cells { Cell }
 import extra/data_table/clipboard_text
 import ./measure { Measure }
-import ./sheet { Place, Sheet }
+import ./sheet { Address, Sheet }
 import ./trip { max_count, read_count }
 
 const columns_per_trip = Measure.all.size
 const stops_per_page = 10
 
-fn cell_of(place: Place) -> Cell {
-  claim result.line == place.stop and result.column == column_of(place)
+fn cell_of(address: Address) -> Cell {
+  claim result.line == address.stop and result.column == column_of(address)
 
-  Cell { line: place.stop, column: place.trip * columns_per_trip + Int(place.measure) }
+  Cell { line: address.stop, column: address.trip * columns_per_trip + Int(address.measure) }
 }
 
-fn place_of(cell: Cell) -> Place {
+fn address_of(cell: Cell) -> Address {
   claim result.stop == cell.line and column_of(result) == cell.column
 
   measure = Measure.all[cell.column % columns_per_trip]
-  Place { trip: cell.column / columns_per_trip, stop: cell.line, measure }
+  Address { trip: cell.column / columns_per_trip, stop: cell.line, measure }
 }
 
 fn last_cell(sheet: Sheet) -> Cell {
@@ -26,44 +26,44 @@ fn last_cell(sheet: Sheet) -> Cell {
 }
 
 // Where a key leads, if it's one that moves. `is_jump` says that Control or Command is held.
-pub fn after_key(sheet: Sheet, from: Place, key: Str, is_jump: Bool) -> Place? {
+pub fn after_key(sheet: Sheet, from: Address, key: Str, is_jump: Bool) -> Address? {
   (cell, last) = (cell_of(from), last_cell(sheet))
 
   // Enter goes down a column, and on to the top of the next.
   if key == "Enter" and cell.line == last.line and cell.column < last.column {
-    return place_of(Cell { line: 0, column: cell.column + 1 })
+    return address_of(Cell { line: 0, column: cell.column + 1 })
   }
 
   move = try cells.move_for(if key == "Enter" { "ArrowDown" } else { key }, is_jump, false)
-  place_of(cell.after(move, last, stops_per_page))
+  address_of(cell.after(move, last, stops_per_page))
 }
 
 pub data BadPaste { reason: Text }
 
-// A place's column, as the planner sees it. Each trip has On, Off and Heads, in that order.
-spec fn column_of(place: Place) -> Int {
-  3 * place.trip + match place.measure {
+// An address's column, as the planner sees it. Each trip has On, Off and Heads, in that order.
+spec fn column_of(address: Address) -> Int {
+  3 * address.trip + match address.measure {
     :boardings => 0
     :exits => 1
     :head_count => 2
   }
 }
 
-// The text that lands on a place, if the block covers it.
-spec fn text_over(block: [List<Text>], corner: Place, place: Place) -> Text? {
-  (down, across) = (Int(place.stop) - corner.stop, column_of(place) - column_of(corner))
+// The text that lands on an address, if the block covers it.
+spec fn text_over(block: [List<Text>], corner: Address, address: Address) -> Text? {
+  (down, across) = (Int(address.stop) - corner.stop, column_of(address) - column_of(corner))
   if 0 <= down < block.size and 0 <= across < block[down].size { block[down][across] } else { none }
 }
 
 // Whether a text can be typed this far from the corner. Only a blank fits Heads at a trip's last
 // stop, or at one that it doesn't serve.
-spec fn can_land(sheet: Sheet, corner: Place, down: Int, across: Int, text: Str) -> Bool {
+spec fn can_land(sheet: Sheet, corner: Address, down: Int, across: Int, text: Str) -> Bool {
   column = column_of(corner) + across
   is_closed = column % 3 == 2 and not sheet.trips[column / 3].takes_head_count(corner.stop + down)
   if read_count(text) is none { text.is_blank() } else { not is_closed }
 }
 
-spec fn fits(sheet: Sheet, corner: Place, block: [List<Text>]) -> Bool {
+spec fn fits(sheet: Sheet, corner: Address, block: [List<Text>]) -> Bool {
   corner.stop + block.size <= sheet.stops.size
     and (every down, texts in block {
       column_of(corner) + texts.size <= 3 * sheet.trips.size
@@ -72,23 +72,23 @@ spec fn fits(sheet: Sheet, corner: Place, block: [List<Text>]) -> Bool {
 }
 
 // Pastes the cells that a spreadsheet put on the clipboard.
-pub fn pasted(sheet: Sheet, corner: Place, text: Str) -> Sheet {
+pub fn pasted(sheet: Sheet, corner: Address, text: Str) -> Sheet {
   with_block(sheet, corner, clipboard_text.read(text))
 }
 
 // The sheet with a block from a spreadsheet laid over it, from this corner on.
-fn with_block(sheet: Sheet, corner: Place, block: [List<Text>]) -> Sheet {
+fn with_block(sheet: Sheet, corner: Address, block: [List<Text>]) -> Sheet {
   require corner.trip < sheet.trips.size and corner.stop < sheet.stops.size
   claim succeeds == fits(sheet, corner, block)
   claim if succeeds { result.differs_only_in_counts_from(sheet) }
 
   // Each count under the block becomes what's written there, and every other is left alone.
   claim if succeeds {
-    every place: Place {
-      if sheet.has(place) {
-        result.count_at(place) == match text_over(block, corner, place) {
+    every address: Address {
+      if sheet.has(address) {
+        result.count_at(address) == match text_over(block, corner, address) {
           some(text) => read_count(text)
-          none => sheet.count_at(place)
+          none => sheet.count_at(address)
         }
       }
     }
@@ -112,10 +112,10 @@ fn with_block(sheet: Sheet, corner: Place, block: [List<Text>]) -> Sheet {
       invariant is_laid_up_to(changed, sheet, corner, block, down, across)
       invariant every left in 0..across { can_land(sheet, corner, down, left, block[down][left]) }
 
-      place = place_of(Cell { line: row.row, column: start.column + across })
-      prove place.trip == (column_of(corner) + across) / 3 and place.stop == corner.stop + down
-      prove changed.has(place) == sheet.has(place)
-      write_text(edit changed, place, typed)
+      address = address_of(Cell { line: row.row, column: start.column + across })
+      prove address.trip == (column_of(corner) + across) / 3 and address.stop == corner.stop + down
+      prove changed.has(address) == sheet.has(address)
+      write_text(edit changed, address, typed)
       prove can_land(sheet, corner, down, across, typed)
     }
   }
@@ -126,34 +126,34 @@ fn with_block(sheet: Sheet, corner: Place, block: [List<Text>]) -> Sheet {
 spec fn is_laid_up_to(
   changed: Sheet,
   sheet: Sheet,
-  corner: Place,
+  corner: Address,
   block: [List<Text>],
   down: Int,
   across: Int,
 ) -> Bool {
-  every place: Place {
-    if sheet.has(place) {
-      is_done = place.stop < corner.stop + down
-        or (place.stop == corner.stop + down and column_of(place) < column_of(corner) + across)
-      changed.count_at(place) == match text_over(block, corner, place) {
+  every address: Address {
+    if sheet.has(address) {
+      is_done = address.stop < corner.stop + down
+        or (address.stop == corner.stop + down and column_of(address) < column_of(corner) + across)
+      changed.count_at(address) == match text_over(block, corner, address) {
         some(text) if is_done => read_count(text)
-        else => sheet.count_at(place)
+        else => sheet.count_at(address)
       }
     }
   }
 }
 
-fn write_text(edit sheet: Sheet, place: Place, text: Str) {
+fn write_text(edit sheet: Sheet, address: Address, text: Str) {
   count = read_count(text)
   if count is none and not text.is_blank() {
     fail BadPaste { reason: "“{text}” isn't a whole number from 0 to {max_count}." }
   }
 
-  if sheet.has(place) {
-    sheet.write(place, count)
+  if sheet.has(address) {
+    sheet.write(address, count)
   } else if count is not none {
-    (trip, stop) = (sheet.trip_name(place.trip), sheet.stop_name(place.stop))
-    if not sheet.trips[place.trip].entries[place.stop].is_served {
+    (trip, stop) = (sheet.trip_name(address.trip), sheet.stop_name(address.stop))
+    if not sheet.trips[address.trip].entries[address.stop].is_served {
       fail BadPaste { reason: "It has a head count at {stop}, which {trip} doesn't serve." }
     }
 

@@ -49,15 +49,15 @@ pub fn trip_from(stops: [Drawn], last_boardings: Few?, last_exits: Few?) -> Trip
   Trip { name: "Generated", entries }
 }
 
-// The trip with stops that it doesn't serve put in, each at any place and with any counts.
-pub data Passed { place: u8, boardings: Few?, exits: Few? }
+// The trip with stops that it doesn't serve put in, each at any position and with any counts.
+pub data Passed { position: u8, boardings: Few?, exits: Few? }
 
 pub type SomePassed = List<Passed> where it.size <= 4
 
 pub fn with_passed(trip: Trip, passed: [Passed]) -> Trip {
   var entries = trip.entries
   for stop in passed {
-    entries.insert(stop.place % (entries.size + 1), Entry {
+    entries.insert(stop.position % (entries.size + 1), Entry {
       boardings: stop.boardings.map(count => Count(count)),
       exits: stop.exits.map(count => Count(count)),
       is_served: false,

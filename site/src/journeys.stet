@@ -12,7 +12,7 @@ import ./trip { Call, aboard }
 // is how many rode from one stop to another.
 pub type Journeys { pub readonly calls: List<Call>, pub readonly arrivals: List<List<Size>> }
   claim @arrivals.size == @calls.size <= max_stops
-  // A stop's list only has places for the stops before it, so every journey runs forward.
+  // A stop's list only has entries for the stops before it, so every journey runs forward.
   claim every to, origins in @arrivals { origins.size == to }
   claim every to, origins in @arrivals { origins.sum() == @calls[to].exits }
   claim every from, call in @calls { departures(@arrivals, from) == call.boardings }

@@ -62,7 +62,7 @@ pub fn repair_all(trips: [Trip], earlier: [Repair]) -> List<Repair> {
   repairs
 }
 
-// Repairs the trip at this place in a sheet, unless that's been done already.
+// Repairs the trip at this position in a sheet, unless that's been done already.
 pub fn repair_again(trip: Trip, at: Size, earlier: [Repair]) -> Repair {
   proved require trip.entries.size <= max_stops
   claim never panics

@@ -13,14 +13,16 @@ pub spec fn departures(arrivals: [List<Size>], from: Int) -> Int {
 }
 
 // A table that's being filled in. It has `figures[from][to]` and `arrivals[to][from]`, and
-// `unplaced` has how many of those who boarded at each stop have no journey yet.
-type Draft { figures: List<List<Figure>>, arrivals: List<List<Size>>, unplaced: List<Size> }
-  claim @figures.size == @arrivals.size == @unplaced.size
+// `unassigned` has how many of those who boarded at each stop have no journey yet.
+type Draft { figures: List<List<Figure>>, arrivals: List<List<Size>>, unassigned: List<Size> }
+  claim @figures.size == @arrivals.size == @unassigned.size
   claim every row in @figures { row.size == @figures.size }
   claim every to, origins in @arrivals { origins.size == to }
   claim is_within(@figures, @arrivals)
   // A stop's riders fit in a Size, so taking one back can't overflow.
-  claim every from, waiting in @unplaced { departures(@arrivals, from) + waiting <= Size.largest() }
+  claim every from, waiting in @unassigned {
+    departures(@arrivals, from) + waiting <= Size.largest()
+  }
 
 spec fn is_within(figures: [List<Figure>], arrivals: [List<Size>]) -> Bool {
   every to, origins in arrivals {
@@ -34,34 +36,34 @@ fn Draft.new(take figures: List<List<Figure>>, calls: [Call]) -> Draft {
   claim never panics
   claim identical(result.figures, old figures) and result.is_within_exits(calls)
   claim every from, call in calls { result.boarded(from) == call.boardings }
-  claim result.unplaced.sum() + result.placed() == calls.sum(call => Int(call.boardings))
+  claim result.unassigned.sum() + result.assigned() == calls.sum(call => Int(call.boardings))
 
-  var arrivals = List<List<Size>>(), unplaced = calls.map(call => call.boardings)
+  var arrivals = List<List<Size>>(), unassigned = calls.map(call => call.boardings)
   for to in 0..calls.size {
     invariant every from, call in calls {
-      unplaced[from]
+      unassigned[from]
         == call.boardings - range_list(0, to).sum(earlier => least_between(figures, from, earlier))
     }
 
     invariant every earlier, origins in arrivals { origins.sum() <= calls[earlier].exits }
 
     origins = List.filled_by(to, from => figures[from][to].least)
-    prove every from in 0..to { origins[from] <= unplaced[from] } by {
+    prove every from in 0..to { origins[from] <= unassigned[from] } by {
       the_least_is_left(figures, calls, from, to + 1)
     }
 
     proof adds_up_over_stops(origins, calls.size, from => least_between(figures, from, to))
     prove has_the_least(figures, calls, to)
-    for from, riders in origins { unplaced[from] -= riders }
+    for from, riders in origins { unassigned[from] -= riders }
     arrivals.push(origins)
   }
 
-  Draft { figures, arrivals, unplaced }
+  Draft { figures, arrivals, unassigned }
 }
 
-spec fn Draft.boarded(self, from: Int) -> Int { departures(@arrivals, from) + @unplaced[from] }
+spec fn Draft.boarded(self, from: Int) -> Int { departures(@arrivals, from) + @unassigned[from] }
 
-spec fn Draft.placed(self) -> Int { @arrivals.sum(origins => origins.sum()) }
+spec fn Draft.assigned(self) -> Int { @arrivals.sum(origins => origins.sum()) }
 
 spec fn Draft.is_within_exits(self, calls: [Call]) -> Bool {
   every to, origins in @arrivals { origins.sum() <= calls[to].exits }
@@ -85,7 +87,7 @@ spec fn Draft.cannot_free(self, from: Int, is_tried: [Bool]) -> Bool {
 spec fn Draft.tried_in_vain(self, is_tried: [Bool], was_tried: [Bool]) -> Bool {
   every from in 0..@arrivals.size {
     if is_tried[from] and not was_tried[from] {
-      @unplaced[from] == 0 and @cannot_free(from, is_tried)
+      @unassigned[from] == 0 and @cannot_free(from, is_tried)
     }
   }
 }
@@ -96,7 +98,7 @@ spec fn untried(is_tried: [Bool]) -> Int { is_tried.count(it => not it) }
 spec fn Draft.keeps_all_of(self, earlier: Draft) -> Bool {
   identical(@figures, earlier.figures)
     and (every from in 0..@arrivals.size { @boarded(from) == earlier.boarded(from) })
-    and @unplaced.sum() + @placed() == earlier.unplaced.sum() + earlier.placed()
+    and @unassigned.sum() + @assigned() == earlier.unassigned.sum() + earlier.assigned()
 }
 
 // Whether two drafts have the same journeys from this stop.
@@ -168,7 +170,7 @@ fn Draft.add_arrival(edit self, to: Size, edit is_tried: List<Bool>) -> Bool {
     if is_tried[from] or @arrivals[to][from] == @figures[from][to].most { continue }
     is_tried[from] = true
     prove untried(is_tried) < untried(old is_tried)
-    if @unplaced[from] > 0 or @free_rider(from, edit is_tried) {
+    if @unassigned[from] > 0 or @free_rider(from, edit is_tried) {
       @shift(from, to, 1)
       return true
     }
@@ -185,7 +187,7 @@ fn Draft.free_rider(edit self, from: Size, edit is_tried: List<Bool>) -> Bool {
   claim terminates
   claim @keeps_all_of(old self) and is_tried.size == old is_tried.size
   claim untried(is_tried) <= untried(old is_tried)
-  claim if result { @unplaced[from] > 0 }
+  claim if result { @unassigned[from] > 0 }
   claim if not result { identical(self, old self) }
   claim if not result {
     @cannot_free(from, is_tried) and @tried_in_vain(is_tried, old is_tried)
@@ -212,22 +214,22 @@ fn Draft.free_rider(edit self, from: Size, edit is_tried: List<Bool>) -> Bool {
   false
 }
 
-// Gives a journey to unplaced riders, or takes it back from them.
+// Gives a journey to unassigned riders, or takes it back from them.
 fn Draft.shift(edit self, from: Size, to: Size, riders: Int) {
   proved require from < to < @arrivals.size
   proved require @figures[from][to].least <= @arrivals[to][from] + riders <= @figures[from][to].most
-  proved require riders <= @unplaced[from]
+  proved require riders <= @unassigned[from]
   claim never panics
-  claim @keeps_all_of(old self) and @unplaced[from] == (old @unplaced)[from] - riders
+  claim @keeps_all_of(old self) and @unassigned[from] == (old @unassigned)[from] - riders
   claim @arrivals
     == (old @arrivals).with_item_at(to, (old @arrivals)[to].with_item_at(from, @arrivals[to][from]))
   claim @arrivals[to][from] == (old @arrivals)[to][from] + riders
 
   @arrivals[to][from] += riders
-  @unplaced[from] -= riders
+  @unassigned[from] -= riders
 }
 
-// The stops before this one. Those with riders to place come first, by how far their journeys so
+// The stops before this one. Those with riders to assign come first, by how far their journeys so
 // far fall short of their figures. Without that memory, a small group would be rounded down at
 // every stop, and ride to the end.
 fn Draft.most_overdue_first(self, to: Size) -> List<Size> {
@@ -236,7 +238,7 @@ fn Draft.most_overdue_first(self, to: Size) -> List<Size> {
   claim every from in result { from < to }
   claim every from in 0..to { result.has(from) }
 
-  ranks = List.filled_by(to, from => (@unplaced[from] == 0, @surplus(from, to)))
+  ranks = List.filled_by(to, from => (@unassigned[from] == 0, @surplus(from, to)))
   List.filled_by(to, from => Size(from)).sorted_by(from => ranks[from])
 }
 

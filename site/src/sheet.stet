@@ -1,5 +1,5 @@
 // The planner's sheet: a line's stops in one direction, and the trips that were counted along it.
-// It holds only what was typed. Corrections are worked out from it, and have no place in it.
+// It holds only what was typed. Corrections are worked out from it, and aren't kept in it.
 import json { Json }
 import ./measure { Measure }
 import ./service { Service }
@@ -61,8 +61,8 @@ pub fn Sheet.trip_name(self, trip: Size) -> Text {
   if @trips[trip].name.is_blank() { "Trip {trip + 1}" } else { @trips[trip].name }
 }
 
-// The places of the trips that estimates may be drawn from. An unfinished trip is left out, since
-// it isn't known where its last riders got off.
+// The positions of the trips that estimates may be drawn from. An unfinished trip is left out,
+// since it isn't known where its last riders got off.
 pub fn Sheet.usable_trips(self) -> List<Size> {
   claim every at, trip in @trips {
     result.has(at) == (trip.is_complete() and not trip.is_set_aside)
@@ -83,24 +83,24 @@ pub fn Sheet.usable_trips(self) -> List<Size> {
 }
 
 // Where a count is in the sheet.
-pub data Place { trip: Size, stop: Size, measure: Measure }
+pub data Address { trip: Size, stop: Size, measure: Measure }
 
-// Boardings and exits can be typed at any stop, but not every stop has a place for a head count.
-pub fn Sheet.has(self, place: Place) -> Bool {
+// Boardings and exits can be typed at any stop, but not every stop takes a head count.
+pub fn Sheet.has(self, address: Address) -> Bool {
   claim result
-    == (place.trip < @trips.size
-      and place.stop < @stops.size
-      and (place.measure != :head_count or @trips[place.trip].takes_head_count(place.stop)))
+    == (address.trip < @trips.size
+      and address.stop < @stops.size
+      and (address.measure != :head_count or @trips[address.trip].takes_head_count(address.stop)))
 
-  if place.trip >= @trips.size or place.stop >= @stops.size { return false }
-  place.measure != :head_count or @trips[place.trip].takes_head_count(place.stop)
+  if address.trip >= @trips.size or address.stop >= @stops.size { return false }
+  address.measure != :head_count or @trips[address.trip].takes_head_count(address.stop)
 }
 
-pub fn Sheet.count_at(self, place: Place) -> Count? {
-  require place.trip < @trips.size and place.stop < @stops.size
+pub fn Sheet.count_at(self, address: Address) -> Count? {
+  require address.trip < @trips.size and address.stop < @stops.size
   claim never panics
 
-  place.measure.in_entry(@trips[place.trip].entries[place.stop])
+  address.measure.in_entry(@trips[address.trip].entries[address.stop])
 }
 
 // Whether all that isn't a stop or a count is the same, such as which trips are left out.
@@ -123,19 +123,19 @@ pub spec fn Sheet.differs_only_in_counts_from(self, other: Sheet) -> Bool {
     })
 }
 
-pub fn Sheet.write(edit self, place: Place, count: Count?) {
-  require @has(place)
+pub fn Sheet.write(edit self, address: Address, count: Count?) {
+  require @has(address)
   claim @differs_only_in_counts_from(old self)
-  claim @count_at(place) == count
-  claim every other: Place {
-    if other != place and other.trip < @trips.size and other.stop < @stops.size {
+  claim @count_at(address) == count
+  claim every other: Address {
+    if other != address and other.trip < @trips.size and other.stop < @stops.size {
       @count_at(other) == old @count_at(other)
     }
   }
 
-  var entry = copy @trips[place.trip].entries[place.stop]
-  place.measure.write(edit entry, count)
-  @trips[place.trip].entries[place.stop] = entry
+  var entry = copy @trips[address.trip].entries[address.stop]
+  address.measure.write(edit entry, count)
+  @trips[address.trip].entries[address.stop] = entry
 }
 
 pub fn Sheet.rename_stop(edit self, stop: Size, name: Str) {
@@ -174,10 +174,10 @@ pub fn Sheet.choose_stops(edit self, trip: Size, service: Service) {
     every stop, entry in @trips[trip].entries { entry.is_served == service.has(stop) }
   }
 
-  // No count is changed, or left without a place in the grid.
-  claim every place: Place {
-    if (old self).has(place) {
-      @count_at(place) == old @count_at(place) and (@count_at(place) is none or @has(place))
+  // No count is changed, or left where the grid has no field for it.
+  claim every address: Address {
+    if (old self).has(address) {
+      @count_at(address) == old @count_at(address) and (@count_at(address) is none or @has(address))
     }
   }
 
@@ -208,7 +208,7 @@ pub fn Sheet.remove_trip(edit self, trip: Size) {
   _ = @trips.remove(trip)
 }
 
-// Adds a stop with no name and no counts, which then has this place along the line.
+// Adds a stop with no name and no counts, which then has this position along the line.
 pub fn Sheet.insert_stop(edit self, stop: Size) {
   require stop <= @stops.size < max_stops
   claim @trips.size == old @trips.size
@@ -235,7 +235,7 @@ fn with_stop(take trip: Trip, stop: Size) -> Trip {
   trip
 }
 
-// The places of the trips that would serve fewer than two stops without this one.
+// The positions of the trips that would serve fewer than two stops without this one.
 pub fn Sheet.trips_needing(self, stop: Size) -> List<Size> {
   require stop < @stops.size
   claim every at in result { at < @trips.size }
