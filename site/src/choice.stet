@@ -23,7 +23,7 @@ pub fn Choice.new(sheet: Sheet, only: Size?, known: [Repair]) -> Choice {
   claim result.stops == sheet.stops.size
   claim every at, trip in sheet.trips {
     result.trips.has(at)
-      == (trip.is_complete() and not trip.is_set_aside and (only is none or only == at))
+      == (trip.is_complete() and not trip.is_left_out and (only is none or only == at))
   }
 
   // Each has its own repair, and none is counted twice.

@@ -3,7 +3,7 @@ import ./repair { repair }
 
 test "unfinished trips and those that are left out aren't chosen, even by name" {
   var sheet = sheet_of(["1/- -/1", "2/- -/-", "3/- -/3", "4/- -/4"])
-  sheet.set_aside(2, true)
+  sheet.set_left_out(2, true)
   expect Choice(sheet, none, []).trips == [0, 3]
   expect Choice(sheet, 3, []).trips == [3]
   expect Choice(sheet, each(1, 2, 4), []).trips.is_empty()
@@ -17,7 +17,7 @@ test "a repair that's out of date isn't used" {
 test "the doubts are those of the chosen trips, by their positions in the sheet" {
   var sheet =
     sheet_of(["9/- -/-=0 -/-", "-/- -/- -/30", "5/- -/- -/5", "-/- -/- -/7", "-/- -/- -/8"])
-  sheet.set_aside(3, true)
+  sheet.set_left_out(3, true)
   expect Choice(sheet, none, []).doubts()
     == [Doubt { trip: 1, riders: 30 }, Doubt { trip: 4, riders: 8 }]
   expect Choice(sheet, 4, []).doubts() == [Doubt { trip: 4, riders: 8 }]

@@ -25,7 +25,7 @@ thead th, tfoot th, tfoot td { background: var(--muted) }
 .trip.current { background: var(--selected); box-shadow: inset 0 3px var(--line) }
 .trip button { display: flex; align-items: center; justify-content: space-between; gap: 0.5rem; width: 100%; padding: 0.5rem 0.6rem 0.4rem; outline-offset: -2px }
 .trip b { max-width: 7rem; overflow: hidden; text-overflow: ellipsis; color: var(--foreground); font-size: 0.95rem }
-.trip.set-aside b { color: var(--muted-foreground); text-decoration: line-through }
+.trip.left-out b { color: var(--muted-foreground); text-decoration: line-through }
 
 /* Two badges take the room of one, so that no cell moves as a trip turns doubtful. */
 .state { display: grid; gap: 1px }

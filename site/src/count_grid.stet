@@ -56,7 +56,7 @@ view TripHeading(trip: Size, name: Str, repair: Repair) {
     scope="colgroup"
     colspan="4"
     class.current={selection.trip == trip}
-    class.set-aside={repair.trip.is_set_aside}
+    class.left-out={repair.trip.is_left_out}
   >
     <button
       class="plain"

@@ -109,7 +109,7 @@ fn check_notices(tab: BrowserTab, trips: Int) {
 
     is_marked = tab.value("{name} off at C") != "" and changed >= 5 and changed * 10 > boarded
     expect heading.contains("Doubtful") == is_marked
-    is_left_out = tab.count(css(".counts .set-aside [aria-label='Trip {name}']")) == 1
+    is_left_out = tab.count(css(".counts .left-out [aria-label='Trip {name}']")) == 1
     if is_marked and not is_left_out and (source == "" or source == "{trip}") {
       named.push("{name} ({changed} riders changed)")
     }
@@ -168,5 +168,6 @@ test "the notices fit a phone, even with 60 doubtful trips and a long name" {
   }
 
   tab.click("Leave out of the estimates")
-  expect tab.has_text(css(".left-out"), long_name) and not tab.overflows_horizontally(css("html"))
+  expect tab.has_text(css(".estimates .left-out"), long_name)
+    and not tab.overflows_horizontally(css("html"))
 }

@@ -57,7 +57,7 @@ view LeftOut() {
     .filled_by(workbook.sheet.trips.size, trip => trip)
     .filter(trip => not estimates.usable.has(trip))
     .map(trip => {
-      why = if workbook.sheet.trips[trip].is_set_aside { "by choice" } else { "unfinished" }
+      why = if workbook.sheet.trips[trip].is_left_out { "by choice" } else { "unfinished" }
       "{workbook.sheet.trip_name(trip)} ({why})"
     })
 

@@ -37,7 +37,7 @@ pub fn Service.given_to(self, trip: Trip) -> Trip {
 
   claim if succeeds {
     result.name == trip.name
-      and result.is_set_aside == trip.is_set_aside
+      and result.is_left_out == trip.is_left_out
       and result.entries.size == trip.entries.size
       and (every stop, was in trip.entries {
         result.entries[stop] == Entry { ..was, is_served: @has(stop) }

@@ -61,11 +61,11 @@ pub fn Sheet.trip_name(self, trip: Size) -> Text {
   if @trips[trip].name.is_blank() { "Trip {trip + 1}" } else { @trips[trip].name }
 }
 
-// The positions of the trips that estimates may be drawn from. An unfinished trip is left out,
+// The positions of the trips that estimates may be drawn from. An unfinished trip can't be used,
 // since it isn't known where its last riders got off.
 pub fn Sheet.usable_trips(self) -> List<Size> {
   claim every at, trip in @trips {
-    result.has(at) == (trip.is_complete() and not trip.is_set_aside)
+    result.has(at) == (trip.is_complete() and not trip.is_left_out)
   }
 
   // No trip is counted twice.
@@ -76,7 +76,7 @@ pub fn Sheet.usable_trips(self) -> List<Size> {
 
   var usable = List<Size>()
   for at, trip in @trips {
-    if trip.is_complete() and not trip.is_set_aside { usable.push(at) }
+    if trip.is_complete() and not trip.is_left_out { usable.push(at) }
   }
 
   usable
@@ -109,7 +109,7 @@ pub spec fn Sheet.has_the_settings_of(self, other: Sheet) -> Bool {
     and @capacity == other.capacity
     and @trips.size == other.trips.size
     and (every at, trip in @trips {
-      trip.name == other.trips[at].name and trip.is_set_aside == other.trips[at].is_set_aside
+      trip.name == other.trips[at].name and trip.is_left_out == other.trips[at].is_left_out
     })
 }
 
@@ -151,11 +151,11 @@ pub fn Sheet.rename_trip(edit self, trip: Size, name: Str) {
   @trips[trip].name = name
 }
 
-pub fn Sheet.set_aside(edit self, trip: Size, is_set_aside: Bool) {
+pub fn Sheet.set_left_out(edit self, trip: Size, is_left_out: Bool) {
   claim has_same_counts(self, old self)
-  claim @trips == (old @trips).with_item_at(trip, Trip { ..(old @trips)[trip], is_set_aside })
+  claim @trips == (old @trips).with_item_at(trip, Trip { ..(old @trips)[trip], is_left_out })
 
-  @trips[trip].is_set_aside = is_set_aside
+  @trips[trip].is_left_out = is_left_out
 }
 
 // It fails with a Flaw, and then changes nothing.

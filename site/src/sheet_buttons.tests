@@ -30,7 +30,7 @@ const totals_first_file = """
 
 fn trip_names(tab: BrowserTab) -> List<Text> { tab.texts(css(".counts .trip b")) }
 
-fn left_out_trips(tab: BrowserTab) -> List<Text> { tab.texts(css(".counts .set-aside b")) }
+fn left_out_trips(tab: BrowserTab) -> List<Text> { tab.texts(css(".counts .left-out b")) }
 
 fn expect_the_part_trip(tab: BrowserTab) {
   expect served_stops(tab) == "B, D"

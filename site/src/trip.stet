@@ -19,11 +19,13 @@ pub data Entry {
 
 pub Entry is Json { omits_defaults = true }
 
-// There's an entry for each of the line's stops.
-pub data Trip { name: Text, entries: List<Entry>, is_set_aside: Bool = false }
+// There's an entry for each of the line's stops. `is_left_out` is the planner's choice to keep the
+// trip out of the estimates.
+pub data Trip { name: Text, entries: List<Entry>, is_left_out: Bool = false }
   where entries.size >= 2 and flaw_in(entries) is none
 
-pub Trip is Json
+// Sheets are saved with the name that this field first had.
+pub Trip is Json { is_left_out as "is_set_aside" }
 
 // Why some entries can't be a trip's. No tram leaves its last stop, or one where it doesn't call,
 // so there's no head count to take there.

@@ -30,6 +30,12 @@ test "a saved trip serves every stop unless it says otherwise, and isn't read if
   }
 }
 
+test "a trip that's left out is saved as older versions saved it" {
+  saved = `{"name":"Test","entries":[{"boardings":5},{"exits":5}],"is_set_aside":true}`
+  trip = Trip { ..trip_of("5/- -/5"), is_left_out: true }
+  expect json.try_decode<Trip>(saved) == trip and json.encode(trip) == saved
+}
+
 expect trip_of("-/- -/- -/-").stops_counted() == 0
 expect trip_of("-/- -/-=4 -/-").stops_counted() == 2
 

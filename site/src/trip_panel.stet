@@ -43,8 +43,8 @@ view TripControls(trip: Size, repair: Repair) {
     <label>
       <input
         type="checkbox"
-        checked={repair.trip.is_set_aside}
-        on.change={workbook.change(sheet => sheet.set_aside(trip, checked))}
+        checked={repair.trip.is_left_out}
+        on.change={workbook.change(sheet => sheet.set_left_out(trip, checked))}
       />
       "Leave out of the estimates"
     </label>

@@ -25,7 +25,7 @@ pub fn write_counts(sheet: Sheet) -> Text {
       file.write_cell(trip_heading(name, :not_served))
     }
 
-    if sheet.trips[trip].is_set_aside { file.write_cell(trip_heading(name, :left_out)) }
+    if sheet.trips[trip].is_left_out { file.write_cell(trip_heading(name, :left_out)) }
   }
 
   has_own_room = sheet.capacity != usual_capacity
@@ -52,7 +52,7 @@ pub fn write_counts(sheet: Sheet) -> Text {
         file.write_cell(if repaired.trip.entries[stop].is_served { "" } else { "yes" })
       }
 
-      if repaired.trip.is_set_aside {
+      if repaired.trip.is_left_out {
         file.write_cell(if stop == 0 { "yes" } else { "" })
       }
     }

@@ -33,7 +33,7 @@ test "a file has every correction, with a blank only where nobody got on or off"
 
 test "a trip that's left out and a tram's own room each get a column" {
   var sheet = sheet_of(["5/- -/5"])
-  sheet.set_aside(0, true)
+  sheet.set_left_out(0, true)
   sheet.capacity = 80
   lines = write_counts(sheet).lines()
   expect lines[0].ends_with(",T1 load (corrected),T1 left out,Room on a tram")

@@ -27,7 +27,7 @@ pub fn sheet_from(stops: [(Drawn, u8)], offs: Few?, last_name: Str) -> Sheet {
   var names = along.map(stop => "{choices[stop.1 % choices.size].trim()}")
   if names.is_empty() { names.push("A") }
   names.push(last_name.trim())
-  var sheet = Sheet("Line", names, [trip, Trip { ..trip, is_set_aside: true }])
+  var sheet = Sheet("Line", names, [trip, Trip { ..trip, is_left_out: true }])
   sheet.capacity = 80
   sheet
 }

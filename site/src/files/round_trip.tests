@@ -23,7 +23,7 @@ fn expect_to_read_back(names: [Text], kinds: [u8]) {
   trips = List.filled_by(names.size, at => Trip {
     ..trip_of(if kinds[at] % 2 == 0 { "x 5/-=5 x1/- -/{at}" } else { "{at}/- 2/1 -/- 0/4" }),
     name: names[at],
-    is_set_aside: kinds[at] % 4 < 2,
+    is_left_out: kinds[at] % 4 < 2,
   })
 
   sheet = Sheet("Line", ["A", "B", "C", "D"], trips)
@@ -47,7 +47,7 @@ test "a file keeps all of a sheet but its name" (
   capacity: Capacity,
 ) {
   trip = trip_from(stops[..min(stops.size, 50)], none, offs)
-  trips = [left_out.0, left_out.1, left_out.2].map(is_set_aside => Trip { ..trip, is_set_aside })
+  trips = [left_out.0, left_out.1, left_out.2].map(is_left_out => Trip { ..trip, is_left_out })
   var sheet = Sheet("Line", List.filled(trip.entries.size, "A"), trips)
   sheet.capacity = capacity
   expect sheet_in(write_counts(sheet)) == sheet
@@ -66,7 +66,7 @@ test "each trip's stops read back, even if the trips have the same name" (
   trips = [kinds.0, kinds.1, kinds.2].map(kind => Trip {
     name: on_one_line(name_from(name)),
     entries: if kind % 2 == 0 { part.entries } else { blank.entries },
-    is_set_aside: kind % 3 == 0,
+    is_left_out: kind % 3 == 0,
   })
 
   sheet = Sheet("Line", List.filled(part.entries.size, "A"), trips)

@@ -102,14 +102,14 @@ test "only Total and Totals are skipped, and only beside another trip and with n
 
 test "totals that are added to a download are told from its trips, even those of the same name" (
   names: (u8, u8, u8),
-  is_set_aside: Bool,
+  is_left_out: Bool,
   added: (u8, u8),
 ) {
   choices = totals_names + other_names
   trips = [names.0, names.1, names.2].map(pick => Trip {
     ..trip_of("x 5/-=5 -/5"),
     name: choices[pick % choices.size].trim(),
-    is_set_aside,
+    is_left_out,
   })
 
   sheet = Sheet("Line", ["A", "B", "C"], trips)

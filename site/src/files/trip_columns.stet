@@ -131,7 +131,7 @@ pub fn read_trip(columns: TripColumns, header: [Text], rows: [List<Text>]) -> Tr
     }
   }
 
-  Trip { name: columns.name, entries, is_set_aside: answer.lower_ascii() == "yes" }
+  Trip { name: columns.name, entries, is_left_out: answer.lower_ascii() == "yes" }
 }
 
 fn read_entries(columns: TripColumns, header: [Text], rows: [List<Text>]) -> List<Entry> {
