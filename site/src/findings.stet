@@ -1,6 +1,6 @@
 // The main results, at the top of the page. Each leads to the part that has the details.
 import ./estimates
-import ./shortening_panel
+import ./shorter_route
 import ./wording
 import ./workbook
 
@@ -35,7 +35,7 @@ pub view Findings() {
 view Estimated() {
   source = estimates.only.map(trip => "{workbook.sheet.trip_name(trip)} only")
     else estimates.trips.size.with_noun("trip")
-  route = shortening_panel.route
+  route = shorter_route.route
   crowded = estimates.most_crowded else return
 
   <a href="#journeys">
@@ -50,7 +50,7 @@ view Estimated() {
   </a>
   <a href="#shortening">
     <small>"Stranded by a shorter route"</small>
-    <b>{wording.riders(shortening_panel.effect.stranded())}</b>
+    <b>{wording.riders(shorter_route.effect.stranded())}</b>
     <span>"if it's {wording.between(workbook.sheet, route.first, route.last)}"</span>
   </a>
 }
