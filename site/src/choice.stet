@@ -1,6 +1,6 @@
 // The trips that the estimates are drawn from.
-import ./exact { could_ride, exact_figure }
 import ./journeys { Journeys, pool }
+import ./proofs/exact { could_ride, exact_figure }
 import ./repair { Repair, repair_again }
 import ./sheet { Sheet, max_stops, max_trips }
 

@@ -1,7 +1,7 @@
 // Pins each pair's exact figure between two whole numbers. Riders are split into millions of
 // parts, and every share is rounded down, so that it's known how far short a total can fall.
-import ./exact { Fraction, exact_figure, exact_on_trip, still_aboard }
-import ./parts { parts_aboard, parts_between, parts_on_trip }
+import ./proofs/exact { Fraction, exact_figure, exact_on_trip, still_aboard }
+import ./proofs/parts { parts_aboard, parts_between, parts_on_trip }
 import ./repair { Repair, max_load }
 import ./sheet { max_stops, max_trips }
 import ./trip { aboard, arriving }

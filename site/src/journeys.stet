@@ -1,8 +1,19 @@
 // Estimates where riders traveled from and to. The counts can't say who got off at a stop, so
 // everyone aboard is taken to be equally likely to.
-import ./demand { Pooled, can_always_be_rounded }
-import ./exact { could_ride, exact_figure, impossible_is_zero }
+//
+// `pool` takes two steps. figures.stet finds the whole numbers on either side of each pair's exact
+// figure, and rounding.stet picks one of them for each pair, so that every stop adds up.
+//
+// Nothing in proofs/ runs. Its files show that those steps always give a close answer:
+//
+// - exact.stet defines the exact figure, which figures.stet is proved to stay near.
+// - parts.stet shows that the small parts of riders which figures.stet counts nearly add up.
+// - demand.stet uses that to show that some rounding does add up.
+// - rounding.stet shows that the search can only get stuck if none does.
+// - groups.stet has the lemmas about sums that those last two share.
 import ./figures { figures_from }
+import ./proofs/demand { Pooled, can_always_be_rounded }
+import ./proofs/exact { could_ride, exact_figure, impossible_is_zero }
 import ./repair { Repair, is_empty_beyond_its_ends, max_load }
 import ./rounding { departures, round }
 import ./sheet { max_stops, max_trips }

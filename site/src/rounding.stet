@@ -1,9 +1,9 @@
 // Rounds every pair's figure up or down, so that the journeys still add up at each stop.
-import ./demand {
+import ./figures { Figure }
+import ./proofs/demand {
   boardings_at, can_be_rounded, can_supply, demand, has_the_least, least_between, most_between,
 }
-import ./figures { Figure }
-import ./groups { add_up_inside, add_up_short, by_ends_or_starts, inside, split_up }
+import ./proofs/groups { add_up_inside, add_up_short, by_ends_or_starts, inside, split_up }
 import ./trip { Call }
 
 part proofs/rounding

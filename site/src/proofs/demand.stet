@@ -1,10 +1,10 @@
 // Why the figures can always be rounded. A rounding could only be impossible if the journeys from
 // some group of stops had to have more riders than boarded there, and that's never so.
-import ./figures { Figure, are_figures_from, fineness }
+import ../figures { Figure, are_figures_from, fineness }
+import ../repair { Repair }
+import ../trip { Call }
 import ./groups { add_up, add_up_inside, add_up_outside, by_ends_or_starts, inside, outside }
 import ./parts { parts_between, parts_fill_exits, parts_fit_boardings }
-import ./repair { Repair }
-import ./trip { Call }
 
 pub spec fn is_square(figures: [List<Figure>], stops: Int) -> Bool {
   figures.size == stops and (every row in figures { row.size == stops })

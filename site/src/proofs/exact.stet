@@ -1,7 +1,7 @@
 // What the journeys would be if riders could be split. These fractions are too long to work out at
 // every keystroke, so they're only here for claims to hold the estimates to.
-import ./repair { Repair }
-import ./trip { Call, aboard }
+import ../repair { Repair }
+import ../trip { Call, aboard }
 
 pub spec data Fraction { top: Int, bottom: Int } where bottom > 0
 

@@ -1,7 +1,7 @@
 // The parts of a rider that figures.stet counts, and how nearly they add up at each stop. Like
 // exact.stet, this is only here for claims.
-import ./repair { Repair }
-import ./trip { Call, aboard }
+import ../repair { Repair }
+import ../trip { Call, aboard }
 
 // What falls to these riders, rounded down.
 pub spec fn share_of(parts: Int, riders: Int, load: Int) -> Int {
