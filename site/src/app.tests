@@ -1,6 +1,7 @@
 import test_tabs { css, open_blank_tab, open_tab }
 import ./page_helpers {
-  counts_download, drop, finding, journeys_download, journeys_lead, open_sheet, rows_of, verdicts,
+  corrections, counts_download, drop, finding, finding_detail, journeys, journeys_download,
+  journeys_lead, lit_loads, open_sheet, route_lead, rows_of, verdicts,
 }
 
 with test_tabs
@@ -8,6 +9,26 @@ with test_tabs
 test "a first visit shows the example, with some trips to repair" {
   expect verdicts(open_tab("/"))
     == ["Out by 3", "Balances", "Out by 5", "Out by 5", "Out by 7", "Balances"]
+}
+
+test "the example in README.md runs as shown" {
+  file = """
+    Stop,08:00 on,08:00 off,08:00 head count
+    Park,10,0,
+    Mill,6,3,15
+    Market,2,9,
+    Harbor,0,7,
+    """
+  tab = open_tab("/")
+  drop(tab, "Hill.csv", file)
+  expect lit_loads(tab) == ["13 →15", "1 →0"]
+  expect corrections(tab) == ["Park on: 10 → 11", "Mill on: 6 → 7", "Market off: 9 → 10"]
+  expect journeys(tab)
+    == "Park → Mill 3, Park → Market 5, Park → Harbor 3, "
+      + "Mill → Market 5, Mill → Harbor 2, Market → Harbor 2"
+  expect finding(tab, "Most crowded stretch") == "Mill → Market"
+  expect finding_detail(tab, "Most crowded stretch") == "15.0 a tram: 15 riders on 1 tram"
+  expect route_lead(tab) == "Running only Park → Market strands 7 of 20 riders (35%)."
 }
 
 test "the findings at the top are the results further down" {

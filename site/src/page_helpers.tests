@@ -44,6 +44,8 @@ pub fn lit_loads(tab: BrowserTab) -> List<Text> { tab.texts(css(".counts .imposs
 
 pub fn verdicts(tab: BrowserTab) -> List<Text> { tab.texts(css(".counts .trip .verdict")) }
 
+pub fn corrections(tab: BrowserTab) -> List<Text> { tab.texts(css(".corrections li")) }
+
 pub fn messages(tab: BrowserTab) -> Text { tab.texts(css(".toasts")).join("") }
 
 // The figure in the finding that has this title, and the line of detail under it.

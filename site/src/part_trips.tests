@@ -1,13 +1,11 @@
 // What the grid, the trip's panel and the journeys show of a trip that serves part of the line.
 import test_tabs { BrowserTab, css }
-import ./page_helpers { journeys, lit_loads, loads, open_sheet, route_lead, verdicts }
+import ./page_helpers { corrections, journeys, lit_loads, loads, open_sheet, route_lead, verdicts }
 
 with test_tabs
 
 // The first trip's Load column, with its blanks.
 fn load_column(tab: BrowserTab) -> List<Text> { tab.texts(css(".counts tbody tr > :nth-child(5)")) }
-
-fn corrections(tab: BrowserTab) -> List<Text> { tab.texts(css(".corrections li")) }
 
 test "a trip that starts late is given no riders before its first stop" {
   tab = open_sheet(["x x 20/0=23 10/5 0/28"])
